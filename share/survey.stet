@@ -3,6 +3,7 @@
 // group from each square, smallest groups first. From a square, a network either forks to serve two
 // smaller groups, or runs on to a neighbor.
 part survey_proof
+part cheapest_proof
 
 import ./grid { Square, column_of, columns, distance, neighbors, row_of, square_count }
 import ./groups { Group, max_villages }
@@ -13,7 +14,7 @@ import ./valleys { Terrain, Valley }
 type Step = arrived | lay(to: Square) | fork(part: Group)
 
 // How to serve one group. Both lists are by the square where the water is.
-data Plan { costs: List<Int>, steps: List<Step> }
+data Plan { costs: List<Size>, steps: List<Step> }
   where costs.size == square_count and steps.size == square_count
 
 // `plans` is by each group's bits.
@@ -45,10 +46,11 @@ pub fn Survey.prices(self) -> List<Int> { @plans.map(plan => plan.costs[@valley.
 pub fn Survey.network(self, group: Group) -> List<Pipe> {
   require group.is_within(@valley.everyone())
   claim serves(@valley, result, group)
-  claim cost_of(@valley, result) <= @price(group)
+  claim cost_of(@valley, result) == @price(group)
 
   var pipes = List<Pipe>()
   @lay_out(group, @valley.spring, edit pipes)
+  proof nothing_is_cheaper(self, group, pipes)
   pipes
 }
 
