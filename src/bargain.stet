@@ -1,0 +1,156 @@
+// The bargaining in one game: what's been proposed, and how each move changes it.
+import calls
+import ../share/groups { Group, VillageNumber }
+import ../share/proposals { Proposal, settled }
+import ../share/terms { Terms }
+
+// These keep one player from burying the others' proposals, or filling the server.
+pub const max_open = 3
+pub const max_proposals = 60
+
+// `prices` is by each group's bits. A proposal's number is its place in the list.
+pub data Bargain { prices: List<Int>, proposals: List<Proposal> = [], was_ended: Bool = false }
+  where add_up(prices, proposals), are_exclusive(proposals)
+
+// Whether each proposal's shares add up to exactly its group's price.
+pub fn add_up(prices: [Int], proposals: [Proposal]) -> Bool {
+  proposals.all(proposal => prices.get(proposal.terms.group.bits) == proposal.terms.total())
+}
+
+// Whether a village that's in a deal is in no other, nor in a proposal that could become one.
+pub fn are_exclusive(proposals: [Proposal]) -> Bool {
+  every i, deal in proposals {
+    deal.status is not :binds or every j, other in proposals {
+      i == j
+        or other.status is not (:binds | :open)
+        or not deal.terms.group.overlaps(other.terms.group)
+    }
+  }
+}
+
+// It's over when the facilitator ends it, or when every village is in a deal.
+pub fn Bargain.is_over(self) -> Bool { @was_ended or settled(@proposals).bits == @prices.size - 1 }
+
+// Proposing counts as accepting, so a village that proposes to build alone is bound at once.
+// allow(slow-guard): a game has few proposals.
+pub fn Bargain.propose(edit self, village: VillageNumber, terms: Terms) {
+  claim never panics
+  claim if succeeds {
+    @proposals.size == old @proposals.size + 1 and @proposals.last()?.terms == terms
+  }
+
+  @check_terms(village, terms)
+  if terms.group.size() > 1 { @check_limits(village) }
+  @proposals.push(Proposal { proposer: village, terms, accepted: groups.nobody, status: :open })
+  @record_acceptance(village, @proposals.size - 1)
+}
+
+fn Bargain.check_terms(self, village: VillageNumber, terms: Terms) {
+  if @is_over() { fail calls.invalid("This game has ended.") }
+  if not terms.group.has(village) {
+    fail calls.forbidden("You can only propose a partnership that your village is in.")
+  }
+
+  price = @prices.get(terms.group.bits) else fail calls.invalid("There's no such village.")
+  taken = settled(@proposals)
+  if taken.has(village) { fail calls.invalid("Your village is already in a deal.") }
+  if taken.overlaps(terms.group) {
+    fail calls.invalid("One of those villages is already in a deal.")
+  }
+
+  if terms.total() != price {
+    fail calls.invalid("The shares add up to {terms.total()}, but the network costs {price}.")
+  }
+
+  if @proposals.any(other => other.status is :open and other.terms == terms) {
+    fail calls.invalid("Those exact terms are already on the table.")
+  }
+}
+
+fn Bargain.check_limits(self, village: VillageNumber) {
+  if @proposals.count(it => it.proposer == village) >= max_proposals {
+    fail calls.invalid(
+      "You've made all {max_proposals} of your proposals. You can still accept one, or build alone."
+    )
+  }
+
+  if @proposals.count(it => it.proposer == village and it.status is :open) >= max_open {
+    fail calls.invalid("You have {max_open} proposals open. Withdraw one first.")
+  }
+}
+
+pub fn Bargain.accept(edit self, village: VillageNumber, number: Int) {
+  claim never panics
+  claim succeeds == old @is_open_to(village, number)
+  claim if succeeds { @proposals[number].accepted.has(village) }
+
+  @check_open_to(village, number)
+  @record_acceptance(village, number)
+}
+
+// Any village that's named can do this until the deal binds, even one that has accepted. That's how
+// a proposer withdraws.
+// allow(slow-guard): a game has few proposals.
+pub fn Bargain.decline(edit self, village: VillageNumber, number: Int) {
+  claim never panics
+  claim succeeds == old @is_open_to(village, number)
+  claim if succeeds { @proposals[number].status == :declined(village) }
+
+  @check_open_to(village, number)
+  @proposals[number].status = :declined(village)
+}
+
+// allow(slow-guard): a game has few proposals.
+pub fn Bargain.end(edit self) {
+  claim never panics
+  claim @is_over() and @proposals.all(proposal => proposal.status is not :open)
+
+  @proposals = @proposals.map(proposal => lapse_if(proposal, true))
+  @was_ended = true
+}
+
+spec fn Bargain.is_open_to(self, village: VillageNumber, number: Int) -> Bool {
+  @proposals.get(number) is some(proposal)
+    and proposal.status is :open
+    and proposal.terms.group.has(village)
+}
+
+fn Bargain.check_open_to(self, village: VillageNumber, number: Int) {
+  proposal = @proposals.get(number) else fail calls.not_found("There's no such proposal.")
+  if not proposal.names(village) {
+    fail calls.forbidden("That proposal doesn't name your village.")
+  }
+
+  match proposal.status {
+    :open => {}
+    :binds => fail calls.invalid("That deal already binds.")
+    :declined(by) if by == proposal.proposer =>
+      fail calls.invalid("That proposal has been withdrawn.")
+    :declined(_) => fail calls.invalid("That proposal has been declined.")
+    :lapsed if @was_ended => fail calls.invalid("This game has ended.")
+    :lapsed =>
+      fail calls.invalid("That proposal has lapsed, since one of its villages joined another deal.")
+  }
+}
+
+// The last acceptance makes a deal, and every other open proposal that names its villages lapses.
+// allow(slow-guard): a game has few proposals.
+fn Bargain.record_acceptance(edit self, village: VillageNumber, number: Int) {
+  proved require @is_open_to(village, number)
+
+  proposal = copy @proposals[number]
+  accepted = proposal.accepted.plus(Group.only(village))
+  binds = accepted == proposal.terms.group
+  var after =
+    @proposals.map(other => lapse_if(other, binds and other.terms.group.overlaps(accepted)))
+  after[number] = Proposal { ..proposal, accepted, status: if binds { :binds } else { :open } }
+  @proposals = after
+}
+
+fn lapse_if(proposal: Proposal, is_too_late: Bool) -> Proposal {
+  if is_too_late and proposal.status is :open {
+    Proposal { ..proposal, status: :lapsed }
+  } else {
+    proposal
+  }
+}
