@@ -1,4 +1,5 @@
 @import "stet/look";
+@import "./board.css";
 
 /* The build works out the page's colors from this one, which is the water's. */
 @palette { color: #14679e; gray: warm }
@@ -20,3 +21,38 @@
 .sign-in-again > .row { order: -1 }
 .sign-in-again::backdrop { background: var(--background) }
 fieldset[name=code] { display: contents }
+
+/* ## Cards for games and maps */
+
+.games, .maps {
+  display: grid; grid-template-columns: repeat(auto-fill, minmax(14rem, 1fr)); gap: 1rem;
+  margin: 0; padding: 0; border: 0; list-style: none;
+}
+.tile {
+  display: grid; align-content: start; gap: .5rem; height: 100%; padding: .75rem;
+  color: inherit; text-decoration: none; cursor: pointer; overflow-wrap: anywhere;
+}
+.tile:hover, .tile:has(:checked) { border-color: var(--primary) }
+.tile:has(:checked) { box-shadow: 0 0 0 2px var(--primary) }
+.tile:has(:focus-visible) { outline: 2px solid var(--ring); outline-offset: 3px }
+.tile h3 { margin: 0 }
+.tile small { margin: 0; padding: 0 }
+.hosting { max-width: none }
+.hosting input[name=title] { max-width: 28rem }
+.maps legend { margin-bottom: .5rem }
+
+/* ## A game's screen. The map stays in view while the panel beside it scrolls. */
+
+.game { display: grid; gap: 1rem; width: 100%; max-width: 80rem; margin-inline: auto; padding: 1rem }
+.game > header { display: flex; flex-wrap: wrap; align-items: center; gap: .25rem .75rem }
+.game > header h1 { margin: 0; font-size: 1.6rem; overflow-wrap: anywhere }
+.table { display: grid; grid-template-columns: minmax(0, 1fr); gap: 1rem 1.75rem; align-items: start }
+.table figure { display: grid; gap: .5rem; margin: 0 }
+.table figcaption { display: grid; gap: .35rem; color: inherit; font-size: inherit }
+.panel { display: grid; grid-template-columns: minmax(0, 1fr); gap: 1rem }
+
+@media (min-width: 60rem) {
+  .game { padding-inline: 1.75rem }
+  .table { grid-template-columns: minmax(0, min(56%, 96vh)) minmax(24rem, 1fr) }
+  .table figure { position: sticky; top: 4.5rem }
+}

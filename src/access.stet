@@ -1,5 +1,6 @@
 // Who may see and do what. Queries and mutations get their rows from these functions, and don't
 // test the user themselves.
+import calls
 import server/backend { User }
 import server/private_rows
 import ./game { Game }
@@ -12,6 +13,12 @@ pub fn find_game(db: State, user: User, id: Str) -> Game? {
   stored = try db.games.get(id)
   found = try stored.read(private_rows.read_as(id))
   if found.includes(user.id) { copy found } else { none }
+}
+
+// A stranger gets the same answer as for a game that doesn't exist.
+pub fn game(db: State, user: User, id: Str) -> Game {
+  find_game(db, user, id)
+    else fail calls.not_found("That game has been deleted, or you aren't in it.")
 }
 
 // The user's games, by id.

@@ -45,7 +45,7 @@ fn set_up_users(name: Str) -> Customer {
   expect signed_out.post("/_calls/sign_out", "").status() == 204
   ((clerk, _), (leaver, leaver_id)) =
     (invited("clerk-{name}", :staff), invited("left-{name}", :staff))
-  _ = leaver.send(Server.games.host("Left behind"))
+  _ = leaver.send(Server.games.host("Left behind", :three_farms))
   Customer {
     people: [user],
     staff: [copy admin, copy clerk],  // They may see every user's data.

@@ -1,5 +1,6 @@
 // These tests break each rule in `State.rules` on purpose. The mutations never do, so nothing else
 // would notice if a rule were weakened or removed.
+import ../share/samples { Sample }
 
 // Returns whether the rules let `user_id` make this edit, starting from a State in which Ann hosts
 // a game.
@@ -19,7 +20,12 @@ test "only staff can set someone else's name" {
 }
 
 fn hosted_by(facilitator: Str) -> Game {
-  Game { title: "Dry Valley", facilitator, hosted_at: Moment.epoch() }
+  Game {
+    title: "Dry Valley",
+    facilitator,
+    hosted_at: Moment.epoch(),
+    valley: Sample.three_farms.valley(),
+  }
 }
 
 test "only its facilitator can host, change or delete a game" {

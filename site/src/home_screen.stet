@@ -1,39 +1,37 @@
-// The first screen has someone's games, and the form that hosts another.
+// The first screen has the games that someone hosts or plays in.
+import icons { Icon }
 import widgets/relative_time { RelativeTime }
 import ../../src/games { ListedGame }
-import ./layout { Field, Shell }
+import ./board { Thumbnail }
+import ./layout { Shell }
 
 view HomeScreen() at "/" in Shell {
   live my_games = await Server.games.mine()
 
   <title>"Your games"</title>
   <main class="flow">
-    <h1>"Your games"</h1>
+    <header>
+      <h1>"Your games"</h1>
+      <a class="button primary" href="/host"><Icon name={icons.plus}/>"Host a game"</a>
+    </header>
     if @my_games.is_empty() {
       <p class="empty">"No games yet. Host one, or open an invitation from your facilitator."</p>
     }
     <ul class="games">
       for listed in @my_games { <GameCard listed={listed}/> }
     </ul>
-    <form
-      class="card"
-      on.submit={
-        _ = await Server.games.host(form)
-        form.reset()
-      }
-    >
-      <Field label="Title" name="title" required autocomplete="off"/>
-      <button class="primary">"Host a game"</button>
-    </form>
   </main>
 }
 
 view GameCard(listed: ListedGame) {
-  <li class="card">
-    <h3>{listed.title}</h3>
-    <small class="muted">
-      "Hosted by {listed.facilitator}, "
-      <RelativeTime at={listed.hosted_at} is_past={true}/>
-    </small>
+  <li>
+    <a class="card tile" href="/games/{listed.id}">
+      <Thumbnail valley={listed.valley}/>
+      <h3>{listed.title}</h3>
+      <small class="muted">
+        "Hosted by {listed.facilitator}, "
+        <RelativeTime at={listed.hosted_at} is_past={true}/>
+      </small>
+    </a>
   </li>
 }

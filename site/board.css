@@ -1,0 +1,66 @@
+/* The map. Its lengths are in the drawing's own units, in which a square is 60 wide. */
+
+:root {
+  --meadow: light-dark(#e6ecc8, #2f3a27);
+  --woods: light-dark(#bcd6a0, #24452c);
+  --rock: light-dark(#d3c9ba, #48433d);
+  --water: light-dark(#1479c4, #55b4f5);
+  --breakaway: light-dark(#c2410c, #ff9257);
+  --paper: light-dark(#fffdf6, #171a15);
+  --ink: light-dark(#27271f, #f1f0e4);
+}
+
+.village-0 { --village: #c0392b }
+.village-1 { --village: #7445b8 }
+.village-2 { --village: #0c7a70 }
+.village-3 { --village: #a86400 }
+.village-4 { --village: #bf2f7c }
+.village-5 { --village: #3b50b8 }
+.village-6 { --village: #557a14 }
+.village-7 { --village: #6b4f3f }
+
+.board { display: block; width: 100%; user-select: none }
+.board text { fill: var(--ink); text-anchor: middle; dominant-baseline: central }
+.board .edge { fill: var(--muted-foreground); font-size: 13px }
+.board .meadow { fill: var(--meadow) }
+.board .woods { fill: var(--woods) }
+.board .rock { fill: var(--rock) }
+.board .grid-lines { fill: none; stroke: var(--paper); stroke-width: 1.5; opacity: .55 }
+.board .trees { fill: light-dark(#7fac6c, #3d7048) }
+.board .peaks { fill: light-dark(#a89c8a, #6d665c) }
+
+.pipes { --pipe: var(--water); fill: none; stroke-linecap: round; pointer-events: none }
+.pipes .casing { stroke: var(--paper); stroke-width: 15 }
+.pipes .main { stroke: var(--pipe); stroke-width: 10 }
+.pipes .flow { stroke: var(--paper); stroke-width: 3.5; stroke-dasharray: 1 19; opacity: .8 }
+
+@media (prefers-reduced-motion: no-preference) {
+  .table .pipes .flow { animation: flow 1.2s linear infinite }
+}
+@keyframes flow { to { stroke-dashoffset: -20 } }
+
+.spring circle { fill: var(--water); stroke: var(--paper); stroke-width: 3 }
+.spring path { fill: var(--paper) }
+.village .house { fill: var(--village); stroke: var(--paper); stroke-width: 3; stroke-linejoin: round }
+.board .village .initial { fill: white; font-size: 19px; font-weight: 700 }
+.board .name {
+  font-size: 16px; font-weight: 650;
+  stroke: var(--paper); stroke-width: 4.5; stroke-linejoin: round; paint-order: stroke;
+}
+.tile .name, .tile .edge { display: none }
+
+.legend {
+  display: flex; flex-wrap: wrap; gap: .25rem 1rem; margin: 0; padding: 0; list-style: none;
+  color: var(--muted-foreground); font-size: .875rem;
+}
+.swatch {
+  display: inline-block; width: .9em; height: .9em; margin-inline-end: .4em; vertical-align: -.1em;
+  border: 1px solid var(--border); border-radius: 3px;
+}
+.swatch.meadow { background: var(--meadow) }
+.swatch.woods { background: var(--woods) }
+.swatch.rock { background: var(--rock) }
+
+@media (max-width: 40rem) {
+  .board .name { font-size: 22px }
+}

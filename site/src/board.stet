@@ -1,0 +1,105 @@
+// Draws a valley, and the pipes in it.
+import ../../share/grid { Square, column_name, column_of, columns, row_of, rows, square_count }
+import ../../share/networks { Pipe }
+import ../../share/valleys { Terrain, Valley, Village }
+
+pub const side = 60
+
+pub fn left_of(square: Square) -> Int { column_of(square) * side }
+pub fn top_of(square: Square) -> Int { row_of(square) * side }
+
+pub fn center_of(square: Square) -> Text {
+  "{left_of(square) + side / 2} {top_of(square) + side / 2}"
+}
+
+// The ground, with `children` on top. The margin holds the edges' names, and villages' that spill.
+pub view Board(ground: [Terrain], children: view(), ...svg) {
+  <svg class="board" viewBox="-24 -24 {columns * side + 40} {rows * side + 40}" ...>
+    <g aria-hidden="true">
+      <rect class="meadow" width={columns * side} height={rows * side}/>
+      <path class="woods" d={on_each(ground, :woods, whole_square)}/>
+      <path class="rock" d={on_each(ground, :rock, whole_square)}/>
+      <path class="trees" d={on_each(ground, :woods, trees)}/>
+      <path class="peaks" d={on_each(ground, :rock, peaks)}/>
+      <path class="grid-lines" d={grid_lines()}/>
+      for column in 0..columns {
+        <text class="edge" x={column * side + side / 2} y="-12">{column_name(column)}</text>
+      }
+      for row in 0..rows {
+        <text class="edge" x="-13" y={row * side + side / 2}>"{row + 1}"</text>
+      }
+    </g>
+    children()
+  </svg>
+}
+
+// Each of these shapes starts from a square's top left corner.
+const whole_square = "h60v60h-60z"
+const trees = "m20 10l-10 22h8v5h4v-5h8zm21 14l-9 20h7v5h4v-5h7z"
+const peaks = "m8 45l16-29l10 17l6-9l12 21z"
+
+fn on_each(ground: [Terrain], terrain: Terrain, shape: Str) -> Text {
+  var path = ""
+  for square in 0..square_count {
+    if ground[square] == terrain { path.add("M{left_of(square)} {top_of(square)}{shape}") }
+  }
+
+  path
+}
+
+fn grid_lines() -> Text {
+  var path = ""
+  for column in 1..columns { path.add("M{column * side} 0v{rows * side}") }
+  for row in 1..rows { path.add("M0 {row * side}h{columns * side}") }
+  path
+}
+
+pub view Pipes(pipes: [Pipe], ...g) {
+  live path = pipes.map(pipe => "M{center_of(pipe.from)}L{center_of(pipe.to)}").join("")
+
+  <g class="pipes" ...>
+    <path class="casing" d={@path}/>
+    <path class="main" d={@path}/>
+    <path class="flow" d={@path}/>
+  </g>
+}
+
+pub view Spring(square: Square) {
+  <g class="spring" transform="translate({center_of(square)})">
+    <circle r="21"/>
+    <path d="M0-13c5 7 9 11 9 16a9 9 0 0 1-18 0c0-5 4-9 9-16z"/>
+    <text class="name" y="32">"Spring"</text>
+  </g>
+}
+
+pub view House(number: Int, village: Village, ...g) {
+  <g class="village village-{number}" transform="translate({center_of(village.square)})" ...>
+    <path class="house" d="M-19 19v-23l19-18l19 18v23z"/>
+    <text class="initial" y="3">{initial_of(village.name)}</text>
+    <text class="name" y="32">{village.name}</text>
+  </g>
+}
+
+pub fn initial_of(name: Str) -> Text {
+  for letter in name.trim().chars { return "{letter}" }
+  ""
+}
+
+// The spring and every village, for a map that can't be pressed.
+pub view Places(valley: Valley) {
+  <Spring square={valley.spring}/>
+  for number, village in valley.villages key number { <House number={number} village={village}/> }
+}
+
+pub view Thumbnail(valley: Valley) {
+  <Board ground={valley.ground} aria-hidden="true"><Places valley={valley}/></Board>
+}
+
+pub view Legend() {
+  <ul class="legend">
+    <li>"Crowns for each square of pipe:"</li>
+    for terrain in Terrain.all {
+      <li><span class="swatch {terrain.name}"></span>"{terrain.label} {terrain.price}"</li>
+    }
+  </ul>
+}
