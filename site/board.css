@@ -49,6 +49,13 @@
 }
 .tile .name, .tile .edge { display: none }
 
+.emblem {
+  display: inline-grid; place-items: end center; flex: none; width: 1.5rem; height: 1.6rem;
+  background: var(--village); color: white; font-size: .8rem; font-weight: 700; line-height: 1.2rem;
+  clip-path: polygon(0 100%, 0 42%, 50% 0, 100% 42%, 100% 100%);
+}
+.emblem::before { content: attr(data-initial) }
+
 .legend {
   display: flex; flex-wrap: wrap; gap: .25rem 1rem; margin: 0; padding: 0; list-style: none;
   color: var(--muted-foreground); font-size: .875rem;

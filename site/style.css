@@ -51,6 +51,10 @@ fieldset[name=code] { display: contents }
 .table figcaption { display: grid; gap: .35rem; color: inherit; font-size: inherit }
 .panel { display: grid; grid-template-columns: minmax(0, 1fr); gap: 1rem }
 
+.panel :is(h2, h3) { margin: 0; font-size: 1.15rem }
+.panel .card { display: grid; grid-template-columns: minmax(0, 1fr); gap: .75rem; padding: 1rem }
+.code { font: 600 1.5rem/1.2 ui-monospace, monospace; letter-spacing: .06em; user-select: all }
+
 @media (min-width: 60rem) {
   .game { padding-inline: 1.75rem }
   .table { grid-template-columns: minmax(0, min(56%, 96vh)) minmax(24rem, 1fr) }

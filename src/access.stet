@@ -4,6 +4,7 @@ import calls
 import server/backend { User }
 import server/private_rows
 import ./game { Game }
+import ./invitations
 import ./state { State }
 
 // Returns none unless the user is this game's facilitator or one of its players.
@@ -19,6 +20,28 @@ pub fn find_game(db: State, user: User, id: Str) -> Game? {
 pub fn game(db: State, user: User, id: Str) -> Game {
   find_game(db, user, id)
     else fail calls.not_found("That game has been deleted, or you aren't in it.")
+}
+
+pub fn facilitated(db: State, user: User, id: Str) -> Game {
+  claim if succeeds { result.facilitator == user.id }
+
+  found = game(db, user, id)
+  if found.facilitator != user.id { fail calls.forbidden("Only the facilitator can do that.") }
+  found
+}
+
+// Returns the game that this code lets someone into, and its id.
+pub fn invited_to(db: State, code: Str) -> (Text, Game) {
+  wanted = invitations.tidy(code)
+  if db.games.find(it => it.invitation, wanted) is some((id, stored))
+      and stored.read(private_rows.read_as(id)) is some(found)
+      and found.invitation == wanted {
+    return (copy id, copy found)
+  }
+
+  fail calls.not_found(
+    "That invitation is wrong, or has been replaced. Ask your facilitator for the new one."
+  )
 }
 
 // The user's games, by id.

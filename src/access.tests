@@ -4,7 +4,7 @@ import server/two_worlds
 import ./account { joined, signed_in }
 import ./main { play }
 import ./people { invited }
-import ./games
+import ./seats { hosted }
 
 // This fails if a user can see or change what's another's, or use what's only for staff. It finds
 // each export by itself. Whatever the app is meant to share is listed here.
@@ -13,6 +13,8 @@ test "each route keeps users apart" with scenarios {
   access_test.run(play, set_up_users, [
     :shared("/_calls/account/join"),
     :shared("/_calls/reset/*"),
+    :shared_input("/_calls/seats/invitation", "code"),
+    :shared_input("/_calls/seats/join", "code"),
   ])
 }
 
@@ -45,7 +47,11 @@ fn set_up_users(name: Str) -> Customer {
   expect signed_out.post("/_calls/sign_out", "").status() == 204
   ((clerk, _), (leaver, leaver_id)) =
     (invited("clerk-{name}", :staff), invited("left-{name}", :staff))
-  _ = leaver.send(Server.games.host("Left behind", :three_farms))
+  (id, code) = hosted(user)
+  _ = user.send(Server.seats.invitation(code))
+  _ = leaver.send(Server.seats.join(code, "Brook End"))
+  _ = user.send(Server.seats.join(code, "Ashby"))
+  user.send(Server.seats.choose(id, "Cole Hill"))
   Customer {
     people: [user],
     staff: [copy admin, copy clerk],  // They may see every user's data.

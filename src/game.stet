@@ -1,11 +1,64 @@
 // One game, from setting the table to the last deal.
+import calls
+import ../share/groups { VillageNumber }
 import ../share/valleys { Valley }
 
 // A form shows the message that follows each `where`.
 pub type Title = Text
   where not it.is_blank() and it.char_count() <= 60, "Enter a title of up to 60 characters."
 
-pub data Game { title: Title, facilitator: Text, hosted_at: Moment, valley: Valley }
+// `facilitator` and `players` are user ids, and `players` is by village.
+pub data Game {
+  title: Title,
+  facilitator: Text,
+  hosted_at: Moment,
+  invitation: Text,
+  valley: Valley,
+  players: List<Text?>,
+} where players.size == valley.villages.size, play_once(players)
+
+// Whether nobody plays two villages.
+pub fn play_once(players: [Text?]) -> Bool {
+  every i, one in players {
+    every j, other in players { i == j or one is none or one != other }
+  }
+}
 
 // Whether this person is the facilitator or a player.
-pub fn Game.includes(self, user_id: Str) -> Bool { user_id == @facilitator }
+pub fn Game.includes(self, user_id: Str) -> Bool {
+  claim result == (user_id == @facilitator or any player in @players { player == user_id })
+
+  user_id == @facilitator or @village_of(user_id) is not none
+}
+
+pub fn Game.village_of(self, user_id: Str) -> VillageNumber? {
+  claim if result is some(village) {
+    @players[village] == user_id
+  } else {
+    @players.all(player => player != user_id)
+  }
+
+  @players.find_where(player => player == user_id)
+}
+
+// Until bargaining opens, calls name a village and don't number it, since removing one renumbers
+// the rest.
+pub fn Game.village_named(self, name: Str) -> VillageNumber {
+  @valley.villages.find_where(village => village.name == name)
+    else fail calls.invalid("The facilitator has just renamed or removed {name}.")
+}
+
+// Someone who already has a village gives that one up.
+// allow(slow-guard): there are eight players at most.
+pub fn Game.seat(edit self, user_id: Str, name: Str) {
+  village = @village_named(name)
+  if @players[village] is some(player) and player != user_id {
+    fail calls.invalid("Someone has just taken {name}. Choose another village.")
+  }
+
+  if @village_of(user_id) is some(earlier) { @players[earlier] = none }
+  @players[village] = Text(user_id)
+}
+
+// allow(slow-guard): there are eight players at most.
+pub fn Game.unseat(edit self, village: VillageNumber) { @players[village] = none }

@@ -6,17 +6,22 @@ import server/saved_state
 import server/store
 import ./game { Game }
 import ./roles { Role }
+import ./rules
 
 // A form shows the message that follows each `where`.
 pub type UserName = Text
   where not it.is_blank() and it.char_count() <= 100, "Enter a name of up to 100 characters."
 
-pub data GameIndexes { member: store.Index<Text> }
+pub data GameIndexes { member: store.Index<Text>, invitation: store.Index<Text> }
 
 pub GameIndexes is store.Indexes<Text, Private<Game>> {
   fn add_keys(edit self, _id: Text, stored: Private<Game>) {
     game = stored.read_for_index(@member)
+    @invitation.add_unique(game.invitation)
     @member.add(game.facilitator)
+    for player in game.players {
+      if player is some(id) and id != game.facilitator { @member.add(id) }
+    }
   }
 }
 
@@ -29,6 +34,8 @@ pub type State {
 }
 
 pub State is store.Tables
+
+pub fn State.save_game(edit self, id: Str, take game: Game) { @games.put(id, Private(id, game)) }
 
 pub const database = saved_state.Database<State>.new()
 
@@ -59,11 +66,43 @@ pub State is saved_state.Stored {
       only_own_name or tx.role >= Role.staff.rank(),
     )
 
-    by_facilitator = games.all_changes(before.games, (id, old_row, new_row) => {
-      row = old_row else new_row else return true
-      row.read(private_rows.read_as(id))?.facilitator == tx.user_id
+    user_id = copy tx.user_id
+    is_own = games.all_changes(before.games, (_, was, now) => {
+      (was is not none and now is not none) or inside(was else now)?.facilitator == user_id
     })
 
-    tx.guard_rule("only its facilitator can host, change or delete a game", by_facilitator)
+    tx.guard_rule("only its facilitator can host or delete a game", is_own)
+
+    is_in_charge =
+      all_edits(before, after, (was, now) => rules.facilitator_is_in_charge(was, now, user_id))
+    tx.guard_rule("only the facilitator can change the map", is_in_charge)
+
+    is_willing = games.all_changes(before.games, (_, was, now) => {
+      rules.players_chose_to_play(
+        inside(was)?.players else [],
+        inside(now)?.players else [],
+        user_id,
+      )
+    })
+
+    tx.guard_rule("nobody is put in a game by someone else", is_willing)
+
+    is_polite =
+      all_edits(before, after, (was, now) => rules.others_keep_their_villages(was, now, user_id))
+    tx.guard_rule("only the facilitator can take away someone else's village", is_polite)
   }
+}
+
+// Tests each game that has changed, apart from those that were added or deleted.
+fn all_edits(before: State, after: State, is_allowed: fn(Game, Game) -> Bool) -> Bool {
+  after.games.all_changes(before.games, (_, old_row, new_row) => {
+    (some(was), some(now)) = (inside(old_row), inside(new_row)) else return true
+    is_allowed(was, now)
+  })
+}
+
+// This is for the rules alone, as the claim in main.stet checks.
+fn inside(row: Private<Game>?) -> Game? {
+  stored = try row
+  stored.read(private_rows.read_as(stored.owner))
 }

@@ -6,6 +6,7 @@ import ./account_screen
 import ./game_screen
 import ./home_screen
 import ./host_screen
+import ./join_screen
 import ./people_screen
 import ./reset_screens
 import ./welcome { Welcome }

@@ -95,6 +95,11 @@ pub view Thumbnail(valley: Valley) {
   <Board ground={valley.ground} aria-hidden="true"><Places valley={valley}/></Board>
 }
 
+// A village's mark, for use beside its name.
+pub view Emblem(number: Int, name: Str) {
+  <span class="emblem village-{number}" aria-hidden="true" data-initial={initial_of(name)}></span>
+}
+
 pub view Legend() {
   <ul class="legend">
     <li>"Crowns for each square of pipe:"</li>

@@ -3,6 +3,7 @@ import ../../share/survey { Survey }
 import ../../src/games
 import ./board { Board, Legend, Pipes, Places }
 import ./layout { Shell }
+import ./lobby { Lobby }
 
 view GameScreen(id: Text) at "/games/{id}" in Shell {
   live game = await Server.games.one(id)
@@ -28,6 +29,7 @@ view GameScreen(id: Text) at "/games/{id}" in Shell {
           <Legend/>
         </figcaption>
       </figure>
+      <div class="panel"><Lobby game={@game} survey={@survey}/></div>
     </div>
   </main>
 }

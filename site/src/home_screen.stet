@@ -1,7 +1,10 @@
 // The first screen has the games that someone hosts or plays in.
+import calls
 import icons { Icon }
+import router
 import widgets/relative_time { RelativeTime }
 import ../../src/games { ListedGame }
+import ../../src/seats
 import ./board { Thumbnail }
 import ./layout { Shell }
 
@@ -12,6 +15,18 @@ view HomeScreen() at "/" in Shell {
   <main class="flow">
     <header>
       <h1>"Your games"</h1>
+      <form class="row" on.submit={await follow_invitation(form)}>
+        <div>
+          <input
+            name="code"
+            aria-label="Invitation code"
+            placeholder="Invitation code"
+            required
+            autocomplete="off"
+          />
+        </div>
+        <button>"Find the game"</button>
+      </form>
       <a class="button primary" href="/host"><Icon name={icons.plus}/>"Host a game"</a>
     </header>
     if @my_games.is_empty() {
@@ -21,6 +36,18 @@ view HomeScreen() at "/" in Shell {
       for listed in @my_games { <GameCard listed={listed}/> }
     </ul>
   </main>
+}
+
+// Someone may paste the whole link.
+fn follow_invitation(code: Text) {
+  (front, end) = code.trim().cut_last('/')
+  typed = end else front
+  if typed.is_empty() {
+    fail calls.invalid("Enter the code that your facilitator gave you.")
+  }
+
+  _ = await Server.seats.invitation(typed)
+  router.push("/join/{typed}")
 }
 
 view GameCard(listed: ListedGame) {

@@ -1,0 +1,112 @@
+// Who plays which village, before the bargaining opens.
+import browser { window }
+import calls
+import icons { Icon }
+import page { Clipboard }
+import router
+import widgets/dialog
+import widgets/toasts
+import ../../share/groups { Group, VillageNumber }
+import ../../share/survey { Survey }
+import ../../src/games { GameView }
+import ../../src/seats { Seat }
+import ./board { Emblem }
+
+pub view Lobby(game: GameView, survey: Survey) {
+  if game.invitation is some(code) { <InvitationCard id={game.id} code={code}/> }
+  <section class="card">
+    <h2>"Villages and players"</h2>
+    <ul class="list seats" tabindex="-1">
+      for number, seat in game.seats {
+        <SeatRow number={number} seat={seat} survey={survey}>
+          <SeatButton game={game} seat={seat} is_mine={game.my_village == number}/>
+        </SeatRow>
+      }
+    </ul>
+  </section>
+}
+
+view InvitationCard(id: Text, code: Text) {
+  fn copy_link() {
+    if await Clipboard.write("{window.origin}/join/{code}") {
+      toasts.show("The link is ready to paste.", kind: :success)
+    } else {
+      toasts.show("The link couldn't be copied. Give your players the code instead.", kind: :error)
+    }
+  }
+
+  fn replace_code() {
+    detail = "The old link and code will stop working. Players who have joined stay in the game."
+    if await dialog.confirm("Replace the invitation?", detail: detail, accept: "Replace it") {
+      await Server.seats.replace_invitation(id)
+    }
+  }
+
+  <section class="card">
+    <h2>"Invite your players"</h2>
+    <div class="row">
+      <span class="code">{code}</span>
+      <button class="end" on.click={await copy_link()}>
+        <Icon name={icons.link}/>"Copy the link"
+      </button>
+      <button class="ghost" on.click={await replace_code()}>"Replace"</button>
+    </div>
+  </section>
+}
+
+// `children` are the row's buttons.
+pub view SeatRow(number: VillageNumber, seat: Seat, survey: Survey, children: view()) {
+  <li>
+    <Emblem number={number} name={seat.village}/>
+    <div>
+      <strong>{seat.village}</strong>
+      <small>"{seat.player else "No player yet"} · {survey.price(Group.only(number))} alone"</small>
+    </div>
+    children()
+  </li>
+}
+
+view SeatButton(game: GameView, seat: Seat, is_mine: Bool) {
+  live decision = calls.deciding_on(seat)
+
+  fn leave() {
+    if game.is_facilitator { return await Server.seats.leave(game.id) }
+    detail = "You'll need the invitation to come back."
+    if await dialog.confirm("Leave this game?", detail: detail, accept: "Leave") {
+      await Server.seats.leave(game.id)
+      router.push("/")
+    }
+  }
+
+  fn remove(player: Text) {
+    detail = "They can come back with the invitation, unless you replace it."
+    if await dialog.confirm(
+      "Remove {player} from {seat.village}?",
+      detail: detail,
+      accept: "Remove",
+    ) {
+      await Server.seats.remove_player(game.id, @decision.seen)
+    }
+  }
+
+  if is_mine {
+    <span class="badge primary">"You"</span>
+    <button class="small" aria-label="Leave {seat.village}" on.click={await leave()}>
+      "Leave"
+    </button>
+  } else if seat.player is some(player) {
+    if game.is_facilitator {
+      <button class="small" aria-label="Remove {player}" on.click={await remove(player)}>
+        "Free the seat"
+      </button>
+    }
+  } else {
+    <button
+      class="small"
+      aria-label="Play {seat.village}"
+      on.click={await Server.seats.choose(game.id, seat.village)}
+    >
+      "Play"
+    </button>
+  }
+}

@@ -1,0 +1,90 @@
+// Who plays which village.
+import calls { Seen }
+import server/backend { After, Tx, User }
+import ../share/groups { VillageNumber }
+import ../share/valleys { Valley }
+import ./access
+import ./account
+import ./game { Game }
+import ./invitations
+import ./state { State }
+
+// `player` is the name of whoever has the village.
+pub data Seat { key village: Text, player: Text? }
+
+// What someone with an invitation may see. They get `game_id` once they're in the game.
+pub data Invitation {
+  title: Text,
+  facilitator: Text,
+  valley: Valley,
+  seats: List<Seat>,
+  game_id: Text?,
+}
+
+pub fn seats_of(db: State, game: Game) -> List<Seat> {
+  List.filled_by(game.players.size, village => seat_at(db, game, village))
+}
+
+pub fn seat_at(db: State, game: Game, village: VillageNumber) -> Seat {
+  Seat {
+    village: game.valley.villages[village].name,
+    player: game.players[village].map(id => account.name_of(db, id)),
+  }
+}
+
+export query invitation(user: User, db: State, code: Text) -> Invitation {
+  (id, game) = access.invited_to(db, code)
+  Invitation {
+    title: game.title,
+    facilitator: account.name_of(db, game.facilitator),
+    valley: game.valley,
+    seats: seats_of(db, game),
+    game_id: if game.includes(user.id) { id } else { none },
+  }
+}
+
+// Returns the game's id.
+export mutation join(user: User, edit db: State, code: Text, village: Text) -> Text {
+  (id, found) = access.invited_to(db, code)
+  var game = copy found
+  game.seat(user.id, village)
+  db.save_game(id, game)
+  id
+}
+
+// For the facilitator, or a player who would rather have another village.
+export mutation choose(user: User, edit db: State, id: Text, village: Text) {
+  var game = access.game(db, user, id)
+  game.seat(user.id, village)
+  db.save_game(id, game)
+}
+
+export mutation leave(user: User, edit db: State, id: Text) {
+  var game = access.game(db, user, id)
+  village = game.village_of(user.id) else return
+  game.unseat(village)
+  db.save_game(id, game)
+}
+
+export mutation remove_player(user: User, edit db: State, id: Text, seen: Seen<Seat>) {
+  var game = access.facilitated(db, user, id)
+  village = game.village_named(seen.value.village)
+  seen.check_unchanged(seat_at(db, game, village))
+  game.unseat(village)
+  db.save_game(id, game)
+}
+
+// The old invitation stops working, so that someone who was removed can't come back with it.
+export mutation replace_invitation(_user: User, id: Text) -> After<NewInvitation, ()> {
+  After(NewInvitation { id, code: invitations.new_code() })
+}
+
+data NewInvitation { id: Text, code: Text }
+
+NewInvitation is backend.Change {
+  fn save(self, user: User, edit db: State, edit _tx: Tx) {
+    var game = access.facilitated(db, user, @id)
+    game.invitation = @code
+    db.save_game(@id, game)
+  }
+}

@@ -1,0 +1,108 @@
+import tasks
+import test_tabs { css, open_tab }
+import server/scenarios { TestClient, becomes_true }
+import ./account { join_by_form, joined }
+import ./games
+import ./main { play }
+
+with scenarios
+
+// Hosts a game on Three Farms, and returns its id and its invitation.
+pub fn hosted(facilitator: TestClient) -> (Text, Text) {
+  id = facilitator.send(Server.games.host("Dry Valley", :three_farms))
+  code = facilitator.send(Server.games.one(id)).invitation else panic("a facilitator gets it")
+  (id, copy code)
+}
+
+fn players(member: TestClient, id: Str) -> List<Text> {
+  member.send(Server.games.one(id)).seats.map(seat => seat.player else "")
+}
+
+test "someone with the invitation takes a village, changes to another, and leaves" {
+  play(() => {
+    (ann, bo) = (joined("ann"), joined("bo"))
+    (id, code) = hosted(ann)
+    expect bo.send(Server.seats.invitation(code)).game_id is none
+    expect bo.send(Server.seats.choose(id, "Ashby")) fails e and e.kind is :not_found
+    expect bo.send(Server.seats.join(code.lower_ascii(), "Ashby")) == id
+    expect bo.send(Server.games.mine()).size == 1
+    expect bo.send(Server.games.one(id)).invitation is none
+
+    bo.send(Server.seats.choose(id, "Cole Hill"))
+    ann.send(Server.seats.choose(id, "Ashby"))
+    expect players(bo, id) == ["ann", "", "bo"]
+    expect ann.send(Server.games.mine()).size == 1
+    bo.send(Server.seats.leave(id))
+    expect bo.send(Server.games.one(id)) fails e and e.kind is :not_found
+  })
+}
+
+test "of four people who want one village at once, one gets it and the rest are told" {
+  play(() => {
+    simulate(only: [], () => {
+      (_, code) = hosted(joined("ann"))
+      rivals = ["bo", "cy", "di", "ed"].map(name => joined(name))
+      replies = tasks.map_index(4, i => rivals[i].post_call(Server.seats.join(code, "Ashby")))
+      expect replies.count(reply => reply.status() == 200) == 1
+      expect replies.count(reply => reply.contains("Someone has just taken Ashby")) == 3
+    })
+  })
+}
+
+test "the facilitator removes only the player they saw, who can't return by a replaced invitation" {
+  play(() => {
+    (ann, bo, cy) = (joined("ann"), joined("bo"), joined("cy"))
+    (id, code) = hosted(ann)
+    _ = bo.send(Server.seats.join(code, "Ashby"))
+    remove_bo = Server.seats.remove_player(id, Seen.of(Seat { village: "Ashby", player: "bo" }))
+    expect bo.send(remove_bo) fails e and e.message == "Only the facilitator can do that."
+    expect bo.send(Server.seats.replace_invitation(id)) fails e and e.kind is :forbidden
+    ann.send(remove_bo)
+    _ = cy.send(Server.seats.join(code, "Ashby"))
+    expect ann.send(remove_bo) fails e and e.code == "changed_elsewhere"
+
+    ann.send(Server.seats.replace_invitation(id))
+    expect bo.send(Server.seats.join(code, "Cole Hill")) fails e and e.kind is :not_found
+    expect players(ann, id) == ["cy", "", ""]
+  })
+}
+
+// ## Through the page
+
+test "a player types the code and takes a village, and the facilitator sees it" with test_tabs {
+  play(() => {
+    ann = joined("ann")
+    (id, code) = hosted(ann)
+    (host_tab, tab) = (ann.open_tab("/games/{id}"), joined("bo").open_tab("/"))
+    expect host_tab.texts(css(".code")) == [code]
+    host_tab.click("Copy the link")
+    expect host_tab.copied()?.ends_with("/join/{code}") == true
+
+    tab.type("Invitation code", "WRONG")
+    tab.click("Find the game")
+    expect tab.has_text(css("form"), "That invitation is wrong")
+    tab.type("Invitation code", code)
+    tab.click("Find the game")
+    expect tab.texts(css(".seats small"))
+      == ["No player yet · 90 alone", "No player yet · 100 alone", "No player yet · 60 alone"]
+    tab.click("Play Brook End")
+    expect tab.address() == "/games/{id}" and tab.count(css(".code")) == 0
+    expect becomes_true(15s, () => host_tab.is_visible("bo · 100 alone"))
+
+    host_tab.click("Remove bo")
+    host_tab.click("Remove")
+    expect becomes_true(15s, () => tab.has_text(css("h1"), "you aren't in it"))
+  })
+}
+
+test "a visitor who opens an invitation joins the site, and comes back to it" with test_tabs {
+  play(() => {
+    (_, code) = hosted(joined("ann"))
+    tab = open_tab("/join/{code}")
+    join_by_form(tab, "bo")
+    tab.click("Play Ashby")
+    tab.click("Leave Ashby")
+    tab.click("Leave")
+    expect tab.has_text(css(".empty"), "No games yet")
+  })
+}
