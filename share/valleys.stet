@@ -33,6 +33,12 @@ pub fn Valley.price_of(self, square: Square) -> Int { @ground[square].price }
 
 pub fn Valley.everyone(self) -> Group { Group.first(@villages.size) }
 
+// What stands on this square, in words that can start a sentence.
+pub fn Valley.name_at(self, square: Square) -> Text? {
+  if square == @spring { return "The spring" }
+  Text((try @villages.first_where(village => village.square == square)).name)
+}
+
 // Reads a map that's drawn in text. A dot is meadow, "t" is woods and "^" is rock. The spring is
 // "*", and a digit is the village at that place in `names`, counting from 1.
 pub fn from_drawing(drawing: Str, names: [VillageName]) -> Valley {

@@ -49,6 +49,15 @@
 }
 .tile .name, .tile .edge { display: none }
 
+.square { fill: transparent; stroke-width: 3; cursor: pointer; outline: none }
+.square:hover { fill: color-mix(in srgb, var(--ink) 12%, transparent) }
+.square:focus-visible { stroke: var(--ink) }
+.square.held { stroke: var(--breakaway); stroke-dasharray: 8 4 }
+.tools { justify-self: start }
+.tools .swatch { margin: 0 }
+.hint { display: grid; align-items: center; min-height: 2.25rem; color: var(--muted-foreground) }
+.hint form { max-width: none }
+
 .emblem {
   display: inline-grid; place-items: end center; flex: none; width: 1.5rem; height: 1.6rem;
   background: var(--village); color: white; font-size: .8rem; font-weight: 700; line-height: 1.2rem;

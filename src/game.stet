@@ -1,7 +1,7 @@
 // One game, from setting the table to the last deal.
 import calls
 import ../share/groups { VillageNumber }
-import ../share/valleys { Valley }
+import ../share/valleys { Valley, Village }
 
 // A form shows the message that follows each `where`.
 pub type Title = Text
@@ -62,3 +62,15 @@ pub fn Game.seat(edit self, user_id: Str, name: Str) {
 
 // allow(slow-guard): there are eight players at most.
 pub fn Game.unseat(edit self, village: VillageNumber) { @players[village] = none }
+
+// allow(slow-guard): there are eight villages at most.
+pub fn Game.add_village(edit self, take village: Village) {
+  @valley.villages.push(village)
+  @players.push(none)
+}
+
+// allow(slow-guard): there are eight villages at most.
+pub fn Game.remove_village(edit self, village: VillageNumber) {
+  _ = @valley.villages.remove(village)
+  _ = @players.remove(village)
+}

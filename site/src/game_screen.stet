@@ -4,6 +4,7 @@ import ../../src/games
 import ./board { Board, Legend, Pipes, Places }
 import ./layout { Shell }
 import ./lobby { Lobby }
+import ./map_editor { MapEditor }
 
 view GameScreen(id: Text) at "/games/{id}" in Shell {
   live game = await Server.games.one(id)
@@ -20,10 +21,14 @@ view GameScreen(id: Text) at "/games/{id}" in Shell {
     </header>
     <div class="table">
       <figure>
-        <Board ground={@valley.ground} role="img" aria-label="The map">
-          <Pipes pipes={@survey.network(@valley.everyone())}/>
-          <Places valley={@valley}/>
-        </Board>
+        if @game.is_facilitator {
+          <MapEditor game={@game} pipes={@survey.network(@valley.everyone())}/>
+        } else {
+          <Board ground={@valley.ground} role="img" aria-label="The map">
+            <Pipes pipes={@survey.network(@valley.everyone())}/>
+            <Places valley={@valley}/>
+          </Board>
+        }
         <figcaption>
           <p>"One network for every village costs {@survey.price(@valley.everyone())} crowns."</p>
           <Legend/>

@@ -1,0 +1,85 @@
+// The facilitator's changes to a game's map.
+import calls { Seen }
+import unicode
+import server/backend { User }
+import ../share/grid { Square }
+import ../share/groups { max_villages }
+import ../share/samples { stock_names }
+import ../share/valleys { Terrain, Valley, Village, VillageName }
+import ./access
+import ./seats { Seat, seat_at }
+import ./state { State }
+
+export mutation paint(user: User, edit db: State, id: Text, square: Square, terrain: Terrain) {
+  var game = access.facilitated(db, user, id)
+  game.valley.ground[square] = terrain
+  db.save_game(id, game)
+}
+
+export mutation move_spring(user: User, edit db: State, id: Text, square: Square) {
+  var game = access.facilitated(db, user, id)
+  check_free(game.valley, square)
+  game.valley.spring = square
+  db.save_game(id, game)
+}
+
+// It gets a name that's free, which the facilitator can then change.
+export mutation add_village(user: User, edit db: State, id: Text, square: Square) {
+  var game = access.facilitated(db, user, id)
+  if game.valley.villages.size == max_villages {
+    fail calls.invalid("A game has room for {max_villages} villages.")
+  }
+
+  check_free(game.valley, square)
+  name = stock_names.first_where(it => find_name(game.valley, it) is none)
+    else panic("there's a stock name for each village")
+
+  game.add_village(Village { name, square })
+  db.save_game(id, game)
+}
+
+export mutation move_village(user: User, edit db: State, id: Text, village: Text, square: Square) {
+  var game = access.facilitated(db, user, id)
+  number = game.village_named(village)
+  check_free(game.valley, square)
+  game.valley.villages[number].square = square
+  db.save_game(id, game)
+}
+
+// This can't undo a renaming from another tab, since the old name would no longer be found.
+export mutation rename_village(
+  user: User,
+  edit db: State,
+  id: Text,
+  village: Text,
+  name: VillageName,
+) {
+  var game = access.facilitated(db, user, id)
+  number = game.village_named(village)
+  trimmed =
+    VillageName.of(unicode.trim(name)) else fail calls.invalid("Enter a name.", field: "name")
+  if find_name(game.valley, trimmed) is some(other) and other != number {
+    fail calls.invalid("Another village has that name.", field: "name")
+  }
+
+  game.valley.villages[number].name = trimmed
+  db.save_game(id, game)
+}
+
+// Its player leaves the game with it, so this is refused if that isn't who the facilitator saw.
+export mutation remove_village(user: User, edit db: State, id: Text, seen: Seen<Seat>) {
+  var game = access.facilitated(db, user, id)
+  number = game.village_named(seen.value.village)
+  seen.check_unchanged(seat_at(db, game, number))
+  game.remove_village(number)
+  db.save_game(id, game)
+}
+
+fn check_free(valley: Valley, square: Square) {
+  if valley.name_at(square) is some(name) { fail calls.invalid("{name} is on that square.") }
+}
+
+// Two names count as the same if they'd be read as the same.
+fn find_name(valley: Valley, name: Str) -> Int? {
+  valley.villages.find_where(village => unicode.name_key(village.name) == unicode.name_key(name))
+}

@@ -1,0 +1,103 @@
+import test_tabs { css }
+import server/scenarios { TestClient, becomes_true }
+import ./account { joined }
+import ./games
+import ./main { play }
+import ./seats { hosted }
+
+with scenarios
+
+fn names(member: TestClient, id: Str) -> List<Text> {
+  member.send(Server.games.one(id)).seats.map(seat => "{seat.village}:{seat.player else ""}")
+}
+
+test "a player can't change the map" {
+  play(() => {
+    (ann, bo) = (joined("ann"), joined("bo"))
+    (id, code) = hosted(ann)
+    _ = bo.send(Server.seats.join(code, "Ashby"))
+    for call in [
+      Server.maps.paint(id, 0, :meadow),
+      Server.maps.move_spring(id, 0),
+      Server.maps.add_village(id, 0),
+      Server.maps.move_village(id, "Ashby", 0),
+      Server.maps.rename_village(id, "Ashby", "Mine"),
+      Server.maps.remove_village(id, Seen.of(Seat { village: "Ashby", player: "bo" })),
+    ] {
+      expect bo.send(call) fails e and e.message == "Only the facilitator can do that."
+    }
+  })
+}
+
+test "there are eight villages at most, each with its own square and name" {
+  play(() => {
+    ann = joined("ann")
+    (id, _) = hosted(ann)
+    expect ann.send(Server.maps.add_village(id, 49)) fails e
+      and e.message == "The spring is on that square."
+    expect ann.send(Server.maps.move_spring(id, 32)) fails e
+      and e.message == "Ashby is on that square."
+    expect ann.send(Server.maps.move_village(id, "Cole Hill", 32)) fails e and e.kind is :invalid
+    expect ann.send(Server.maps.rename_village(id, "Cole Hill", " ASHBY ")) fails e
+      and e.message == "Another village has that name."
+
+    for square in 0..5 { ann.send(Server.maps.add_village(id, square)) }
+    expect ann.send(Server.maps.add_village(id, 5)) fails e and e.message.contains("room for 8")
+  })
+}
+
+test "removing a village leaves the other players in theirs" {
+  play(() => {
+    (ann, bo) = (joined("ann"), joined("bo"))
+    (id, code) = hosted(ann)
+    _ = bo.send(Server.seats.join(code, "Cole Hill"))
+    as_it_was = Seen.of(Seat { village: "Cole Hill", player: none })
+    expect ann.send(Server.maps.remove_village(id, as_it_was)) fails e
+      and e.code == "changed_elsewhere"
+    ann.send(Server.maps.remove_village(id, Seen.of(Seat { village: "Ashby", player: none })))
+    expect names(bo, id) == ["Brook End:", "Cole Hill:bo"]
+    expect bo.send(Server.seats.choose(id, "Ashby")) fails e and e.message.contains("removed Ashby")
+  })
+}
+
+test "the facilitator draws a map, and its prices follow" with test_tabs {
+  play(() => {
+    ann = joined("ann")
+    tab = ann.open_tab("/games/{ann.send(Server.games.host("Mine", :open_meadow))}")
+    tab.click("F5, meadow")
+    tab.click("F7, meadow")
+    expect tab.texts(css(".seats small"))
+      == ["No player yet · 30 alone", "No player yet · 50 alone"]
+
+    tab.click("Rock")
+    tab.click("F7, Brook End")
+    tab.click("Woods")
+    tab.click("D5, meadow")
+    expect tab.texts(css(".seats small"))
+      == ["No player yet · 40 alone", "No player yet · 90 alone"]
+
+    tab.click("Villages")
+    tab.click("C5, The spring")
+    tab.click("F4, meadow")
+    tab.click("F5, Ashby")
+    tab.click("G4, meadow")
+    expect tab.is_visible("One network for every village costs 80 crowns.")
+
+    tab.click("G4, Ashby")
+    tab.type("Village name", "Zennor")
+    tab.click("Rename")
+    tab.click("F7, Brook End")
+    tab.click("Remove")
+    expect tab.texts(css(".seats strong")) == ["Zennor"]
+  })
+}
+
+test "the map can be drawn from the keyboard" with test_tabs {
+  play(() => {
+    ann = joined("ann")
+    tab = ann.open_tab("/games/{hosted(ann).0}")
+    tab.focus("A1, rock")
+    for key in ["down", "left", "right", "right", "enter"] { tab.press(key) }
+    expect tab.is_focused("C2, Dunmere")
+  })
+}
