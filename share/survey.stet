@@ -41,7 +41,14 @@ pub fn Survey.new(valley: Valley) -> Survey {
 pub fn Survey.price(self, group: Group) -> Int { @plans[group.bits].costs[@valley.spring] }
 
 // Every group's price, by its bits.
-pub fn Survey.prices(self) -> List<Int> { @plans.map(plan => plan.costs[@valley.spring]) }
+pub fn Survey.prices(self) -> List<Int> {
+  claim result.size == Int(@valley.everyone().bits) + 1
+  claim every group: Group {
+    if group.bits < result.size { result[group.bits] == @price(group) }
+  }
+
+  @plans.map(plan => plan.costs[@valley.spring])
+}
 
 pub fn Survey.network(self, group: Group) -> List<Pipe> {
   require group.is_within(@valley.everyone())

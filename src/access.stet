@@ -3,6 +3,7 @@
 import calls
 import server/backend { User }
 import server/private_rows
+import ../share/groups { VillageNumber }
 import ./game { Game }
 import ./invitations
 import ./state { State }
@@ -30,18 +31,29 @@ pub fn facilitated(db: State, user: User, id: Str) -> Game {
   found
 }
 
-// Returns the game that this code lets someone into, and its id.
+// The only village that the user may speak for.
+pub fn own_village(game: Game, user: User) -> VillageNumber {
+  claim if succeeds { game.players[result] == user.id }
+
+  game.village_of(user.id) else fail calls.forbidden("Only a village's player can do that.")
+}
+
+// Returns the game that this code lets someone into, and its id. A code lasts until the bargaining
+// opens.
 pub fn invited_to(db: State, code: Str) -> (Text, Game) {
+  claim if succeeds {
+    result.1.invitation == invitations.tidy(code) and result.1.bargain is none
+  }
+
   wanted = invitations.tidy(code)
   if db.games.find(it => it.invitation, wanted) is some((id, stored))
       and stored.read(private_rows.read_as(id)) is some(found)
-      and found.invitation == wanted {
+      and found.invitation == wanted
+      and found.bargain is none {
     return (copy id, copy found)
   }
 
-  fail calls.not_found(
-    "That invitation is wrong, or has been replaced. Ask your facilitator for the new one."
-  )
+  fail calls.not_found("That invitation is wrong or has been replaced, or its game has begun.")
 }
 
 // The user's games, by id.

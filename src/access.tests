@@ -1,10 +1,13 @@
+import calls { Seen }
 import server/access_test { Customer }
-import server/scenarios { anonymous }
+import server/scenarios { TestClient, anonymous }
 import server/two_worlds
 import ./account { joined, signed_in }
+import ./deals { open_as, split }
 import ./main { play }
+import ./maps
 import ./people { invited }
-import ./seats { hosted }
+import ./seats { Seat, hosted }
 
 // This fails if a user can see or change what's another's, or use what's only for staff. It finds
 // each export by itself. Whatever the app is meant to share is listed here.
@@ -19,8 +22,7 @@ test "each route keeps users apart" with scenarios {
 }
 
 // The test above lets a `:shared` route send anything. This one plays a scene twice, changing only
-// a secret, and fails if any route then sends an outsider something different. Copy it for each
-// thing that your app hides, such as a private title or a bid.
+// a secret, and fails if any route then sends an outsider something different.
 test "only staff can tell what a member's email address is" with scenarios {
   set_time_limit(5m)
   two_worlds.run(play, worlds => {
@@ -31,7 +33,34 @@ test "only staff can tell what a member's email address is" with scenarios {
       () => admin.post_call(Server.people.invite("Ann", "ann@example.com", :member)),
       () => admin.post_call(Server.people.invite("Ann", "amy@example.com", :member)),
     )
+
+    _ = play_a_while(bo, admin)
   })
+}
+
+test "nobody outside a game can tell that it exists, even an admin" with scenarios {
+  set_time_limit(5m)
+  two_worlds.run(play, worlds => {
+    (ann, bo, mal, admin) = (joined("ann"), joined("bo"), invited("mal").0, signed_in("admin"))
+    _ = play_a_while(mal, admin)
+    _ = worlds.secretly(owner: ann, outsiders: [mal, admin, anonymous()], () => {
+      ann.post_call(Server.deals.end(play_a_while(ann, bo)))
+    })
+  })
+}
+
+// Returns the id of a game for two, which has one proposal declined and another open.
+fn play_a_while(host: TestClient, guest: TestClient) -> Text {
+  (id, code) = hosted(host)
+  host.send(Server.maps.remove_village(id, Seen.of(Seat { village: "Cole Hill", player: none })))
+  host.send(Server.maps.move_village(id, "Ashby", 43))
+  host.send(Server.maps.rename_village(id, "Ashby", "Aston"))
+  host.send(Server.seats.choose(id, "Aston"))
+  _ = guest.send(Server.seats.join(code, "Brook End"))
+  open_as(host, id)
+  host.send(Server.deals.decline(id, guest.send(Server.deals.propose(id, split([60, 50])))))
+  host.send(Server.deals.accept(id, host.send(Server.deals.propose(id, split([45, 65])))))
+  id
 }
 
 // List what a lower role may use after `except`, so that a route that's added later is refused too.
@@ -52,8 +81,11 @@ fn set_up_users(name: Str) -> Customer {
   _ = leaver.send(Server.seats.join(code, "Brook End"))
   _ = user.send(Server.seats.join(code, "Ashby"))
   user.send(Server.seats.choose(id, "Cole Hill"))
+  partner = joined("partner-{name}")
+  _ = play_a_while(user, partner)
+  user.send(Server.deals.end(play_a_while(user, partner)))
   Customer {
-    people: [user],
+    people: [user, partner],
     staff: [copy admin, copy clerk],  // They may see every user's data.
     staff_only: ["/_calls/people/*"],
     refused: [(signed_out, "/_calls/account/my_name"), (clerk, only_for_admins)],

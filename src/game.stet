@@ -1,11 +1,15 @@
 // One game, from setting the table to the last deal.
 import calls
 import ../share/groups { VillageNumber }
+import ../share/survey { Survey }
 import ../share/valleys { Valley, Village }
+import ./bargain { Bargain }
 
 // A form shows the message that follows each `where`.
 pub type Title = Text
   where not it.is_blank() and it.char_count() <= 60, "Enter a title of up to 60 characters."
+
+pub type Stage = setting_up | bargaining | finished
 
 // `facilitator` and `players` are user ids, and `players` is by village.
 pub data Game {
@@ -15,6 +19,7 @@ pub data Game {
   invitation: Text,
   valley: Valley,
   players: List<Text?>,
+  bargain: Bargain? = none,  // none until the bargaining opens
 } where players.size == valley.villages.size, play_once(players)
 
 // Whether nobody plays two villages.
@@ -41,6 +46,19 @@ pub fn Game.village_of(self, user_id: Str) -> VillageNumber? {
   @players.find_where(player => player == user_id)
 }
 
+pub fn Game.stage(self) -> Stage {
+  bargain = @bargain else return :setting_up
+  if bargain.is_over() { :finished } else { :bargaining }
+}
+
+// ## Setting up
+
+pub fn Game.check_setting_up(self) {
+  if @bargain is not none {
+    fail calls.invalid("The bargaining has opened, so the map and the players are fixed.")
+  }
+}
+
 // Until bargaining opens, calls name a village and don't number it, since removing one renumbers
 // the rest.
 pub fn Game.village_named(self, name: Str) -> VillageNumber {
@@ -51,6 +69,7 @@ pub fn Game.village_named(self, name: Str) -> VillageNumber {
 // Someone who already has a village gives that one up.
 // allow(slow-guard): there are eight players at most.
 pub fn Game.seat(edit self, user_id: Str, name: Str) {
+  @check_setting_up()
   village = @village_named(name)
   if @players[village] is some(player) and player != user_id {
     fail calls.invalid("Someone has just taken {name}. Choose another village.")
@@ -61,7 +80,10 @@ pub fn Game.seat(edit self, user_id: Str, name: Str) {
 }
 
 // allow(slow-guard): there are eight players at most.
-pub fn Game.unseat(edit self, village: VillageNumber) { @players[village] = none }
+pub fn Game.unseat(edit self, village: VillageNumber) {
+  @check_setting_up()
+  @players[village] = none
+}
 
 // allow(slow-guard): there are eight villages at most.
 pub fn Game.add_village(edit self, take village: Village) {
@@ -73,4 +95,21 @@ pub fn Game.add_village(edit self, take village: Village) {
 pub fn Game.remove_village(edit self, village: VillageNumber) {
   _ = @valley.villages.remove(village)
   _ = @players.remove(village)
+}
+
+// ## Bargaining
+
+// Prices every group once, so that no later move has to.
+pub fn Game.open_bargaining(edit self) {
+  if @bargain is not none { fail calls.invalid("The bargaining has already opened.") }
+  if @players.size < 2 { fail calls.invalid("A game needs at least two villages.") }
+  if @players.find(none) is some(village) {
+    fail calls.invalid("{@valley.villages[village].name} has no player yet.")
+  }
+
+  @bargain = Bargain { prices: Survey(@valley).prices() }
+}
+
+pub fn Game.opened_bargain(self) -> Bargain {
+  @bargain else fail calls.invalid("The bargaining hasn't opened yet.")
 }

@@ -3,11 +3,12 @@ import codec
 import server/backend { After, Tx, User }
 import server/private_rows { Private }
 import ../share/groups { VillageNumber }
+import ../share/proposals { Proposal }
 import ../share/samples { Sample }
 import ../share/valleys { Valley }
 import ./access
 import ./account
-import ./game { Game }
+import ./game { Game, Stage }
 import ./invitations
 import ./seats { Seat, seats_of }
 import ./state { State }
@@ -31,7 +32,9 @@ pub data GameView {
   seats: List<Seat>,
   my_village: VillageNumber?,
   is_facilitator: Bool,
-  invitation: Text?,  // for the facilitator
+  invitation: Text?,  // for the facilitator, while it works
+  stage: Stage,
+  proposals: List<Proposal>,
 }
 
 // Gives the newest first.
@@ -58,7 +61,9 @@ export query one(user: User, db: State, id: Text) -> GameView {
     seats: seats_of(db, saved),
     my_village: saved.village_of(user.id),
     is_facilitator,
-    invitation: if is_facilitator { saved.invitation } else { none },
+    invitation: if is_facilitator and saved.bargain is none { saved.invitation } else { none },
+    stage: saved.stage(),
+    proposals: saved.bargain?.proposals else [],
   }
 }
 

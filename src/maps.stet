@@ -7,17 +7,18 @@ import ../share/groups { max_villages }
 import ../share/samples { stock_names }
 import ../share/valleys { Terrain, Valley, Village, VillageName }
 import ./access
+import ./game { Game }
 import ./seats { Seat, seat_at }
 import ./state { State }
 
 export mutation paint(user: User, edit db: State, id: Text, square: Square, terrain: Terrain) {
-  var game = access.facilitated(db, user, id)
+  var game = editable(db, user, id)
   game.valley.ground[square] = terrain
   db.save_game(id, game)
 }
 
 export mutation move_spring(user: User, edit db: State, id: Text, square: Square) {
-  var game = access.facilitated(db, user, id)
+  var game = editable(db, user, id)
   check_free(game.valley, square)
   game.valley.spring = square
   db.save_game(id, game)
@@ -25,7 +26,7 @@ export mutation move_spring(user: User, edit db: State, id: Text, square: Square
 
 // It gets a name that's free, which the facilitator can then change.
 export mutation add_village(user: User, edit db: State, id: Text, square: Square) {
-  var game = access.facilitated(db, user, id)
+  var game = editable(db, user, id)
   if game.valley.villages.size == max_villages {
     fail calls.invalid("A game has room for {max_villages} villages.")
   }
@@ -39,7 +40,7 @@ export mutation add_village(user: User, edit db: State, id: Text, square: Square
 }
 
 export mutation move_village(user: User, edit db: State, id: Text, village: Text, square: Square) {
-  var game = access.facilitated(db, user, id)
+  var game = editable(db, user, id)
   number = game.village_named(village)
   check_free(game.valley, square)
   game.valley.villages[number].square = square
@@ -54,7 +55,7 @@ export mutation rename_village(
   village: Text,
   name: VillageName,
 ) {
-  var game = access.facilitated(db, user, id)
+  var game = editable(db, user, id)
   number = game.village_named(village)
   trimmed =
     VillageName.of(unicode.trim(name)) else fail calls.invalid("Enter a name.", field: "name")
@@ -68,11 +69,17 @@ export mutation rename_village(
 
 // Its player leaves the game with it, so this is refused if that isn't who the facilitator saw.
 export mutation remove_village(user: User, edit db: State, id: Text, seen: Seen<Seat>) {
-  var game = access.facilitated(db, user, id)
+  var game = editable(db, user, id)
   number = game.village_named(seen.value.village)
   seen.check_unchanged(seat_at(db, game, number))
   game.remove_village(number)
   db.save_game(id, game)
+}
+
+fn editable(db: State, user: User, id: Str) -> Game {
+  game = access.facilitated(db, user, id)
+  game.check_setting_up()
+  game
 }
 
 fn check_free(valley: Valley, square: Square) {

@@ -1,13 +1,19 @@
 // How a game may change. `State.rules` applies these to every change, and each is given the game
 // as it `was` and as it is `now`. They don't call the game's own methods, so that a slip in one of
 // those can't be in its rule too.
+import ../share/groups { VillageNumber, max_villages }
+import ../share/proposals { Proposal }
+import ../share/survey { Survey }
 import ./game { Game }
 
-// Whether only the facilitator has changed what's theirs to change.
+// Whether only the facilitator has changed the map, or opened or ended the bargaining.
 pub fn facilitator_is_in_charge(was: Game, now: Game, user_id: Str) -> Bool {
   now.facilitator == was.facilitator
     and (user_id == was.facilitator
-      or (now.title == was.title and now.invitation == was.invitation and now.valley == was.valley))
+      or (now.title == was.title
+        and now.invitation == was.invitation
+        and now.valley == was.valley
+        and now.bargain?.was_ended == was.bargain?.was_ended))
 }
 
 // Whether everyone who is newly in the game put themselves there.
@@ -20,4 +26,49 @@ pub fn others_keep_their_villages(was: Game, now: Game, user_id: Str) -> Bool {
   user_id == was.facilitator or every village, player in was.players {
     player is none or player == user_id or now.players.get(village) == some(player)
   }
+}
+
+// Whether the map, the prices and the players are as they were when the bargaining opened.
+pub fn table_is_fixed(was: Game, now: Game) -> Bool {
+  bargain = was.bargain else return true
+  now.valley == was.valley and now.players == was.players and now.bargain?.prices == bargain.prices
+}
+
+// Whether bargaining that has just opened has a player for each village, and the map's own prices.
+pub fn opens_properly(was: Game?, now: Game?) -> Bool {
+  game = now else return true
+  bargain = game.bargain else return true
+  if was is some(earlier) and earlier.bargain is not none { return true }
+  game.players.all(player => player is not none) and bargain.prices == Survey(game.valley).prices()
+}
+
+// Whether every proposal still has its terms, and each one that had closed is just as it was.
+pub fn proposals_stand(earlier: [Proposal], later: [Proposal]) -> Bool {
+  every number, was in earlier {
+    later.get(number) is some(now)
+      and now.terms == was.terms
+      and now.proposer == was.proposer
+      and (was.status is :open or now == was)
+  }
+}
+
+// Whether whatever a village has newly proposed, accepted or declined was its own player's doing.
+pub fn players_speak_for_themselves(earlier: [Proposal], now: Game, user_id: Str) -> Bool {
+  every number, proposal in proposals_in(now) {
+    every village in 0..max_villages {
+      not has_spoken(village, earlier.get(number), proposal)
+        or now.players.get(village) == some(some(user_id))
+    }
+  }
+}
+
+fn has_spoken(village: VillageNumber, earlier: Proposal?, now: Proposal) -> Bool {
+  declined = now.status == :declined(village)
+  was = earlier else return now.proposer == village or now.accepted.has(village) or declined
+  now.accepted.has(village) != was.accepted.has(village) or (declined and was.status != now.status)
+}
+
+pub fn proposals_in(game: Game?) -> List<Proposal> {
+  found = game else return []
+  found.bargain?.proposals else []
 }

@@ -6,7 +6,7 @@ import server/saved_state
 import server/store
 import ./game { Game }
 import ./roles { Role }
-import ./rules
+import ./rules { proposals_in }
 
 // A form shows the message that follows each `where`.
 pub type UserName = Text
@@ -75,7 +75,7 @@ pub State is saved_state.Stored {
 
     is_in_charge =
       all_edits(before, after, (was, now) => rules.facilitator_is_in_charge(was, now, user_id))
-    tx.guard_rule("only the facilitator can change the map", is_in_charge)
+    tx.guard_rule("only the facilitator changes the map, or opens or ends a game", is_in_charge)
 
     is_willing = games.all_changes(before.games, (_, was, now) => {
       rules.players_chose_to_play(
@@ -90,6 +90,29 @@ pub State is saved_state.Stored {
     is_polite =
       all_edits(before, after, (was, now) => rules.others_keep_their_villages(was, now, user_id))
     tx.guard_rule("only the facilitator can take away someone else's village", is_polite)
+
+    is_fixed = all_edits(before, after, (was, now) => rules.table_is_fixed(was, now))
+    tx.guard_rule("the map, prices and players are fixed once bargaining opens", is_fixed)
+
+    is_priced = games.all_changes(
+      before.games,
+      (_, was, now) => rules.opens_properly(inside(was), inside(now)),
+    )
+    tx.guard_rule("bargaining opens with every village played, at the true prices", is_priced)
+
+    is_lasting = all_edits(
+      before,
+      after,
+      (was, now) => rules.proposals_stand(proposals_in(was), proposals_in(now)),
+    )
+    tx.guard_rule("terms never change, and a deal is never undone", is_lasting)
+
+    is_consented = games.all_changes(before.games, (_, was, now) => {
+      game = inside(now) else return true
+      rules.players_speak_for_themselves(proposals_in(inside(was)), game, user_id)
+    })
+
+    tx.guard_rule("only a village's player speaks for it", is_consented)
   }
 }
 

@@ -1,6 +1,9 @@
 // These tests break each rule in `State.rules` on purpose. The mutations never do, so nothing else
 // would notice if a rule were weakened or removed.
+import ../share/groups { Group }
 import ../share/samples { Sample }
+import ../share/terms { Terms }
+import ./bargain { Bargain }
 
 // Ann facilitates. Bo plays the first village, Cy the second, and the third is free.
 fn sample_game() -> Game {
@@ -66,4 +69,70 @@ test "only the facilitator can take away someone else's village" {
   expect broken_in(sample_game(), each("ann", "bo"), game => game.players[0] = none) == ""
   expect broken_in(sample_game(), "cy", game => game.players[0] = none).contains("take away")
   expect broken_in(sample_game(), "di", game => game.players[0] = "di").contains("take away")
+}
+
+// ## Bargaining
+
+fn seated_game() -> Game {
+  Game { ..sample_game(), players: [some("bo"), some("cy"), some("di")] }
+}
+
+// Bo has proposed to share with Cy.
+fn open_game() -> Game {
+  var game = seated_game()
+  game.open_bargaining()
+  change_bargain(edit game, bargain => bargain.propose(0, Terms.of(Group.first(2), [55, 65])))
+  game
+}
+
+fn change_bargain<E>(edit game: Game, change: fn(edit Bargain) fails E) {
+  if edit game.bargain is some(bargain) { change(edit bargain) }
+}
+
+fn broken_by_move<E>(game: Game, user_id: Str, make_move: fn(edit Bargain) fails E) -> Text {
+  var edited = copy game
+  change_bargain(edit edited, make_move)
+  broken_by(user_id, state_with(game), current => current.save_game("1", edited))
+}
+
+test "bargaining opens with every village played, at the true prices" {
+  true_prices = Bargain { prices: [0, 90, 100, 120, 60, 140, 150, 170] }
+  wrong_prices = Bargain { prices: [0, 90, 100, 120, 60, 140, 150, 160] }
+  expect broken_in(seated_game(), "ann", game => game.bargain = true_prices) == ""
+  expect broken_in(seated_game(), "bo", game => game.bargain = true_prices)
+    .contains("opens or ends")
+  expect broken_in(seated_game(), "ann", game => game.bargain = wrong_prices)
+    .contains("true prices")
+  expect broken_in(sample_game(), "ann", game => game.bargain = true_prices).contains("true prices")
+  expect broken_by_move(open_game(), "bo", bargain => bargain.end()).contains("opens or ends")
+}
+
+test "the map, prices and players are fixed once bargaining opens" {
+  expect broken_in(open_game(), "ann", game => game.valley.spring = 0).contains("fixed")
+  expect broken_in(open_game(), "ann", game => game.players[1] = "ann").contains("fixed")
+  expect broken_in(open_game(), "ann", game => game.bargain = none).contains("fixed")
+  expect broken_by_move(open_game(), "ann", bargain => bargain.prices[7] = 1).contains("fixed")
+}
+
+test "terms never change, and a deal is never undone" {
+  dearer = Terms.of(Group.first(2), [20, 100])
+  expect broken_by_move(open_game(), "bo", it => it.proposals[0].terms = dearer).contains("terms")
+
+  var dealt = open_game()
+  change_bargain(edit dealt, bargain => bargain.accept(1, 0))
+  reopened = proposals_in(open_game())
+  expect broken_by_move(dealt, "cy", it => it.proposals = reopened).contains("never undone")
+  expect broken_by_move(dealt, "ann", it => it.proposals = []).contains("never undone")
+}
+
+test "only a village's player speaks for it" {
+  alone = Terms.of(Group.only(1), [0, 100])
+  (user_id, move) = (each("ann", "bo", "cy"), each("accept", "decline", "propose"))
+  broken = broken_by_move(open_game(), user_id, bargain => match move {
+    "accept" => bargain.accept(1, 0)
+    "decline" => bargain.decline(1, 0)
+    else => bargain.propose(1, alone)
+  })
+
+  expect if user_id == "cy" { broken == "" } else { broken.contains("speaks for it") }
 }

@@ -1,0 +1,193 @@
+// The bargaining, by calls to the server. The games are on Three Farms, where the villages would
+// pay 90, 100 and 60 alone, the pairs 120, 140 and 150, and all three 170.
+import tasks
+import server/scenarios { Reply, TestClient, kill, start }
+import ../share/groups { Group }
+import ../share/proposals { Status }
+import ../share/terms { Share }
+import ./account { joined, signed_in }
+import ./games
+import ./main { play }
+import ./maps
+import ./seats { hosted }
+
+with scenarios
+
+// Flo facilitates. Ann plays Ashby, Bo plays Brook End, and Cy plays Cole Hill.
+pub data Table {
+  id: Text,
+  code: Text,
+  flo: TestClient,
+  ann: TestClient,
+  bo: TestClient,
+  cy: TestClient,
+}
+
+pub fn seated_table() -> Table {
+  (flo, ann, bo, cy) = (joined("flo"), joined("ann"), joined("bo"), joined("cy"))
+  (id, code) = hosted(flo)
+  _ = ann.send(Server.seats.join(code, "Ashby"))
+  _ = bo.send(Server.seats.join(code, "Brook End"))
+  _ = cy.send(Server.seats.join(code, "Cole Hill"))
+  Table { id, code, flo, ann, bo, cy }
+}
+
+pub fn open_table() -> Table {
+  table = seated_table()
+  open_as(table.flo, table.id)
+  table
+}
+
+pub fn open_as(member: TestClient, id: Str) {
+  member.send(Server.deals.open(id, Seen.of(member.send(Server.games.one(id)).seats)))
+}
+
+// Names the villages that pay something.
+pub fn split(shares: [Share]) -> Terms {
+  var group = groups.nobody
+  for village, share in shares {
+    if share > 0 { group = group.plus(Group.only(village)) }
+  }
+
+  Terms.of(group, shares)
+}
+
+pub fn Table.propose(self, player: TestClient, shares: [Share]) -> Int {
+  player.send(Server.deals.propose(@id, split(shares)))
+}
+
+pub fn Table.statuses(self) -> List<Status> {
+  @flo.send(Server.games.one(@id)).proposals.map(proposal => proposal.status)
+}
+
+test "only the facilitator opens the bargaining, with the players they saw in every village" {
+  play(() => {
+    Table { id, code, flo, ann, cy, .. } = seated_table()
+    expect ann.send(Server.deals.propose(id, split([90]))) fails e
+      and e.message.contains("hasn't opened")
+    expect open_as(ann, id) fails e and e.kind is :forbidden
+
+    seen = Seen.of(flo.send(Server.games.one(id)).seats)
+    cy.send(Server.seats.leave(id))
+    expect open_as(flo, id) fails e and e.message == "Cole Hill has no player yet."
+    _ = joined("mal").send(Server.seats.join(code, "Cole Hill"))
+    expect flo.send(Server.deals.open(id, seen)) fails e and e.code == "changed_elsewhere"
+    open_as(flo, id)
+    expect open_as(flo, id) fails e and e.message.contains("already opened")
+
+    empty = flo.send(Server.games.host("Empty", :open_meadow))
+    expect open_as(flo, empty) fails e and e.message.contains("at least two villages")
+  })
+}
+
+test "once it opens, the map and the players can't change, and the invitation is spent" {
+  play(() => {
+    Table { id, code, flo, ann, .. } = open_table()
+    anns_seat = Seen.of(Seat { village: "Ashby", player: "ann" })
+    for call in [
+      Server.maps.paint(id, 0, :meadow),
+      Server.maps.move_spring(id, 0),
+      Server.maps.add_village(id, 0),
+      Server.maps.move_village(id, "Ashby", 0),
+      Server.maps.rename_village(id, "Ashby", "Mine"),
+      Server.maps.remove_village(id, anns_seat),
+      Server.seats.remove_player(id, anns_seat),
+      Server.seats.choose(id, "Ashby"),
+    ] {
+      expect flo.send(call) fails e and e.message.contains("are fixed")
+    }
+
+    expect ann.send(Server.seats.leave(id)) fails e and e.message.contains("are fixed")
+    expect joined("mal").send(Server.seats.invitation(code)) fails e and e.kind is :not_found
+  })
+}
+
+test "nobody answers for a village that isn't theirs" {
+  play(() => {
+    table = open_table()
+    number = table.propose(table.ann, [55, 65])
+    (stranger, admin) = (joined("mal"), signed_in("admin"))
+    for call in [Server.deals.accept(table.id, number), Server.deals.decline(table.id, number)] {
+      expect table.flo.send(call) fails e and e.message == "Only a village's player can do that."
+      expect table.cy.send(call) fails e and e.message == "That proposal doesn't name your village."
+      expect stranger.send(call) fails e and e.kind is :not_found
+      expect admin.send(call) fails e and e.kind is :not_found
+    }
+
+    expect table.propose(table.flo, [90]) fails e and e.kind is :forbidden
+    expect table.propose(table.cy, [90]) fails e and e.kind is :forbidden
+    expect table.ann.send(Server.deals.end(table.id)) fails e and e.kind is :forbidden
+    expect table.statuses() == [:open]
+  })
+}
+
+// The page's own types can't hold these mistakes, so this writes the call by hand.
+fn post_shares(table: Table, shares: Str) -> Reply {
+  terms = `{"group":{"bits":3},"shares":[` + shares + ",0,0,0,0,0]}"
+  table.ann.post("/_calls/deals/propose", `{"id":"` + table.id + `","terms":` + terms + "}")
+}
+
+test "shares that aren't whole, are negative or charge an outsider are refused" {
+  play(() => {
+    table = open_table()
+    for shares in ["59.5,60.5,0", "-10,130,0", "50,50,20"] {
+      expect post_shares(table, shares).status() == 400
+    }
+
+    expect post_shares(table, "50,70,0").status() == 200
+  })
+}
+
+test "when three pairs all accept at once, exactly one deal binds" {
+  play(() => {
+    simulate(only: [], () => {
+      table = open_table()
+      _ = table.propose(table.ann, [55, 65])
+      _ = table.propose(table.bo, [0, 95, 55])
+      _ = table.propose(table.cy, [85, 0, 55])
+      partners = [copy table.bo, copy table.cy, copy table.ann]
+      replies = tasks.map_index(3, i => partners[i].post_call(Server.deals.accept(table.id, i)))
+      expect replies.count(reply => reply.status() == 200) == 1
+      expect replies.count(reply => reply.contains("has lapsed")) == 2
+      expect table.statuses().count(status => status is :binds) == 1
+    })
+  })
+}
+
+test "when an acceptance races a withdrawal, whoever is told that it worked is right" {
+  play(() => {
+    simulate(only: [], () => {
+      table = open_table()
+      _ = table.propose(table.ann, [55, 65])
+      replies = tasks.map_index(2, i => match i {
+        0 => table.bo.post_call(Server.deals.accept(table.id, 0))
+        else => table.ann.post_call(Server.deals.decline(table.id, 0))
+      })
+
+      expect replies.count(reply => reply.status() == 200) == 1
+      expect table.statuses()[0] == if replies[0].status() == 200 { :binds } else { :declined(0) }
+    })
+  })
+}
+
+test "a proposal is saved once, even if the server crashes or its disk fails" {
+  play(() => {
+    table = open_table()
+    same_call = table.ann.with_header("idempotency-key", "first-offer")
+    _ = simulate(() => same_call.post_call(Server.deals.propose(table.id, split([55, 65]))))
+    expect table.propose(same_call, [55, 65]) == 0
+    expect table.statuses() == [:open]
+  })
+}
+
+test "acceptances last through a restart" {
+  play(() => {
+    table = open_table()
+    number = table.propose(table.ann, [55, 65, 50])
+    table.bo.send(Server.deals.accept(table.id, number))
+    kill()
+    start([])
+    table.cy.send(Server.deals.accept(table.id, number))
+    expect table.ann.send(Server.games.one(table.id)).stage is :finished
+  })
+}
