@@ -61,6 +61,7 @@ pub fn Survey.network(self, group: Group) -> List<Pipe> {
   pipes
 }
 
+// allow(deep-input): it goes one call deeper for each pipe or fork, and the grid is small.
 fn Survey.lay_out(self, group: Group, from: Square, edit pipes: List<Pipe>) {
   proved require group.is_within(@valley.everyone())
   proved require flows(@valley, pipes) and has_water(@valley, pipes, from)
@@ -70,6 +71,8 @@ fn Survey.lay_out(self, group: Group, from: Square, edit pipes: List<Pipe>) {
   }
 
   claim cost_of(@valley, pipes) <= cost_of(@valley, old pipes) + @plans[group.bits].costs[from]
+  claim terminates
+  decreases (group.bits, @plans[group.bits].costs[from])
 
   prove is_finished(@valley, @plans, group, @plans[group.bits])
   prove can_follow(@valley, @plans, group, @plans[group.bits], from)

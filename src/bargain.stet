@@ -1,6 +1,6 @@
 // The bargaining in one game: what's been proposed, and how each move changes it.
 import calls
-import ../share/groups { Group, VillageNumber }
+import ../share/groups { Group, VillageNumber, max_villages }
 import ../share/proposals { Proposal, settled }
 import ../share/terms { Terms }
 
@@ -83,6 +83,16 @@ pub fn Bargain.accept(edit self, village: VillageNumber, number: Int) {
   claim never panics
   claim succeeds == old @is_open_to(village, number)
   claim if succeeds { @proposals[number].accepted.has(village) }
+
+  // It accepts for no other village, and in no other proposal.
+  claim @proposals.size == old @proposals.size
+  claim every i, was in old @proposals {
+    every other in 0..max_villages {
+      (@proposals[i].accepted.has(other) == was.accepted.has(other)
+          or (i, other) == (number, village))
+        and (@proposals[i].status == :declined(other)) == (was.status == :declined(other))
+    }
+  }
 
   @check_open_to(village, number)
   @record_acceptance(village, number)

@@ -71,11 +71,14 @@ pub State is saved_state.Stored {
       (was is not none and now is not none) or inside(was else now)?.facilitator == user_id
     })
 
-    tx.guard_rule("only its facilitator can host or delete a game", is_own)
+    kept_is_own = tx.keeps_rule("only its facilitator can host or delete a game", is_own)
+    proved require kept_is_own
 
     is_in_charge =
       all_edits(before, after, (was, now) => rules.facilitator_is_in_charge(was, now, user_id))
-    tx.guard_rule("only the facilitator changes the map, or opens or ends a game", is_in_charge)
+    kept_is_in_charge =
+      tx.keeps_rule("only the facilitator changes the map, or opens or ends a game", is_in_charge)
+    proved require kept_is_in_charge
 
     is_willing = games.all_changes(before.games, (_, was, now) => {
       rules.players_chose_to_play(
@@ -85,34 +88,43 @@ pub State is saved_state.Stored {
       )
     })
 
-    tx.guard_rule("nobody is put in a game by someone else", is_willing)
+    kept_is_willing = tx.keeps_rule("nobody is put in a game by someone else", is_willing)
+    proved require kept_is_willing
 
     is_polite =
       all_edits(before, after, (was, now) => rules.others_keep_their_villages(was, now, user_id))
-    tx.guard_rule("only the facilitator can take away someone else's village", is_polite)
+    kept_is_polite =
+      tx.keeps_rule("only the facilitator can take away someone else's village", is_polite)
+    proved require kept_is_polite
 
     is_fixed = all_edits(before, after, (was, now) => rules.table_is_fixed(was, now))
-    tx.guard_rule("the map, prices and players are fixed once bargaining opens", is_fixed)
+    kept_is_fixed =
+      tx.keeps_rule("the map, prices and players are fixed once bargaining opens", is_fixed)
+    proved require kept_is_fixed
 
     is_priced = games.all_changes(
       before.games,
       (_, was, now) => rules.opens_properly(inside(was), inside(now)),
     )
-    tx.guard_rule("bargaining opens with every village played, at the true prices", is_priced)
+    kept_is_priced =
+      tx.keeps_rule("bargaining opens with every village played, at the true prices", is_priced)
+    proved require kept_is_priced
 
     is_lasting = all_edits(
       before,
       after,
       (was, now) => rules.proposals_stand(proposals_in(was), proposals_in(now)),
     )
-    tx.guard_rule("terms never change, and a deal is never undone", is_lasting)
+    kept_is_lasting = tx.keeps_rule("terms never change, and a deal is never undone", is_lasting)
+    proved require kept_is_lasting
 
     is_consented = games.all_changes(before.games, (_, was, now) => {
       game = inside(now) else return true
       rules.players_speak_for_themselves(proposals_in(inside(was)), game, user_id)
     })
 
-    tx.guard_rule("only a village's player speaks for it", is_consented)
+    kept_is_consented = tx.keeps_rule("only a village's player speaks for it", is_consented)
+    proved require kept_is_consented
   }
 }
 

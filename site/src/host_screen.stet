@@ -19,6 +19,7 @@ view HostScreen() at "/host" in Shell {
       <h1>"Host a game"</h1>
       <p>"You'll be its facilitator. You can change the map until you open the bargaining."</p>
     </hgroup>
+    // allow(unchecked-edit): this adds a game, and replaces nothing.
     <form class="hosting" on.submit={await host(form)}>
       <Field
         label="Title"

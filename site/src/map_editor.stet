@@ -163,6 +163,7 @@ view VillageForm(id: Text, seat: Seat, on.close) {
     await on.close()
   }
 
+  // allow(unchecked-edit): the call has the old name, and is refused if that has changed.
   <form class="row" on.submit={await rename(form)}>
     <p>"Press a square to move it, or"</p>
     <div>
