@@ -33,6 +33,13 @@ pub fn Valley.price_of(self, square: Square) -> Int { @ground[square].price }
 
 pub fn Valley.everyone(self) -> Group { Group.first(@villages.size) }
 
+// Such as "Ashby, Brook End and Cole Hill".
+pub fn Valley.names_of(self, group: Group) -> Text {
+  var names = group.members().map(village => Text(@villages[village].name))
+  last = names.pop() else return ""
+  if names.is_empty() { last } else { "{names.join(", ")} and {last}" }
+}
+
 // What stands on this square, in words that can start a sentence.
 pub fn Valley.name_at(self, square: Square) -> Text? {
   if square == @spring { return "The spring" }

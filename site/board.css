@@ -34,6 +34,12 @@
 .pipes .main { stroke: var(--pipe); stroke-width: 10 }
 .pipes .flow { stroke: var(--paper); stroke-width: 3.5; stroke-dasharray: 1 19; opacity: .8 }
 
+.pipes.built { --pipe: light-dark(#1c4668, #a9d6f5) }
+.pipes.breakaway { --pipe: var(--breakaway) }
+.board .faint { opacity: .4 }
+.pipes.faint .flow { display: none }
+figcaption .breakaway { color: var(--breakaway); font-weight: 600 }
+
 @media (prefers-reduced-motion: no-preference) {
   .table .pipes .flow { animation: flow 1.2s linear infinite }
 }
@@ -47,6 +53,10 @@
   font-size: 16px; font-weight: 650;
   stroke: var(--paper); stroke-width: 4.5; stroke-linejoin: round; paint-order: stroke;
 }
+.tag { pointer-events: none }
+.tag rect { fill: var(--paper); stroke: var(--village); stroke-width: 2.5 }
+.tag text { font-size: 16px; font-weight: 700 }
+.deal-map .village { cursor: pointer }
 .tile .name, .tile .edge { display: none }
 
 .square { fill: transparent; stroke-width: 3; cursor: pointer; outline: none }

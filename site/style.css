@@ -1,5 +1,6 @@
 @import "stet/look";
 @import "./board.css";
+@import "./bargaining.css";
 
 /* The build works out the page's colors from this one, which is the water's. */
 @palette { color: #14679e; gray: warm }
@@ -46,6 +47,8 @@ fieldset[name=code] { display: contents }
 .game { display: grid; gap: 1rem; width: 100%; max-width: 80rem; margin-inline: auto; padding: 1rem }
 .game > header { display: flex; flex-wrap: wrap; align-items: center; gap: .25rem .75rem }
 .game > header h1 { margin: 0; font-size: 1.6rem; overflow-wrap: anywhere }
+.game > header h2 { margin: 0; font-size: 1.25rem }
+.game > header select { width: auto }
 .table { display: grid; grid-template-columns: minmax(0, 1fr); gap: 1rem 1.75rem; align-items: start }
 .table figure { display: grid; gap: .5rem; margin: 0 }
 .table figcaption { display: grid; gap: .35rem; color: inherit; font-size: inherit }
@@ -60,3 +63,14 @@ fieldset[name=code] { display: contents }
   .table { grid-template-columns: minmax(0, min(56%, 96vh)) minmax(24rem, 1fr) }
   .table figure { position: sticky; top: 4.5rem }
 }
+
+/* ## How to play */
+
+.steps {
+  display: grid; grid-template-columns: repeat(auto-fit, minmax(15rem, 1fr)); gap: 1rem 2rem;
+  margin: 0 0 .5rem; padding: 0 0 1.25rem; border-bottom: 1px solid var(--border);
+  list-style: none; counter-reset: step;
+}
+.steps li { margin: 0; color: var(--muted-foreground); counter-increment: step }
+.steps strong { display: block; color: var(--foreground) }
+.steps strong::before { content: counter(step) ". "; color: var(--primary-text) }

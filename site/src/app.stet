@@ -7,6 +7,7 @@ import ./game_screen
 import ./home_screen
 import ./host_screen
 import ./join_screen
+import ./learn_screen
 import ./people_screen
 import ./reset_screens
 import ./welcome { Welcome }

@@ -31,6 +31,9 @@ pub view Shell(children: view()) in Layout {
     <header>
       <Brand/>
       <div class="row end">
+        <a class="button ghost small" href="/how-to-play" aria-label="How to play">
+          <Icon name={icons.book_open}/><span class="wide-only">"How to play"</span>
+        </a>
         <a class="account" href="/account" aria-label="Your account">
           <Avatar name={@name}/>
           <span class="wide-only">{@name}</span>

@@ -1,0 +1,39 @@
+/* The panel beside the map: splits, proposals and objections. */
+
+.shares { display: grid; margin: 0; padding: 0; list-style: none }
+.shares li {
+  display: flex; align-items: center; gap: .6rem; min-height: 2.6rem; margin: 0;
+  border-bottom: 1px solid var(--border);
+}
+.shares label { display: flex; flex: 1; align-items: center; gap: .6rem; min-width: 0; cursor: pointer }
+.shares label input { margin: 0 }
+.shares small { margin-inline-start: .5rem; color: var(--muted-foreground); font-weight: 400; white-space: nowrap }
+.shares .amount { flex: none; width: 5.25rem }
+.shares .amount input { text-align: end; font-weight: 600 }
+.gain { font-size: .875rem; white-space: nowrap }
+.gain:not(.success, .danger) { color: var(--muted-foreground) }
+
+.total { display: flex; flex-wrap: wrap; justify-content: space-between; align-items: baseline; gap: .25rem 1rem }
+.total [role=status]:not(.danger) { color: var(--muted-foreground) }
+.total strong { font-size: 1.25rem }
+.methods { --gap: .4rem }
+
+.verdict { display: flex; align-items: center; gap: .4rem; color: var(--breakaway); font-weight: 600 }
+.verdict.stable { color: light-dark(#1a7240, #6fd39a) }
+.objections {
+  display: grid; gap: .35rem; padding: .6rem; border-radius: var(--radius);
+  background: color-mix(in srgb, var(--breakaway) 7%, transparent);
+}
+.objections ul { display: grid; gap: 2px; max-height: 20rem; margin: 0; padding: 0; overflow-y: auto; list-style: none }
+.objections li { margin: 0 }
+.objections .link { justify-self: start; margin-inline-start: .5rem }
+.objection {
+  display: flex; align-items: center; gap: .6rem; width: 100%; padding: .3rem .5rem;
+  border-radius: var(--radius); text-align: start;
+}
+.objection:hover, .objection[aria-pressed=true] { background: var(--card) }
+.objection[aria-pressed=true] { box-shadow: inset 0 0 0 2px var(--breakaway) }
+.objection > :first-child { flex: 1 }
+.objection small { display: block; color: var(--muted-foreground) }
+.objection svg { flex: none; color: var(--muted-foreground) }
+.saving { font-weight: 600; white-space: nowrap }
