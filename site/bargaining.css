@@ -37,3 +37,17 @@
 .objection small { display: block; color: var(--muted-foreground) }
 .objection svg { flex: none; color: var(--muted-foreground) }
 .saving { font-weight: 600; white-space: nowrap }
+
+.situation { display: flex; align-items: center; gap: .5rem }
+.panel [role=tabpanel] { padding: 0 }
+.panel > .link { justify-self: start }
+.propose p { flex: 1 1 10rem; font-size: .875rem }
+
+.proposal > header { display: flex; flex-wrap: wrap; align-items: center; gap: .25rem .5rem }
+.proposal.shown { border-color: var(--water) }
+.proposal.waiting { box-shadow: inset 4px 0 0 var(--primary) }
+.proposal .shares li { min-height: 2.1rem }
+.proposal .who { flex: 1; min-width: 0; overflow: hidden; text-overflow: ellipsis; white-space: nowrap }
+.proposal .mine .who { font-weight: 700 }
+.proposal .gain { min-width: 4.25rem; text-align: end }
+.pays { min-width: 2.25rem; text-align: end; font-size: 1.1rem; font-variant-numeric: tabular-nums }

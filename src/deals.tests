@@ -1,6 +1,7 @@
 // The bargaining, by calls to the server. The games are on Three Farms, where the villages would
 // pay 90, 100 and 60 alone, the pairs 120, 140 and 150, and all three 170.
 import tasks
+import test_tabs { BrowserTab }
 import server/scenarios { Reply, TestClient, kill, start }
 import ../share/groups { Group }
 import ../share/proposals { Status }
@@ -55,6 +56,8 @@ pub fn split(shares: [Share]) -> Terms {
 pub fn Table.propose(self, player: TestClient, shares: [Share]) -> Int {
   player.send(Server.deals.propose(@id, split(shares)))
 }
+
+pub fn Table.tab_of(self, member: TestClient) -> BrowserTab { member.open_tab("/games/{@id}") }
 
 pub fn Table.statuses(self) -> List<Status> {
   @flo.send(Server.games.one(@id)).proposals.map(proposal => proposal.status)

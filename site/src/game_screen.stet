@@ -1,7 +1,13 @@
-// One game.
+// One game, at whatever stage it has reached.
+import calls
+import widgets/dialog
+import ../../share/groups { Group }
+import ../../share/proposals { deal_of }
 import ../../share/survey { Survey }
-import ../../src/games
-import ./board { Board, Legend, Pipes, Places }
+import ../../src/deals
+import ../../src/games { GameView }
+import ./bargaining { Bargaining }
+import ./board { Board, Emblem, Legend, Pipes, Places }
 import ./layout { Shell }
 import ./lobby { Lobby }
 import ./map_editor { MapEditor }
@@ -16,25 +22,112 @@ view GameScreen(id: Text) at "/games/{id}" in Shell {
   <title>{@game.title}</title>
   <main class="game">
     <header>
-      <h1>{@game.title}</h1>
-      <span class="muted">"Facilitated by {@game.facilitator}"</span>
+      <hgroup>
+        <h1>{@game.title}</h1>
+        <p class="situation" role="status">
+          if @game.my_village is some(mine) {
+            <Emblem number={mine} name={@game.seats[mine].village}/>
+          }
+          {situation(@game)}
+        </p>
+      </hgroup>
+      if @game.is_facilitator { <FacilitatorButtons game={@game}/> }
     </header>
-    <div class="table">
-      <figure>
-        if @game.is_facilitator {
-          <MapEditor game={@game} pipes={@survey.network(@valley.everyone())}/>
-        } else {
-          <Board ground={@valley.ground} role="img" aria-label="The map">
-            <Pipes pipes={@survey.network(@valley.everyone())}/>
-            <Places valley={@valley}/>
-          </Board>
-        }
-        <figcaption>
-          <p>"One network for every village costs {@survey.price(@valley.everyone())} crowns."</p>
-          <Legend/>
-        </figcaption>
-      </figure>
-      <div class="panel"><Lobby game={@game} survey={@survey}/></div>
-    </div>
+    if @game.stage is :setting_up {
+      <SettingUp game={@game} survey={@survey}/>
+    } else {
+      <Bargaining game={@game} survey={@survey}/>
+    }
   </main>
+}
+
+// Tells this person where they stand.
+fn situation(game: GameView) -> Text {
+  mine = game.my_village else return "You're the facilitator. {next_step(game)}"
+  name = game.seats[mine].village
+  if deal_of(game.proposals, mine) is some(deal) {
+    partners = game.valley.names_of(deal.terms.group.minus(Group.only(mine)))
+    how = if partners.is_empty() { "builds alone" } else { "has a deal with {partners}" }
+    return "{name} {how}, and pays {deal.terms.shares[mine]} crowns."
+  }
+
+  match game.proposals.count(proposal => proposal.waits_for(mine)) {
+    0 => "You play {name}. {next_step(game)}"
+    count =>
+      "You play {name}. {count.with_noun("proposal waits", "proposals wait")} for your answer."
+  }
+}
+
+fn next_step(game: GameView) -> Text {
+  if game.stage is :finished { return "The game has ended." }
+  if game.stage is :bargaining { return "The bargaining is open." }
+  if not game.is_facilitator {
+    return "The bargaining opens when {game.facilitator} is ready."
+  }
+
+  if game.seats.size < 2 { return "Place at least two villages." }
+  match game.seats.count(seat => seat.player is none) {
+    0 => "Every village has a player."
+    count => "{count.with_noun("village needs", "villages need")} a player."
+  }
+}
+
+view FacilitatorButtons(game: GameView) {
+  live players = calls.deciding_on(game.seats)
+
+  fn open() {
+    detail = "The map and the players can't change after this."
+    if await dialog.confirm("Open the bargaining?", detail: detail, accept: "Open it") {
+      await Server.deals.open(game.id, @players.seen)
+    }
+  }
+
+  fn end() {
+    detail = "Open proposals will lapse, and each village that has no deal will build alone."
+    if await dialog.confirm(
+      "End the game now?",
+      detail: detail,
+      accept: "End it",
+      is_destructive: true,
+    ) {
+      await Server.deals.end(game.id)
+    }
+  }
+
+  <div class="row end">
+    match game.stage {
+      :setting_up => {
+        is_ready = game.seats.size >= 2 and game.seats.all(seat => seat.player is not none)
+        <button class="primary" disabled={not is_ready} on.click={await open()}>
+          "Open the bargaining"
+        </button>
+      }
+      :bargaining => <button on.click={await end()}>"End the game"</button>
+      :finished => {}
+    }
+  </div>
+}
+
+view SettingUp(game: GameView, survey: Survey) {
+  live everyone = survey.valley.everyone()
+
+  <div class="table">
+    <figure>
+      if game.is_facilitator {
+        <MapEditor game={game} pipes={survey.network(@everyone)}/>
+      } else {
+        <Board ground={game.valley.ground} role="img" aria-label="The map">
+          <Pipes pipes={survey.network(@everyone)}/>
+          <Places valley={game.valley}/>
+        </Board>
+      }
+      <figcaption>
+        if not @everyone.is_empty() {
+          <p>"One network for every village costs {survey.price(@everyone)} crowns."</p>
+        }
+        <Legend/>
+      </figcaption>
+    </figure>
+    <div class="panel"><Lobby game={game} survey={survey}/></div>
+  </div>
 }

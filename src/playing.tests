@@ -1,0 +1,134 @@
+// The bargaining, through each person's page. deals.tests has the prices.
+import test_tabs { BrowserTab, css }
+import server/scenarios { becomes_true, wait }
+import ./deals { open_table, seated_table }
+import ./main { play }
+import ./practice { piped_squares }
+
+with scenarios, test_tabs
+
+pub fn soon_shows(tab: BrowserTab, text: Str) -> Bool {
+  becomes_true(15s, () => tab.has_text(css("body"), text))
+}
+
+fn accept(tab: BrowserTab, number: Int) {
+  tab.click("Accept proposal {number}")
+  tab.click(css("dialog button", text: "Accept"))
+}
+
+fn fill_in_pair(anns_tab: BrowserTab) {
+  anns_tab.click("Make a proposal")
+  anns_tab.click("Include Brook End")
+}
+
+test "a split is proposed, objected to, countered and accepted" {
+  play(() => {
+    table = seated_table()
+    (flo, ann) = (table.tab_of(table.flo), table.tab_of(table.ann))
+    expect not ann.is_visible("Open the bargaining") and ann.count(css(".tools")) == 0
+    flo.click("Open the bargaining")
+    flo.click("Open it")
+    expect soon_shows(ann, "The bargaining is open.")
+    expect ann.texts(css(".tag")) == ["90", "100", "60"]
+
+    fill_in_pair(ann)
+    ann.click("Include Cole Hill")
+    for (name, share) in [("Ashby", "40"), ("Brook End", "65"), ("Cole Hill", "65")] {
+      ann.type("{name} pays", share)
+    }
+
+    ann.click("Propose")
+
+    cy = table.tab_of(table.cy)
+    expect cy.is_visible("You play Cole Hill. 1 proposal waits for your answer.")
+    expect cy.is_visible("by Ashby, for 170 crowns")
+    expect cy.texts(css(".pays")) == ["40", "65", "65"]
+    expect cy.texts(css(".gain")) == ["saves 50", "saves 35", "loses 5"]
+    expect cy.texts(css(".proposal .status")) == ["Accepted", "Waiting", "Waiting"]
+    expect cy.texts(css(".objection strong")) == ["Cole Hill"]
+
+    cy.click("Counter proposal 1")
+    cy.type("Cole Hill pays", "55")
+    cy.click("Make up the difference with Ashby")
+    cy.click("Propose")
+    cy.click("Decline proposal 1")
+    expect soon_shows(flo, "Show 1 closed proposal") and not flo.is_visible("Accept")
+    expect flo.texts(css(".pays")) == ["50", "65", "55"]
+    flo.click("Show 1 closed proposal")
+    expect flo.is_visible("Declined by Cole Hill")
+
+    expect soon_shows(ann, "Show 1 closed proposal")
+    accept(ann, 2)
+    expect table.statuses()[1] is :open and ann.is_visible("Back out of proposal 2")
+    accept(table.tab_of(table.bo), 2)
+    expect soon_shows(cy, "Cole Hill has a deal with Ashby and Brook End, and pays 55 crowns.")
+  })
+}
+
+test "an overcharged pair sees its own network, and breaks away" {
+  play(() => {
+    table = open_table()
+    _ = table.propose(table.cy, [75, 85, 10])
+    ann = table.tab_of(table.ann)
+    ann.click(css(".objection"))
+    expect ann.is_visible("Charged 160, could build for 120")
+    expect piped_squares(ann, "breakaway") == "C5 D5 E5 F5 G5 H5 I3 I4 I5 J5 K5 K6"
+    ann.click("Break away")
+    ann.click("Propose")
+    accept(table.tab_of(table.bo), 2)
+    expect table.statuses() == [:lapsed, :binds]
+
+    cy = table.tab_of(table.cy)
+    expect cy.texts(css(".tag")) == ["55", "65", "60"]
+    expect piped_squares(cy, "built") == "C5 D5 E5 F5 G5 H5 I3 I4 I5 J5 K5 K6"
+    cy.click("Make a proposal")
+    expect cy.is_disabled("Include Ashby")
+    cy.click("Build alone")
+    cy.click("Build it")
+    expect cy.is_visible("Cole Hill builds alone, and pays 60 crowns.")
+  })
+}
+
+test "an acceptance that's overtaken by another deal is refused, with the reason" {
+  play(() => {
+    table = open_table()
+    _ = table.propose(table.ann, [55, 65])
+    _ = table.propose(table.ann, [85, 0, 55])
+    (bo, cy) = (table.tab_of(table.bo), table.tab_of(table.cy))
+    cy.set_network(:late_request(2s))
+    accept(cy, 2)
+    accept(bo, 1)
+    expect soon_shows(
+      cy,
+      "That proposal has lapsed, since one of its villages joined another deal.",
+    )
+    expect table.statuses() == [:binds, :lapsed]
+  })
+}
+
+test "a half-written proposal outlasts other people's moves, and says when a partner has gone" {
+  play(() => {
+    table = open_table()
+    ann = table.tab_of(table.ann)
+    fill_in_pair(ann)
+    ann.type("Ashby pays", "30")
+    ann.type("Brook End pays", "90")
+    _ = table.propose(table.bo, [0, 100])
+    expect soon_shows(ann, "Leave out Brook End, now in a deal.") and ann.is_disabled("Propose")
+    expect ann.value("Ashby pays") == "30"
+  })
+}
+
+test "a proposal is made once, whatever the network does" {
+  play(() => {
+    table = open_table()
+    ann = table.tab_of(table.ann)
+    fill_in_pair(ann)
+    ann.set_network(each(:lost_request(1), :lost_reply(1), :repeat(5s)))
+    ann.click("Propose")
+    wait(45s)
+    expect table.statuses() == [:open] and ann.texts(css(".pays")) == ["60", "60"]
+    ann.click("Withdraw proposal 1")
+    expect soon_shows(ann, "No proposal is open.")
+  })
+}
