@@ -5,7 +5,7 @@ import ./terms { Share, Terms }
 
 pub table Method  | label: Str          | summary: Str {
   equally         | "Equally"           | "Each village pays the same."
-  by_own_price    | "By price alone"    | "Each village saves the same percentage."
+  by_own_price    | "In proportion"     | "Each pays in proportion to its price alone."
   by_contribution | "By what each adds" | "Each pays what it adds to the bill, averaged over every order of joining. That's the Shapley value."
 }
 

@@ -1,6 +1,6 @@
 /* The panel beside the map: splits, proposals and objections. */
 
-.shares { display: grid; margin: 0; padding: 0; list-style: none }
+.shares { display: grid; grid-template-columns: minmax(0, 1fr); margin: 0; padding: 0; list-style: none }
 .shares li {
   display: flex; align-items: center; gap: .6rem; min-height: 2.6rem; margin: 0;
   border-bottom: 1px solid var(--border);
@@ -39,15 +39,23 @@
 .saving { font-weight: 600; white-space: nowrap }
 
 .situation { display: flex; align-items: center; gap: .5rem }
-.panel [role=tabpanel] { padding: 0 }
+.panel [role=tabpanel] { margin: 0; padding: 0 }
 .panel > .link { justify-self: start }
 .propose p { flex: 1 1 10rem; font-size: .875rem }
 
-.proposal > header { display: flex; flex-wrap: wrap; align-items: center; gap: .25rem .5rem }
-.proposal.shown { border-color: var(--water) }
-.proposal.waiting { box-shadow: inset 4px 0 0 var(--primary) }
+.proposal > header { display: flex; align-items: center; gap: .5rem; margin: 0 }
+.proposal hgroup { display: flex; flex: 1; flex-wrap: wrap; align-items: baseline; gap: 0 .5rem }
+.proposal .row { --gap: .4rem }
+.proposal.shown { border-color: var(--water); box-shadow: 0 0 0 1px var(--water) }
 .proposal .shares li { min-height: 2.1rem }
 .proposal .who { flex: 1; min-width: 0; overflow: hidden; text-overflow: ellipsis; white-space: nowrap }
 .proposal .mine .who { font-weight: 700 }
 .proposal .gain { min-width: 4.25rem; text-align: end }
 .pays { min-width: 2.25rem; text-align: end; font-size: 1.1rem; font-variant-numeric: tabular-nums }
+
+@media (max-width: 40rem) {
+  .shares li, .shares label { gap: .4rem }
+  .shares label small { display: block; margin: 0 }
+  .proposal .who small { display: none }
+  .proposal .status { font-size: .8rem }
+}

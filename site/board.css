@@ -36,7 +36,9 @@
 
 .pipes.built { --pipe: light-dark(#1c4668, #a9d6f5) }
 .pipes.breakaway { --pipe: var(--breakaway) }
-.board .faint { opacity: .4 }
+.pipes.faint { opacity: .4 }
+.village.faint { --village: light-dark(#a9a595, #5b5b52) }
+.village.faint .name { fill: var(--muted-foreground) }
 .pipes.faint .flow { display: none }
 figcaption .breakaway { color: var(--breakaway); font-weight: 600 }
 
@@ -67,6 +69,7 @@ figcaption .breakaway { color: var(--breakaway); font-weight: 600 }
 .tools .swatch { margin: 0 }
 .hint { display: grid; align-items: center; min-height: 2.25rem; color: var(--muted-foreground) }
 .hint form { max-width: none }
+.hint form p { align-self: center }
 
 .emblem {
   display: inline-grid; place-items: end center; flex: none; width: 1.5rem; height: 1.6rem;
@@ -89,4 +92,6 @@ figcaption .breakaway { color: var(--breakaway); font-weight: 600 }
 
 @media (max-width: 40rem) {
   .board .name { font-size: 22px }
+  .board .edge { font-size: 18px }
+  .tag > * { scale: 1.4; translate: 0 11px }
 }

@@ -13,6 +13,7 @@
   display: grid; grid-template-columns: repeat(auto-fit, minmax(min(22rem, 100%), 1fr));
   align-items: center; gap: 3rem; max-width: 68rem; min-height: 100dvh; margin: auto; padding: 2rem 1rem;
 }
+.welcome .brand { display: flex; align-items: center; gap: .5rem; font: 600 1.25rem var(--font-heading); text-decoration: none }
 .headline { font: 600 2.25rem/1.15 var(--font-heading) }
 
 .sign-in { width: 100%; max-width: 24rem; margin-inline: auto }
@@ -55,11 +56,22 @@ fieldset[name=code] { display: contents }
 .panel { display: grid; grid-template-columns: minmax(0, 1fr); gap: 1rem }
 
 .panel :is(h2, h3) { margin: 0; font-size: 1.15rem }
-.panel .card { display: grid; grid-template-columns: minmax(0, 1fr); gap: .75rem; padding: 1rem }
+.game p { margin: 0 }
+.panel .card {
+  display: grid; grid-template-columns: minmax(0, 1fr); gap: .75rem; padding: 1rem;
+  border: 1px solid var(--border);
+}
 .code { font: 600 1.5rem/1.2 ui-monospace, monospace; letter-spacing: .06em; user-select: all }
+
+@media (max-width: 30rem) and (min-height: 44rem) {
+  .table .deal-map { position: sticky; top: 3.25rem; z-index: 1; padding-bottom: .5rem; background: var(--background) }
+  .deal-map .legend { font-size: .75rem }
+  .deal-map .legend li:first-child { display: none }
+}
 
 @media (min-width: 60rem) {
   .game { padding-inline: 1.75rem }
+  .shell:has(.game) > header { padding-inline: max(1.75rem, 50% - 38.25rem) }
   .table { grid-template-columns: minmax(0, min(56%, 96vh)) minmax(24rem, 1fr) }
   .table figure { position: sticky; top: 4.5rem }
 }

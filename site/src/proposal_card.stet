@@ -24,28 +24,22 @@ pub view ProposalCard(
   on.rework: Offer,
 ) {
   live is_shown = focus?.number == number
-  live waits_for_me = game.my_village is some(mine) and proposal.waits_for(mine)
   live breakaway = if @is_shown and focus is some(it) { it.breakaway } else { none }
 
-  <article
-    id="proposal-{number + 1}"
-    class="card proposal"
-    class.shown={@is_shown}
-    class.waiting={@waits_for_me}
-  >
+  <article id="proposal-{number + 1}" class="card proposal" class.shown={@is_shown}>
     <header>
-      <h3>"Proposal {number + 1}"</h3>
-      <span class="muted">
-        "by {game.seats[proposal.proposer].village}, for {proposal.terms.total()} crowns"
-      </span>
+      <hgroup>
+        <h3>"Proposal {number + 1}"</h3>
+        <p>"by {game.seats[proposal.proposer].village}, for {proposal.terms.total()} crowns"</p>
+      </hgroup>
       <StatusBadge game={game} proposal={proposal}/>
       <button
-        class="ghost small end"
+        class="ghost small"
         aria-label="Draw proposal {number + 1}"
         aria-pressed={@is_shown and @breakaway is none}
         on.click={on.show(Focus { number })}
       >
-        <Icon name={icons.map}/>"Draw"
+        <Icon name={icons.map}/><span class="wide-only">"Draw"</span>
       </button>
     </header>
     <ul class="shares">
@@ -53,14 +47,6 @@ pub view ProposalCard(
         <PartnerRow game={game} survey={survey} proposal={proposal} village={village}/>
       }
     </ul>
-    if proposal.terms.group.size() > 1 {
-      <ObjectionList
-        survey={survey}
-        terms={proposal.terms}
-        drawn={@breakaway}
-        on.draw={on.show(Focus { number, breakaway: value })}
-      />
-    }
     if proposal.status is :open and game.my_village is some(mine) and proposal.names(mine) {
       <div class="row">
         <Answers id={game.id} number={number} proposal={proposal} mine={mine}/>
@@ -81,11 +67,23 @@ pub view ProposalCard(
         }
       </div>
     }
+    if proposal.terms.group.size() > 1 {
+      <ObjectionList
+        survey={survey}
+        terms={proposal.terms}
+        drawn={@breakaway}
+        on.draw={on.show(Focus { number, breakaway: value })}
+      />
+    }
   </article>
 }
 
 view StatusBadge(game: GameView, proposal: Proposal) {
   match proposal.status {
+    :open
+      if game.my_village is some(mine) and proposal.waits_for(mine) => <span class="badge primary">
+        "For you to answer"
+      </span>
     :open => {}
     :binds => <span class="badge success">"Deal"</span>
     :declined(by) if by == proposal.proposer => <span class="badge">"Withdrawn"</span>
