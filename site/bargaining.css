@@ -53,6 +53,10 @@
 .proposal .gain { min-width: 4.25rem; text-align: end }
 .pays { min-width: 2.25rem; text-align: end; font-size: 1.1rem; font-variant-numeric: tabular-nums }
 
+.standings .stats { grid-template-columns: repeat(3, 1fr); margin: 0 }
+.named { display: flex; align-items: center; gap: .5rem }
+.named small { margin-inline-start: .5rem; color: var(--muted-foreground) }
+
 @media (max-width: 40rem) {
   .shares li, .shares label { gap: .4rem }
   .shares label small { display: block; margin: 0 }

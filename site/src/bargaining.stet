@@ -2,32 +2,36 @@
 import widgets/dialog
 import widgets/tabs
 import ../../share/groups { Group, VillageNumber }
+import ../../share/outcomes { terms_for }
 import ../../share/proposals { settled }
 import ../../share/survey { Survey }
+import ../../share/terms { Terms }
 import ../../src/deals
 import ../../src/games { GameView }
 import ./composer { Composer, Offer }
 import ./deal_map { DealMap, Picture }
 import ./proposal_card { Focus }
 import ./proposal_list { ProposalList }
+import ./standings { Standings }
 
-type Tab = proposals | split
+type Tab = proposals | split | standings
 
 pub view Bargaining(game: GameView, survey: Survey) {
-  var tab = Tab.proposals
+  var tab = if game.stage is :finished { Tab.standings } else { Tab.proposals }
   var offer = Offer.suggested(survey, game.my_village.map(it => Group.only(it)) else groups.nobody)
   var chosen: Focus? = none
+  var regret: Group? = none  // the objection to the outcome that's on the map
 
-  live deals = game.proposals.filter(it => it.status is :binds).map(it => copy it.terms)
+  live built = built_in(game, survey)
   live taken = if game.stage is :finished { groups.nobody } else { settled(game.proposals) }
   live may_propose =
     game.stage is :bargaining and game.my_village is some(mine) and not @taken.has(mine)
   live open_count = game.proposals.count(it => it.status is :open)
   live focus = @chosen else first_to_answer(game)
-  live picture = if @tab is :split {
-    @offer.picture(survey, @deals)
-  } else {
-    picture_of(game, @focus)
+  live picture = match @tab {
+    :proposals => picture_of(game, @built, @focus)
+    :split => @offer.picture(survey, @built)
+    :standings => Picture { ..picture_of(game, @built, none), breakaway: @regret }
   }
 
   // When the proposal that was chosen closes, the map moves on from it.
@@ -36,6 +40,13 @@ pub view Bargaining(game: GameView, survey: Survey) {
     restart on @open_count
 
     if not @open_choice { @chosen = none }
+  }
+
+  live is_finished = game.stage is :finished
+  task show_results {
+    run while @is_finished
+
+    @tab = :standings
   }
 
   fn press(village: VillageNumber) {
@@ -57,6 +68,7 @@ pub view Bargaining(game: GameView, survey: Survey) {
         view label(item) {
           match item {
             :proposals => if @open_count > 0 { "Proposals ({@open_count})" } else { "Proposals" }
+            :standings => if game.stage is :finished { "Results" } else { "Standings" }
             :split => if @may_propose { "Make a proposal" } else { "Try a split" }
           }
         }
@@ -91,6 +103,18 @@ pub view Bargaining(game: GameView, survey: Survey) {
               }
             </Composer>
           }
+          :standings => {
+            <Standings
+              game={game}
+              survey={survey}
+              drawn={@regret}
+              on.draw={@regret = value}
+              on.explore={
+                @offer = Offer.from(value)
+                @tab = :split
+              }
+            />
+          }
         }
       </tabs.Panel>
     </div>
@@ -103,18 +127,28 @@ fn first_to_answer(game: GameView) -> Focus? {
   Focus { number: try (waiting else game.proposals.find_where(it => it.status is :open)) }
 }
 
-fn picture_of(game: GameView, focus: Focus?) -> Picture {
-  built = game.proposals.filter(it => it.status is :binds).map(it => copy it.terms)
+// The deals that bind. Once the game has ended, every other village builds alone.
+fn built_in(game: GameView, survey: Survey) -> List<Terms> {
+  deals = game.proposals.filter(it => it.status is :binds).map(it => copy it.terms)
+  if game.stage is not :finished { return deals }
+  left_out = game.valley.everyone().minus(settled(game.proposals))
+  deals + left_out.members().map(village => terms_for(survey, game.proposals, village))
+}
+
+fn picture_of(game: GameView, built: List<Terms>, focus: Focus?) -> Picture {
   if focus is some(Focus { number, breakaway }) and game.proposals.get(number) is some(proposal) {
     names = game.valley.names_of(proposal.terms.group)
     caption = "Proposal {number + 1} brings water to {names} for {proposal.terms.total()} crowns."
     return Picture { caption, built, terms: proposal.terms, breakaway }
   }
 
-  Picture {
-    caption: "Each figure is what that village pays in its deal, or else would pay alone.",
-    built,
+  caption = if game.stage is :finished {
+    "These are the pipes that were built, and what each village paid. Each deal lays its own."
+  } else {
+    "Each figure is what that village pays in its deal, or else would pay alone."
   }
+
+  Picture { caption, built }
 }
 
 // `on.done` gets the new proposal's number.

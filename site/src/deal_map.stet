@@ -24,13 +24,12 @@ fn Picture.tag(self, survey: Survey, village: VillageNumber) -> Int? {
   deal.shares[village]
 }
 
-// `on.press` hears a click on a village. Whatever it does has a control in the panel too.
 pub view DealMap(survey: Survey, picture: Picture, on.press: VillageNumber) {
   live valley = survey.valley
   live in_focus = picture.breakaway else picture.terms?.group else @valley.everyone()
 
   <figure class="deal-map">
-    <Board ground={@valley.ground} role="img" aria-label="The map">
+    <Board ground={@valley.ground} role="group" aria-label="The map">
       for deal in picture.built key deal.group.bits {
         <Pipes
           class="built"
@@ -54,7 +53,12 @@ pub view DealMap(survey: Survey, picture: Picture, on.press: VillageNumber) {
           number={number}
           village={village}
           class.faint={not @in_focus.has(number)}
+          role="button"
+          tabindex="0"
+          aria-label={village.name}
           on.click={on.press(number)}
+          on.keydown.enter={on.press(number)}
+          on.keydown.space.prevent={on.press(number)}
         />
       }
       for number, village in @valley.villages key number {

@@ -51,6 +51,10 @@ fn situation(game: GameView) -> Text {
     return "{name} {how}, and pays {deal.terms.shares[mine]} crowns."
   }
 
+  if game.stage is :finished {
+    return "The game has ended. {name} has no deal, so it builds alone."
+  }
+
   match game.proposals.count(proposal => proposal.waits_for(mine)) {
     0 => "You play {name}. {next_step(game)}"
     count =>

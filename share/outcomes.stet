@@ -1,0 +1,57 @@
+// How a game came out, and how else it might have.
+import ./groups { Group, VillageNumber }
+import ./objections { objections_to }
+import ./proposals { Proposal, deal_of }
+import ./splits { split }
+import ./survey { Survey }
+import ./terms { Terms }
+
+// The deal that this village is in, or else what it would take to build alone.
+pub fn terms_for(survey: Survey, proposals: [Proposal], village: VillageNumber) -> Terms {
+  deal_of(proposals, village)?.terms else split(survey, Group.only(village), :equally)
+}
+
+// What every village pays if no more deals are made.
+pub fn payments(survey: Survey, proposals: [Proposal]) -> Terms {
+  everyone = survey.valley.everyone()
+  amounts = everyone.members().map(village => terms_for(survey, proposals, village).shares[village])
+  Terms.of(everyone, amounts)
+}
+
+// Looks for a way to split one network for everyone that overcharges no smaller group. Some maps
+// have none. This moves a crown at a time while that helps, so it could also miss one.
+pub fn find_stable_split(survey: Survey) -> Terms? {
+  claim if result is some(found) { objections_to(survey, found).is_empty() }
+
+  everyone = survey.valley.everyone()
+  parts = everyone.parts()
+  var terms = split(survey, everyone, :by_contribution)
+  while best_transfer(survey, parts, terms) is some((from, to)) {
+    terms.shares[from] -= 1
+    terms.shares[to] += 1
+  }
+
+  if objections_to(survey, terms).is_empty() { terms } else { none }
+}
+
+// Returns the two villages between which moving a crown would most lower the groups' unrest.
+fn best_transfer(survey: Survey, parts: [Group], terms: Terms) -> (VillageNumber, VillageNumber)? {
+  excesses = parts.map(part => terms.charge(part) - survey.price(part))
+  var best: (VillageNumber, VillageNumber)? = none, least = excesses.sum(unrest)
+  for from in terms.group.members() {
+    if terms.shares[from] == 0 { continue }
+    for to in terms.group.members() {
+      var total = 0
+      for i, part in parts {
+        total += unrest(excesses[i] - Int(part.has(from)) + Int(part.has(to)))
+      }
+
+      if total < least { (best, least) = (some((from, to)), total) }
+    }
+  }
+
+  best
+}
+
+// Squaring makes one badly overcharged group count for more than several that barely are.
+fn unrest(excess: Int) -> Int { max(excess, 0).pow(2) }

@@ -1,0 +1,17 @@
+import ./samples { Sample }
+
+test "a village pays its share of a deal, and its own price if its proposal never bound" {
+  survey = Survey(Sample.three_farms.valley())
+  (pair, all) = (Terms.of(Group.of([0, 2]), [85, 0, 55]), Terms.of(Group.first(3), [60, 60, 50]))
+  proposals = [
+    Proposal { proposer: 1, terms: all, accepted: Group.only(1), status: :lapsed },
+    Proposal { proposer: 0, terms: pair, accepted: pair.group, status: :binds },
+  ]
+
+  expect payments(survey, proposals) == Terms.of(Group.first(3), [85, 100, 55])
+}
+
+test "each sample has a stable split, which adds up" {
+  survey = Survey(each(Sample.three_farms, Sample.high_pass, Sample.long_valley).valley())
+  expect find_stable_split(survey)?.total() == survey.price(survey.valley.everyone())
+}
