@@ -57,6 +57,14 @@
 .named { display: flex; align-items: center; gap: .5rem }
 .named small { margin-inline-start: .5rem; color: var(--muted-foreground) }
 
+/* A reversed column stays scrolled to its end as remarks are added. */
+.remarks { display: flex; flex-direction: column-reverse; max-height: min(26rem, 50dvh); overflow-y: auto }
+.remarks > div { display: grid; gap: .75rem }
+.remark { display: grid; grid-template-columns: 1.5rem minmax(0, 1fr); gap: .6rem; overflow-wrap: anywhere }
+.remark > div { grid-column: 2 }
+.remark time { color: var(--muted-foreground) }
+.talk form { max-width: none; margin: 0 }
+
 @media (max-width: 40rem) {
   .shares li, .shares label { gap: .4rem }
   .shares label small { display: block; margin: 0 }

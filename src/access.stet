@@ -6,7 +6,7 @@ import server/private_rows
 import ../share/groups { VillageNumber }
 import ./game { Game }
 import ./invitations
-import ./state { State }
+import ./state { Remark, State }
 
 // Returns none unless the user is this game's facilitator or one of its players.
 pub fn find_game(db: State, user: User, id: Str) -> Game? {
@@ -60,4 +60,18 @@ pub fn invited_to(db: State, code: Str) -> (Text, Game) {
 pub fn games_of(db: State, user: User) -> List<(Text, Game)> {
   ids = db.games.all_with_key(it => it.member, user.id).keys()
   ids.filter_map(id => some((copy id, try find_game(db, user, id))))
+}
+
+// A game's table talk, with each remark's number.
+pub fn remarks(db: State, user: User, id: Str) -> List<(Int, Remark)> {
+  claim if not result.is_empty() { find_game(db, user, id) is not none }
+
+  if find_game(db, user, id) is none { return [] }
+  reader = private_rows.read_as(id)
+  var found = List<(Int, Remark)>()
+  for row in db.talk.all().under(id) {
+    if row.value().read(reader) is some(remark) { found.push((row.key().1, remark)) }
+  }
+
+  found
 }

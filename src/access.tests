@@ -8,6 +8,7 @@ import ./main { play }
 import ./maps
 import ./people { invited }
 import ./seats { Seat, hosted }
+import ./talk
 
 // This fails if a user can see or change what's another's, or use what's only for staff. It finds
 // each export by itself. Whatever the app is meant to share is listed here.
@@ -58,6 +59,7 @@ fn play_a_while(host: TestClient, guest: TestClient) -> Text {
   host.send(Server.seats.choose(id, "Aston"))
   _ = guest.send(Server.seats.join(code, "Brook End"))
   open_as(host, id)
+  guest.send(Server.talk.say(id, "Shall we share?"))
   host.send(Server.deals.decline(id, guest.send(Server.deals.propose(id, split([60, 50])))))
   host.send(Server.deals.accept(id, host.send(Server.deals.propose(id, split([45, 65])))))
   id

@@ -12,6 +12,12 @@ import ./rules { proposals_in }
 pub type UserName = Text
   where not it.is_blank() and it.char_count() <= 100, "Enter a name of up to 100 characters."
 
+pub type RemarkText = Text
+  where not it.is_blank() and it.char_count() <= 300, "Enter a message of up to 300 characters."
+
+// `author` is a user id.
+pub data Remark { author: Text, text: RemarkText, said_at: Moment }
+
 pub data GameIndexes { member: store.Index<Text>, invitation: store.Index<Text> }
 
 pub GameIndexes is store.Indexes<Text, Private<Game>> {
@@ -31,6 +37,8 @@ pub type State {
   pub names: store.Table<Text, UserName> = store.Table(),
   // by id
   pub games: store.Table<Text, Private<Game>, store.InMemory, GameIndexes> = store.Table(),
+  // By game id and then number.
+  pub talk: store.Table<(Text, Int), Private<Remark>> = store.Table(),
 }
 
 pub State is store.Tables
@@ -58,7 +66,7 @@ pub State is saved_state.Stored {
   // This runs after every change, whichever mutation, job or sign-up made it. If a rule is broken,
   // nothing is saved. state.tests breaks each one on purpose.
   fn rules(before: State, after: State, edit tx: saved_state.Tx) {
-    State { names, games } = after
+    State { names, games, talk } = after
 
     only_own_name = names.all_changes(before.names, (member_id, _, _) => member_id == tx.user_id)
     tx.guard_rule(
@@ -125,6 +133,11 @@ pub State is saved_state.Stored {
 
     kept_is_consented = tx.keeps_rule("only a village's player speaks for it", is_consented)
     proved require kept_is_consented
+
+    is_author =
+      talk.all_changes(before.talk, (_, _, now) => now is none or inside(now)?.author == user_id)
+    kept_is_author = tx.keeps_rule("nobody's words are put in another's mouth", is_author)
+    proved require kept_is_author
   }
 }
 
@@ -137,7 +150,7 @@ fn all_edits(before: State, after: State, is_allowed: fn(Game, Game) -> Bool) ->
 }
 
 // This is for the rules alone, as the claim in main.stet checks.
-fn inside(row: Private<Game>?) -> Game? {
+fn inside<T: Copy>(row: Private<T>?) -> T? {
   stored = try row
   stored.read(private_rows.read_as(stored.owner))
 }

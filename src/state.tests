@@ -71,6 +71,12 @@ test "only the facilitator can take away someone else's village" {
   expect broken_in(sample_game(), "di", game => game.players[0] = "di").contains("take away")
 }
 
+test "nobody's words are put in another's mouth" {
+  remark = Private("1", Remark { author: "bo", text: "I'll pay it all", said_at: Moment.epoch() })
+  expect broken_by("bo", State {}, current => current.talk.put(("1", 1), remark)) == ""
+  expect broken_by("ann", State {}, current => current.talk.put(("1", 1), remark)).contains("mouth")
+}
+
 // ## Bargaining
 
 fn seated_game() -> Game {

@@ -8,15 +8,17 @@ import ../../share/survey { Survey }
 import ../../share/terms { Terms }
 import ../../src/deals
 import ../../src/games { GameView }
+import ../../src/talk { ShownRemark }
 import ./composer { Composer, Offer }
 import ./deal_map { DealMap, Picture }
 import ./proposal_card { Focus }
 import ./proposal_list { ProposalList }
 import ./standings { Standings }
+import ./table_talk { TableTalk }
 
-type Tab = proposals | split | standings
+type Tab = proposals | split | standings | talk
 
-pub view Bargaining(game: GameView, survey: Survey) {
+pub view Bargaining(game: GameView, survey: Survey, remarks: [ShownRemark]) {
   var tab = if game.stage is :finished { Tab.standings } else { Tab.proposals }
   var offer = Offer.suggested(survey, game.my_village.map(it => Group.only(it)) else groups.nobody)
   var chosen: Focus? = none
@@ -29,7 +31,7 @@ pub view Bargaining(game: GameView, survey: Survey) {
   live open_count = game.proposals.count(it => it.status is :open)
   live focus = @chosen else first_to_answer(game)
   live picture = match @tab {
-    :proposals => picture_of(game, @built, @focus)
+    :proposals | :talk => picture_of(game, @built, @focus)
     :split => @offer.picture(survey, @built)
     :standings => Picture { ..picture_of(game, @built, none), breakaway: @regret }
   }
@@ -47,6 +49,16 @@ pub view Bargaining(game: GameView, survey: Survey) {
     run while @is_finished
 
     @tab = :standings
+  }
+
+  live latest_remark = remarks.last()?.number else 0
+  var read_through = @latest_remark
+  live unread = remarks.count(remark => remark.number > @read_through and not remark.is_mine)
+  task mark_read {
+    run while @tab is :talk
+    restart on @latest_remark
+
+    @read_through = @latest_remark
   }
 
   fn press(village: VillageNumber) {
@@ -68,6 +80,7 @@ pub view Bargaining(game: GameView, survey: Survey) {
         view label(item) {
           match item {
             :proposals => if @open_count > 0 { "Proposals ({@open_count})" } else { "Proposals" }
+            :talk => if @unread > 0 { "Talk ({@unread})" } else { "Talk" }
             :standings => if game.stage is :finished { "Results" } else { "Standings" }
             :split => if @may_propose { "Make a proposal" } else { "Try a split" }
           }
@@ -103,6 +116,7 @@ pub view Bargaining(game: GameView, survey: Survey) {
               }
             </Composer>
           }
+          :talk => <TableTalk game={game} remarks={remarks}/>
           :standings => {
             <Standings
               game={game}

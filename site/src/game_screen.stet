@@ -6,14 +6,17 @@ import ../../share/proposals { deal_of }
 import ../../share/survey { Survey }
 import ../../src/deals
 import ../../src/games { GameView }
+import ../../src/talk
 import ./bargaining { Bargaining }
 import ./board { Board, Emblem, Legend, Pipes, Places }
 import ./layout { Shell }
 import ./lobby { Lobby }
 import ./map_editor { MapEditor }
+import ./table_talk { TableTalk }
 
 view GameScreen(id: Text) at "/games/{id}" in Shell {
   live game = await Server.games.one(id)
+  live remarks = await Server.talk.list(id)
 
   // The survey is only worked out again when the map changes, and not after every move.
   live valley = @game.valley
@@ -34,9 +37,11 @@ view GameScreen(id: Text) at "/games/{id}" in Shell {
       if @game.is_facilitator { <FacilitatorButtons game={@game}/> }
     </header>
     if @game.stage is :setting_up {
-      <SettingUp game={@game} survey={@survey}/>
+      <SettingUp game={@game} survey={@survey}>
+        <TableTalk game={@game} remarks={@remarks}/>
+      </SettingUp>
     } else {
-      <Bargaining game={@game} survey={@survey}/>
+      <Bargaining game={@game} survey={@survey} remarks={@remarks}/>
     }
   </main>
 }
@@ -112,7 +117,7 @@ view FacilitatorButtons(game: GameView) {
   </div>
 }
 
-view SettingUp(game: GameView, survey: Survey) {
+view SettingUp(game: GameView, survey: Survey, children: view()) {
   live everyone = survey.valley.everyone()
 
   <div class="table">
@@ -132,6 +137,6 @@ view SettingUp(game: GameView, survey: Survey) {
         <Legend/>
       </figcaption>
     </figure>
-    <div class="panel"><Lobby game={game} survey={survey}/></div>
+    <div class="panel"><Lobby game={game} survey={survey}/>children()</div>
   </div>
 }
