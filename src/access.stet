@@ -62,6 +62,10 @@ pub fn games_of(db: State, user: User) -> List<(Text, Game)> {
   ids.filter_map(id => some((copy id, try find_game(db, user, id))))
 }
 
+pub fn hosted_count(db: State, user: User) -> Int {
+  games_of(db, user).count(((_, found)) => found.facilitator == user.id)
+}
+
 // A game's table talk, with each remark's number.
 pub fn remarks(db: State, user: User, id: Str) -> List<(Int, Remark)> {
   claim if not result.is_empty() { find_game(db, user, id) is not none }

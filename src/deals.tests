@@ -11,6 +11,7 @@ import ./games
 import ./main { play }
 import ./maps
 import ./seats { hosted }
+import ./hosting
 
 with scenarios
 
@@ -78,7 +79,7 @@ test "only the facilitator opens the bargaining, with the players they saw in ev
     open_as(flo, id)
     expect open_as(flo, id) fails e and e.message.contains("already opened")
 
-    empty = flo.send(Server.games.host("Empty", :open_meadow))
+    empty = flo.send(Server.hosting.host("Empty", :open_meadow))
     expect open_as(flo, empty) fails e and e.message.contains("at least two villages")
   })
 }

@@ -1,19 +1,14 @@
-// Hosting a game, listing one's own, and looking at one.
-import codec
-import server/backend { After, Tx, User }
-import server/private_rows { Private }
+// Listing one's games, looking at one, and deleting it.
+import calls { Seen }
+import server/backend { User }
 import ../share/groups { VillageNumber }
 import ../share/proposals { Proposal }
-import ../share/samples { Sample }
 import ../share/valleys { Valley }
 import ./access
 import ./account
 import ./game { Game, Stage }
-import ./invitations
 import ./seats { Seat, seats_of }
 import ./state { State }
-
-pub type Title = game.Title
 
 pub data ListedGame {
   key id: Text,
@@ -21,6 +16,9 @@ pub data ListedGame {
   facilitator: Text,
   hosted_at: Moment,
   valley: Valley,
+  stage: Stage,
+  my_village: Text?,
+  waiting_count: Int,  // how many proposals wait for this person's answer
 }
 
 // A game as one of its people sees it.
@@ -39,15 +37,23 @@ pub data GameView {
 
 // Gives the newest first.
 export query mine(user: User, db: State) -> List<ListedGame> {
-  listed = access.games_of(db, user).map(((id, saved)) => ListedGame {
+  listed = access.games_of(db, user).map(((id, saved)) => listing(db, user, id, saved))
+  listed.sorted_by(it => it.hosted_at).reversed()
+}
+
+fn listing(db: State, user: User, id: Str, saved: Game) -> ListedGame {
+  mine = saved.village_of(user.id)
+  proposals = saved.bargain?.proposals else []
+  ListedGame {
     id,
     title: saved.title,
     facilitator: account.name_of(db, saved.facilitator),
     hosted_at: saved.hosted_at,
     valley: saved.valley,
-  })
-
-  listed.sorted_by(it => it.hosted_at).reversed()
+    stage: saved.stage(),
+    my_village: mine.map(village => Text(saved.valley.villages[village].name)),
+    waiting_count: proposals.count(it => mine is some(village) and it.waits_for(village)),
+  }
 }
 
 export query one(user: User, db: State, id: Text) -> GameView {
@@ -67,31 +73,11 @@ export query one(user: User, db: State, id: Text) -> GameView {
   }
 }
 
-// Returns the new game's id.
-export mutation host(_user: User, title: Title, map: Sample) -> After<NewGame, Text> {
-  After(NewGame(title, map.valley()))
-}
-
-data NewGame { id: Text, invitation: Text, title: Title, valley: Valley }
-
-// The id is random, so that it doesn't count other people's games.
-fn NewGame.new(title: Title, valley: Valley) -> NewGame {
-  NewGame { id: codec.hex(Random.bytes(12)), invitation: invitations.new_code(), title, valley }
-}
-
-NewGame is backend.Change {
-  // allow(slow-guard): there are eight players at most.
-  fn save(self, user: User, edit db: State, edit tx: Tx) -> Text {
-    hosted = Game {
-      title: @title,
-      facilitator: user.id,
-      hosted_at: tx.now,
-      invitation: @invitation,
-      valley: @valley,
-      players: List.filled(@valley.villages.size, none),
-    }
-
-    db.games.insert(@id, Private(@id, hosted))
-    @id
-  }
+// A game whose bargaining is open has to be ended first, so that its players see how it came out.
+export mutation delete(user: User, edit db: State, id: Text, seen: Seen<Stage>) {
+  stage = access.facilitated(db, user, id).stage()
+  seen.check_unchanged(stage)
+  if stage is :bargaining { fail calls.invalid("End the game before you delete it.") }
+  db.games.remove(id)
+  for key in db.talk.all().under(id).keys() { db.talk.remove(key) }
 }

@@ -1,7 +1,10 @@
 import test_tabs { css, open_tab }
 import server/scenarios { anonymous, kill, start, wait }
 import ./account { join_by_form, joined }
+import ./deals { open_table }
+import ./hosting
 import ./main { play }
+import ./talk
 
 with scenarios
 
@@ -9,10 +12,10 @@ test "a game is hosted once, even if the call is sent again after a restart" {
   play(() => {
     ann = joined("ann")
     same_call = ann.with_header("idempotency-key", "k1")
-    id = same_call.send(Server.games.host("Dry Valley", :three_farms))
+    id = same_call.send(Server.hosting.host("Dry Valley", :three_farms))
     kill()
     start([])
-    expect same_call.send(Server.games.host("Dry Valley", :three_farms)) == id
+    expect same_call.send(Server.hosting.host("Dry Valley", :three_farms)) == id
     expect ann.send(Server.games.mine()).size == 1
     expect joined("bo").send(Server.games.mine()).is_empty()
     expect anonymous().send(Server.games.mine()) fails e and e.kind is :signed_out
@@ -48,5 +51,58 @@ test "a new game shows its map, and the network for all its villages" with test_
     expect joined("bo")
       .open_tab("{tab.address()}")
       .is_visible("That game has been deleted, or you aren't in it.")
+  })
+}
+
+test "each game's card says where it stands for that person" with test_tabs {
+  play(() => {
+    table = open_table()
+    _ = table.propose(table.ann, [55, 65])
+    _ = table.propose(table.cy, [55, 65, 50])
+    expect table.bo.open_tab("/").texts(css(".tile .row > span"))
+      == ["2 to answer", "You play Brook End"]
+    expect table.ann.open_tab("/").texts(css(".badge")) == ["1 to answer"]
+    expect table.flo.open_tab("/").texts(css(".tile .row > span"))
+      == ["Bargaining", "You facilitate"]
+  })
+}
+
+test "only the facilitator deletes a game, and not while the bargaining is open" with test_tabs {
+  play(() => {
+    table = open_table()
+    table.ann.send(Server.talk.say(table.id, "Hello"))
+    delete = Server.games.delete(table.id, Seen.of(:bargaining))
+    expect table.flo.send(delete) fails e and e.message == "End the game before you delete it."
+    table.flo.send(Server.deals.end(table.id))
+    expect table.ann.send(delete) fails e and e.kind is :forbidden
+
+    tab = table.tab_of(table.flo)
+    tab.click("Delete")
+    tab.click("Delete it")
+    expect tab.address() == "/" and table.ann.send(Server.games.mine()).is_empty()
+  })
+}
+
+test "a player hosts a finished game's map again, with nobody in it yet" with test_tabs {
+  play(() => {
+    table = open_table()
+    table.flo.send(Server.deals.end(table.id))
+    tab = table.tab_of(table.ann)
+    expect not tab.is_visible("Delete")
+    tab.click("Host a new game on this map")
+    expect tab.texts(css("h1")) == ["Dry Valley, again"]
+    expect tab.is_visible("You're the facilitator. 3 villages need a player.")
+    expect joined("mal").send(Server.hosting.host_again(table.id)) fails e and e.kind is :not_found
+  })
+}
+
+test "someone who hosts 100 games has to delete one first" {
+  play(() => {
+    ann = joined("ann")
+    host = Server.hosting.host("Dry Valley", :three_farms)
+    ids = List.filled_by(100, _ => ann.send(host))
+    expect ann.send(host) fails e and e.message.contains("Delete one")
+    ann.send(Server.games.delete(ids[0], Seen.of(:setting_up)))
+    _ = ann.send(host)
   })
 }

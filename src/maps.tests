@@ -4,6 +4,7 @@ import ./account { joined }
 import ./games
 import ./main { play }
 import ./seats { hosted }
+import ./hosting
 
 with scenarios
 
@@ -63,7 +64,7 @@ test "removing a village leaves the other players in theirs" {
 test "the facilitator draws a map, and its prices follow" with test_tabs {
   play(() => {
     ann = joined("ann")
-    tab = ann.open_tab("/games/{ann.send(Server.games.host("Mine", :open_meadow))}")
+    tab = ann.open_tab("/games/{ann.send(Server.hosting.host("Mine", :open_meadow))}")
     tab.click("F5, meadow")
     tab.click("F7, meadow")
     expect tab.texts(css(".seats small"))

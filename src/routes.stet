@@ -5,6 +5,7 @@ import ./account
 import ./account_mail
 import ./deals
 import ./games
+import ./hosting
 import ./maps
 import ./people
 import ./reset
@@ -24,6 +25,7 @@ pub fn add(edit router: backend.Router) {
   account.add_routes(edit router)
   deals.add_routes(edit router)
   games.add_routes(edit router)
+  hosting.add_routes(edit router)
   maps.add_routes(edit router)
   people.add_routes(edit router)
   reset.add_routes(edit router)

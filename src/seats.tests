@@ -4,12 +4,13 @@ import server/scenarios { TestClient, becomes_true }
 import ./account { join_by_form, joined }
 import ./games
 import ./main { play }
+import ./hosting
 
 with scenarios
 
 // Hosts a game on Three Farms, and returns its id and its invitation.
 pub fn hosted(facilitator: TestClient) -> (Text, Text) {
-  id = facilitator.send(Server.games.host("Dry Valley", :three_farms))
+  id = facilitator.send(Server.hosting.host("Dry Valley", :three_farms))
   code = facilitator.send(Server.games.one(id)).invitation else panic("a facilitator gets it")
   (id, copy code)
 }

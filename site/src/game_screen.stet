@@ -1,14 +1,12 @@
 // One game, at whatever stage it has reached.
-import calls
-import widgets/dialog
 import ../../share/groups { Group }
 import ../../share/proposals { deal_of }
 import ../../share/survey { Survey }
-import ../../src/deals
 import ../../src/games { GameView }
 import ../../src/talk
 import ./bargaining { Bargaining }
 import ./board { Board, Emblem, Legend, Pipes, Places }
+import ./game_buttons { GameButtons }
 import ./layout { Shell }
 import ./lobby { Lobby }
 import ./map_editor { MapEditor }
@@ -34,7 +32,7 @@ view GameScreen(id: Text) at "/games/{id}" in Shell {
           {situation(@game)}
         </p>
       </hgroup>
-      if @game.is_facilitator { <FacilitatorButtons game={@game}/> }
+      <GameButtons game={@game}/>
     </header>
     if @game.stage is :setting_up {
       <SettingUp game={@game} survey={@survey}>
@@ -79,42 +77,6 @@ fn next_step(game: GameView) -> Text {
     0 => "Every village has a player."
     count => "{count.with_noun("village needs", "villages need")} a player."
   }
-}
-
-view FacilitatorButtons(game: GameView) {
-  live players = calls.deciding_on(game.seats)
-
-  fn open() {
-    detail = "The map and the players can't change after this."
-    if await dialog.confirm("Open the bargaining?", detail: detail, accept: "Open it") {
-      await Server.deals.open(game.id, @players.seen)
-    }
-  }
-
-  fn end() {
-    detail = "Open proposals will lapse, and each village that has no deal will build alone."
-    if await dialog.confirm(
-      "End the game now?",
-      detail: detail,
-      accept: "End it",
-      is_destructive: true,
-    ) {
-      await Server.deals.end(game.id)
-    }
-  }
-
-  <div class="row end">
-    match game.stage {
-      :setting_up => {
-        is_ready = game.seats.size >= 2 and game.seats.all(seat => seat.player is not none)
-        <button class="primary" disabled={not is_ready} on.click={await open()}>
-          "Open the bargaining"
-        </button>
-      }
-      :bargaining => <button on.click={await end()}>"End the game"</button>
-      :finished => {}
-    }
-  </div>
 }
 
 view SettingUp(game: GameView, survey: Survey, children: view()) {

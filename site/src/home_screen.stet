@@ -55,6 +55,19 @@ view GameCard(listed: ListedGame) {
     <a class="card tile" href="/games/{listed.id}">
       <Thumbnail valley={listed.valley}/>
       <h3>{listed.title}</h3>
+      <div class="row">
+        match listed.stage {
+          :setting_up => <span class="badge">"Setting up"</span>
+          :bargaining if listed.waiting_count > 0 => <span class="badge warning">
+            "{listed.waiting_count} to answer"
+          </span>
+          :bargaining => <span class="badge primary">"Bargaining"</span>
+          :finished => <span class="badge success">"Finished"</span>
+        }
+        <span>
+          if listed.my_village is some(name) { "You play {name}" } else { "You facilitate" }
+        </span>
+      </div>
       <small class="muted">
         "Hosted by {listed.facilitator}, "
         <RelativeTime at={listed.hosted_at} is_past={true}/>

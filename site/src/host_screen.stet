@@ -1,7 +1,7 @@
 // Starts a game from one of the sample maps.
 import router
 import ../../share/samples { Sample }
-import ../../src/games { Title }
+import ../../src/hosting { Title }
 import ./board { Thumbnail }
 import ./layout { Field, Shell }
 
@@ -9,7 +9,7 @@ view HostScreen() at "/host" in Shell {
   var chosen = Sample.three_farms
 
   fn host(title: Title) {
-    id = await Server.games.host(title, @chosen)
+    id = await Server.hosting.host(title, @chosen)
     router.push("/games/{id}")
   }
 

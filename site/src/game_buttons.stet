@@ -1,0 +1,66 @@
+// The buttons that move a game on from one stage to the next.
+import calls
+import router
+import widgets/dialog
+import ../../src/deals
+import ../../src/games { GameView }
+import ../../src/hosting
+
+pub view GameButtons(game: GameView) {
+  live players = calls.deciding_on(game.seats)
+  live stage = calls.deciding_on(game.stage)
+
+  fn open() {
+    detail = "The map and the players can't change after this."
+    if await dialog.confirm("Open the bargaining?", detail: detail, accept: "Open it") {
+      await Server.deals.open(game.id, @players.seen)
+    }
+  }
+
+  fn end() {
+    detail = "Open proposals will lapse, and each village that has no deal will build alone."
+    if await dialog.confirm(
+      "End the game now?",
+      detail: detail,
+      accept: "End it",
+      is_destructive: true,
+    ) {
+      await Server.deals.end(game.id)
+    }
+  }
+
+  fn delete() {
+    detail = "Its map, its deals and its talk will be gone for everyone."
+    if await dialog.confirm(
+      "Delete {game.title}?",
+      detail: detail,
+      accept: "Delete it",
+      is_destructive: true,
+    ) {
+      await Server.games.delete(game.id, @stage.seen)
+      router.replace("/")
+    }
+  }
+
+  fn host_again() {
+    id = await Server.hosting.host_again(game.id)
+    router.push("/games/{id}")
+  }
+
+  <div class="row end">
+    if game.is_facilitator and game.stage is not :bargaining {
+      <button class="ghost" on.click={await delete()}>"Delete"</button>
+    }
+    match game.stage {
+      :setting_up if game.is_facilitator => {
+        is_ready = game.seats.size >= 2 and game.seats.all(seat => seat.player is not none)
+        <button class="primary" disabled={not is_ready} on.click={await open()}>
+          "Open the bargaining"
+        </button>
+      }
+      :bargaining if game.is_facilitator => <button on.click={await end()}>"End the game"</button>
+      :finished => <button on.click={await host_again()}>"Host a new game on this map"</button>
+      else => {}
+    }
+  </div>
+}
