@@ -9,9 +9,7 @@ import ../../src/games { GameView }
 import ./board { Emblem }
 import ./composer { Offer }
 import ./objection_list { ObjectionList, Saving }
-
-// The proposal that's on the map, and the objection to it that's drawn there too.
-pub data Focus { number: Int, breakaway: Group? = none }
+import ./pictures { Focus }
 
 // `on.rework` asks for these terms to be put in the form, to start a new proposal from.
 pub view ProposalCard(

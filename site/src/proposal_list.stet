@@ -3,7 +3,8 @@ import ../../share/proposals { Status }
 import ../../share/survey { Survey }
 import ../../src/games { GameView }
 import ./composer { Offer }
-import ./proposal_card { Focus, ProposalCard }
+import ./pictures { Focus }
+import ./proposal_card { ProposalCard }
 
 type Shelf = open | deals | closed
 
