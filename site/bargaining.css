@@ -54,6 +54,7 @@
 .pays { min-width: 2.25rem; text-align: end; font-size: 1.1rem; font-variant-numeric: tabular-nums }
 
 .standings .stats { grid-template-columns: repeat(3, 1fr); margin: 0 }
+.standings .stats > div { border: 0; padding-top: 0 }
 .named { display: flex; align-items: center; gap: .5rem }
 .named small { margin-inline-start: .5rem; color: var(--muted-foreground) }
 

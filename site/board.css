@@ -34,7 +34,10 @@
 .pipes .main { stroke: var(--pipe); stroke-width: 10 }
 .pipes .flow { stroke: var(--paper); stroke-width: 3.5; stroke-dasharray: 1 19; opacity: .8 }
 
-.pipes.built { --pipe: light-dark(#1c4668, #a9d6f5) }
+.pipes.built { --pipe: light-dark(var(--village), color-mix(in srgb, var(--village), white 35%)) }
+.pipes.thin .casing { stroke-width: 7 }
+.pipes.thin .main { stroke-width: 5 }
+.pipes.thin .flow { stroke-width: 2 }
 .pipes.breakaway { --pipe: var(--breakaway) }
 .pipes.faint { opacity: .4 }
 .village.faint { --village: light-dark(#a9a595, #5b5b52) }

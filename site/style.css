@@ -63,10 +63,14 @@ fieldset[name=code] { display: contents }
 }
 .code { font: 600 1.5rem/1.2 ui-monospace, monospace; letter-spacing: .06em; user-select: all }
 
-@media (max-width: 30rem) and (min-height: 44rem) {
-  .table .deal-map { position: sticky; top: 3.25rem; z-index: 1; padding-bottom: .5rem; background: var(--background) }
-  .deal-map .legend { font-size: .75rem }
-  .deal-map .legend li:first-child { display: none }
+.deal-map { scroll-margin-top: 4.5rem }
+
+/* A phone only has room to keep the map in view while an objection is drawn on it. */
+@media (max-width: 30rem) and (min-height: 40rem) {
+  .table:has(.objection[aria-pressed=true]) .deal-map {
+    position: sticky; top: 3.25rem; z-index: 1; margin-inline: -1rem; padding: 0 1rem .5rem;
+    background: var(--background); box-shadow: 0 1px var(--border);
+  }
 }
 
 @media (min-width: 60rem) {

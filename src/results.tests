@@ -16,7 +16,8 @@ test "when the facilitator ends a game, a village with no deal builds alone" {
     table.cy.send(Server.deals.accept(table.id, table.propose(table.ann, [85, 0, 55])))
     (flo, bo) = (table.tab_of(table.flo), table.tab_of(table.bo))
     bo.click("Standings")
-    expect bo.texts(css(".standings td:nth-child(2)")) == ["Deal of 2", "No deal yet", "Deal of 2"]
+    expect bo.texts(css(".standings td:nth-child(2)"))
+      == ["Proposal 1", "No deal yet", "Proposal 1"]
     expect not bo.is_visible("End the game")
     bo.click("Make a proposal")
 

@@ -28,11 +28,15 @@ pub view DealMap(survey: Survey, picture: Picture, on.press: VillageNumber) {
   live valley = survey.valley
   live in_focus = picture.breakaway else picture.terms?.group else @valley.everyone()
 
-  <figure class="deal-map">
+  <figure id="map" class="deal-map">
     <Board ground={@valley.ground} role="group" aria-label="The map">
-      for deal in picture.built key deal.group.bits {
+      for lane, deal in picture.built key deal.group.bits {
+        // Each deal lays its own pipes, so those that take the same way are drawn side by side.
+        offset = (2 * lane + 1 - picture.built.size) * 3
         <Pipes
-          class="built"
+          class="built village-{deal.group.bits.trailing_zeros()}"
+          class.thin={picture.built.size > 1}
+          transform="translate({offset} {offset})"
           class.faint={picture.terms is not none}
           pipes={survey.network(deal.group)}
         />

@@ -1,5 +1,6 @@
 // One proposal: who would pay what, who has answered, and who could do better.
 import icons { Icon }
+import page { Window }
 import widgets/dialog
 import ../../share/groups { Group, VillageNumber }
 import ../../share/proposals { Proposal }
@@ -35,7 +36,10 @@ pub view ProposalCard(
         class="ghost small"
         aria-label="Draw proposal {number + 1}"
         aria-pressed={@is_shown and @breakaway is none}
-        on.click={on.show(Focus { number })}
+        on.click={
+          on.show(Focus { number })
+          Window.scroll_into_view("map")
+        }
       >
         <Icon name={icons.map}/><span class="wide-only">"Draw"</span>
       </button>

@@ -1,9 +1,8 @@
 // What each village pays, and once the game has ended, how that compares with what was possible.
 import fields
 import extra/data_table
-import ../../share/groups { Group }
+import ../../share/groups { Group, VillageNumber }
 import ../../share/outcomes { find_stable_split, payments, terms_for }
-import ../../share/proposals { settled }
 import ../../share/survey { Survey }
 import ../../share/terms { Terms }
 import ../../src/games { GameView }
@@ -26,25 +25,28 @@ fn standings(game: GameView, survey: Survey) -> List<Standing> {
   game.valley.everyone().members().map(village => {
     terms = terms_for(survey, game.proposals, village)
     (alone, pays) = (survey.price(Group.only(village)), terms.shares[village])
-    deal = if terms.group.size() > 1 {
-      "Deal of {terms.group.size()}"
-    } else if game.stage is :finished or settled(game.proposals).has(village) {
-      "Builds alone"
-    } else {
-      "No deal yet"
-    }
-
     seat = game.seats[village]
     Standing {
       number: village,
       village: seat.village,
       player: seat.player else "",
-      deal,
+      deal: deal_name(game, village),
       alone,
       pays,
       saves: alone - pays,
     }
   })
+}
+
+fn deal_name(game: GameView, village: VillageNumber) -> Text {
+  number = game.proposals.find_where(it => it.status is :binds and it.names(village))
+    else return if game.stage is :finished { "Builds alone" } else { "No deal yet" }
+
+  if game.proposals[number].terms.group.size() == 1 {
+    "Builds alone"
+  } else {
+    "Proposal {number + 1}"
+  }
 }
 
 // `drawn` is the objection that's on the map. `on.explore` asks to see other terms in the form.
@@ -59,7 +61,7 @@ pub view Standings(
   live columns = [
     data_table.column("village", "Village"),
     data_table.column("deal", "Deal"),
-    data_table.column("alone", "Alone"),
+    data_table.column("alone", "Alone", cell_class: "wide-only"),
     data_table.column("pays", "Pays"),
     data_table.column("saves", "Saves"),
   ]
