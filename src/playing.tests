@@ -132,3 +132,32 @@ test "a proposal is made once, whatever the network does" {
     expect soon_shows(ann, "No proposal is open.")
   })
 }
+
+test "a player is told when a proposal that names them closes, and nobody else is" {
+  play(() => {
+    table = open_table()
+    _ = table.propose(table.ann, [55, 65])
+    _ = table.propose(table.ann, [85, 0, 55])
+    (ann, cy) = (table.tab_of(table.ann), table.tab_of(table.cy))
+    table.bo.send(Server.deals.decline(table.id, 0))
+    expect soon_shows(ann, "Proposal 1 was turned down by Brook End.")
+    expect soon_shows(cy, "Show 1 closed proposal") and cy.count(css(".toast")) == 0
+    _ = table.propose(table.ann, [90])
+    expect soon_shows(cy, "Proposal 2 has lapsed, since a village in it made another deal.")
+  })
+}
+
+test "the map draws the proposal that waits for a player, or another that they ask for" {
+  play(() => {
+    table = open_table()
+    _ = table.propose(table.ann, [85, 0, 55])
+    _ = table.propose(table.ann, [55, 65])
+    bo = table.tab_of(table.bo)
+    expect bo.is_visible("Proposal 2 brings water to Ashby and Brook End for 120 crowns.")
+    expect piped_squares(bo, "proposed") == "C5 D5 E5 F5 G5 H5 I3 I4 I5 J5 K5 K6"
+    bo.click("Draw proposal 1")
+    expect bo.texts(css(".tag")) == ["85", "55"] and not bo.is_visible("Accept proposal 1")
+    table.cy.send(Server.deals.decline(table.id, 0))
+    expect soon_shows(bo, "Proposal 2 brings water")
+  })
+}

@@ -7,6 +7,7 @@ import ../../src/games { GameView }
 import ../../src/talk { ShownRemark }
 import ./composer { Composer, Offer }
 import ./deal_map { DealMap, Picture }
+import ./notices { Notices }
 import ./pictures { Focus, built_in, first_to_answer, picture_of }
 import ./proposal_list { ProposalList }
 import ./propose_button { ProposeButton }
@@ -72,6 +73,7 @@ pub view Bargaining(game: GameView, survey: Survey, remarks: [ShownRemark]) {
     @tab = :split
   }
 
+  if game.my_village is some(mine) { <Notices game={game} mine={mine}/> }
   <div class="table">
     <DealMap survey={survey} picture={@picture} on.press={press(value)}/>
     <div class="panel">
