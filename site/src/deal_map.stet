@@ -32,7 +32,7 @@ pub view DealMap(survey: Survey, picture: Picture, on.press: VillageNumber) {
     <Board ground={@valley.ground} role="group" aria-label="The map">
       for lane, deal in picture.built key deal.group.bits {
         // Each deal lays its own pipes, so those that take the same way are drawn side by side.
-        offset = (2 * lane + 1 - picture.built.size) * 3
+        offset = (2 * lane + 1 - picture.built.size) * (if picture.built.size > 4 { 2 } else { 3 })
         <Pipes
           class="built village-{deal.group.bits.trailing_zeros()}"
           class.thin={picture.built.size > 1}

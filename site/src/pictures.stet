@@ -32,7 +32,7 @@ pub fn picture_of(game: GameView, built: List<Terms>, focus: Focus?) -> Picture 
   }
 
   caption = if game.stage is :finished {
-    "These are the pipes that were built, and what each village paid. Each deal lays its own."
+    "Each deal laid its own pipes, and each figure is what that village paid."
   } else {
     "Each figure is what that village pays in its deal, or else would pay alone."
   }

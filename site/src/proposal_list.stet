@@ -28,7 +28,7 @@ pub view ProposalList(
       count = game.proposals.count(proposal => shelf_for(proposal.status) == shelf)
       match shelf {
         :open if count == 0 and game.stage is :bargaining => <p class="empty">
-          "No proposal is open."
+          "No proposal is open. Press villages on the map to see what they'd pay together."
         </p>
         :deals if count > 0 => <h2>"Deals that bind"</h2>
         :closed if count > 0 => {
