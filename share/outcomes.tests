@@ -15,3 +15,11 @@ test "each sample has a stable split, which adds up" {
   survey = Survey(each(Sample.three_farms, Sample.high_pass, Sample.long_valley).valley())
   expect find_stable_split(survey)?.total() == survey.price(survey.valley.everyone())
 }
+
+// Each village is in two of the pairs, so a split that overcharged none of them would raise at most
+// half of 90 + 120 + 120, which is 165.
+test "The Ring has no stable split" {
+  survey = Survey(Sample.ring.valley())
+  expect survey.prices() == [0, 60, 60, 90, 90, 120, 120, 180]
+  expect find_stable_split(survey) is none
+}

@@ -5,6 +5,7 @@ pub table Sample | title: Str        | summary: Str {
   three_farms    | "Three Farms"     | "3 villages. A gentle first game."
   high_pass      | "The High Pass"   | "5 villages, and one good way through the rock."
   long_valley    | "The Long Valley" | "8 villages, for a full table."
+  ring           | "The Ring"        | "3 villages, and no split that pleases everyone."
   open_meadow    | "Open Meadow"     | "Just a spring. Draw the rest yourself."
 }
 
@@ -13,6 +14,7 @@ pub fn Sample.valley(self) -> Valley {
     :three_farms => from_drawing(three_farms, ["Ashby", "Brook End", "Cole Hill"])
     :high_pass => from_drawing(high_pass, ["Alder", "Birkdale", "Crag Foot", "Dunmere", "Elmstead"])
     :long_valley => from_drawing(long_valley, stock_names)
+    :ring => from_drawing(ring, ["Westgate", "Eastgate", "Underhill"])
     :open_meadow => from_drawing(open_meadow, [])
   }
 }
@@ -57,6 +59,18 @@ const long_valley = """
   ...^^^..tt..
   """
 
+const ring = """
+  ttttttttttt^
+  t^1.....2^t^
+  t^.^^.^^.^^^
+  t^.^^.^^.^^t
+  t^...*...^tt
+  t^.^^^^^.^tt
+  t^.^^^^^.^tt
+  t^...3...^tt
+  tt^^^^^^^ttt
+  """
+
 const open_meadow = """
   ............
   ............
@@ -69,5 +83,5 @@ const open_meadow = """
   ............
   """
 
-expect Sample.all.map(sample => sample.valley().villages.size) == [3, 5, 8, 0]
+expect Sample.all.map(sample => sample.valley().villages.size) == [3, 5, 8, 3, 0]
 expect Sample.three_farms.valley().spring == 49

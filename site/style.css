@@ -41,6 +41,7 @@ fieldset[name=code] { display: contents }
 .tile small { margin: 0; padding: 0 }
 .hosting { max-width: none }
 .hosting input[name=title] { max-width: 28rem }
+.maps { grid-template-columns: repeat(auto-fill, minmax(min(11rem, 45%), 1fr)) }
 .maps legend { margin-bottom: .5rem }
 
 /* ## A game's screen. The map stays in view while the panel beside it scrolls. */

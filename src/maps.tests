@@ -102,3 +102,19 @@ test "the map can be drawn from the keyboard" with test_tabs {
     expect tab.is_focused("C2, Dunmere")
   })
 }
+
+test "dragging paints each square that it crosses, and hovering paints none" with test_tabs {
+  play(() => {
+    ann = joined("ann")
+    tab = ann.open_tab("/games/{ann.send(Server.hosting.host("Mine", :open_meadow))}")
+    tab.click("Rock")
+    tab.hover("A1, meadow")
+    tab.pointer_down()
+    for square in [1, 2] { tab.hover(css("#square-{square}")) }
+    tab.pointer_up()
+    tab.hover("D1, meadow")
+    tab.reload()
+    expect [0, 1, 2, 3].map(square => tab.name_of(css("#square-{square}")))
+      == ["A1, rock", "B1, rock", "C1, rock", "D1, meadow"]
+  })
+}

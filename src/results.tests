@@ -1,9 +1,15 @@
 // What people see when a game ends. deals.tests has the prices.
+import tasks
 import test_tabs { BrowserTab, css }
-import server/scenarios
-import ./deals { open_table }
+import server/scenarios { TestClient }
+import ../share/samples { Sample }
+import ./account { joined }
+import ./deals { open_as, open_table, split }
+import ./games
+import ./hosting
 import ./main { play }
 import ./playing { soon_shows }
+import ./seats
 
 with scenarios, test_tabs
 
@@ -49,5 +55,38 @@ test "a game ends by itself when every village is in a deal" {
     expect soon_shows(flo, "Between you, you paid the least that's possible.")
     expect figures(flo) == "90 20 70 100 100 0 60 50 10"
     expect flo.is_visible("No smaller group could build for less.")
+  })
+}
+
+// Returns the game's id and its players. The first of them is its facilitator too.
+fn open_game_on(map: Sample) -> (Text, List<TestClient>) {
+  villages = map.valley().villages
+  players = List.filled_by(villages.size, i => joined("player-{i}"))
+  id = players[0].send(Server.hosting.host("Seminar", map))
+  code = players[0].send(Server.games.one(id)).invitation else panic("a facilitator gets it")
+  for i, player in players { _ = player.send(Server.seats.join(code, villages[i].name)) }
+  open_as(players[0], id)
+  (id, players)
+}
+
+test "on a map with no stable split, the results don't offer one" {
+  play(() => {
+    (id, players) = open_game_on(:ring)
+    players[0].send(Server.deals.end(id))
+    tab = players[1].open_tab("/games/{id}")
+    expect tab.has_text(css(".standings"), "found no split")
+    expect not tab.is_visible("See a split that no group would leave")
+  })
+}
+
+test "a full table accepts one proposal all at once" {
+  play(() => {
+    (id, players) = open_game_on(:long_valley)
+    number = players[0].send(Server.deals.propose(id, split([35, 25, 50, 35, 30, 50, 35, 50])))
+    replies = tasks.map_index(7, i => players[i + 1].post_call(Server.deals.accept(id, number)))
+    expect replies.all(reply => reply.status() == 200)
+    tab = players[7].open_tab("/games/{id}")
+    expect tab.texts(css(".stats dd")) == ["550", "310", "310"]
+    expect tab.texts(css(".tag")) == ["35", "25", "50", "35", "30", "50", "35", "50"]
   })
 }

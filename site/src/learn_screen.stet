@@ -29,7 +29,7 @@ view LearnScreen() at "/how-to-play" in Layout {
         </li>
       </ol>
       <header>
-        <h2>"Try it: can you find a split that nobody would leave?"</h2>
+        <h2>"Try it: is there a split that nobody would leave?"</h2>
         <select class="end" aria-label="Map" value={edit @sample}>
           for choice in Sample.all if not choice.valley().villages.is_empty() {
             <option value={choice.name}>{choice.title}</option>
