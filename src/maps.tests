@@ -118,3 +118,20 @@ test "dragging paints each square that it crosses, and hovering paints none" wit
       == ["A1, rock", "B1, rock", "C1, rock", "D1, meadow"]
   })
 }
+
+// A square is 60 wide, so B1's corner is at 60 0, and the middle of C5 is at 150 270.
+test "the ground, the spring and a village are drawn where they are" with test_tabs {
+  play(() => {
+    ann = joined("ann")
+    id = ann.send(Server.hosting.host("Mine", :open_meadow))
+    ann.send(Server.maps.paint(id, 1, :woods))
+    ann.send(Server.maps.paint(id, 12, :rock))
+    ann.send(Server.maps.add_village(id, 107))
+    tab = ann.open_tab("/games/{id}")
+    expect tab.attribute(css(".board .woods"), "d") == "M60 0h60v60h-60z"
+    expect tab.attribute(css(".board .rock"), "d") == "M0 60h60v60h-60z"
+    expect tab.attribute(css(".spring"), "transform") == "translate(150 270)"
+    expect tab.attribute(css(".village"), "transform") == "translate(690 510)"
+    expect tab.texts(css(".legend li"))[1..] == ["Meadow 10", "Woods 20", "Rock 50"]
+  })
+}

@@ -97,7 +97,9 @@ test "an acceptance that's overtaken by another deal is refused, with the reason
     (bo, cy) = (table.tab_of(table.bo), table.tab_of(table.cy))
     cy.set_network(:late_request(2s))
     accept(cy, 2)
-    accept(bo, 1)
+    bo.click("Accept proposal 1")
+    expect bo.is_visible("Accept proposal 1, and pay 65 crowns?")
+    bo.click(css("dialog button", text: "Accept"))
     expect soon_shows(
       cy,
       "That proposal has lapsed, since one of its villages joined another deal.",
