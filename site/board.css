@@ -19,7 +19,7 @@
 .village-6 { --village: #557a14 }
 .village-7 { --village: #6b4f3f }
 
-.board { display: block; width: 100%; user-select: none }
+.board { display: block; width: 100%; overflow: visible; user-select: none }
 .board text { fill: var(--ink); text-anchor: middle; dominant-baseline: central }
 .board .edge { fill: var(--muted-foreground); font-size: 13px }
 .board .meadow { fill: var(--meadow) }
@@ -58,6 +58,8 @@ figcaption .breakaway { color: var(--breakaway); font-weight: 600 }
   font-size: 16px; font-weight: 650;
   stroke: var(--paper); stroke-width: 4.5; stroke-linejoin: round; paint-order: stroke;
 }
+.board .name.at-left { text-anchor: start; translate: -28px }
+.board .name.at-right { text-anchor: end; translate: 28px }
 .tag { pointer-events: none }
 .tag rect { fill: var(--paper); stroke: var(--village); stroke-width: 2.5 }
 .tag text { font-size: 16px; font-weight: 700 }

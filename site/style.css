@@ -38,10 +38,10 @@ fieldset[name=code] { display: contents }
 .tile:has(:checked) { box-shadow: 0 0 0 2px var(--primary) }
 .tile:has(:focus-visible) { outline: 2px solid var(--ring); outline-offset: 3px }
 .tile h3 { margin: 0 }
-.tile small { margin: 0; padding: 0 }
+.tile .muted { font-weight: 400 }
 .hosting { max-width: none }
 .hosting input[name=title] { max-width: 28rem }
-.maps { grid-template-columns: repeat(auto-fill, minmax(min(11rem, 45%), 1fr)) }
+.maps { grid-template-columns: repeat(auto-fit, minmax(min(11rem, 45%), 1fr)) }
 .maps legend { margin-bottom: .5rem }
 
 /* ## A game's screen. The map stays in view while the panel beside it scrolls. */
@@ -62,6 +62,7 @@ fieldset[name=code] { display: contents }
   display: grid; grid-template-columns: minmax(0, 1fr); gap: .75rem; padding: 1rem;
   border: 1px solid var(--border);
 }
+.seats li { align-items: center; gap: .6rem }
 .code { font: 600 1.5rem/1.2 ui-monospace, monospace; letter-spacing: .06em; user-select: all }
 
 .deal-map { scroll-margin-top: 4.5rem }

@@ -12,7 +12,7 @@ pub fn center_of(square: Square) -> Text {
   "{left_of(square) + side / 2} {top_of(square) + side / 2}"
 }
 
-// The ground, with `children` on top. The margin holds the edges' names, and villages' that spill.
+// The ground, with `children` on top. The margin has room for the columns' and rows' names.
 pub view Board(ground: [Terrain], children: view(), ...svg) {
   <svg class="board" viewBox="-24 -24 {columns * side + 40} {rows * side + 40}" ...>
     <g aria-hidden="true">
@@ -73,10 +73,14 @@ pub view Spring(square: Square) {
 }
 
 pub view House(number: Int, village: Village, ...g) {
+  live column = column_of(village.square)
+
   <g class="village village-{number}" transform="translate({center_of(village.square)})" ...>
     <path class="house" d="M-19 19v-23l19-18l19 18v23z"/>
     <text class="initial" y="3">{initial_of(village.name)}</text>
-    <text class="name" y="32">{village.name}</text>
+    <text class="name" class.at-left={@column == 0} class.at-right={@column == columns - 1} y="32">
+      {village.name}
+    </text>
   </g>
 }
 

@@ -96,7 +96,7 @@ pub view Composer(survey: Survey, edit offer: Offer, taken: Group, children: vie
         for method in Method.all {
           <button
             class="small"
-            title={method.summary}
+            data-tip={method.summary}
             on.click={@offer = Offer.suggested(survey, @offer.group, method)}
           >
             {method.label}

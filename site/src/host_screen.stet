@@ -43,7 +43,7 @@ view HostScreen() at "/host" in Shell {
             />
             <Thumbnail valley={sample.valley()}/>
             <strong>{sample.title}</strong>
-            <small>{sample.summary}</small>
+            <span class="muted">{sample.summary}</span>
           </label>
         }
       </fieldset>

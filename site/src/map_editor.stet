@@ -25,7 +25,10 @@ pub view MapEditor(game: GameView, pipes: [Pipe]) {
   // Paint shows at once, before the server has saved it.
   live ground = {
     var painted = copy game.valley.ground
-    for call in Server.maps.paint.pending { painted[call.args.square] = call.args.terrain }
+    for call in Server.maps.paint.pending {
+      if call.args.id == game.id { painted[call.args.square] = call.args.terrain }
+    }
+
     painted
   }
 

@@ -47,7 +47,7 @@ pub view ObjectionList(survey: Survey, terms: Terms, drawn: Group?, on.draw: Gro
 view ObjectionRow(survey: Survey, objection: Objection, ...button) {
   live names = survey.valley.names_of(objection.group)
 
-  <button type="button" class="plain objection" title="Draw their own network" ...>
+  <button type="button" class="plain objection" data-tip="Draw their own network" ...>
     <span>
       <strong>{@names}</strong>
       <small>"Charged {objection.charged}, could build for {objection.price}"</small>
