@@ -52,6 +52,10 @@ pub fn Group.is_part_of(self, whole: Group) -> Bool {
   not @is_empty() and self != whole and @is_within(whole)
 }
 
+pub proof fn a_part_is_smaller(part: Group, whole: Group) {
+  claim part.is_part_of(whole) == (part.is_within(whole) and 0 < part.size() < whole.size())
+}
+
 pub fn Group.members(self) -> List<VillageNumber> {
   var members = List<VillageNumber>()
   for village in 0..max_villages {

@@ -95,4 +95,27 @@ proof fn still_finished(valley: Valley, plans: [Plan], group: Group, plan: Plan)
   require plans.size == group.bits
   require are_finished(valley, plans) and is_finished(valley, plans, group, plan)
   claim are_finished(valley, plans + [plan])
+
+  prove every earlier: Group {
+    if earlier.bits < plans.size {
+      is_finished(valley, plans + [plan], earlier, plans[earlier.bits])
+    }
+  } by {
+    if earlier.bits < plans.size {
+      ignores_later(valley, plans, plan, earlier, plans[earlier.bits])
+    }
+  }
+
+  ignores_later(valley, plans, plan, group, plan)
+}
+
+proof fn ignores_later(valley: Valley, plans: [Plan], later: Plan, group: Group, plan: Plan) {
+  require group.bits <= plans.size and is_finished(valley, plans, group, plan)
+  claim is_finished(valley, plans + [later], group, plan)
+
+  prove every part: Group {
+    if part.is_part_of(group) {
+      part.bits < plans.size and group.minus(part).bits < plans.size
+    }
+  }
 }

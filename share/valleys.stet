@@ -2,7 +2,8 @@
 import ./grid { Square, square_count }
 import ./groups { Group, max_villages }
 
-// `price` is what it costs, in crowns, to lay a pipe into a square.
+// `price` is what it costs, in crowns, to lay a pipe into a square. A game saves its groups' prices
+// when it opens, and the page works them out again, so changing these would need an upgrade.
 pub table Terrain | price: Int | label: Str {
   meadow          | 10         | "Meadow"
   woods           | 20         | "Woods"
