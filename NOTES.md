@@ -2,7 +2,7 @@
 
 ## Open questions
 The brief is silent on these, so here is what was decided.
-- **Where may pipes run?** From square to square, never diagonally. They may branch on any square, and pass through a village that isn't in the group. So the cheapest network can be cheaper than one that only joins village to village, and a valley may have no split that satisfies every group.
+- **Where may pipes run?** From square to square, never diagonally. They may branch on any square, and pass through a village that isn't in the group. So the cheapest network can be cheaper than one that only joins village to village, and a map may have no split that satisfies every group, as The Ring shows.
 - **Is an overcharging proposal allowed?** Yes. The groups that could do better are shown beside it, and the players decide.
 - **Who is a facilitator?** Whoever hosts a game, for that game alone. Anyone with an account can host, and may also play one village.
 - **What if a player walks away?** Nobody takes their place, since that would let one person accept for two villages. The others can deal without them, and the facilitator can end the game.
@@ -18,7 +18,7 @@ Deals
 4. A deal binds only when every village in it has accepted the same terms. Terms never change once they're proposed.
 5. No village joins two deals.
 6. Only a village's own player proposes, accepts or declines for it, and only in a proposal that names it.
-7. A deal that binds is never undone, and a proposal that has closed never reopens.
+7. A deal that binds is never undone, and a proposal that has closed never reopens. A game can only be deleted before or after its bargaining.
 
 Games
 
@@ -32,3 +32,18 @@ Who sees what
 12. A game's facilitator and players see all of it: the map, every proposal and the table talk.
 13. Someone with its invitation sees its title, its map and who plays, until bargaining opens.
 14. Anyone else can't tell that it exists. That includes staff and admins, who only look after accounts.
+
+## Other rules
+- The grid is 12 by 9. A pipe costs 10 crowns to lay into meadow, 20 into woods and 50 into rock, and that includes a village's own square.
+- Each deal pays for all of its own pipes, even where another's run the same way.
+- Proposing counts as accepting. So a proposal to build alone binds at once.
+- A village may accept several proposals. The first to bind wins, and every open one that names any of its villages lapses.
+- One village's refusal closes a proposal. A village can back out after accepting, until the deal binds.
+- The same terms can't be open twice. A counter is a new proposal, and leaves the first one open.
+- A village may have 3 proposals open, and make 60 in a game. Building alone is always allowed while it has no deal.
+- Bargaining needs at least two villages, each with a player.
+- A game ends when every village is in a deal, or when the facilitator ends it. A village with no deal then builds alone.
+- Until bargaining opens, a player can change village or leave, and the facilitator can remove them or replace the invitation. Removing a village removes its player from the game.
+- No two villages in a game have the same name, whatever its case.
+- Table talk is open to the whole game at every stage, and keeps the latest 200 messages.
+- Anyone in a game can host a new one on its map. One person can host 100 games at a time.
