@@ -46,7 +46,7 @@
 figcaption .breakaway { color: var(--breakaway); font-weight: 600 }
 
 @media (prefers-reduced-motion: no-preference) {
-  .table .pipes .flow { animation: flow 1.2s linear infinite }
+  .table .pipes .flow { animation: flow 1.2s linear 4 }
 }
 @keyframes flow { to { stroke-dashoffset: -20 } }
 

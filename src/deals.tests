@@ -144,12 +144,12 @@ test "shares that aren't whole, are negative or charge an outsider are refused" 
 
 test "when three pairs all accept at once, exactly one deal binds" {
   play(() => {
+    table = open_table()
+    _ = table.propose(table.ann, [55, 65])
+    _ = table.propose(table.bo, [0, 95, 55])
+    _ = table.propose(table.cy, [85, 0, 55])
+    partners = [copy table.bo, copy table.cy, copy table.ann]
     simulate(only: [], () => {
-      table = open_table()
-      _ = table.propose(table.ann, [55, 65])
-      _ = table.propose(table.bo, [0, 95, 55])
-      _ = table.propose(table.cy, [85, 0, 55])
-      partners = [copy table.bo, copy table.cy, copy table.ann]
       replies = tasks.map_index(3, i => partners[i].post_call(Server.deals.accept(table.id, i)))
       expect replies.count(reply => reply.status() == 200) == 1
       expect replies.count(reply => reply.contains("has lapsed")) == 2
@@ -160,9 +160,9 @@ test "when three pairs all accept at once, exactly one deal binds" {
 
 test "when an acceptance races a withdrawal, whoever is told that it worked is right" {
   play(() => {
+    table = open_table()
+    _ = table.propose(table.ann, [55, 65])
     simulate(only: [], () => {
-      table = open_table()
-      _ = table.propose(table.ann, [55, 65])
       replies = tasks.map_index(2, i => match i {
         0 => table.bo.post_call(Server.deals.accept(table.id, 0))
         else => table.ann.post_call(Server.deals.decline(table.id, 0))

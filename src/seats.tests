@@ -40,9 +40,9 @@ test "someone with the invitation takes a village, changes to another, and leave
 
 test "of four people who want one village at once, one gets it and the rest are told" {
   play(() => {
+    (_, code) = hosted(joined("ann"))
+    rivals = ["bo", "cy", "di", "ed"].map(name => joined(name))
     simulate(only: [], () => {
-      (_, code) = hosted(joined("ann"))
-      rivals = ["bo", "cy", "di", "ed"].map(name => joined(name))
       replies = tasks.map_index(4, i => rivals[i].post_call(Server.seats.join(code, "Ashby")))
       expect replies.count(reply => reply.status() == 200) == 1
       expect replies.count(reply => reply.contains("Someone has just taken Ashby")) == 3
