@@ -4,6 +4,7 @@
 import ../share/groups { VillageNumber, max_villages }
 import ../share/proposals { Proposal }
 import ../share/survey { Survey }
+import ../share/valleys { Village }
 import ./game { Game }
 
 // Whether only the facilitator has changed the map, or opened or ended the bargaining.
@@ -16,9 +17,21 @@ pub fn facilitator_is_in_charge(was: Game, now: Game, user_id: Str) -> Bool {
         and now.bargain?.was_ended == was.bargain?.was_ended))
 }
 
-// Whether everyone who is newly in the game put themselves there.
-pub fn players_chose_to_play(earlier: [Text?], players: [Text?], user_id: Str) -> Bool {
-  players.all(player => player is none or player == user_id or earlier.has(player))
+// Whether each player has just chosen their village, or else had it already.
+pub fn players_chose_their_villages(was: Game?, now: Game?, user_id: Str) -> Bool {
+  game = now else return true
+  every number, player in game.players {
+    player is none or player == user_id or played(was, player, game.valley.villages[number])
+  }
+}
+
+// Villages are renumbered, renamed and moved, so one is the same if it keeps its name or its square.
+fn played(game: Game?, player: Text?, village: Village) -> Bool {
+  earlier = game else return false
+  any number, chosen in earlier.valley.villages {
+    earlier.players[number] == player
+      and (chosen.name == village.name or chosen.square == village.square)
+  }
 }
 
 // Whether the other players are where they were, unless the facilitator made the change.

@@ -89,14 +89,10 @@ pub State is saved_state.Stored {
     proved require kept_is_in_charge
 
     is_willing = games.all_changes(before.games, (_, was, now) => {
-      rules.players_chose_to_play(
-        inside(was)?.players else [],
-        inside(now)?.players else [],
-        user_id,
-      )
+      rules.players_chose_their_villages(inside(was), inside(now), user_id)
     })
 
-    kept_is_willing = tx.keeps_rule("nobody is put in a game by someone else", is_willing)
+    kept_is_willing = tx.keeps_rule("nobody is given a village that they didn't choose", is_willing)
     proved require kept_is_willing
 
     is_polite =

@@ -61,8 +61,30 @@ test "only the facilitator can change the map" {
 
 test "nobody is put in a game by someone else" {
   expect broken_in(sample_game(), "di", game => game.players[2] = "di") == ""
-  expect broken_in(sample_game(), "ann", game => game.players[2] = "di").contains("put in a game")
+  expect broken_in(sample_game(), "ann", game => game.players[2] = "di").contains("didn't choose")
   expect broken_by("ann", State {}, current => current.save_game("1", sample_game())) != ""
+}
+
+test "the facilitator can't give a player another village" {
+  expect broken_in(sample_game(), "ann", game => game.players.swap(0, each(1, 2)))
+    .contains("didn't choose")
+  expect broken_in(sample_game(), "ann", game => game.valley.villages.swap(0, 1))
+    .contains("didn't choose")
+
+  // This removes Ashby but the last seat, so Bo and Cy would each slide to the next village.
+  slide = broken_in(sample_game(), "ann", game => {
+    game.remove_village(0)
+    game.players = [some("bo"), some("cy")]
+  })
+
+  expect slide.contains("didn't choose")
+}
+
+test "a player keeps a village that's renamed, moved or renumbered, and may choose another" {
+  expect broken_in(sample_game(), "ann", game => game.valley.villages[0].name = "Aston") == ""
+  expect broken_in(sample_game(), "ann", game => game.valley.villages[0].square = 0) == ""
+  expect broken_in(sample_game(), "ann", game => game.remove_village(0)) == ""
+  expect broken_in(sample_game(), "bo", game => game.players.swap(0, 2)) == ""
 }
 
 test "only the facilitator can take away someone else's village" {
