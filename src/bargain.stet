@@ -39,6 +39,15 @@ pub fn Bargain.propose(edit self, village: VillageNumber, terms: Terms) {
     @proposals.size == old @proposals.size + 1 and @proposals.last()?.terms == terms
   }
 
+  // An earlier proposal only changes by lapsing, and just when the new one binds one of its
+  // villages.
+  claim if succeeds {
+    @proposals[old @proposals.size].status is (:open | :binds)
+      and every number, was in old @proposals {
+        @proposals[number] == after_move(was, @proposals[old @proposals.size])
+      }
+  }
+
   @check_terms(village, terms)
   if terms.group.size() > 1 { @check_limits(village) }
   @proposals.push(Proposal { proposer: village, terms, accepted: groups.nobody, status: :open })
@@ -117,6 +126,12 @@ pub fn Bargain.end(edit self) {
 
   @proposals = @proposals.map(proposal => lapse_if(proposal, true))
   @was_ended = true
+}
+
+// What becomes of another proposal, once a move has left the one that it was about as `moved`.
+spec fn after_move(other: Proposal, moved: Proposal) -> Proposal {
+  is_beaten = moved.status is :binds and moved.terms.group.overlaps(other.terms.group)
+  if other.status is :open and is_beaten { Proposal { ..other, status: :lapsed } } else { other }
 }
 
 spec fn Bargain.is_open_to(self, village: VillageNumber, number: Int) -> Bool {

@@ -25,7 +25,8 @@ pub fn players_chose_their_villages(was: Game?, now: Game?, user_id: Str) -> Boo
   }
 }
 
-// Villages are renumbered, renamed and moved, so one is the same if it keeps its name or its square.
+// Villages are renumbered, renamed and moved, so one is the same if it keeps its name or its
+// square.
 fn played(game: Game?, player: Text?, village: Village) -> Bool {
   earlier = game else return false
   any number, chosen in earlier.valley.villages {
@@ -65,12 +66,28 @@ pub fn proposals_stand(earlier: [Proposal], later: [Proposal]) -> Bool {
   }
 }
 
-// Whether whatever a village has newly proposed, accepted or declined was its own player's doing.
+// Whether a proposal has only lapsed because the game was ended, or one of its villages is in a
+// deal.
+pub fn lapses_have_a_cause(was: Game?, now: Game?) -> Bool {
+  (earlier, later) = (proposals_in(was), proposals_in(now))
+  was_ended(now) or every number, proposal in later {
+    proposal.status is not :lapsed
+      or earlier.get(number)?.status == :lapsed
+      or later.any(
+        deal => deal.status is :binds and deal.terms.group.overlaps(proposal.terms.group)
+      )
+  }
+}
+
+fn was_ended(game: Game?) -> Bool { game?.bargain?.was_ended == true }
+
+// Whether whatever a village has newly proposed, accepted or declined was its own player's doing,
+// in a proposal that names it.
 pub fn players_speak_for_themselves(earlier: [Proposal], now: Game, user_id: Str) -> Bool {
   every number, proposal in proposals_in(now) {
     every village in 0..max_villages {
       not has_spoken(village, earlier.get(number), proposal)
-        or now.players.get(village) == some(some(user_id))
+        or (now.players.get(village) == some(some(user_id)) and proposal.terms.group.has(village))
     }
   }
 }

@@ -122,6 +122,14 @@ pub State is saved_state.Stored {
     kept_is_lasting = tx.keeps_rule("terms never change, and a deal is never undone", is_lasting)
     proved require kept_is_lasting
 
+    has_cause = games.all_changes(before.games, (_, was, now) => {
+      rules.lapses_have_a_cause(inside(was), inside(now))
+    })
+
+    kept_has_cause =
+      tx.keeps_rule("only a deal or the game's end makes a proposal lapse", has_cause)
+    proved require kept_has_cause
+
     is_consented = games.all_changes(before.games, (_, was, now) => {
       game = inside(now) else return true
       rules.players_speak_for_themselves(proposals_in(inside(was)), game, user_id)

@@ -164,3 +164,27 @@ test "only a village's player speaks for it" {
 
   expect if user_id == "cy" { broken == "" } else { broken.contains("speaks for it") }
 }
+
+test "a village can't decline a proposal that doesn't name it" {
+  expect broken_by_move(open_game(), "di", it => it.proposals[0].status = :declined(2))
+    .contains("speaks for it")
+}
+
+test "only a deal or the game's end makes a proposal lapse" {
+  anyone = each("ann", "bo", "cy", "di", "mal")
+  expect broken_by_move(open_game(), anyone, it => it.proposals[0].status = :lapsed)
+    .contains("lapse")
+}
+
+test "a deal makes a proposal lapse only if they share a village" {
+  (cy_alone, di_alone) = (Terms.of(Group.only(1), [0, 100]), Terms.of(Group.only(2), [0, 0, 60]))
+  expect broken_by_move(open_game(), "cy", bargain => bargain.propose(1, cy_alone)) == ""
+  expect broken_by_move(open_game(), "ann", bargain => bargain.end()) == ""
+
+  unrelated = broken_by_move(open_game(), "di", bargain => {
+    bargain.propose(2, di_alone)
+    bargain.proposals[0].status = :lapsed
+  })
+
+  expect unrelated.contains("lapse")
+}
