@@ -1,5 +1,5 @@
 // A proposal, and how far it has got.
-import ./groups { Group, VillageNumber }
+import ./groups { Group, VillageNumber, max_villages }
 import ./terms { Terms }
 
 // One that `binds` is a deal. One has `lapsed` if a village in it joined another deal, or if the
@@ -19,6 +19,10 @@ pub fn Proposal.waits_for(self, village: VillageNumber) -> Bool {
   @status is :open and @names(village) and not @accepted.has(village)
 }
 
+pub spec fn is_in_a_deal(proposals: [Proposal], village: VillageNumber) -> Bool {
+  any deal in proposals { deal.status is :binds and deal.terms.group.has(village) }
+}
+
 // Returns the deal that this village is in.
 pub fn deal_of(proposals: [Proposal], village: VillageNumber) -> Proposal? {
   proposals.first_where(proposal => proposal.status is :binds and proposal.names(village))
@@ -29,6 +33,8 @@ pub fn settled(proposals: [Proposal]) -> Group {
   claim every proposal in proposals {
     if proposal.status is :binds { proposal.terms.group.is_within(result) }
   }
+
+  claim every village in 0..max_villages { result.has(village) == is_in_a_deal(proposals, village) }
 
   var villages = groups.nobody
   for proposal in proposals {

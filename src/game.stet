@@ -1,6 +1,7 @@
 // One game, from setting the table to the last deal.
 import calls
 import ../share/groups { VillageNumber }
+import ../share/proposals { is_in_a_deal }
 import ../share/survey { Survey }
 import ../share/valleys { Valley, Village }
 import ./bargain { Bargain }
@@ -47,6 +48,15 @@ pub fn Game.village_of(self, user_id: Str) -> VillageNumber? {
 }
 
 pub fn Game.stage(self) -> Stage {
+  // The rules see to it that a game opens with a price for each group, and keeps those.
+  require @bargain is none or @bargain?.prices.size == Int(@valley.everyone().bits) + 1
+  claim (result is :setting_up) == (@bargain is none)
+
+  // A game ends when the facilitator ends it, or when every village is in a deal.
+  claim if @bargain is some(opened) {
+    (result is :finished) == (opened.was_ended or every village in 0..@valley.villages.size { is_in_a_deal(opened.proposals, village) })
+  }
+
   bargain = @bargain else return :setting_up
   if bargain.is_over() { :finished } else { :bargaining }
 }

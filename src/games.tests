@@ -1,5 +1,6 @@
 import test_tabs { css, open_tab }
 import server/scenarios { anonymous, kill, start, wait }
+import ../share/terms { Share }
 import ./account { join_by_form, joined }
 import ./deals { open_table }
 import ./hosting
@@ -104,5 +105,21 @@ test "someone who hosts 100 games has to delete one first" {
     expect ann.send(host) fails e and e.message.contains("Delete one")
     ann.send(Server.games.delete(ids[0], Seen.of(:setting_up)))
     _ = ann.send(host)
+  })
+}
+
+test "a game isn't over while any one village has no deal" {
+  play(() => {
+    table = open_table()
+    players = [copy table.ann, copy table.bo, copy table.cy]
+    alone: List<List<Share>> = [[90], [0, 100], [0, 0, 60]]
+    last = each(0..3)
+    for village in 0..3 {
+      if village != last { _ = table.propose(players[village], alone[village]) }
+    }
+
+    expect table.flo.send(Server.games.one(table.id)).stage is :bargaining
+    _ = table.propose(players[last], alone[last])
+    expect table.flo.send(Server.games.one(table.id)).stage is :finished
   })
 }
