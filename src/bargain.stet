@@ -1,7 +1,7 @@
 // The bargaining in one game: what's been proposed, and how each move changes it.
 import calls
 import ../share/groups { Group, VillageNumber, max_villages }
-import ../share/proposals { Proposal, settled }
+import ../share/proposals { Proposal, is_in_a_deal, settled }
 import ../share/terms { Terms }
 
 // These keep one player from burying the others' proposals, or filling the server.
@@ -35,8 +35,10 @@ pub fn Bargain.is_over(self) -> Bool { @was_ended or settled(@proposals).bits ==
 // allow(slow-guard): a game has few proposals.
 pub fn Bargain.propose(edit self, village: VillageNumber, terms: Terms) {
   claim never panics
+  claim if old @was_ended or is_in_a_deal(old @proposals, village) { fails }
+  claim @was_ended == old @was_ended and @prices == old @prices
   claim if succeeds {
-    @proposals.size == old @proposals.size + 1 and @proposals.last()?.terms == terms
+    @proposals.size == old @proposals.size + 1 and @proposals.last()?.terms == terms and @proposals.last()?.proposer == village
   }
 
   // An earlier proposal only changes by lapsing, and just when the new one binds one of its

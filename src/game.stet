@@ -54,7 +54,9 @@ pub fn Game.stage(self) -> Stage {
 
   // A game ends when the facilitator ends it, or when every village is in a deal.
   claim if @bargain is some(opened) {
-    (result is :finished) == (opened.was_ended or every village in 0..@valley.villages.size { is_in_a_deal(opened.proposals, village) })
+    (result is :finished)
+      == (opened.was_ended
+        or every village in 0..@valley.villages.size { is_in_a_deal(opened.proposals, village) })
   }
 
   bargain = @bargain else return :setting_up

@@ -10,6 +10,7 @@ import ./game { Game }
 // Whether only the facilitator has changed the map, or opened or ended the bargaining.
 pub fn facilitator_is_in_charge(was: Game, now: Game, user_id: Str) -> Bool {
   now.facilitator == was.facilitator
+    and now.hosted_at == was.hosted_at
     and (user_id == was.facilitator
       or (now.title == was.title
         and now.invitation == was.invitation
@@ -48,12 +49,15 @@ pub fn table_is_fixed(was: Game, now: Game) -> Bool {
   now.valley == was.valley and now.players == was.players and now.bargain?.prices == bargain.prices
 }
 
-// Whether bargaining that has just opened has a player for each village, and the map's own prices.
+// Whether bargaining that has just opened has two or more villages, a player for each, and the
+// map's own prices.
 pub fn opens_properly(was: Game?, now: Game?) -> Bool {
   game = now else return true
   bargain = game.bargain else return true
   if was is some(earlier) and earlier.bargain is not none { return true }
-  game.players.all(player => player is not none) and bargain.prices == Survey(game.valley).prices()
+  game.players.size >= 2
+    and game.players.all(player => player is not none)
+    and bargain.prices == Survey(game.valley).prices()
 }
 
 // Whether every proposal still has its terms, and each one that had closed is just as it was.
@@ -80,6 +84,27 @@ pub fn lapses_have_a_cause(was: Game?, now: Game?) -> Bool {
 }
 
 fn was_ended(game: Game?) -> Bool { game?.bargain?.was_ended == true }
+
+// Whether a game that was ended still is, with no proposal open, and nothing new has been proposed
+// after the end or by a village that has a deal. With `proposals_stand`, that fixes its results.
+pub fn the_end_is_final(was: Game?, now: Game?) -> Bool {
+  if now is none { return true }
+  (earlier, later) = (proposals_in(was), proposals_in(now))
+  if was_ended(was) { return was_ended(now) and later.size == earlier.size }
+  if was_ended(now) and later.any(proposal => proposal.status is :open) { return false }
+  every number, proposal in later { number < earlier.size or not has_deal(earlier, proposal.proposer) }
+}
+
+// Whether a game that has been deleted hadn't opened, or was over.
+pub fn outlasts_its_bargaining(was: Game?, now: Game?) -> Bool {
+  (some(game), none) = (was, now) else return true
+  bargain = game.bargain else return true
+  bargain.was_ended or every village in 0..game.players.size { has_deal(bargain.proposals, village) }
+}
+
+fn has_deal(proposals: [Proposal], village: VillageNumber) -> Bool {
+  proposals.any(deal => deal.status is :binds and deal.terms.group.has(village))
+}
 
 // Whether whatever a village has newly proposed, accepted or declined was its own player's doing,
 // in a proposal that names it.

@@ -130,6 +130,20 @@ pub State is saved_state.Stored {
       tx.keeps_rule("only a deal or the game's end makes a proposal lapse", has_cause)
     proved require kept_has_cause
 
+    is_final = games.all_changes(before.games, (_, was, now) => {
+      rules.the_end_is_final(inside(was), inside(now))
+    })
+
+    kept_is_final = tx.keeps_rule("a game that's over stays as it ended", is_final)
+    proved require kept_is_final
+
+    is_played_out = games.all_changes(before.games, (_, was, now) => {
+      rules.outlasts_its_bargaining(inside(was), inside(now))
+    })
+
+    kept_is_played_out = tx.keeps_rule("a game isn't deleted in mid-bargain", is_played_out)
+    proved require kept_is_played_out
+
     is_consented = games.all_changes(before.games, (_, was, now) => {
       game = inside(now) else return true
       rules.players_speak_for_themselves(proposals_in(inside(was)), game, user_id)

@@ -1,6 +1,7 @@
 // These tests break each rule in `State.rules` on purpose. The mutations never do, so nothing else
 // would notice if a rule were weakened or removed.
 import ../share/groups { Group }
+import ../share/proposals { Proposal }
 import ../share/samples { Sample }
 import ../share/terms { Terms }
 import ./bargain { Bargain }
@@ -57,6 +58,7 @@ test "only the facilitator can change the map" {
   expect broken_in(sample_game(), "bo", game => game.valley.ground[0] = :meadow).contains("map")
   expect broken_in(sample_game(), "bo", game => game.invitation = "MINE").contains("map")
   expect broken_in(sample_game(), each("ann", "bo"), game => game.facilitator = "bo") != ""
+  expect broken_in(sample_game(), each("ann", "mal"), game => game.hosted_at += 1h) != ""
 }
 
 test "nobody is put in a game by someone else" {
@@ -135,6 +137,13 @@ test "bargaining opens with every village played, at the true prices" {
   expect broken_by_move(open_game(), "bo", bargain => bargain.end()).contains("opens or ends")
 }
 
+test "bargaining doesn't open for a lone village" {
+  var lone = seated_game()
+  for village in [2, 1] { lone.remove_village(village) }
+  expect broken_in(lone, "ann", game => game.bargain = Bargain { prices: [0, 90] })
+    .contains("bargaining opens")
+}
+
 test "the map, prices and players are fixed once bargaining opens" {
   expect broken_in(open_game(), "ann", game => game.valley.spring = 0).contains("fixed")
   expect broken_in(open_game(), "ann", game => game.players[1] = "ann").contains("fixed")
@@ -146,8 +155,7 @@ test "terms never change, and a deal is never undone" {
   dearer = Terms.of(Group.first(2), [20, 100])
   expect broken_by_move(open_game(), "bo", it => it.proposals[0].terms = dearer).contains("terms")
 
-  var dealt = open_game()
-  change_bargain(edit dealt, bargain => bargain.accept(1, 0))
+  dealt = half_dealt_game()
   reopened = proposals_in(open_game())
   expect broken_by_move(dealt, "cy", it => it.proposals = reopened).contains("never undone")
   expect broken_by_move(dealt, "ann", it => it.proposals = []).contains("never undone")
@@ -187,4 +195,52 @@ test "a deal makes a proposal lapse only if they share a village" {
   })
 
   expect unrelated.contains("lapse")
+}
+
+// ## The end
+
+fn ended_game() -> Game {
+  var game = open_game()
+  change_bargain(edit game, bargain => bargain.end())
+  game
+}
+
+// Bo and Cy have a deal, and Di has none.
+fn half_dealt_game() -> Game {
+  var game = open_game()
+  change_bargain(edit game, bargain => bargain.accept(1, 0))
+  game
+}
+
+fn fully_dealt_game() -> Game {
+  var game = half_dealt_game()
+  change_bargain(edit game, bargain => bargain.propose(2, Terms.of(Group.only(2), [0, 0, 60])))
+  game
+}
+
+test "a game that's over stays as it ended" {
+  expect broken_by_move(ended_game(), "ann", it => it.was_ended = false).contains("stays as it")
+  expect broken_by_move(open_game(), "ann", it => it.was_ended = true).contains("stays as it")
+  expect broken_by_move(each(ended_game(), fully_dealt_game()), "ann", it => it.end()) == ""
+
+  withdrawn = Proposal { ..proposals_in(open_game())[0], status: :declined(0) }
+  expect broken_by_move(
+    each(ended_game(), fully_dealt_game()),
+    "bo",
+    it => it.proposals.push(withdrawn),
+  ).contains("stays as it")
+}
+
+fn broken_by_deleting(game: Game) -> Text {
+  broken_by("ann", state_with(game), current => current.games.remove("1"))
+}
+
+test "a game isn't deleted in mid-bargain" {
+  for game in [open_game(), half_dealt_game()] {
+    expect broken_by_deleting(game).contains("mid-bargain")
+  }
+
+  for game in [seated_game(), ended_game(), fully_dealt_game()] {
+    expect broken_by_deleting(game) == ""
+  }
 }
