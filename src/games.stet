@@ -79,5 +79,5 @@ export mutation delete(user: User, edit db: State, id: Text, seen: Seen<Stage>) 
   seen.check_unchanged(stage)
   if stage is :bargaining { fail calls.invalid("End the game before you delete it.") }
   db.games.remove(id)
-  for key in db.talk.all().under(id).keys() { db.talk.remove(key) }
+  _ = db.talk.remove_range(:under(id))
 }

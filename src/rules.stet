@@ -123,6 +123,11 @@ fn has_spoken(village: VillageNumber, earlier: Proposal?, now: Proposal) -> Bool
   now.accepted.has(village) != was.accepted.has(village) or (declined and was.status != now.status)
 }
 
+pub fn is_in_game(game: Game?, user_id: Str) -> Bool {
+  found = game else return false
+  found.facilitator == user_id or found.players.any(player => player == user_id)
+}
+
 pub fn proposals_in(game: Game?) -> List<Proposal> {
   found = game else return []
   found.bargain?.proposals else []

@@ -156,6 +156,38 @@ pub State is saved_state.Stored {
       talk.all_changes(before.talk, (_, _, now) => now is none or inside(now)?.author == user_id)
     kept_is_author = tx.keeps_rule("nobody's words are put in another's mouth", is_author)
     proved require kept_is_author
+
+    is_at_the_table = talk.all_changes(before.talk, (key, _, now) => {
+      now is none or rules.is_in_game(inside(games.get(key.0)), user_id)
+    })
+
+    kept_is_at_the_table =
+      tx.keeps_rule("only a game's own people add to its talk", is_at_the_table)
+    proved require kept_is_at_the_table
+
+    // Remarks are numbered without gaps, so a remark has 200 newer ones once there's one 200 on.
+    is_on_record = talk.all_changes(before.talk, (key, was, now) => {
+      (id, number) = key
+      if was is none { return number == 1 or talk.has((id, number - 1)) }
+      now is none
+        and (not games.has(id)
+          or (number.checked_add(200) is some(later) and talk.has((id, later))))
+    })
+
+    kept_is_on_record =
+      tx.keeps_rule("a remark stands until it has 200 newer ones, or its game goes", is_on_record)
+    proved require kept_is_on_record
+
+    is_tidy =
+      games.all_changes(before.games, (id, _, now) => now is not none or talk.count_under(id) == 0)
+    kept_is_tidy = tx.keeps_rule("a game's talk is deleted with it", is_tidy)
+    proved require kept_is_tidy
+
+    // Under any other owner, a row would be hidden from its own people.
+    is_filed = games.all_changes(before.games, (id, _, now) => now is none or now?.owner == id)
+      and talk.all_changes(before.talk, (key, _, now) => now is none or now?.owner == key.0)
+    kept_is_filed = tx.keeps_rule("a private row's owner is its game's id", is_filed)
+    proved require kept_is_filed
   }
 }
 

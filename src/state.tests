@@ -95,10 +95,71 @@ test "only the facilitator can take away someone else's village" {
   expect broken_in(sample_game(), "di", game => game.players[0] = "di").contains("take away")
 }
 
+test "a private row's owner is its game's id" {
+  before = state_with(sample_game())
+  expect broken_by("mal", before, it => it.games.put("1", Private("2", sample_game())))
+    .contains("owner")
+  expect broken_by("bo", before, it => it.talk.put(("1", 1), Private("2", remark_by("bo"))))
+    .contains("owner")
+}
+
+// ## Table talk
+
+fn remark_by(author: Str) -> Remark {
+  Remark { author, text: "I'll pay it all", said_at: Moment.epoch() }
+}
+
+fn say(edit current: State, number: Int, author: Str) {
+  current.talk.put(("1", number), Private("1", remark_by(author)))
+}
+
+// Bo has made all of these remarks.
+fn state_with_talk(count: Int) -> State {
+  var current = state_with(sample_game())
+  for number in 1..=count { say(edit current, number, "bo") }
+  current
+}
+
 test "nobody's words are put in another's mouth" {
-  remark = Private("1", Remark { author: "bo", text: "I'll pay it all", said_at: Moment.epoch() })
-  expect broken_by("bo", State {}, current => current.talk.put(("1", 1), remark)) == ""
-  expect broken_by("ann", State {}, current => current.talk.put(("1", 1), remark)).contains("mouth")
+  expect broken_by("bo", state_with_talk(0), it => say(edit it, 1, "bo")) == ""
+  expect broken_by("ann", state_with_talk(0), it => say(edit it, 1, "bo")).contains("mouth")
+}
+
+test "only a game's own people add to its talk" {
+  member = each("ann", "cy")
+  expect broken_by(member, state_with_talk(1), it => say(edit it, 2, member)) == ""
+  expect broken_by("mal", state_with_talk(1), it => say(edit it, 2, "mal")).contains("own people")
+  expect broken_by("bo", State {}, it => say(edit it, 1, "bo")).contains("own people")
+}
+
+test "nobody removes a remark, or writes over it" {
+  expect broken_by(each("ann", "cy", "mal"), state_with_talk(2), it => it.talk.remove(("1", 1)))
+    .contains("stands")
+  expect broken_by("cy", state_with_talk(2), it => say(edit it, 1, "cy")).contains("stands")
+}
+
+fn broken_by_trimming(count: Int, added: Int, dropped: Int) -> Text {
+  broken_by("cy", state_with_talk(count), it => {
+    say(edit it, added, "cy")
+    it.talk.remove(("1", dropped))
+  })
+}
+
+test "a remark is only dropped once it has 200 newer ones" {
+  expect broken_by_trimming(200, added: 201, dropped: 1) == ""
+  expect broken_by_trimming(200, added: 201, dropped: 2).contains("stands")
+  expect broken_by_trimming(199, added: 200, dropped: 1).contains("stands")
+  expect broken_by_trimming(2, added: 201, dropped: 1).contains("stands")
+}
+
+test "a game's talk is deleted with it" {
+  expect broken_by("ann", state_with_talk(1), it => it.games.remove("1")).contains("deleted with")
+  with_its_talk = broken_by("ann", state_with_talk(1), it => {
+    it.games.remove("1")
+    it.talk.remove(("1", 1))
+  })
+
+  expect with_its_talk == ""
 }
 
 // ## Bargaining
