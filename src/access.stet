@@ -12,6 +12,14 @@ import ./state { Remark, State }
 pub fn find_game(db: State, user: User, id: Str) -> Game? {
   claim if result is some(found) { found.includes(user.id) }
 
+  // Each of its people gets the whole game.
+  claim if db.games.row(id)?.read(private_rows.read_as(id)) is some(saved)
+      and saved.includes(user.id) {
+    result == saved
+  } else {
+    result is none
+  }
+
   stored = try db.games.get(id)
   found = try stored.read(private_rows.read_as(id))
   if found.includes(user.id) { copy found } else { none }

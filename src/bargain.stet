@@ -35,10 +35,20 @@ pub fn Bargain.is_over(self) -> Bool { @was_ended or settled(@proposals).bits ==
 // allow(slow-guard): a game has few proposals.
 pub fn Bargain.propose(edit self, village: VillageNumber, terms: Terms) {
   claim never panics
+  claim succeeds == old @may_propose(village, terms)
   claim if old @was_ended or is_in_a_deal(old @proposals, village) { fails }
   claim @was_ended == old @was_ended and @prices == old @prices
   claim if succeeds {
-    @proposals.size == old @proposals.size + 1 and @proposals.last()?.terms == terms and @proposals.last()?.proposer == village
+    @proposals.size == old @proposals.size + 1
+      and @proposals.last() is some(made)
+      and (made.terms, made.proposer, made.accepted) == (terms, village, Group.only(village))
+  }
+
+  // Whatever the others do, and whatever limit it has reached, a village can't be left without
+  // water.
+  claim if terms.group == Group.only(village)
+      and old @prices.get(terms.group.bits) == terms.total() {
+    old @is_over() or is_in_a_deal(@proposals, village)
   }
 
   // An earlier proposal only changes by lapsing, and just when the new one binds one of its
@@ -51,9 +61,23 @@ pub fn Bargain.propose(edit self, village: VillageNumber, terms: Terms) {
   }
 
   @check_terms(village, terms)
-  if terms.group.size() > 1 { @check_limits(village) }
+  if terms.group.size() > 1 { @check_room(village, terms) }
   @proposals.push(Proposal { proposer: village, terms, accepted: groups.nobody, status: :open })
   @record_acceptance(village, @proposals.size - 1)
+}
+
+// The numbers are those in NOTES.md, and not the code's own constants.
+pub spec fn Bargain.may_propose(self, village: VillageNumber, terms: Terms) -> Bool {
+  is_fair = terms.group.has(village) and @prices.get(terms.group.bits) == terms.total()
+  are_free = every other in 0..max_villages {
+    not terms.group.has(other) or not is_in_a_deal(@proposals, other)
+  }
+
+  has_room = @proposals.all(other => other.status is not :open or other.terms != terms)
+    and @proposals.count(it => it.proposer == village) < 60
+    and @proposals.count(it => it.proposer == village and it.status is :open) < 3
+
+  not @is_over() and is_fair and are_free and (terms.group == Group.only(village) or has_room)
 }
 
 fn Bargain.check_terms(self, village: VillageNumber, terms: Terms) {
@@ -72,13 +96,14 @@ fn Bargain.check_terms(self, village: VillageNumber, terms: Terms) {
   if terms.total() != price {
     fail calls.invalid("The shares add up to {terms.total()}, but the network costs {price}.")
   }
+}
 
+// Building alone binds at once, so only a partnership takes up room on the table.
+fn Bargain.check_room(self, village: VillageNumber, terms: Terms) {
   if @proposals.any(other => other.status is :open and other.terms == terms) {
     fail calls.invalid("Those exact terms are already on the table.")
   }
-}
 
-fn Bargain.check_limits(self, village: VillageNumber) {
   if @proposals.count(it => it.proposer == village) >= max_proposals {
     fail calls.invalid(
       "You've made all {max_proposals} of your proposals. You can still accept one, or build alone."
@@ -116,6 +141,7 @@ pub fn Bargain.decline(edit self, village: VillageNumber, number: Int) {
   claim never panics
   claim succeeds == old @is_open_to(village, number)
   claim if succeeds { @proposals[number].status == :declined(village) }
+  claim every other, was in old @proposals { other == number or @proposals.get(other) == was }
 
   @check_open_to(village, number)
   @proposals[number].status = :declined(village)
@@ -136,7 +162,7 @@ spec fn after_move(other: Proposal, moved: Proposal) -> Proposal {
   if other.status is :open and is_beaten { Proposal { ..other, status: :lapsed } } else { other }
 }
 
-spec fn Bargain.is_open_to(self, village: VillageNumber, number: Int) -> Bool {
+pub spec fn Bargain.is_open_to(self, village: VillageNumber, number: Int) -> Bool {
   @proposals.get(number) is some(proposal)
     and proposal.status is :open
     and proposal.terms.group.has(village)

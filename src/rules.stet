@@ -92,14 +92,17 @@ pub fn the_end_is_final(was: Game?, now: Game?) -> Bool {
   (earlier, later) = (proposals_in(was), proposals_in(now))
   if was_ended(was) { return was_ended(now) and later.size == earlier.size }
   if was_ended(now) and later.any(proposal => proposal.status is :open) { return false }
-  every number, proposal in later { number < earlier.size or not has_deal(earlier, proposal.proposer) }
+  every number, proposal in later {
+    number < earlier.size or not has_deal(earlier, proposal.proposer)
+  }
 }
 
 // Whether a game that has been deleted hadn't opened, or was over.
 pub fn outlasts_its_bargaining(was: Game?, now: Game?) -> Bool {
   (some(game), none) = (was, now) else return true
   bargain = game.bargain else return true
-  bargain.was_ended or every village in 0..game.players.size { has_deal(bargain.proposals, village) }
+  bargain.was_ended
+    or every village in 0..game.players.size { has_deal(bargain.proposals, village) }
 }
 
 fn has_deal(proposals: [Proposal], village: VillageNumber) -> Bool {
