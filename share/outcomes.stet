@@ -1,27 +1,52 @@
 // How a game came out, and how else it might have.
 import ./groups { Group, VillageNumber }
 import ./objections { objections_to }
-import ./proposals { Proposal, deal_of }
+import ./proposals { Proposal, deal_of, is_in_a_deal }
 import ./splits { split }
 import ./survey { Survey }
 import ./terms { Terms }
 
 // The deal that this village is in, or else what it would take to build alone.
 pub fn terms_for(survey: Survey, proposals: [Proposal], village: VillageNumber) -> Terms {
+  claim is_due(survey, proposals, village, result.shares[village])
+
   deal_of(proposals, village)?.terms else split(survey, Group.only(village), :equally)
 }
 
 // What every village pays if no more deals are made.
 pub fn payments(survey: Survey, proposals: [Proposal]) -> Terms {
+  claim result.group == survey.valley.everyone()
+  claim every village in 0..survey.valley.villages.size {
+    is_due(survey, proposals, village, result.shares[village])
+  }
+
+  // Nobody pays more than it would alone, unless it has accepted that very amount.
+  claim every village in 0..survey.valley.villages.size {
+    result.shares[village] <= survey.price(Group.only(village)) or any proposal in proposals {
+      proposal.accepted.has(village) and proposal.terms.shares[village] == result.shares[village]
+    }
+  }
+
   everyone = survey.valley.everyone()
   amounts = everyone.members().map(village => terms_for(survey, proposals, village).shares[village])
   Terms.of(everyone, amounts)
+}
+
+// Whether this is the village's share of its deal, or its price alone if it has no deal.
+spec fn is_due(survey: Survey, proposals: [Proposal], village: VillageNumber, amount: Int) -> Bool {
+  if not is_in_a_deal(proposals, village) { return amount == survey.price(Group.only(village)) }
+  any deal in proposals {
+    deal.status is :binds and deal.terms.group.has(village) and deal.terms.shares[village] == amount
+  }
 }
 
 // Looks for a way to split one network for everyone that overcharges no smaller group. Some maps
 // have none. This moves a crown at a time while that helps, so it could also miss one.
 pub fn find_stable_split(survey: Survey) -> Terms? {
   claim if result is some(found) { objections_to(survey, found).is_empty() }
+  claim if result is some(found) {
+    found.group == survey.valley.everyone() and found.total() == survey.price(found.group)
+  }
 
   everyone = survey.valley.everyone()
   parts = everyone.parts()

@@ -23,3 +23,23 @@ test "The Ring has no stable split" {
   expect survey.prices() == [0, 60, 60, 90, 90, 120, 120, 180]
   expect find_stable_split(survey) is none
 }
+
+// The results call one network for everyone the "least possible". `teams` has each village's team.
+test "however the villages pair up, they pay no less than one network for everyone" (
+  teams: [Team; 8],
+) {
+  survey = Survey(Sample.long_valley.valley())
+  everyone = survey.valley.everyone()
+  var deals = List<Proposal>()
+  for team in 1..4 {
+    members = everyone.members().filter(village => teams[village] == team)
+    proposer = members.first() else continue
+    terms = split(survey, Group.of(members), :equally)
+    deals.push(Proposal { proposer, terms, accepted: terms.group, status: :binds })
+  }
+
+  expect payments(survey, deals).total() >= survey.price(everyone)
+}
+
+// A village in team 0 has no deal.
+type Team = Int where 0 <= it < 4
