@@ -5,6 +5,7 @@ The brief is silent on these, so here is what was decided.
 - **Where may pipes run?** From square to square, never diagonally. They may branch on any square, and pass through a village that isn't in the group. So the cheapest network can be cheaper than one that only joins village to village, and a map may have no split that satisfies every group, as The Ring shows.
 - **Is an overcharging proposal allowed?** Yes. The groups that could do better are shown beside it, and the players decide.
 - **Who is a facilitator?** Whoever hosts a game, for that game alone. Anyone with an account can host, and may also play one village.
+- **Should an invitation say who sent it?** It doesn't, since rule 13 shows only the title, the map and who plays. The facilitator's name appears once you've joined.
 - **What if a player walks away?** Nobody takes their place, since that would let one person accept for two villages. The others can deal without them, and the facilitator can end the game.
 
 ## Rules that must always hold

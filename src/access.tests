@@ -1,14 +1,16 @@
 import calls { Seen }
 import server/access_test { Customer }
-import server/scenarios { TestClient, anonymous }
+import server/scenarios { Reply, TestClient, anonymous }
 import server/two_worlds
+import ../share/samples { Sample }
 import ./account { joined, signed_in }
 import ./deals { open_as, split }
 import ./main { play }
 import ./maps
 import ./people { invited }
 import ./seats { Seat, hosted }
-import ./talk
+import ./games
+import ./talk { RemarkText }
 
 // This fails if a user can see or change what's another's, or use what's only for staff. It finds
 // each export by itself. Whatever the app is meant to share is listed here.
@@ -48,6 +50,46 @@ test "nobody outside a game can tell that it exists, even an admin" with scenari
       ann.post_call(Server.deals.end(play_a_while(ann, bo)))
     })
   })
+}
+
+// The two games have the same title, map, players and invitation. They differ in who facilitates,
+// and in their talk. Joining is left out, since that's how the holder comes to see the rest.
+test "an invitation shows a game's title, map and players, and nothing more" with scenarios {
+  set_time_limit(5m)
+  two_worlds.run(
+    play,
+    worlds => {
+      (ann, bo, cy, holder) = (joined("ann"), joined("bo"), joined("cy"), invited("mal").0)
+      hosted_game = worlds.secretly_either(
+        owner: bo,
+        outsiders: [copy holder],
+        () => set_a_table(ann, bo, ["Let's leave Cole Hill out"]),
+        () => set_a_table(cy, bo, ["Hello", "Is anyone there?"]),
+      )
+
+      shown = holder.send(Server.seats.invitation(hosted_game.text_at("invitation")))
+      expect shown.title == "Dry Valley" and shown.valley == Sample.three_farms.valley()
+      expect shown.seats.map(seat => seat.player else "") == ["bo", "", ""]
+
+      // Even its id would get them no further.
+      id = hosted_game.text_at("id")
+      expect shown.game_id is none and holder.send(Server.games.mine()).is_empty()
+      expect holder.send(Server.games.one(id)) fails e and e.kind is :not_found
+      expect holder.send(Server.deals.propose(id, split([90]))) fails e and e.kind is :not_found
+    },
+    except: ["POST /_calls/seats/join"],
+  )
+}
+
+// Returns the game as its facilitator sees it.
+fn set_a_table(host: TestClient, guest: TestClient, remarks: [Str]) -> Reply {
+  (id, code) = hosted(host)
+  _ = guest.send(Server.seats.join(code, "Ashby"))
+  for text in remarks {
+    guest.send(Server.talk.say(id, RemarkText.of(text) else panic("it's short")))
+  }
+
+  host.post_call(Server.games.one(id))
 }
 
 // Returns the id of a game for two, which has one proposal declined and another open.

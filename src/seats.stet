@@ -13,13 +13,7 @@ import ./state { State }
 pub data Seat { key village: Text, player: Text? }
 
 // What someone with an invitation may see. They get `game_id` once they're in the game.
-pub data Invitation {
-  title: Text,
-  facilitator: Text,
-  valley: Valley,
-  seats: List<Seat>,
-  game_id: Text?,
-}
+pub data Invitation { title: Text, valley: Valley, seats: List<Seat>, game_id: Text? }
 
 pub fn seats_of(db: State, game: Game) -> List<Seat> {
   List.filled_by(game.players.size, village => seat_at(db, game, village))
@@ -36,7 +30,6 @@ export query invitation(user: User, db: State, code: Text) -> Invitation {
   (id, game) = access.invited_to(db, code)
   Invitation {
     title: game.title,
-    facilitator: account.name_of(db, game.facilitator),
     valley: game.valley,
     seats: seats_of(db, game),
     game_id: if game.includes(user.id) { id } else { none },

@@ -20,7 +20,7 @@ view JoinScreen(code: Text) at "/join/{code}" in Shell {
   <main class="game">
     <header>
       <h1>{@invitation.title}</h1>
-      <span class="muted">"{@invitation.facilitator} has invited you to play"</span>
+      <span class="muted">"You're invited to play"</span>
     </header>
     <div class="table">
       <figure>
@@ -36,7 +36,7 @@ view JoinScreen(code: Text) at "/join/{code}" in Shell {
             <p class="alert"><a href="/games/{id}">"You're already in this game. Go to it."</a></p>
           } else if @invitation.seats.all(seat => seat.player is not none) {
             <p class="alert warning">
-              "No village is free. Ask {@invitation.facilitator} to add one."
+              "No village is free. Ask the facilitator to add one."
             </p>
           }
           <ul class="list seats" tabindex="-1">
