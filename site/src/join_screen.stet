@@ -35,9 +35,7 @@ view JoinScreen(code: Text) at "/join/{code}" in Shell {
           if @invitation.game_id is some(id) {
             <p class="alert"><a href="/games/{id}">"You're already in this game. Go to it."</a></p>
           } else if @invitation.seats.all(seat => seat.player is not none) {
-            <p class="alert warning">
-              "No village is free. Ask the facilitator to add one."
-            </p>
+            <p class="alert warning">"No village is free. Ask the facilitator to add one."</p>
           }
           <ul class="list seats" tabindex="-1">
             for number, seat in @invitation.seats {
