@@ -2,7 +2,7 @@
 // test the user themselves.
 import calls
 import server/backend { User }
-import server/private_rows
+import server/private_rows { Private, Reader }
 import ../share/groups { VillageNumber }
 import ./game { Game }
 import ./invitations
@@ -13,8 +13,7 @@ pub fn find_game(db: State, user: User, id: Str) -> Game? {
   claim if result is some(found) { found.includes(user.id) }
 
   // Each of its people gets the whole game.
-  claim if db.games.row(id)?.read(private_rows.read_as(id)) is some(saved)
-      and saved.includes(user.id) {
+  claim if saved_game(db, id) is some(saved) and saved.includes(user.id) {
     result == saved
   } else {
     result is none
@@ -23,6 +22,10 @@ pub fn find_game(db: State, user: User, id: Str) -> Game? {
   stored = try db.games.get(id)
   found = try stored.read(private_rows.read_as(id))
   if found.includes(user.id) { copy found } else { none }
+}
+
+pub spec fn saved_game(db: State, id: Str) -> Game? {
+  db.games.row(id)?.read(private_rows.read_as(id))
 }
 
 // A stranger gets the same answer as for a game that doesn't exist.
@@ -53,6 +56,15 @@ pub fn invited_to(db: State, code: Str) -> (Text, Game) {
     result.1.invitation == invitations.tidy(code) and result.1.bargain is none
   }
 
+  claim if succeeds { saved_game(db, result.0) == result.1 }
+  claim every id: Text {
+    if saved_game(db, id) is some(saved)
+        and saved.invitation == invitations.tidy(code)
+        and saved.bargain is none {
+      succeeds and result.0 == id
+    }
+  }
+
   wanted = invitations.tidy(code)
   if db.games.find(it => it.invitation, wanted) is some((id, stored))
       and stored.read(private_rows.read_as(id)) is some(found)
@@ -66,8 +78,23 @@ pub fn invited_to(db: State, code: Str) -> (Text, Game) {
 
 // The user's games, by id.
 pub fn games_of(db: State, user: User) -> List<(Text, Game)> {
-  ids = db.games.all_with_key(it => it.member, user.id).keys()
-  ids.filter_map(id => some((copy id, try find_game(db, user, id))))
+  found = game_ids(db, user).map(id => (copy id, find_game(db, user, id)))
+  leave_out_missing(found)
+}
+
+fn leave_out_missing(found: [(Text, Game?)]) -> List<(Text, Game)> {
+  found.filter_map(((id, row)) => some((copy id, copy try row)))
+}
+
+pub fn game_ids(db: State, user: User) -> List<Text> {
+  claim result.strictly_sorted((one, other) => one < other)
+  claim every id: Text {
+    result.has(id)
+      == (db.games.row(id) is some(stored)
+        and stored.read(private_rows.read_as(stored.owner))?.includes(user.id) == true)
+  }
+
+  db.games.all_with_key(it => it.member, user.id).keys()
 }
 
 pub fn hosted_count(db: State, user: User) -> Int {
@@ -78,12 +105,33 @@ pub fn hosted_count(db: State, user: User) -> Int {
 pub fn remarks(db: State, user: User, id: Str) -> List<(Int, Remark)> {
   claim if not result.is_empty() { find_game(db, user, id) is not none }
 
-  if find_game(db, user, id) is none { return [] }
-  reader = private_rows.read_as(id)
-  var found = List<(Int, Remark)>()
-  for row in db.talk.all().under(id) {
-    if row.value().read(reader) is some(remark) { found.push((row.key().1, remark)) }
+  // Each of the game's people gets all of it.
+  claim every number: Int {
+    if find_game(db, user, id) is not none
+        and db.talk.row((id, number))?.read(private_rows.read_as(id)) is some(remark) {
+      result.has((number, remark))
+    }
   }
 
-  found
+  if find_game(db, user, id) is none { return [] }
+  open_remarks(talk_rows(db, id), private_rows.read_as(id))
+}
+
+// These are still private, so anyone may have them.
+pub fn talk_rows(db: State, id: Str) -> List<((Text, Int), Private<Remark>)> {
+  claim result.strictly_sorted((one, other) => one.0 < other.0)
+  claim every row in result { row.0.0 == id and db.talk.row(row.0) == row.1 }
+  claim every key: (Text, Int) {
+    if key.0 == id and db.talk.row(key) is some(stored) { result.has((key, stored)) }
+  }
+
+  db.talk.all().under(id).to_list()
+}
+
+fn open_remarks(rows: [((Text, Int), Private<Remark>)], reader: Reader) -> List<(Int, Remark)> {
+  claim every row in rows {
+    if row.1.read(reader) is some(remark) { result.has((row.0.1, remark)) }
+  }
+
+  rows.filter_map(((key, stored)) => some((key.1, copy try stored.read(reader))))
 }

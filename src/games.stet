@@ -8,7 +8,7 @@ import ./access
 import ./account
 import ./game { Game, Stage }
 import ./seats { Seat, seats_of }
-import ./state { State }
+import ./state { Names, State }
 
 pub data ListedGame {
   key id: Text,
@@ -37,17 +37,17 @@ pub data GameView {
 
 // Gives the newest first.
 export query mine(user: User, db: State) -> List<ListedGame> {
-  listed = access.games_of(db, user).map(((id, saved)) => listing(db, user, id, saved))
+  listed = access.games_of(db, user).map(((id, saved)) => listing(db.names, user, id, saved))
   listed.sorted_by(it => it.hosted_at).reversed()
 }
 
-fn listing(db: State, user: User, id: Str, saved: Game) -> ListedGame {
+fn listing(names: Names, user: User, id: Str, saved: Game) -> ListedGame {
   mine = saved.village_of(user.id)
   proposals = saved.bargain?.proposals else []
   ListedGame {
     id,
     title: saved.title,
-    facilitator: account.name_of(db, saved.facilitator),
+    facilitator: account.name_of(names, saved.facilitator),
     hosted_at: saved.hosted_at,
     valley: saved.valley,
     stage: saved.stage(),
@@ -62,9 +62,9 @@ export query one(user: User, db: State, id: Text) -> GameView {
   GameView {
     id,
     title: saved.title,
-    facilitator: account.name_of(db, saved.facilitator),
+    facilitator: account.name_of(db.names, saved.facilitator),
     valley: saved.valley,
-    seats: seats_of(db, saved),
+    seats: seats_of(db.names, saved),
     my_village: saved.village_of(user.id),
     is_facilitator,
     invitation: if is_facilitator and saved.bargain is none { saved.invitation } else { none },

@@ -15,6 +15,7 @@ import server/saved_state
 import ./access
 import ./moves_proof
 import ./people
+import ./privacy_proof
 import ./routes
 import ./state { database }
 

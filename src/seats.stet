@@ -7,7 +7,7 @@ import ./access
 import ./account
 import ./game { Game }
 import ./invitations
-import ./state { State }
+import ./state { Names, State }
 
 // `player` is the name of whoever has the village.
 pub data Seat { key village: Text, player: Text? }
@@ -15,14 +15,14 @@ pub data Seat { key village: Text, player: Text? }
 // What someone with an invitation may see. They get `game_id` once they're in the game.
 pub data Invitation { title: Text, valley: Valley, seats: List<Seat>, game_id: Text? }
 
-pub fn seats_of(db: State, game: Game) -> List<Seat> {
-  List.filled_by(game.players.size, village => seat_at(db, game, village))
+pub fn seats_of(names: Names, game: Game) -> List<Seat> {
+  List.filled_by(game.players.size, village => seat_at(names, game, village))
 }
 
-pub fn seat_at(db: State, game: Game, village: VillageNumber) -> Seat {
+pub fn seat_at(names: Names, game: Game, village: VillageNumber) -> Seat {
   Seat {
     village: game.valley.villages[village].name,
-    player: game.players[village].map(id => account.name_of(db, id)),
+    player: game.players[village].map(id => account.name_of(names, id)),
   }
 }
 
@@ -31,7 +31,7 @@ export query invitation(user: User, db: State, code: Text) -> Invitation {
   Invitation {
     title: game.title,
     valley: game.valley,
-    seats: seats_of(db, game),
+    seats: seats_of(db.names, game),
     game_id: if game.includes(user.id) { id } else { none },
   }
 }
@@ -62,7 +62,7 @@ export mutation leave(user: User, edit db: State, id: Text) {
 export mutation remove_player(user: User, edit db: State, id: Text, seen: Seen<Seat>) {
   var game = access.facilitated(db, user, id)
   village = game.village_named(seen.value.village)
-  seen.check_unchanged(seat_at(db, game, village))
+  seen.check_unchanged(seat_at(db.names, game, village))
   game.unseat(village)
   db.save_game(id, game)
 }

@@ -15,6 +15,9 @@ pub type UserName = Text
 pub type RemarkText = Text
   where not it.is_blank() and it.char_count() <= 300, "Enter a message of up to 300 characters."
 
+// What builds a reply is given just this table, so that it can't look at any other game.
+pub type Names = store.Table<Text, UserName>
+
 // `author` is a user id.
 pub data Remark { author: Text, text: RemarkText, said_at: Moment }
 
@@ -22,6 +25,16 @@ pub data GameIndexes { member: store.Index<Text>, invitation: store.Index<Text> 
 
 pub GameIndexes is store.Indexes<Text, Private<Game>> {
   fn add_keys(edit self, _id: Text, stored: Private<Game>) {
+    claim every code: Text {
+      @invitation.has(code)
+        == ((old @invitation).has(code) or code == stored.read_for_index(@member).invitation)
+    }
+
+    claim every person: Text {
+      @member.has(person)
+        == ((old @member).has(person) or stored.read_for_index(@member).includes(person))
+    }
+
     game = stored.read_for_index(@member)
     @invitation.add_unique(game.invitation)
     @member.add(game.facilitator)

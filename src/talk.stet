@@ -4,7 +4,8 @@ import server/private_rows { Private }
 import ../share/groups { VillageNumber }
 import ./access
 import ./account
-import ./state { Remark, State }
+import ./game { Game }
+import ./state { Names, Remark, State }
 
 pub type RemarkText = state.RemarkText
 
@@ -23,9 +24,13 @@ pub data ShownRemark {
 // Gives the oldest first.
 export query list(user: User, db: State, id: Text) -> List<ShownRemark> {
   game = access.game(db, user, id)
-  access.remarks(db, user, id).map(((number, remark)) => ShownRemark {
+  show(db.names, user, game, access.remarks(db, user, id))
+}
+
+fn show(names: Names, user: User, game: Game, remarks: [(Int, Remark)]) -> List<ShownRemark> {
+  remarks.map(((number, remark)) => ShownRemark {
     number,
-    author: account.name_of(db, remark.author),
+    author: account.name_of(names, remark.author),
     village: game.village_of(remark.author),
     is_mine: remark.author == user.id,
     text: remark.text,

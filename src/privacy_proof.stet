@@ -1,0 +1,144 @@
+// Proves who sees what. Most of these make a call on two stores that differ only in a secret, and
+// compare the replies or the refusals. Nothing calls this code. Add each new query here.
+import server/backend { User }
+import server/private_rows { Private }
+import ./access
+import ./game { Game }
+import ./games
+import ./invitations
+import ./seats
+import ./state { Remark, State }
+import ./talk
+
+type Outcome<T, E> = replied(T) | refused(E)
+
+fn outcome<T, E>(call: fn() -> T fails E) -> Outcome<T, E> {
+  :replied(call() catch failure { return :refused(failure) })
+}
+
+// This doesn't call `Game.includes`, or a slip there would be in the proof too.
+fn is_outside(user: User, game: Game) -> Bool {
+  game.facilitator != user.id and game.players.all(player => player != user.id)
+}
+
+// ## Someone outside a game can't tell that it exists
+
+// A game, and any one of its remarks.
+pub data Secret { id: Text, game: Game, number: Int, remark: Remark }
+
+// Returns a store that has the secret, and one that's otherwise the same.
+fn two_stores(db: State, secret: Secret) -> (State, State) {
+  var one = copy db, other = copy db
+  one.save_game(secret.id, secret.game)
+  one.talk.put((secret.id, secret.number), Private(secret.id, secret.remark))
+  other.games.remove(secret.id)
+  (one, other)
+}
+
+pub fn no_id_finds_it(db: State, user: User, secret: Secret, id: Text) -> ProofOnly<Bool>
+    fails nothing {
+  claim result
+
+  if not is_outside(user, secret.game) { return proof_only(true) }
+  (one, other) = two_stores(db, secret)
+  (first, second) =
+    (outcome(() => games.one(user, one, id)), outcome(() => games.one(user, other, id)))
+  proof_only(identical(first, second))
+}
+
+pub fn its_talk_is_hidden(db: State, user: User, secret: Secret, id: Text) -> ProofOnly<Bool>
+    fails nothing {
+  claim result
+
+  if not is_outside(user, secret.game) { return proof_only(true) }
+  (one, other) = two_stores(db, secret)
+  (rows, other_rows) = (access.talk_rows(one, id), access.talk_rows(other, id))
+  if id != secret.id {
+    proof same_members_sorted(rows, other_rows, (a, b) => a.0 < b.0)
+  }
+
+  (first, second) =
+    (outcome(() => talk.list(user, one, id)), outcome(() => talk.list(user, other, id)))
+  proof_only(identical(first, second))
+}
+
+pub fn it_is_not_listed(db: State, user: User, secret: Secret) -> ProofOnly<Bool> fails nothing {
+  claim result
+
+  if not is_outside(user, secret.game) { return proof_only(true) }
+  (one, other) = two_stores(db, secret)
+  (ids, other_ids) = (access.game_ids(one, user), access.game_ids(other, user))
+  proof same_members_sorted(ids, other_ids, (a, b) => a < b)
+  (first, second) = (outcome(() => games.mine(user, one)), outcome(() => games.mine(user, other)))
+  proof_only(identical(first, second))
+}
+
+// Its own invitation is no use either, once the bargaining has opened.
+pub fn no_other_code_finds_it(db: State, user: User, secret: Secret, code: Text) -> ProofOnly<Bool>
+    fails nothing {
+  claim result
+
+  if secret.game.invitation == invitations.tidy(code) and secret.game.bargain is none {
+    return proof_only(true)
+  }
+
+  (one, other) = two_stores(db, secret)
+  first = outcome(() => seats.invitation(user, one, code))
+  second = outcome(() => seats.invitation(user, other, code))
+  proof_only(identical(first, second))
+}
+
+// ## An invitation shows only a game's title, its map and who plays
+
+// The two games may differ in all else, even in their ids.
+pub fn an_invitation_shows_no_more(
+  db: State,
+  user: User,
+  secret: Secret,
+  twin: Secret,
+  code: Text,
+) -> ProofOnly<Bool> fails nothing {
+  claim result
+
+  are_alike = (secret.game.title, secret.game.valley, secret.game.players)
+    == (twin.game.title, twin.game.valley, twin.game.players)
+  if not (are_alike and only_holds(user, secret.game, code) and only_holds(user, twin.game, code)) {
+    return proof_only(true)
+  }
+
+  (one, other) = (two_stores(db, secret).0, two_stores(db, twin).0)
+  prove access.saved_game(one, secret.id) == secret.game
+  prove access.saved_game(other, twin.id) == twin.game
+  first = outcome(() => seats.invitation(user, one, code))
+  second = outcome(() => seats.invitation(user, other, code))
+  proof_only(first is :replied(_) and identical(first, second))
+}
+
+fn only_holds(user: User, game: Game, code: Str) -> Bool {
+  is_outside(user, game) and game.invitation == invitations.tidy(code) and game.bargain is none
+}
+
+// ## Its own people see all of it
+
+pub fn its_people_see_it(db: State, user: User, secret: Secret) -> ProofOnly<Bool> fails nothing {
+  claim result
+
+  if is_outside(user, secret.game) { return proof_only(true) }
+  (one, _) = two_stores(db, secret)
+  shown = games.one(user, one, secret.id) catch _ { return proof_only(false) }
+  proof_only(
+    shown.valley == secret.game.valley
+      and shown.proposals == (secret.game.bargain?.proposals else [])
+  )
+}
+
+pub fn its_people_hear_it(db: State, user: User, secret: Secret) -> ProofOnly<Bool> fails nothing {
+  claim result
+
+  if is_outside(user, secret.game) { return proof_only(true) }
+  (one, _) = two_stores(db, secret)
+  said = access.remarks(one, user, secret.id)
+  prove said.has((secret.number, secret.remark))
+  heard = talk.list(user, one, secret.id) catch _ { return proof_only(false) }
+  proof_only(heard.any(it => it.number == secret.number and it.text == secret.remark.text))
+}
