@@ -1,13 +1,19 @@
 // Proves who sees what. Most of these make a call on two stores that differ only in a secret, and
-// compare the replies or the refusals. Nothing calls this code. Add each new query here.
-import server/backend { User }
+// compare the replies or the refusals. Nothing calls this code. Add each new export here.
+import calls { Seen }
+import server/backend { Tx, User }
 import server/private_rows { Private }
+import ../share/grid { Square }
+import ../share/terms { Terms }
+import ../share/valleys { Terrain, VillageName }
 import ./access
-import ./game { Game }
+import ./deals
+import ./game { Game, Stage }
 import ./games
 import ./invitations
-import ./seats
-import ./state { Remark, State }
+import ./maps
+import ./seats { Seat }
+import ./state { Remark, RemarkText, State }
 import ./talk
 
 type Outcome<T, E> = replied(T) | refused(E)
@@ -86,6 +92,67 @@ pub fn no_other_code_finds_it(db: State, user: User, secret: Secret, code: Text)
   first = outcome(() => seats.invitation(user, one, code))
   second = outcome(() => seats.invitation(user, other, code))
   proof_only(identical(first, second))
+}
+
+// Each mutation that names a game, apart from `host_again` and `replace_invitation`, which save in
+// a later step that can't be called from here.
+pub type Change =
+  | paint(Square, Terrain)
+  | move_spring(Square)
+  | add_village(Square)
+  | move_village(Text, Square)
+  | rename_village(Text, VillageName)
+  | remove_village(Seen<Seat>)
+  | choose(Text)
+  | leave
+  | remove_player(Seen<Seat>)
+  | open(Seen<List<Seat>>)
+  | propose(Terms)
+  | accept(Int)
+  | decline(Int)
+  | end
+  | say(RemarkText)
+  | delete(Seen<Stage>)
+
+fn make(edit db: State, edit tx: Tx, user: User, id: Text, change: Change) {
+  match change {
+    :paint(square, terrain) => maps.paint(user, edit db, id, square, terrain)
+    :move_spring(square) => maps.move_spring(user, edit db, id, square)
+    :add_village(square) => maps.add_village(user, edit db, id, square)
+    :move_village(village, square) => maps.move_village(user, edit db, id, village, square)
+    :rename_village(village, name) => maps.rename_village(user, edit db, id, village, name)
+    :remove_village(seen) => maps.remove_village(user, edit db, id, seen)
+    :choose(village) => seats.choose(user, edit db, id, village)
+    :leave => seats.leave(user, edit db, id)
+    :remove_player(seen) => seats.remove_player(user, edit db, id, seen)
+    :open(seen) => deals.open(user, edit db, id, seen)
+    :propose(terms) => _ = deals.propose(user, edit db, id, terms)
+    :accept(number) => deals.accept(user, edit db, id, number)
+    :decline(number) => deals.decline(user, edit db, id, number)
+    :end => deals.end(user, edit db, id)
+    :say(text) => talk.say(user, edit db, edit tx, id, text)
+    :delete(seen) => games.delete(user, edit db, id, seen)
+  }
+}
+
+pub fn a_change_is_refused_as_if_it_were_missing(
+  db: State,
+  edit tx: Tx,
+  user: User,
+  secret: Secret,
+  change: Change,
+) -> ProofOnly<Bool> fails nothing {
+  claim result
+
+  if not is_outside(user, secret.game) { return proof_only(true) }
+  var (one, other) = two_stores(db, secret)
+
+  // allow(lost-edit): only the refusal is compared.
+  first = outcome(() => make(edit one, edit tx, user, secret.id, change))
+
+  // allow(lost-edit): only the refusal is compared.
+  second = outcome(() => make(edit other, edit tx, user, secret.id, change))
+  proof_only(first is :refused(_) and identical(first, second))
 }
 
 // ## An invitation shows only a game's title, its map and who plays
