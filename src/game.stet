@@ -81,6 +81,8 @@ pub fn Game.village_named(self, name: Str) -> VillageNumber {
 // Someone who already has a village gives that one up.
 // allow(slow-guard): there are eight players at most.
 pub fn Game.seat(edit self, user_id: Str, name: Str) {
+  claim never panics
+
   @check_setting_up()
   village = @village_named(name)
   if @players[village] is some(player) and player != user_id {

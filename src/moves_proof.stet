@@ -7,7 +7,59 @@ import ../share/terms { Terms }
 import ./access
 import ./bargain { Bargain }
 import ./deals
+import ./game { Game }
+import ./seats
 import ./state { State }
+
+// ## Taking a village
+
+spec fn is_free_for(game: Game, user: User, name: Str) -> Bool {
+  game.bargain is none and any number, village in game.valley.villages {
+    village.name == name and (game.players[number] is none or game.players[number] == user.id)
+  }
+}
+
+spec fn plays(game: Game?, user: User, name: Str) -> Bool {
+  game is some(found) and any number, village in found.valley.villages {
+    village.name == name and found.players[number] == user.id
+  }
+}
+
+pub fn a_guest_gets_the_free_village_they_ask_for(
+  edit db: State,
+  user: User,
+  code: Text,
+  name: Text,
+) -> ProofOnly<Bool> fails nothing {
+  claim result
+
+  (id, game) = access.invited_to(db, code) catch _ {
+    _ = seats.join(user, edit db, code, name) catch _ { return proof_only(true) }
+    return proof_only(false)
+  }
+
+  spec is_valid = is_free_for(game, user, name)
+  joined = seats.join(user, edit db, code, name) catch _ { return proof_only(not is_valid) }
+  saved = access.find_game(db, user, id)
+  proof_only(is_valid and joined == id and plays(saved, user, name))
+}
+
+pub fn a_member_gets_the_free_village_they_ask_for(
+  edit db: State,
+  user: User,
+  id: Text,
+  name: Text,
+) -> ProofOnly<Bool> fails nothing {
+  claim result
+
+  found = access.find_game(db, user, id)
+  spec is_valid = found is some(game) and is_free_for(game, user, name)
+  seats.choose(user, edit db, id, name) catch _ { return proof_only(not is_valid) }
+  saved = access.find_game(db, user, id)
+  proof_only(is_valid and plays(saved, user, name))
+}
+
+// ## Bargaining
 
 // The game's bargain, and the village that this user plays in it.
 fn place_of(db: State, user: User, id: Str) -> (Bargain, VillageNumber)? {
