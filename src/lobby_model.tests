@@ -1,0 +1,165 @@
+// Sets a table by generated steps, on the server and on a plain model of NOTES.md, and compares
+// them after each. It shows that valid steps work, and who can see the game as people come and go.
+import calls { Seen }
+import server/scenarios { TestClient, kill, start }
+import ../share/valleys { VillageName }
+import ./account { joined }
+import ./deals
+import ./games
+import ./main { play }
+import ./maps
+import ./seats { Seat, hosted }
+
+with scenarios
+
+// Flo facilitates.
+type Person = flo | ann | bo | cy
+
+// A village is picked by its place in the list, wrapping round.
+type Pick = Int where 0 <= it < 3
+
+type Step =
+  | join(Person, Pick)
+  | choose(Person, Pick)
+  | leave(Person)
+  | remove_player(Person, Pick)
+  | remove_village(Person, Pick)
+  | rename(Person, Pick)
+  | replace_invitation(Person)
+  | open(Person)
+  | restart
+
+type Steps = List<Step> where it.size <= 20
+
+// `is_invited` is whether the first invitation is still the game's own.
+data Model { seats: List<Seat>, is_open: Bool = false, is_invited: Bool = true }
+
+fn Model.has(self, person: Person) -> Bool {
+  person is :flo or @seats.any(seat => seat.player == person.name)
+}
+
+fn Model.may_edit(self, person: Person) -> Bool { person is :flo and not @is_open }
+
+fn Model.place(self, pick: Pick) -> Int { pick % @seats.size }
+
+fn Model.is_free(self, person: Person, pick: Pick) -> Bool {
+  not @is_open and (@seats[@place(pick)].player else person.name) == person.name
+}
+
+fn Model.allows(self, step: Step) -> Bool {
+  match step {
+    :join(person, pick) => @is_invited and @is_free(person, pick)
+    :choose(person, pick) => @has(person) and @is_free(person, pick)
+    :leave(person) => @has(person) and (not @is_open or @seats.all(it => it.player != person.name))
+    :remove_player(person, _) | :remove_village(person, _) | :rename(person, _) => @may_edit(person)
+    :replace_invitation(person) => person is :flo
+    :open(person) =>
+      @may_edit(person) and @seats.size >= 2 and @seats.all(it => it.player is not none)
+    :restart => true
+  }
+}
+
+fn Model.unseat(edit self, person: Person) {
+  for edit seat in @seats {
+    if seat.player == person.name { seat.player = none }
+  }
+}
+
+fn Model.apply(edit self, step: Step, new_name: Str) {
+  match step {
+    :join(person, pick) | :choose(person, pick) => {
+      @unseat(person)
+      @seats[@place(pick)].player = Text(person.name)
+    }
+    :leave(person) => @unseat(person)
+    :remove_player(_, pick) => @seats[@place(pick)].player = none
+    :remove_village(_, pick) => _ = @seats.remove(@place(pick))
+    :rename(_, pick) => @seats[@place(pick)].village = new_name
+    :replace_invitation(_) => @is_invited = false
+    :open(_) => @is_open = true
+    :restart => {}
+  }
+}
+
+data Lobby { id: Text, code: Text, clients: List<TestClient> }
+
+fn Lobby.client(self, person: Person) -> TestClient { @clients[Int(person)] }
+
+fn Lobby.send(self, model: Model, step: Step, new_name: VillageName) {
+  match step {
+    :join(person, pick) =>
+      _ = @client(person).send(Server.seats.join(@code, model.seats[model.place(pick)].village))
+    :choose(person, pick) =>
+      @client(person).send(Server.seats.choose(@id, model.seats[model.place(pick)].village))
+    :leave(person) => @client(person).send(Server.seats.leave(@id))
+    :remove_player(person, pick) =>
+      @client(person).send(Server.seats.remove_player(@id, Seen.of(model.seats[model.place(pick)])))
+    :remove_village(person, pick) =>
+      @client(person).send(Server.maps.remove_village(@id, Seen.of(model.seats[model.place(pick)])))
+    :rename(person, pick) => @client(person)
+      .send(Server.maps.rename_village(@id, model.seats[model.place(pick)].village, new_name))
+    :replace_invitation(person) => @client(person).send(Server.seats.replace_invitation(@id))
+    :open(person) => @client(person).send(Server.deals.open(@id, Seen.of(model.seats)))
+    :restart => {
+      kill()
+      start([])
+    }
+  }
+}
+
+fn Lobby.compare_with(self, model: Model) {
+  for person in Person.all {
+    client = @client(person)
+    expect client.send(Server.games.mine()).size == Int(model.has(person))
+    if model.has(person) {
+      shown = client.send(Server.games.one(@id))
+      expect shown.seats == model.seats and (shown.stage is :bargaining) == model.is_open
+      expect shown.my_village == model.seats.find_where(seat => seat.player == person.name)
+      expect (shown.invitation is not none) == model.may_edit(person)
+    } else {
+      expect client.send(Server.games.one(@id)) fails e and e.kind is :not_found
+    }
+  }
+
+  invitation = @client(:cy).post_call(Server.seats.invitation(@code))
+  expect invitation.status() == if model.is_invited and not model.is_open { 200 } else { 404 }
+}
+
+fn follow(steps: [Step]) {
+  clients = Person.all.map(person => joined(person.name))
+  (id, code) = hosted(clients[0])
+  lobby = Lobby { id, code, clients }
+  var model = Model {
+    seats: ["Ashby", "Brook End", "Cole Hill"].map(village => Seat { village, player: none }),
+  }
+
+  for number, step in steps {
+    if model.seats.is_empty() { return }
+    new_name = VillageName.of("Village {number}") else panic("it's short")
+    if model.allows(step) {
+      lobby.send(model, step, new_name)
+      model.apply(step, new_name)
+    } else {
+      expect lobby.send(model, step, new_name) fails e
+        and e.kind is (:invalid | :forbidden | :not_found)
+    }
+
+    lobby.compare_with(model)
+  }
+}
+
+// Random steps seldom fill a table or open it, so some runs begin there.
+type Start = empty | full | opened
+
+fn steps_to(from: Start) -> List<Step> {
+  match from {
+    :empty => []
+    :full => [:join(:ann, 0), :join(:bo, 1), :join(:cy, 2)]
+    :opened => [:join(:ann, 0), :join(:bo, 1), :choose(:flo, 2), :open(:flo)]
+  }
+}
+
+test "setting a table agrees with a plain model" (from: Start, steps: Steps) {
+  set_time_limit(2m)
+  play(() => follow(steps_to(from) + steps))
+}
