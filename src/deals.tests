@@ -174,6 +174,46 @@ test "when an acceptance races a withdrawal, whoever is told that it worked is r
   })
 }
 
+test "when the last acceptance races the game's end, the results match what each was told" {
+  play(() => {
+    table = open_table()
+    _ = table.propose(table.ann, [55, 65])
+    simulate(only: [], () => {
+      replies = tasks.map_index(2, i => match i {
+        0 => table.bo.post_call(Server.deals.accept(table.id, 0))
+        else => table.flo.post_call(Server.deals.end(table.id))
+      })
+
+      expect replies[1].status() == 200
+      if replies[0].status() == 200 {
+        expect table.statuses() == [:binds]
+      } else {
+        expect replies[0].contains("This game has ended.") and table.statuses() == [:lapsed]
+      }
+    })
+  })
+}
+
+test "when opening races a player's leaving or the game's deletion, just one of them happens" {
+  play(() => {
+    table = seated_table()
+    seen = Seen.of(table.flo.send(Server.games.one(table.id)).seats)
+    is_leaving = each(true, false)
+    simulate(only: [], () => {
+      replies = tasks.map_index(2, i => match i {
+        0 => table.flo.post_call(Server.deals.open(table.id, seen))
+        _ if is_leaving => table.cy.post_call(Server.seats.leave(table.id))
+        else => table.flo.post_call(Server.games.delete(table.id, Seen.of(:setting_up)))
+      })
+
+      expect replies.count(reply => reply.status() == 200) == 1
+      expect replies.all(reply => reply.status() < 500)
+      stages = table.cy.send(Server.games.mine()).map(listed => listed.stage)
+      expect if replies[0].status() == 200 { stages == [:bargaining] } else { stages.is_empty() }
+    })
+  })
+}
+
 test "a proposal is saved once, even if the server crashes or its disk fails" {
   play(() => {
     table = open_table()
