@@ -5,6 +5,7 @@ The brief is silent on these, so here is what was decided.
 - **Where may pipes run?** From square to square, never diagonally. They may branch on any square, and pass through a village that isn't in the group. So the cheapest network can be cheaper than one that only joins village to village, and a map may have no split that satisfies every group, as The Ring shows.
 - **Is an overcharging proposal allowed?** Yes. The groups that could do better are shown beside it, and the players decide.
 - **Who is a facilitator?** Whoever hosts a game, for that game alone. Anyone with an account can host, and may also play one village.
+- **May the facilitator rename or move a village that has a player?** Yes, until bargaining opens, and the player keeps it. Rule 9 doesn't count that as being given another village, though it can change their price. They can still change village or leave.
 - **Should an invitation say who sent it?** It doesn't, since rule 13 shows only the title, the map and who plays. The facilitator's name appears once you've joined.
 - **What if a player walks away?** Nobody takes their place, since that would let one person accept for two villages. The others can deal without them, and the facilitator can end the game.
 
@@ -33,6 +34,12 @@ Who sees what
 12. A game's facilitator and players see all of it: the map, every proposal and the table talk.
 13. Someone with its invitation sees its title, its map and who plays, until bargaining opens.
 14. Anyone else can't tell that it exists. That includes staff and admins, who only look after accounts.
+
+Lapses, endings and talk
+
+15. A proposal lapses only when one of its villages joins a deal, or the game ends.
+16. A game that's over never reopens, and its results never change.
+17. Only a game's facilitator and players add to its table talk. Nobody edits or removes a message, which stays until it has 200 newer ones or the game is deleted.
 
 ## Other rules
 - The grid is 12 by 9. A pipe costs 10 crowns to lay into meadow, 20 into woods and 50 into rock, and that includes a village's own square.

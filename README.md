@@ -10,30 +10,48 @@ A bargaining game for two to eight players. Each speaks for a village that needs
 Create an account with the code that `stet run` prints in place of a mail, and host a game. A built server needs the mail settings below before anyone can join, or `SMTP=log` to print the mail. To try it alone, open /how-to-play, which needs no account. NOTES.md has the rules in full.
 
 ## What's proved
-For every map, in calls that return:
+The proofs are about calls that return, and take Stet's store, sign-in and private rows on trust.
+
+For every map:
 - A group's network reaches each of its villages from the spring and costs exactly its price, and no network along the grid costs less.
 - Any group that's called overcharged really could build for less, and every smaller group that could is listed.
 - Each of the three suggested splits adds up exactly.
+- In the results, a village pays its share of its deal, or its price alone if it has none. It never pays more than it would alone, unless it accepted that amount.
+- The split that the results offer names every village, and adds up to the price of their one network.
 
-For every proposal, acceptance and refusal, and for ending a game. The saved types check these again on every change:
+For today's calls that take a village, propose, accept, decline and end a game:
+- A valid one is taken and saved as it was asked for, and any other is refused. That includes the limits of 3 open proposals and 60 in a game, and that they never stop a village from building alone.
 - Shares are whole numbers, never negative, that add up exactly to the group's price.
 - A deal binds when every village in it has accepted, and only then. No village is in two deals.
+- A game is over just when the facilitator has ended it or every village is in a deal.
 
 For every mutation, including any that's added later:
-- Only a village's own player proposes, accepts or declines for it.
-- Terms never change, and a deal stands for as long as its game is kept.
-- Bargaining opens with a player for each village and the map's true prices, and all three are then fixed.
-- Only the facilitator changes the map, opens the bargaining, ends it early, deletes the game or frees someone else's village. Nobody is put in a game by someone else, or has words saved in their name.
+- Only a village's own player proposes, accepts or declines for it, and only in a proposal that names it.
+- Terms never change, a closed proposal stays as it closed, and a deal stands for as long as its game is kept. A proposal lapses only if one of its villages is in a deal, or the game is ended.
+- Bargaining opens with two or more villages, a player for each and the map's true prices, and all of those are then fixed.
+- A game can't be deleted in mid-bargain. Once it's over, it never reopens and its proposals never change.
+- Only the facilitator changes the map, opens the bargaining, ends it early, deletes the game or frees someone else's village.
+- Nobody is given a village that they didn't choose. A village counts as the same if a change leaves it its name or its square.
+- Only a game's own people add to its talk, in their own names. A remark is never edited, and goes only when it has 200 newer ones or its game is deleted, which deletes all of its talk.
+
+Those rules are about changes, so they say nothing of rows that another release saved. They can't see a call's arguments either, so a new mutation that seated its caller without an invitation would pass them.
+
+Who sees what, for today's four queries on games (one game, your games, the talk and an invitation):
+- A game's facilitator and players get its map, every proposal and every remark that's kept.
+- Someone who only holds its invitation gets a reply that depends on nothing in the game but its title, its map and who plays. Once bargaining opens, the invitation finds nothing.
+- Anyone else, whatever their role, gets the same replies and refusals as if the game didn't exist. If they name it in a mutation, they're refused as if it didn't, though for hosting it again and replacing its invitation that's only tested.
+
+That says nothing of how long a reply takes. A new export isn't covered until it's added to src/privacy_proof.stet.
 
 ## What's checked or tested
-- **Checked on every change:** there are at most eight villages, each with its own square, and nobody plays two.
+- **Checked on every change:** there are at most eight villages, each with its own square, and nobody plays two. The saved types also check shares, acceptances and deals again, whichever mutation made the change. Only staff can set someone else's name.
 - **Checked on every call:** the split that the results offer overcharges no group. The search for it could miss one.
-- **Only tested:** everything that the page shows, including that it draws the networks and objections above; that a fair proposal is taken; the limits; that a game can't be deleted mid-bargain; and races, lost replies, crashes and restarts.
-- **Who sees what is tested** by comparing an outsider's replies with a game and without it. Games and their talk are private rows, which only src/access.stet and the rules can open.
+- **Only tested:** everything that the page shows, including that it draws the networks, objections and payments above; that no set of deals costs less than one network for everyone; that hosting, editing the map, leaving, opening, talking and deleting work when they should; that village names differ in more than case; the limit of 100 games, and that older talk is dropped; accounts; and races, lost replies, crashes and restarts. Setting a table is compared with a plain model.
+- **Who sees what is also tested on every route,** including new ones, by comparing the replies that an outsider or an invitation's holder gets from two servers that differ in a secret. Games and their talk are private rows, which only src/access.stet and the rules can open.
 
 ## Where things are
 - share/ has the mathematics, which the server and the page both use. Start at networks.stet, survey.stet and objections.stet.
-- src/ is the server. Start at game.stet and bargain.stet. state.stet and rules.stet say how a game may change, and access.stet who may see it.
+- src/ is the server. Start at game.stet and bargain.stet. state.stet and rules.stet say how a game may change, and access.stet who may see it. moves_proof.stet and privacy_proof.stet have the proofs about whole calls.
 - site/ is the page, which starts in site/src/app.stet. It uses Stet's look, data table, tabs, dialogs, toasts and tooltips. It leaves extra/zoomable, since the whole map fits on a phone and dragging paints it; extra/panes, since the map has a fixed shape; and MultiSelect, since each of the eight villages needs a row for its share anyway.
 - Anyone can join, unless share/joining.stet says otherwise. Staff and admins only look after accounts, at /people. Admins give roles, and can demote or disable each other.
 

@@ -86,6 +86,7 @@ fn leave_out_missing(found: [(Text, Game?)]) -> List<(Text, Game)> {
   found.filter_map(((id, row)) => some((copy id, copy try row)))
 }
 
+// The claims pin this list down, so that privacy_proof.stet can compare it between two stores.
 pub fn game_ids(db: State, user: User) -> List<Text> {
   claim result.strictly_sorted((one, other) => one < other)
   claim every id: Text {
@@ -117,7 +118,7 @@ pub fn remarks(db: State, user: User, id: Str) -> List<(Int, Remark)> {
   open_remarks(talk_rows(db, id), private_rows.read_as(id))
 }
 
-// These are still private, so anyone may have them.
+// This is pub for privacy_proof.stet. A reply mustn't use it, since even its size is a secret.
 pub fn talk_rows(db: State, id: Str) -> List<((Text, Int), Private<Remark>)> {
   claim result.strictly_sorted((one, other) => one.0 < other.0)
   claim every row in result { row.0.0 == id and db.talk.row(row.0) == row.1 }

@@ -44,8 +44,7 @@ pub fn Bargain.propose(edit self, village: VillageNumber, terms: Terms) {
       and (made.terms, made.proposer, made.accepted) == (terms, village, Group.only(village))
   }
 
-  // Whatever the others do, and whatever limit it has reached, a village can't be left without
-  // water.
+  // Until the game is over, no limit and nobody's proposals can stop a village from building alone.
   claim if terms.group == Group.only(village)
       and old @prices.get(terms.group.bits) == terms.total() {
     old @is_over() or is_in_a_deal(@proposals, village)
