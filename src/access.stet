@@ -99,6 +99,9 @@ pub fn game_ids(db: State, user: User) -> List<Text> {
 }
 
 pub fn hosted_count(db: State, user: User) -> Int {
+  // With a claim to go by, the proof of the rules needn't look into the index, where it gets lost.
+  claim result >= 0
+
   games_of(db, user).count(((_, found)) => found.facilitator == user.id)
 }
 
