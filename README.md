@@ -41,7 +41,7 @@ Who sees what, for today's four queries on games (one game, your games, the talk
 - Someone who only holds its invitation gets a reply that depends on nothing in the game but its title, its map and who plays. Once bargaining opens, the invitation finds nothing.
 - Anyone else, whatever their role, gets the same replies and refusals as if the game didn't exist. If they name it in a mutation, they're refused as if it didn't, though for hosting it again and replacing its invitation that's only tested.
 
-That says nothing of how long a reply takes. A new export isn't covered until it's added to src/privacy_proof.stet.
+That says nothing of how long a reply takes, or of how hard an invitation is to guess. Reading a typed code, whatever its case and spacing, is only tested. A new export isn't covered until it's added to src/privacy_proof.stet.
 
 ## What's checked or tested
 - **Checked on every change:** there are at most eight villages, each with its own square, and nobody plays two. The saved types also check shares, acceptances and deals again, whichever mutation made the change. Only staff can set someone else's name.
