@@ -1,4 +1,5 @@
-import ./samples { Sample }
+import ./samples { Sample, stock_names }
+import ./valleys { from_drawing }
 
 test "a village pays its share of a deal, and its own price if its proposal never bound" {
   survey = Survey(Sample.three_farms.valley())
@@ -22,6 +23,26 @@ test "The Ring has no stable split" {
   survey = Survey(Sample.ring.valley())
   expect survey.prices() == [0, 60, 60, 90, 90, 120, 120, 180]
   expect find_stable_split(survey) is none
+}
+
+// From the Shapley value, no single crown can be moved for the better here.
+test "a stable split is found even if there's hardly any room for one" {
+  drawing = """
+    ............
+    2.......5..1
+    .........*..
+    ............
+    ............
+    ............
+    ............
+    ...3........
+    ...........4
+    """
+
+  survey = Survey(from_drawing(drawing, stock_names[..5]))
+  stable = Terms.of(Group.first(5), [10, 80, 60, 80, 20])
+  expect stable.total() == survey.price(stable.group) and objections_to(survey, stable).is_empty()
+  expect find_stable_split(survey) is not none
 }
 
 // The results call one network for everyone the "least possible". `teams` has each village's team.
