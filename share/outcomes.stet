@@ -40,9 +40,22 @@ spec fn is_due(survey: Survey, proposals: [Proposal], village: VillageNumber, am
   }
 }
 
+// Whether these terms pay for one network for everyone, and no group could build for less.
+spec fn is_stable(survey: Survey, terms: Terms) -> Bool {
+  terms.group == survey.valley.everyone()
+    and terms.total() == survey.price(terms.group)
+    and every part: Group {
+      not part.is_part_of(terms.group) or terms.charge(part) <= survey.price(part)
+    }
+}
+
 // Looks for a way to split one network for everyone that overcharges no smaller group. Some maps
 // have none. This moves a crown at a time while that helps, so it could also miss one.
 pub fn find_stable_split(survey: Survey) -> Terms? {
+  claim if result is none {
+    every terms: Terms { not is_stable(survey, terms) }
+  }
+
   claim if result is some(found) { objections_to(survey, found).is_empty() }
   claim if result is some(found) {
     found.group == survey.valley.everyone() and found.total() == survey.price(found.group)
