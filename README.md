@@ -17,7 +17,7 @@ For every map:
 - Any group that's called overcharged really could build for less, and every smaller group that could is listed.
 - Each of the three suggested splits adds up exactly.
 - In the results, a village pays its share of its deal, or its price alone if it has none. It never pays more than it would alone, unless it accepted that amount.
-- The split that the results offer names every village, and adds up to the price of their one network.
+- If any split of one network for everyone overcharges no group, the results offer a split, and it names every village.
 
 For today's calls that take a village, propose, accept, decline and end a game:
 - A valid one is taken and saved as it was asked for, and any other is refused. That includes the limits of 3 open proposals and 60 in a game, and that they never stop a village from building alone.
@@ -45,7 +45,7 @@ That says nothing of how long a reply takes, or of how hard an invitation is to 
 
 ## What's checked or tested
 - **Checked on every change:** there are at most eight villages, each with its own square, and nobody plays two. The saved types also check shares, acceptances and deals again, whichever mutation made the change. Only staff can set someone else's name.
-- **Checked on every call:** the split that the results offer overcharges no group. The search for it could miss one.
+- **Checked on every call:** the split that the results offer adds up, and overcharges no group.
 - **Only tested:** everything that the page shows, including that it draws the networks, objections and payments above; that no set of deals costs less than one network for everyone; that hosting, editing the map, leaving, opening, talking and deleting work when they should; that village names differ in more than case; the limit of 100 games, and that older talk is dropped; accounts; and races, lost replies, crashes and restarts. Setting a table is compared with a plain model.
 - **Who sees what is also tested on every route,** including new ones, by comparing the replies that an outsider or an invitation's holder gets from two servers that differ in a secret. Games and their talk are private rows, which only src/access.stet and the rules can open.
 

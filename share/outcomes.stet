@@ -1,4 +1,5 @@
 // How a game came out, and how else it might have.
+import ./bills { Bill, find_split }
 import ./groups { Group, VillageNumber }
 import ./objections { objections_to }
 import ./proposals { Proposal, deal_of, is_in_a_deal }
@@ -49,8 +50,8 @@ spec fn is_stable(survey: Survey, terms: Terms) -> Bool {
     }
 }
 
-// Looks for a way to split one network for everyone that overcharges no smaller group. Some maps
-// have none. This moves a crown at a time while that helps, so it could also miss one.
+// Finds a way to split one network for everyone that overcharges no smaller group. Some maps have
+// none.
 pub fn find_stable_split(survey: Survey) -> Terms? {
   claim if result is none {
     every terms: Terms { not is_stable(survey, terms) }
@@ -61,6 +62,25 @@ pub fn find_stable_split(survey: Survey) -> Terms? {
     found.group == survey.valley.everyone() and found.total() == survey.price(found.group)
   }
 
+  even = even_out(survey)
+  if objections_to(survey, even).is_empty() { return even }
+
+  (everyone, price) = (even.group, survey.price(even.group))
+  found = try find_split(Bill { payers: everyone, amount: price, caps: survey.prices() })
+  if found.group != everyone
+      or found.total() != price
+      or not objections_to(survey, found).is_empty() {
+    panic("a split that's found keeps to its caps")
+  }
+
+  found
+}
+
+// Starts from the Shapley value, and moves a crown at a time while that helps. That nearly always
+// ends in a stable split, and a fairer one than the first that `find_split` comes to.
+fn even_out(survey: Survey) -> Terms {
+  claim result.group == survey.valley.everyone() and result.total() == survey.price(result.group)
+
   everyone = survey.valley.everyone()
   parts = everyone.parts()
   var terms = split(survey, everyone, :by_contribution)
@@ -69,7 +89,7 @@ pub fn find_stable_split(survey: Survey) -> Terms? {
     terms.shares[to] += 1
   }
 
-  if objections_to(survey, terms).is_empty() { terms } else { none }
+  terms
 }
 
 // Returns the two villages between which moving a crown would most lower the groups' unrest.

@@ -74,7 +74,7 @@ test "on a map with no stable split, the results don't offer one" {
     (id, players) = open_game_on(:ring)
     players[0].send(Server.deals.end(id))
     tab = players[1].open_tab("/games/{id}")
-    expect tab.has_text(css(".standings"), "found no split")
+    expect tab.has_text(css(".standings"), "some group could build for less")
     expect not tab.is_visible("See a split that no group would leave")
   })
 }

@@ -125,7 +125,7 @@ view StableSplit(survey: Survey, paid: Int, on.explore: Terms) {
     <div><button on.click={on.explore(terms)}>"See a split that no group would leave"</button></div>
   } else {
     <p class="muted">
-      "The app found no split of one network that satisfies every group. Some maps have none."
+      "On this map, however one network is split in whole crowns, some group could build for less."
     </p>
   }
 }
