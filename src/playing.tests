@@ -121,6 +121,19 @@ test "a half-written proposal outlasts other people's moves, and says when a par
   })
 }
 
+test "a half-written proposal is still there after a look at the rules" {
+  play(() => {
+    table = open_table()
+    ann = table.tab_of(table.ann)
+    fill_in_pair(ann)
+    ann.type("Ashby pays", "30")
+    ann.click("How to play")
+    ann.back()
+    ann.click("Make a proposal")
+    expect ann.value("Ashby pays") == "30" and ann.is_checked("Include Brook End")
+  })
+}
+
 test "a proposal is made once, whatever the network does" {
   play(() => {
     table = open_table()

@@ -27,6 +27,18 @@ test "a remark reaches the others, and is counted until they've read it" with te
   })
 }
 
+test "a half-written remark is still there after a look at the proposals" with test_tabs {
+  play(() => {
+    table = open_table()
+    ann = table.tab_of(table.ann)
+    ann.click("Talk")
+    ann.type("Message", "I could go as high as")
+    ann.click("Proposals")
+    ann.click("Talk")
+    expect ann.value("Message") == "I could go as high as"
+  })
+}
+
 test "a stranger, or a player who has left, can neither read the talk nor add to it" {
   play(() => {
     table = seated_table()
