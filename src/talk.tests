@@ -1,5 +1,5 @@
 import test_tabs { css }
-import server/scenarios
+import server/scenarios { wait }
 import ./account { joined }
 import ./deals { open_table, seated_table }
 import ./main { play }
@@ -36,6 +36,24 @@ test "a half-written remark is still there after a look at the proposals" with t
     ann.click("Proposals")
     ann.click("Talk")
     expect ann.value("Message") == "I could go as high as"
+  })
+}
+
+test "a remark that's slow to send is cleared once it's sent, unless the next is begun"
+    with test_tabs {
+  play(() => {
+    table = open_table()
+    ann = table.tab_of(table.ann)
+    ann.click("Talk")
+    ann.type("Message", "55 is my limit")
+    ann.set_network(:late_reply(1s))
+    ann.click("Send")
+    ann.click("Proposals")
+    ann.click("Talk")
+    next = each("", "Well,")
+    if not next.is_empty() { ann.type("Message", next) }
+    wait(5s)
+    expect ann.texts(css(".remark p")) == ["55 is my limit"] and ann.value("Message") == next
   })
 }
 

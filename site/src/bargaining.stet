@@ -16,9 +16,12 @@ import ./table_talk { TableTalk }
 
 type Tab = proposals | split | standings | talk
 
+// Each game's split as it was left, by id, so that it outlasts a visit to another screen.
+var kept_offers = Map<Text, Offer>()
+
 pub view Bargaining(game: GameView, survey: Survey, remarks: [ShownRemark]) {
   var tab = if game.stage is :finished { Tab.standings } else { Tab.proposals }
-  var offer = Offer.suggested(survey, game.my_village.map(it => Group.only(it)) else groups.nobody)
+  var offer = @kept_offers.get(game.id) else Offer.suggested(survey, game.my_village.map(it => Group.only(it)) else groups.nobody)
   var chosen: Focus? = none
   var regret: Group? = none  // the objection to the outcome that's on the map
 
@@ -32,6 +35,12 @@ pub view Bargaining(game: GameView, survey: Survey, remarks: [ShownRemark]) {
     :proposals | :talk => picture_of(game, @built, @focus)
     :split => @offer.picture(survey, @built)
     :standings => Picture { ..picture_of(game, @built, none), breakaway: @regret }
+  }
+
+  task keep_offer {
+    restart on @offer
+
+    @kept_offers[game.id] = @offer
   }
 
   // When the proposal that was chosen closes, the map moves on from it.

@@ -1,10 +1,21 @@
 // What the people in a game have said, and the form to say more.
 import widgets/relative_time { RelativeTime }
 import ../../src/games { GameView }
-import ../../src/talk { ShownRemark }
+import ../../src/talk { RemarkText, ShownRemark }
 import ./board { Emblem }
 
+// What's typed and not yet sent, by game id. It's kept here since the form comes and goes.
+var unsent = Map<Text, Text>()
+
 pub view TableTalk(game: GameView, remarks: [ShownRemark]) {
+  fn say(text: RemarkText) {
+    id = copy game.id
+    await Server.talk.say(id, text)
+
+    // They may have begun the next one meanwhile.
+    if @unsent.get(id) == text { _ = @unsent.swap_remove(id) }
+  }
+
   <section class="card talk">
     <h2>"Table talk"</h2>
     <div class="remarks" role="log" aria-label="Table talk" tabindex="0">
@@ -29,18 +40,14 @@ pub view TableTalk(game: GameView, remarks: [ShownRemark]) {
       </div>
     </div>
     // allow(unchecked-edit): this adds a remark, and replaces nothing.
-    <form
-      class="row"
-      on.submit={
-        await Server.talk.say(game.id, form)
-        form.reset()
-      }
-    >
+    <form class="row" on.submit={await say(form)}>
       <div>
         <input
           name="text"
           aria-label="Message"
           placeholder="Make your case"
+          value={@unsent.get(game.id) else ""}
+          on.input={@unsent[game.id] = value}
           required
           autocomplete="off"
         />
