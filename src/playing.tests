@@ -176,3 +176,18 @@ test "the map draws the proposal that waits for a player, or another that they a
     expect soon_shows(bo, "Proposal 2 brings water")
   })
 }
+
+test "the map moves on from a proposal that was replaced while the player was away" {
+  play(() => {
+    table = open_table()
+    _ = table.propose(table.ann, [55, 65])
+    bo = table.tab_of(table.bo)
+    bo.click("Draw proposal 1")
+    bo.hide()
+    table.ann.send(Server.deals.decline(table.id, 0))
+    _ = table.propose(table.ann, [20, 100])
+    bo.show()
+    expect soon_shows(bo, "Show 1 closed proposal") and bo.texts(css(".pays")) == ["20", "100"]
+    expect bo.texts(css(".tag")) == ["20", "100"]
+  })
+}
