@@ -1,6 +1,7 @@
 // The bargaining, through each person's page. deals.tests has the prices.
 import test_tabs { BrowserTab, css }
 import server/scenarios { becomes_true, wait }
+import ../share/terms { Share }
 import ./deals { open_table, seated_table }
 import ./main { play }
 import ./practice { piped_squares }
@@ -189,5 +190,37 @@ test "the map moves on from a proposal that was replaced while the player was aw
     bo.show()
     expect soon_shows(bo, "Show 1 closed proposal") and bo.texts(css(".pays")) == ["20", "100"]
     expect bo.texts(css(".tag")) == ["20", "100"]
+  })
+}
+
+type Move = propose | withdraw_oldest | withdraw_newest
+
+// In each round Bo draws the newest proposal, and then misses two of Ann's moves.
+test "the map shows an open proposal's shares, whatever moves were missed" (
+  rounds: [(Move, Move); 3],
+) {
+  set_time_limit(2m)
+  play(() => {
+    table = open_table()
+    var open: List<Int> = [table.propose(table.ann, [55, 65])], share: Share = 20
+    bo = table.tab_of(table.bo)
+    for (first, second) in rounds {
+      if open.last() is some(number) { bo.click("Draw proposal {number + 1}") }
+      bo.hide()
+      for move in [first, second] {
+        if open.is_empty() or (move is :propose and open.size < 3) {
+          share += 1
+          open.push(table.propose(table.ann, [share, 120 - share]))
+        } else {
+          at = if move is :withdraw_oldest { 0 } else { open.size - 1 }
+          table.ann.send(Server.deals.decline(table.id, open.remove(at)))
+        }
+      }
+
+      bo.show()
+      wait(2s)
+      expect bo.texts(css(".tag"))
+        == if open.is_empty() { ["90", "100", "60"] } else { bo.texts(css(".shown .pays")) }
+    }
   })
 }
