@@ -21,7 +21,8 @@ var kept_offers = Map<Text, Offer>()
 
 pub view Bargaining(game: GameView, survey: Survey, remarks: [ShownRemark]) {
   var tab = if game.stage is :finished { Tab.standings } else { Tab.proposals }
-  var offer = @kept_offers.get(game.id) else Offer.suggested(survey, game.my_village.map(it => Group.only(it)) else groups.nobody)
+  var offer = @kept_offers.get(game.id)
+    else Offer.suggested(survey, game.my_village.map(it => Group.only(it)) else groups.nobody)
   var chosen: Focus? = none
   var regret: Group? = none  // the objection to the outcome that's on the map
 
@@ -43,9 +44,10 @@ pub view Bargaining(game: GameView, survey: Survey, remarks: [ShownRemark]) {
     @kept_offers[game.id] = @offer
   }
 
-  // When the proposal that was chosen closes, the map moves on from it.
+  // At any news, the map moves on from a proposal that has closed. Several moves may come at once.
+  live statuses = game.proposals.map(proposal => proposal.status)
   task move_on {
-    restart on @open_count
+    restart on @statuses
 
     if @chosen is some(it)
         and game.proposals.get(it.number) is some(shown)
