@@ -163,6 +163,16 @@ test "a player is told when a proposal that names them closes, and nobody else i
   })
 }
 
+test "a partner is told that a proposal was withdrawn, and not that it was turned down" {
+  play(() => {
+    table = open_table()
+    _ = table.propose(table.ann, [55, 65])
+    bo = table.tab_of(table.bo)
+    table.ann.send(Server.deals.decline(table.id, 0))
+    expect soon_shows(bo, "Proposal 1 was withdrawn by Ashby.")
+  })
+}
+
 test "the map draws the proposal that waits for a player, or another that they ask for" {
   play(() => {
     table = open_table()
