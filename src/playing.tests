@@ -173,6 +173,28 @@ test "a partner is told that a proposal was withdrawn, and not that it was turne
   })
 }
 
+test "whoever closes a proposal, the notice, the card and a late answer's refusal agree on how" {
+  play(() => {
+    table = open_table()
+    players = [copy table.ann, copy table.bo, copy table.cy]
+    (proposer, closer) = (each(0..3), each(0..3))
+    _ = table.propose(players[proposer], [55, 65, 50])
+    watcher = players[(closer + 1) % 3]
+    tab = table.tab_of(watcher)
+    players[closer].send(Server.deals.decline(table.id, 0))
+    expect soon_shows(tab, "Show 1 closed proposal")
+    tab.click("Show 1 closed proposal")
+    refusal = watcher.post_call(Server.deals.accept(table.id, 0))
+    for says_withdrawn in [
+      tab.has_text(css(".toast"), "withdrawn"),
+      tab.has_text(css(".proposal .badge"), "Withdrawn"),
+      refusal.contains("withdrawn"),
+    ] {
+      expect says_withdrawn == (closer == proposer)
+    }
+  })
+}
+
 test "the map draws the proposal that waits for a player, or another that they ask for" {
   play(() => {
     table = open_table()
