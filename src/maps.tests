@@ -47,6 +47,17 @@ test "there are eight villages at most, each with its own square and name" {
   })
 }
 
+test "a second space doesn't make a name different, and a name can't be invisible" {
+  play(() => {
+    ann = joined("ann")
+    (id, _) = hosted(ann)
+    expect ann.send(Server.maps.rename_village(id, "Ashby", "Brook  End")) fails e
+      and e.message == "Another village has that name."
+    expect ann.send(Server.maps.rename_village(id, "Ashby", "\u{200e}")) fails e
+      and e.message == "Enter a name."
+  })
+}
+
 test "removing a village leaves the other players in theirs" {
   play(() => {
     (ann, bo) = (joined("ann"), joined("bo"))
