@@ -1,5 +1,6 @@
 import test_tabs { css }
 import server/scenarios { TestClient, becomes_true }
+import ../share/samples { Sample }
 import ./account { joined }
 import ./games
 import ./main { play }
@@ -56,6 +57,33 @@ test "a second space doesn't make a name different, and a name can't be invisibl
     expect ann.send(Server.maps.rename_village(id, "Ashby", "\u{200e}")) fails e
       and e.message == "Enter a name."
   })
+}
+
+// None of these changes what a reader sees.
+table Disguise   | text: Str {
+  nothing        | ""
+  zero_width     | "\u{200b}"
+  direction_mark | "\u{200e}"
+  soft_hyphen    | "\u{ad}"
+}
+
+table Gap    | text: Str {
+  space      | " "
+  two_spaces | "  "
+  no_break   | "\u{a0}"
+  tab        | "\t"
+  new_line   | "\n"
+}
+
+test "a name is found however it's spaced or disguised, and a different one isn't" (
+  hidden: [Disguise; 4],
+  gap: Gap,
+) {
+  valley = Sample.three_farms.valley()
+  [first, second, third, last] = hidden.map(it => it.text) else never
+  expect find_name(valley, "{first}Bro{second}ok{gap.text}{third}END{last}") == 1
+  expect find_name(valley, "{first}Brook{second}End") is none
+  expect find_name(valley, "Brook{gap.text}Énd{last}") is none
 }
 
 test "removing a village leaves the other players in theirs" {
