@@ -52,7 +52,7 @@ Lapses, endings and talk
 - Bargaining needs at least two villages, each with a player.
 - A game ends when every village is in a deal, or when the facilitator ends it. A village with no deal then builds alone.
 - Until bargaining opens, a player can change village or leave, and the facilitator can remove them or replace the invitation. Removing a village removes its player from the game.
-- No two villages in a game have the same name, whatever its case.
+- No two villages in a game have the same name, even with another case, extra spaces or invisible characters. Letters that only look alike count as different.
 - Table talk is open to the whole game at every stage, and keeps the latest 200 messages.
 - A half-written message or split is kept, for each game, until the page is reloaded.
 - Anyone in a game can host a new one on its map. One person can host 100 games at a time.

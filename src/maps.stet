@@ -57,8 +57,8 @@ export mutation rename_village(
 ) {
   var game = editable(db, user, id)
   number = game.village_named(village)
-  trimmed =
-    VillageName.of(unicode.trim(name)) else fail calls.invalid("Enter a name.", field: "name")
+  if as_read(name).is_empty() { fail calls.invalid("Enter a name.", field: "name") }
+  trimmed = VillageName.of(unicode.trim(name)) else panic("a name that can be read isn't blank")
   if find_name(game.valley, trimmed) is some(other) and other != number {
     fail calls.invalid("Another village has that name.", field: "name")
   }
@@ -88,5 +88,15 @@ fn check_free(valley: Valley, square: Square) {
 
 // Two names count as the same if they'd be read as the same.
 fn find_name(valley: Valley, name: Str) -> Int? {
-  valley.villages.find_where(village => unicode.name_key(village.name) == unicode.name_key(name))
+  valley.villages.find_where(village => as_read(village.name) == as_read(name))
+}
+
+// A page shows any run of spaces as one, and some characters not at all.
+fn as_read(name: Str) -> Text {
+  var visible = ""
+  for letter in name.chars {
+    if not unicode.is_default_ignorable(letter) { visible.push_char(letter) }
+  }
+
+  unicode.name_key(unicode.words(visible).join(" "))
 }
