@@ -96,6 +96,21 @@ test "a player types the code and takes a village, and the facilitator sees it" 
   })
 }
 
+test "a code or a link that's pasted from a slide or a chat finds its game" with test_tabs {
+  play(() => {
+    (_, code) = hosted(joined("ann"))
+    tab = joined("bo").open_tab("/")
+    link: Text = "https://app.example/join/{code}"
+    tab.type(
+      "Invitation code",
+      each("{code}\u{a0}", code.replace("-", " – "), "{link}/", "{link}?from=chat", copy link),
+    )
+
+    tab.click("Find the game")
+    expect tab.is_visible("Play Ashby")
+  })
+}
+
 test "a visitor who opens an invitation joins the site, and comes back to it" with test_tabs {
   play(() => {
     (_, code) = hosted(joined("ann"))
