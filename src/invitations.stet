@@ -9,9 +9,9 @@ pub fn new_code() -> Text {
   tidy(code)
 }
 
-// Writes a code as it's saved, whatever case, spaces and hyphens it was typed with.
+// Writes a code as it's saved, whatever case, spaces and punctuation it was typed with.
 pub fn tidy(typed: Str) -> Text {
-  plain = typed.upper_ascii().replace("-", "").replace(" ", "")
+  plain = typed.upper_ascii().bytes.filter(it => it is 'A'..='Z' | '0'..='9').utf8_lossy()
   front = plain.first_bytes(5)
   "{front}-{plain.strip_prefix(front) else ""}"
 }

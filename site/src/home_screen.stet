@@ -38,10 +38,10 @@ view HomeScreen() at "/" in Shell {
   </main>
 }
 
-// Someone may paste the whole link.
+// Someone may paste the whole link, and a chat may have added to its end.
 fn follow_invitation(code: Text) {
-  (front, end) = code.trim().cut_last('/')
-  typed = end else front
+  (front, end) = code.trim().cut_text("/join/")
+  typed = (end else front).cut('?').0.cut('#').0.replace("/", "")
   if typed.is_empty() {
     fail calls.invalid("Enter the code that your facilitator gave you.")
   }
