@@ -1,14 +1,18 @@
 // Proves that the server takes every valid move, and saves the move that was asked for. A server
 // that refused everything would still keep `State.rules`. Nothing calls this code.
+import calls { Seen }
 import server/backend { User }
+import ../share/grid { Square }
 import ../share/groups { VillageNumber }
 import ../share/proposals { Proposal }
 import ../share/terms { Terms }
+import ../share/valleys { Terrain, VillageName }
 import ./access
 import ./bargain { Bargain }
 import ./deals
 import ./game { Game }
-import ./seats
+import ./maps
+import ./seats { Seat }
 import ./state { State }
 
 // ## Taking a village
@@ -57,6 +61,72 @@ pub fn a_member_gets_the_free_village_they_ask_for(
   seats.choose(user, edit db, id, name) catch _ { return proof_only(not is_valid) }
   saved = access.find_game(db, user, id)
   proof_only(is_valid and plays(saved, user, name))
+}
+
+// ## Changing the map
+// The rules take any change to a caller's own seat for their choice, so they'd let a map edit move
+// a facilitator who plays.
+
+pub type MapEdit =
+  | paint(Square, Terrain)
+  | move_spring(Square)
+  | move_village(Text, Square)
+  | rename_village(Text, VillageName)
+
+pub fn a_map_edit_moves_no_player(
+  edit db: State,
+  user: User,
+  id: Text,
+  change: MapEdit,
+) -> ProofOnly<Bool> fails nothing {
+  claim result
+
+  was = access.find_game(db, user, id) else return proof_only(true)
+  {
+    match change {
+      :paint(square, terrain) => maps.paint(user, edit db, id, square, terrain)
+      :move_spring(square) => maps.move_spring(user, edit db, id, square)
+      :move_village(village, square) => maps.move_village(user, edit db, id, village, square)
+      :rename_village(village, name) => maps.rename_village(user, edit db, id, village, name)
+    }
+  } catch _ {
+    return proof_only(true)
+  }
+
+  spec is_kept = access.saved_game(db, id)?.players == was.players
+  proof_only(is_kept)
+}
+
+pub fn a_new_village_moves_no_player(
+  edit db: State,
+  user: User,
+  id: Text,
+  square: Square,
+) -> ProofOnly<Bool> fails nothing {
+  claim result
+
+  was = access.find_game(db, user, id) else return proof_only(true)
+  maps.add_village(user, edit db, id, square) catch _ { return proof_only(true) }
+  spec is_kept = access.saved_game(db, id)?.players == was.players + [none]
+  proof_only(is_kept)
+}
+
+pub fn removing_a_village_moves_no_player(
+  edit db: State,
+  user: User,
+  id: Text,
+  seen: Seen<Seat>,
+) -> ProofOnly<Bool> fails nothing {
+  claim result
+
+  was = access.find_game(db, user, id) else return proof_only(true)
+  maps.remove_village(user, edit db, id, seen) catch _ { return proof_only(true) }
+  gone = was.valley.villages.find_where(it => it.name == seen.value.village)
+    else return proof_only(false)
+  spec is_kept = access.saved_game(db, id) is some(now)
+    and now.players == was.players[..gone] + was.players[gone + 1..]
+    and now.valley.villages == was.valley.villages[..gone] + was.valley.villages[gone + 1..]
+  proof_only(is_kept)
 }
 
 // ## Bargaining
