@@ -1,13 +1,19 @@
 # Notes
 
 ## Open questions
-The brief is silent on these, so here is what was decided.
+These can harm a player, so please decide them before a release.
+- **May the facilitator rename or move a village that has a player?** Today yes, until bargaining opens, and the player keeps it. So a facilitator can get round rule 9 by swapping two villages' names and squares, and then opening: someone who chose Cole Hill at 60 crowns has Brook End at 100, and can't leave. Repainting the ground can raise a price too. The alternative is for each player to confirm the final map before bargaining can open.
+- **May one person push out everyone's talk?** Today yes, by sending 200 messages, which removes the promises that were made before them. The alternative is to keep each person's latest messages.
+- **May two people have the same name?** Today yes, and a game shows only names. So anyone with the invitation can pass for another player, and a facilitator who removes "Sam", or opens the bargaining, isn't warned if a second Sam has just taken that seat. The alternative is to show the facilitator each player's email address.
+- **Should one account be able to store about 25 MB?** That's 100 games that are full of talk, and anyone can join. The alternatives are lower limits, or accounts by invitation only (share/joining.stet).
+
+The brief is silent on these too, so here is what was decided.
+- **Which groups can object to a proposal?** Those made of its own villages. A group that would need a village from outside it isn't listed.
 - **Where may pipes run?** From square to square, never diagonally. They may branch on any square, and pass through a village that isn't in the group. So the cheapest network can be cheaper than one that only joins village to village, and a map may have no split that satisfies every group, as The Ring shows.
 - **Is an overcharging proposal allowed?** Yes. The groups that could do better are shown beside it, and the players decide.
 - **Who is a facilitator?** Whoever hosts a game, for that game alone. Anyone with an account can host, and may also play one village.
-- **May the facilitator rename or move a village that has a player?** Yes, until bargaining opens, and the player keeps it. Rule 9 doesn't count that as being given another village, though it can change their price. They can still change village or leave.
 - **Should an invitation say who sent it?** It doesn't, since rule 13 shows only the title, the map and who plays. The facilitator's name appears once you've joined.
-- **What if a player walks away?** Nobody takes their place, since that would let one person accept for two villages. The others can deal without them, and the facilitator can end the game.
+- **What if a player walks away?** Nobody takes their place, since that would let one person accept for two villages. The others can deal without them, and the facilitator can end the game. If the facilitator has gone too, it never ends and shows no results.
 
 ## Rules that must always hold
 Money

@@ -14,7 +14,7 @@ The proofs are about calls that return, and take Stet's store, sign-in and priva
 
 For every map:
 - A group's network reaches each of its villages from the spring and costs exactly its price, and no network along the grid costs less.
-- Any group that's called overcharged really could build for less, and every smaller group that could is listed.
+- Any group that's called overcharged really could build for less, and every smaller group of a proposal's own villages that could is listed.
 - Each of the three suggested splits adds up exactly.
 - In the results, a village pays its share of its deal, or its price alone if it has none. It never pays more than it would alone, unless it accepted that amount.
 - If any split of one network for everyone overcharges no group, the results offer a split, and it names every village.
@@ -41,12 +41,12 @@ Who sees what, for today's four queries on games (one game, your games, the talk
 - Someone who only holds its invitation gets a reply that depends on nothing in the game but its title, its map and who plays. Once bargaining opens, the invitation finds nothing.
 - Anyone else, whatever their role, gets the same replies and refusals as if the game didn't exist. If they name it in a mutation, they're refused as if it didn't, though for hosting it again and replacing its invitation that's only tested.
 
-That says nothing of how long a reply takes, or of how hard an invitation is to guess. Reading a typed code, whatever its case and spacing, is only tested. A new export isn't covered until it's added to src/privacy_proof.stet.
+That says nothing of how long a reply takes, or of how hard an invitation is to guess. Reading a typed code, whatever its case, spacing and punctuation, is only tested. A new export isn't covered until it's added to src/privacy_proof.stet.
 
 ## What's checked or tested
 - **Checked on every change:** there are at most eight villages, each with its own square, and nobody plays two. The saved types also check shares, acceptances and deals again, whichever mutation made the change. Only staff can set someone else's name.
 - **Checked on every call:** the split that the results offer adds up, and overcharges no group.
-- **Only tested:** everything that the page shows, including that it draws the networks, objections and payments above; that no set of deals costs less than one network for everyone; that hosting, editing the map, leaving, opening, talking and deleting work when they should; that village names differ in more than case; the limit of 100 games, and that older talk is dropped; accounts; and races, lost replies, crashes and restarts. Setting a table is compared with a plain model.
+- **Only tested:** everything that the page shows, including that it draws the networks, objections and payments above, and keeps what's half written; what each kind of ground costs; that no set of deals costs less than one network for everyone; that hosting, editing the map, leaving, opening, talking and deleting work when they should; that village names differ in more than case, extra spaces and invisible characters; the limit of 100 games, and that older talk is dropped; accounts; and races, lost replies, crashes and restarts. Setting a table is compared with a plain model.
 - **Who sees what is also tested on every route,** including new ones, by comparing the replies that an outsider or an invitation's holder gets from two servers that differ in a secret. Games and their talk are private rows, which only src/access.stet and the rules can open.
 
 ## Where things are
