@@ -4,7 +4,7 @@
 These can harm a player, so please decide them before a release.
 - **May the facilitator rename or move a village that has a player?** Today yes, until bargaining opens, and the player keeps it. So a facilitator can get round rule 9 by swapping two villages' names and squares, and then opening: someone who chose Cole Hill at 60 crowns has Brook End at 100, and can't leave. Repainting the ground can raise a price too. The alternative is for each player to confirm the final map before bargaining can open.
 - **May one person push out everyone's talk?** Today yes, by sending 200 messages, which removes the promises that were made before them. The alternative is to keep each person's latest messages.
-- **May two people have the same name?** Today yes, and a game shows only names. So anyone with the invitation can pass for another player, and a facilitator who removes "Sam", or opens the bargaining, isn't warned if a second Sam has just taken that seat. The alternative is to show the facilitator each player's email address.
+- **May two people have the same name?** Today yes, and a game shows only names. So anyone with the invitation can pass for another player, and a facilitator who removes "Sam", or opens the bargaining, may not be warned if a second Sam has just taken that seat. The alternative is to show the facilitator each player's email address.
 - **Should one account be able to store about 25 MB?** That's 100 games that are full of talk, and anyone can join. The alternatives are lower limits, or accounts by invitation only (share/joining.stet).
 
 The brief is silent on these too, so here is what was decided.
