@@ -100,6 +100,54 @@ test "removing a village leaves the other players in theirs" {
   })
 }
 
+// A5 is square 48.
+test "a village that has a player can be renamed, but only moves once its seat is freed"
+    with test_tabs {
+  play(() => {
+    (ann, bo) = (joined("ann"), joined("bo"))
+    (id, code) = hosted(ann)
+    _ = bo.send(Server.seats.join(code, "Cole Hill"))
+    expect ann.send(Server.maps.move_village(id, "Cole Hill", 48)) fails e
+      and e.message == "Cole Hill has a player. To move it, free the seat first."
+    tab = ann.open_tab("/games/{id}")
+    expect tab.is_visible("bo · 60 alone")
+
+    tab.click("E8, Cole Hill")
+    expect tab.texts(css(".hint p")) == ["It has a player. To move it, free the seat first."]
+    tab.click("A5, meadow")
+    expect tab.has_text(css("body"), "Cole Hill has a player. To move it, free the seat first.")
+
+    tab.click("E8, Cole Hill")
+    tab.type("Village name", "Coal Hill")
+    tab.click("Rename")
+    expect names(bo, id) == ["Ashby:", "Brook End:", "Coal Hill:bo"]
+
+    tab.click("Remove bo")
+    tab.click("Remove")
+    tab.click("E8, Coal Hill")
+    expect tab.texts(css(".hint p")) == ["Press a square to move it, or"]
+    tab.click("A5, meadow")
+    expect tab.is_visible("A5, Coal Hill") and tab.is_visible("No player yet · 10 alone")
+  })
+}
+
+// I3 is square 32.
+test "a facilitator can't move the village that they play, but can change the rest of the map" {
+  play(() => {
+    ann = joined("ann")
+    (id, _) = hosted(ann)
+    ann.send(Server.seats.choose(id, "Ashby"))
+    expect ann.send(Server.maps.move_village(id, "Ashby", 0)) fails e
+      and e.message == "Ashby has a player. To move it, free the seat first."
+    ann.send(Server.maps.move_village(id, "Brook End", 0))
+    ann.send(Server.maps.move_spring(id, 1))
+    ann.send(Server.maps.paint(id, 32, :rock))
+    valley = ann.send(Server.games.one(id)).valley
+    expect valley.villages.map(it => it.square) == [32, 0, 88]
+    expect valley.spring == 1 and valley.ground[32] is :rock
+  })
+}
+
 test "the facilitator draws a map, and its prices follow" with test_tabs {
   play(() => {
     ann = joined("ann")
