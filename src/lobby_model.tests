@@ -2,6 +2,7 @@
 // them after each. It shows that valid steps work, and who can see the game as people come and go.
 import calls { Seen }
 import server/scenarios { TestClient, kill, start }
+import ../share/grid { Square }
 import ../share/valleys { VillageName }
 import ./account { joined }
 import ./deals
@@ -25,14 +26,21 @@ type Step =
   | remove_player(Person, Pick)
   | remove_village(Person, Pick)
   | rename(Person, Pick)
+  | move(Person, Pick)
   | replace_invitation(Person)
   | open(Person)
   | restart
 
 type Steps = List<Step> where it.size <= 20
 
-// `is_invited` is whether the first invitation is still the game's own.
-data Model { seats: List<Seat>, is_open: Bool = false, is_invited: Bool = true }
+// `squares` is by village, and `is_invited` is whether the first invitation is still the game's
+// own.
+data Model {
+  seats: List<Seat>,
+  squares: List<Square>,
+  is_open: Bool = false,
+  is_invited: Bool = true,
+}
 
 fn Model.has(self, person: Person) -> Bool {
   person is :flo or @seats.any(seat => seat.player == person.name)
@@ -46,12 +54,21 @@ fn Model.is_free(self, person: Person, pick: Pick) -> Bool {
   not @is_open and (@seats[@place(pick)].player else person.name) == person.name
 }
 
+fn Model.empty_square(self) -> Square {
+  for square in 0..4 {
+    if not @squares.has(square) { return square }
+  }
+
+  panic("there are three villages at most")
+}
+
 fn Model.allows(self, step: Step) -> Bool {
   match step {
     :join(person, pick) => @is_invited and @is_free(person, pick)
     :choose(person, pick) => @has(person) and @is_free(person, pick)
     :leave(person) => @has(person) and (not @is_open or @seats.all(it => it.player != person.name))
     :remove_player(person, _) | :remove_village(person, _) | :rename(person, _) => @may_edit(person)
+    :move(person, pick) => @may_edit(person) and @seats[@place(pick)].player is none
     :replace_invitation(person) => person is :flo
     :open(person) =>
       @may_edit(person) and @seats.size >= 2 and @seats.all(it => it.player is not none)
@@ -73,8 +90,12 @@ fn Model.apply(edit self, step: Step, new_name: Str) {
     }
     :leave(person) => @unseat(person)
     :remove_player(_, pick) => @seats[@place(pick)].player = none
-    :remove_village(_, pick) => _ = @seats.remove(@place(pick))
+    :remove_village(_, pick) => {
+      _ = @squares.remove(@place(pick))
+      _ = @seats.remove(@place(pick))
+    }
     :rename(_, pick) => @seats[@place(pick)].village = new_name
+    :move(_, pick) => @squares[@place(pick)] = @empty_square()
     :replace_invitation(_) => @is_invited = false
     :open(_) => @is_open = true
     :restart => {}
@@ -98,6 +119,10 @@ fn Lobby.send(self, model: Model, step: Step, new_name: VillageName) {
       @client(person).send(Server.maps.remove_village(@id, Seen.of(model.seats[model.place(pick)])))
     :rename(person, pick) => @client(person)
       .send(Server.maps.rename_village(@id, model.seats[model.place(pick)].village, new_name))
+    :move(person, pick) => {
+      village = model.seats[model.place(pick)].village
+      @client(person).send(Server.maps.move_village(@id, village, model.empty_square()))
+    }
     :replace_invitation(person) => @client(person).send(Server.seats.replace_invitation(@id))
     :open(person) => @client(person).send(Server.deals.open(@id, Seen.of(model.seats)))
     :restart => {
@@ -114,6 +139,7 @@ fn Lobby.compare_with(self, model: Model) {
     if model.has(person) {
       shown = client.send(Server.games.one(@id))
       expect shown.seats == model.seats and (shown.stage is :bargaining) == model.is_open
+      expect shown.valley.villages.map(village => village.square) == model.squares
       expect shown.my_village == model.seats.find_where(seat => seat.player == person.name)
       expect (shown.invitation is not none) == model.may_edit(person)
     } else {
@@ -131,6 +157,7 @@ fn follow(steps: [Step]) {
   lobby = Lobby { id, code, clients }
   var model = Model {
     seats: ["Ashby", "Brook End", "Cole Hill"].map(village => Seat { village, player: none }),
+    squares: [32, 70, 88],
   }
 
   for number, step in steps {

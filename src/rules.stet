@@ -1,10 +1,10 @@
 // How a game may change. `State.rules` applies these to every change, and each is given the game
 // as it `was` and as it is `now`. They don't call the game's own methods, so that a slip in one of
 // those can't be in its rule too.
+import ../share/grid { Square }
 import ../share/groups { VillageNumber, max_villages }
 import ../share/proposals { Proposal }
 import ../share/survey { Survey }
-import ../share/valleys { Village }
 import ./game { Game }
 
 // Whether only the facilitator has changed the map, or opened or ended the bargaining.
@@ -18,21 +18,23 @@ pub fn facilitator_is_in_charge(was: Game, now: Game, user_id: Str) -> Bool {
         and now.bargain?.was_ended == was.bargain?.was_ended))
 }
 
-// Whether each player has just chosen their village, or else had it already.
+// Whether each player's village is on the square where they had it, unless they've just chosen it.
+// A change to the map is never a choice, so it can't move a facilitator who plays either.
 pub fn players_chose_their_villages(was: Game?, now: Game?, user_id: Str) -> Bool {
   game = now else return true
+  may_choose = was is none or was?.valley == game.valley
   every number, player in game.players {
-    player is none or player == user_id or played(was, player, game.valley.villages[number])
+    player is none
+      or (player == user_id and may_choose)
+      or played_on(was, player, game.valley.villages[number].square)
   }
 }
 
-// Villages are renumbered, renamed and moved, so one is the same if it keeps its name or its
-// square.
-fn played(game: Game?, player: Text?, village: Village) -> Bool {
+// Villages are renumbered and renamed, so one is known by its square.
+fn played_on(game: Game?, player: Text?, square: Square) -> Bool {
   earlier = game else return false
   any number, chosen in earlier.valley.villages {
-    earlier.players[number] == player
-      and (chosen.name == village.name or chosen.square == village.square)
+    earlier.players[number] == player and chosen.square == square
   }
 }
 

@@ -82,9 +82,16 @@ test "the facilitator can't give a player another village" {
   expect slide.contains("didn't choose")
 }
 
-test "a player keeps a village that's renamed, moved or renumbered, and may choose another" {
+test "a village only moves while it has no player, not even the facilitator" {
+  played = Game { ..sample_game(), players: [some("bo"), some("ann"), none] }
+  expect broken_in(played, "ann", game => game.valley.villages[each(0, 1)].square = 0)
+    .contains("didn't choose")
+  expect broken_in(played, "ann", game => game.valley.villages.swap(1, 2)).contains("didn't choose")
+  expect broken_in(played, "ann", game => game.valley.villages[2].square = 0) == ""
+}
+
+test "a player keeps a village that's renamed or renumbered, and may choose another" {
   expect broken_in(sample_game(), "ann", game => game.valley.villages[0].name = "Aston") == ""
-  expect broken_in(sample_game(), "ann", game => game.valley.villages[0].square = 0) == ""
   expect broken_in(sample_game(), "ann", game => game.remove_village(0)) == ""
   expect broken_in(sample_game(), "bo", game => game.players.swap(0, 2)) == ""
 }
