@@ -2,7 +2,6 @@
 
 ## Open questions
 These can harm a player, so please decide them before a release.
-- **May the facilitator rename or move a village that has a player?** Today yes, until bargaining opens, and the player keeps it. So a facilitator can get round rule 9 by swapping two villages' names and squares, and then opening: someone who chose Cole Hill at 60 crowns has Brook End at 100, and can't leave. Repainting the ground can raise a price too. The alternative is for each player to confirm the final map before bargaining can open.
 - **May one person push out everyone's talk?** Today yes, by sending 200 messages, which removes the promises that were made before them. The alternative is to keep each person's latest messages.
 - **May two people have the same name?** Today yes, and a game shows only names. So anyone with the invitation can pass for another player, and a facilitator who removes "Sam", or opens the bargaining, may not be warned if a second Sam has just taken that seat. The alternative is to show the facilitator each player's email address.
 - **Should one account be able to store about 25 MB?** That's 100 games that are full of talk, and anyone can join. The alternatives are lower limits, or accounts by invitation only (share/joining.stet).
@@ -31,7 +30,7 @@ Deals
 Games
 
 8. A game has one spring and up to eight villages, each on its own square.
-9. A village has one player, and nobody plays two villages in a game. Nobody is given a village that they didn't choose.
+9. A village has one player, and nobody plays two villages in a game. Nobody is given a village that they didn't choose. A player's village stays on the square where they took it, for as long as they have it, even if they're the facilitator.
 10. Only the facilitator changes the map, opens the bargaining, ends it early or deletes the game.
 11. Once bargaining opens, the map, the prices and the players are fixed.
 
@@ -58,6 +57,7 @@ Lapses, endings and talk
 - Bargaining needs at least two villages, each with a player.
 - A game ends when every village is in a deal, or when the facilitator ends it. A village with no deal then builds alone.
 - Until bargaining opens, a player can change village or leave, and the facilitator can remove them or replace the invitation. Removing a village removes its player from the game.
+- Until then, the facilitator may also rename any village, move one that has no player, move the spring and paint the ground. Moving one that has a player is refused, with a message that says to free the seat first, which the map editor says as soon as it's picked up.
 - No two villages in a game have the same name, even with another case, extra spaces or invisible characters. Letters that only look alike count as different.
 - Table talk is open to the whole game at every stage, and keeps the latest 200 messages.
 - A half-written message or split is kept, for each game, until the page is reloaded.

@@ -31,7 +31,7 @@ For every mutation, including any that's added later:
 - Bargaining opens with two or more villages, a player for each and the map's true prices, and all of those are then fixed.
 - A game can't be deleted in mid-bargain. Once it's over, it never reopens and its proposals never change.
 - Only the facilitator changes the map, opens the bargaining, ends it early, deletes the game or frees someone else's village.
-- Nobody is put in a village by someone else. A village counts as the same if a change leaves it its name or its square, so over several changes the facilitator can still make one village into another (see NOTES.md).
+- Nobody is put in a village by someone else. A player's village stays on its square for as long as they have it, even if they're the facilitator.
 - Only a game's own people add to its talk, in their own names. A remark is never edited, and goes only when it has 200 newer ones or its game is deleted, which deletes all of its talk.
 
 Those rules are about changes, so they say nothing of rows that another release saved. They can't see a call's arguments either, so a new mutation that seated its caller without an invitation, or in a village that they hadn't asked for, would pass them. Today's map edits are each proved to leave every player in their village.

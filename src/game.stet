@@ -3,7 +3,7 @@ import calls
 import ../share/groups { VillageNumber }
 import ../share/proposals { is_in_a_deal }
 import ../share/survey { Survey }
-import ../share/valleys { Valley, Village }
+import ../share/valleys { Valley, Village, VillageName }
 import ./bargain { Bargain }
 
 // A form shows the message that follows each `where`.
@@ -103,6 +103,12 @@ pub fn Game.unseat(edit self, village: VillageNumber) {
 pub fn Game.add_village(edit self, take village: Village) {
   @valley.villages.push(village)
   @players.push(none)
+}
+
+pub fn Game.rename_village(edit self, village: VillageNumber, name: VillageName) {
+  claim every number, was in old @valley.villages { @valley.villages[number].square == was.square }
+
+  @valley.villages[village].name = name
 }
 
 // allow(slow-guard): there are eight villages at most.

@@ -42,6 +42,10 @@ export mutation add_village(user: User, edit db: State, id: Text, square: Square
 export mutation move_village(user: User, edit db: State, id: Text, village: Text, square: Square) {
   var game = editable(db, user, id)
   number = game.village_named(village)
+  if game.players[number] is not none {
+    fail calls.invalid("{village} has a player. To move it, free the seat first.")
+  }
+
   check_free(game.valley, square)
   game.valley.villages[number].square = square
   db.save_game(id, game)
@@ -63,7 +67,7 @@ export mutation rename_village(
     fail calls.invalid("Another village has that name.", field: "name")
   }
 
-  game.valley.villages[number].name = trimmed
+  game.rename_village(number, trimmed)
   db.save_game(id, game)
 }
 

@@ -168,7 +168,11 @@ view VillageForm(id: Text, seat: Seat, on.close) {
 
   // allow(unchecked-edit): the call has the old name, and is refused if that has changed.
   <form class="row" on.submit={await rename(form)}>
-    <p>"Press a square to move it, or"</p>
+    if seat.player is none {
+      <p>"Press a square to move it, or"</p>
+    } else {
+      <p>"It has a player. To move it, free the seat first."</p>
+    }
     <div>
       <input
         name="name"
