@@ -1,7 +1,7 @@
 import test_tabs { css }
-import server/scenarios { wait }
+import server/scenarios { TestClient, kill, start, wait }
 import ./account { joined }
-import ./deals { open_table, seated_table }
+import ./deals { open_as, open_table, seated_table }
 import ./main { play }
 import ./playing { soon_shows }
 import ./seats
@@ -71,11 +71,99 @@ test "a stranger, or a player who has left, can neither read the talk nor add to
   })
 }
 
-test "a game keeps its latest 200 remarks" {
+// ## Limits
+
+const own_limit = "You've sent all 100 of your messages in this game."
+
+const table_limit =
+  "The table has sent the 200 messages that it may send before the bargaining opens."
+
+fn chatter(member: TestClient, id: Str, count: Int) {
+  for number in 1..=count { member.send(Server.talk.say(id, "{number}")) }
+}
+
+test "a promise outlasts all that the others may say, and a restart" with test_tabs {
+  set_time_limit(2m)
+  play(() => {
+    table = open_table()
+    table.ann.send(Server.talk.say(table.id, "I'll pay 65"))
+    for member in [copy table.bo, copy table.cy, copy table.flo] {
+      chatter(member, table.id, 89)
+      tab = table.tab_of(member)
+      tab.click("Talk")
+      expect tab.count(css(".allowance")) == 0
+      tab.type("Message", "90")
+      tab.click("Send")
+      expect tab.texts(css(".allowance")) == ["You have 10 messages left in this game."]
+      tab.close()
+
+      chatter(member, table.id, 10)
+      expect chatter(member, table.id, 1) fails e and e.message == own_limit
+    }
+
+    if each(false, true) {
+      kill()
+      start([])
+    }
+
+    for member in [copy table.ann, copy table.bo, copy table.cy, copy table.flo] {
+      tab = table.tab_of(member)
+      tab.click("Talk")
+      shown = tab.texts(css(".remark p"))
+      expect shown.size == 301 and shown[..2] == ["I'll pay 65", "1"]
+      tab.close()
+    }
+
+    chatter(table.ann, table.id, 1)
+  })
+}
+
+test "coming back renews nobody's messages, and opening lifts only the table's limit" {
   play(() => {
     table = seated_table()
-    for number in 1..=202 { table.ann.send(Server.talk.say(table.id, "{number}")) }
-    kept = table.bo.send(Server.talk.list(table.id))
-    expect kept.size == 200 and kept[0].text == "3" and kept[199].text == "202"
+    chatter(table.ann, table.id, 100)
+    table.ann.send(Server.seats.leave(table.id))
+    _ = table.ann.send(Server.seats.join(table.code, "Ashby"))
+    expect chatter(table.ann, table.id, 1) fails e and e.message == own_limit
+
+    chatter(table.bo, table.id, 100)
+    expect chatter(table.cy, table.id, 1) fails e and e.message == table_limit
+    expect chatter(table.bo, table.id, 1) fails e and e.message == own_limit
+
+    open_as(table.flo, table.id)
+    chatter(table.cy, table.id, 1)
+    expect chatter(table.ann, table.id, 1) fails e and e.message == own_limit
+    expect table.flo.send(Server.talk.list(table.id)).size == 201
+
+    // Each game has its own count.
+    chatter(table.ann, seats.hosted(table.ann).0, 1)
+  })
+}
+
+test "a message over either limit stays in its box, with the reason" with test_tabs {
+  set_time_limit(2m)
+  play(() => {
+    table = seated_table()
+    chatter(table.bo, table.id, 100)
+    chatter(table.ann, table.id, 99)
+    (ann, cy) = (table.tab_of(table.ann), table.tab_of(table.cy))
+    expect ann.texts(css(".allowance")) == ["You have 1 message left in this game."]
+    for text in ["My last word", "And another thing"] {
+      ann.type("Message", text)
+      ann.click("Send")
+    }
+
+    expect ann.texts(css(".allowance")) == ["You have 0 messages left in this game."]
+    expect ann.has_text(css(".talk form"), own_limit)
+      and ann.value("Message") == "And another thing"
+
+    cy.type("Message", "Hello")
+    cy.click("Send")
+    expect cy.has_text(css(".talk form"), table_limit) and cy.value("Message") == "Hello"
+    open_as(table.flo, table.id)
+    expect soon_shows(cy, "The bargaining is open.")
+    cy.click("Talk")
+    cy.click("Send")
+    expect cy.texts(css(".remark p"))[199..] == ["My last word", "Hello"]
   })
 }
