@@ -1,7 +1,7 @@
 // Proves that the server takes every valid move, and saves the move that was asked for. A server
 // that refused everything would still keep `State.rules`. Nothing calls this code.
 import calls { Seen }
-import server/backend { User }
+import server/backend { Tx, User }
 import ../share/grid { Square }
 import ../share/groups { VillageNumber }
 import ../share/proposals { Proposal }
@@ -13,7 +13,8 @@ import ./deals
 import ./game { Game }
 import ./maps
 import ./seats { Seat }
-import ./state { State }
+import ./state { RemarkText, State }
+import ./talk
 
 // ## Taking a village
 
@@ -196,4 +197,27 @@ pub fn the_facilitator_can_end_a_game(edit db: State, user: User, id: Text) -> P
   deals.end(user, edit db, id) catch _ { return proof_only(not is_valid) }
   saved = access.find_game(db, user, id)
   proof_only(is_valid and saved?.bargain?.was_ended == true)
+}
+
+// ## Talking
+
+// So once the bargaining is open, nothing that the others say can silence someone.
+pub fn a_remark_within_the_limits_is_saved(
+  edit db: State,
+  edit tx: Tx,
+  user: User,
+  id: Text,
+  text: RemarkText,
+) -> ProofOnly<Bool> fails nothing {
+  claim result
+
+  (found, earlier) = (access.find_game(db, user, id), access.remarks(db, user, id))
+  spec is_valid = found is some(game)
+    and earlier.count(((_, remark)) => remark.author == user.id) < 100
+    and (game.bargain is not none or earlier.size < 200)
+  talk.say(user, edit db, edit tx, id, text) catch _ { return proof_only(not is_valid) }
+  later = access.remarks(db, user, id)
+  proof_only(is_valid and any added in later {
+    added.1.author == user.id and added.1.text == text and not earlier.has(added)
+  })
 }

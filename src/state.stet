@@ -178,17 +178,15 @@ pub State is saved_state.Stored {
       tx.keeps_rule("only a game's own people add to its talk", is_at_the_table)
     proved require kept_is_at_the_table
 
-    // Remarks are numbered without gaps, so a remark has 200 newer ones once there's one 200 on.
+    // Remarks are numbered without gaps, so that none can be slipped in between two others.
     is_on_record = talk.all_changes(before.talk, (key, was, now) => {
       (id, number) = key
       if was is none { return number == 1 or talk.has((id, number - 1)) }
-      now is none
-        and (not games.has(id)
-          or (number.checked_add(200) is some(later) and talk.has((id, later))))
+      now is none and not games.has(id)
     })
 
     kept_is_on_record =
-      tx.keeps_rule("a remark stands until it has 200 newer ones, or its game goes", is_on_record)
+      tx.keeps_rule("a remark stands in its place until its game goes", is_on_record)
     proved require kept_is_on_record
 
     is_tidy =

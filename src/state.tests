@@ -145,18 +145,18 @@ test "nobody removes a remark, or writes over it" {
   expect broken_by("cy", state_with_talk(2), it => say(edit it, 1, "cy")).contains("stands")
 }
 
-fn broken_by_trimming(count: Int, added: Int, dropped: Int) -> Text {
-  broken_by("cy", state_with_talk(count), it => {
-    say(edit it, added, "cy")
-    it.talk.remove(("1", dropped))
+test "a remark isn't dropped, however many newer ones it has" {
+  count = each(2, 199, 200, 1000)
+  trimmed = broken_by("cy", state_with_talk(count), it => {
+    say(edit it, count + 1, "cy")
+    it.talk.remove(("1", each(1, 2)))
   })
+
+  expect trimmed.contains("stands")
 }
 
-test "a remark is only dropped once it has 200 newer ones" {
-  expect broken_by_trimming(200, added: 201, dropped: 1) == ""
-  expect broken_by_trimming(200, added: 201, dropped: 2).contains("stands")
-  expect broken_by_trimming(199, added: 200, dropped: 1).contains("stands")
-  expect broken_by_trimming(2, added: 201, dropped: 1).contains("stands")
+test "a new remark leaves no gap before it" {
+  expect broken_by("cy", state_with_talk(2), it => say(edit it, 4, "cy")).contains("in its place")
 }
 
 test "a game's talk is deleted with it" {
