@@ -2,7 +2,6 @@
 
 ## Open questions
 These can harm a player, so please decide them before a release.
-- **May one person push out everyone's talk?** Today yes, by sending 200 messages, which removes the promises that were made before them. The alternative is to keep each person's latest messages.
 - **May two people have the same name?** Today yes, and a game shows only names. So anyone with the invitation can pass for another player, and a facilitator who removes "Sam", or opens the bargaining, may not be warned if a second Sam has just taken that seat. The alternative is to show the facilitator each player's email address.
 - **Should one account be able to store about 25 MB?** That's 100 games that are full of talk, and anyone can join. The alternatives are lower limits, or accounts by invitation only (share/joining.stet).
 
@@ -44,7 +43,7 @@ Lapses, endings and talk
 
 15. A proposal lapses only when one of its villages joins a deal, or the game ends.
 16. A game that's over never reopens, and its results never change.
-17. Only a game's facilitator and players add to its table talk. Nobody edits or removes a message, which stays until it has 200 newer ones or the game is deleted.
+17. Only a game's facilitator and players add to its table talk. A message that was sent stays, unchanged, until its game is deleted.
 
 ## Other rules
 - The grid is 12 by 9. A pipe costs 10 crowns to lay into meadow, 20 into woods and 50 into rock, and that includes a village's own square.
@@ -59,6 +58,10 @@ Lapses, endings and talk
 - Until bargaining opens, a player can change village or leave, and the facilitator can remove them or replace the invitation. Removing a village removes its player from the game.
 - Until then, the facilitator may also rename any village, move one that has no player, move the spring and paint the ground. Moving one that has a player is refused, with a message that says to free the seat first, which the map editor says as soon as it's picked up.
 - No two villages in a game have the same name, even with another case, extra spaces or invisible characters. Letters that only look alike count as different.
-- Table talk is open to the whole game at every stage, and keeps the latest 200 messages.
+- Table talk is open to the whole game at every stage.
+- Each person may send 100 messages in a game, and leaving and coming back doesn't renew them. Someone who has ten or fewer left is told how many.
+- Before bargaining opens, the whole table may send 200 between them, counting those of people who have left. That limit ends when it opens.
+- A message over either limit is refused, with the reason, and stays in its box. If it's over both, the reason is the person's own limit.
+- A game that was saved before those limits keeps the messages that it had, and they count toward them.
 - A half-written message or split is kept, for each game, until the page is reloaded.
 - Anyone in a game can host a new one on its map. One person can host 100 games at a time.

@@ -25,6 +25,9 @@ For today's calls that take a village, propose, accept, decline and end a game:
 - A deal binds when every village in it has accepted, and only then. No village is in two deals.
 - A game is over just when the facilitator has ended it or every village is in a deal.
 
+For today's call that sends a message:
+- It's saved as it was written if its sender is in the game, has sent fewer than 100 there, and either the bargaining has opened or the table has sent fewer than 200. Any other is refused.
+
 For every mutation, including any that's added later:
 - Only a village's own player proposes, accepts or declines for it, and only in a proposal that names it.
 - Terms never change, a closed proposal stays as it closed, and a deal stands for as long as its game is kept. A proposal lapses only if one of its villages is in a deal, or the game is ended.
@@ -32,12 +35,12 @@ For every mutation, including any that's added later:
 - A game can't be deleted in mid-bargain. Once it's over, it never reopens and its proposals never change.
 - Only the facilitator changes the map, opens the bargaining, ends it early, deletes the game or frees someone else's village.
 - Nobody is put in a village by someone else. A player's village stays on its square for as long as they have it, even if they're the facilitator.
-- Only a game's own people add to its talk, in their own names. A remark is never edited, and goes only when it has 200 newer ones or its game is deleted, which deletes all of its talk.
+- Only a game's own people add to its talk, in their own names. A remark is never edited, and goes only when its game is deleted, which deletes all of its talk.
 
 Those rules are about changes, so they say nothing of rows that another release saved. They can't see a call's arguments either, so a new mutation that seated its caller without an invitation, or in a village that they hadn't asked for, would pass them. Today's map edits are each proved to leave every player in their village.
 
 Who sees what, for today's four queries on games (one game, your games, the talk and an invitation):
-- A game's facilitator and players get its map, every proposal and every remark that's kept.
+- A game's facilitator and players get its map, every proposal and every remark.
 - Someone who only holds its invitation gets a reply that depends on nothing in the game but its title, its map and who plays. Once bargaining opens, the invitation finds nothing.
 - Anyone else, whatever their role, gets the same replies and refusals as if the game didn't exist. If they name it in a mutation, they're refused as if it didn't, though for hosting it again and replacing its invitation that's only tested.
 
@@ -46,7 +49,7 @@ That says nothing of how long a reply takes, or of how hard an invitation is to 
 ## What's checked or tested
 - **Checked on every change:** there are at most eight villages, each with its own square, and nobody plays two. The saved types also check shares, acceptances and deals again, whichever mutation made the change. Only staff can set someone else's name.
 - **Checked on every call:** the split that the results offer adds up, and overcharges no group.
-- **Only tested:** everything that the page shows, including that it draws the networks, objections and payments above, and keeps what's half written; what each kind of ground costs; that no set of deals costs less than one network for everyone; that hosting, editing the map, leaving, opening, talking and deleting work when they should; that village names differ in more than case, extra spaces and invisible characters; the limit of 100 games, and that older talk is dropped; accounts; and races, lost replies, crashes and restarts. Setting a table is compared with a plain model.
+- **Only tested:** everything that the page shows, including that it draws the networks, objections and payments above, and keeps what's half written; what each kind of ground costs; that no set of deals costs less than one network for everyone; that hosting, editing the map, leaving, opening and deleting work when they should; that village names differ in more than case, extra spaces and invisible characters; the limit of 100 games; accounts; and races, lost replies, crashes and restarts. Setting a table is compared with a plain model.
 - **Who sees what is also tested on every route,** including new ones, by comparing the replies that an outsider or an invitation's holder gets from two servers that differ in a secret. Games and their talk are private rows, which only src/access.stet and the rules can open.
 
 ## Where things are

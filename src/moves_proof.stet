@@ -2,6 +2,7 @@
 // that refused everything would still keep `State.rules`. Nothing calls this code.
 import calls { Seen }
 import server/backend { Tx, User }
+import server/private_rows { Private }
 import ../share/grid { Square }
 import ../share/groups { VillageNumber }
 import ../share/proposals { Proposal }
@@ -13,7 +14,7 @@ import ./deals
 import ./game { Game }
 import ./maps
 import ./seats { Seat }
-import ./state { RemarkText, State }
+import ./state { Remark, RemarkText, State }
 import ./talk
 
 // ## Taking a village
@@ -215,9 +216,12 @@ pub fn a_remark_within_the_limits_is_saved(
   spec is_valid = found is some(game)
     and earlier.count(((_, remark)) => remark.author == user.id) < 100
     and (game.bargain is not none or earlier.size < 200)
+  spec before = db.talk
   talk.say(user, edit db, edit tx, id, text) catch _ { return proof_only(not is_valid) }
-  later = access.remarks(db, user, id)
-  proof_only(is_valid and any added in later {
-    added.1.author == user.id and added.1.text == text and not earlier.has(added)
-  })
+  sent = Private(id, Remark { author: user.id, text, said_at: tx.now })
+  spec is_added = any number: Int {
+    before.row((id, number)) is none and db.talk.row((id, number)) == sent
+  }
+
+  proof_only(is_valid and is_added)
 }

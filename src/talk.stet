@@ -1,16 +1,15 @@
 // A game's table talk, which everyone in the game can read.
+import calls
 import server/backend { Tx, User }
 import server/private_rows { Private }
 import ../share/groups { VillageNumber }
+import ../share/talk_limits { max_remarks_before_opening, max_remarks_each }
 import ./access
 import ./account
 import ./game { Game }
 import ./state { Names, Remark, State }
 
 pub type RemarkText = state.RemarkText
-
-// Older remarks are dropped, so that a game can't grow without end.
-const remarks_kept = 200
 
 pub data ShownRemark {
   key number: Int,
@@ -39,9 +38,21 @@ fn show(names: Names, user: User, game: Game, remarks: [(Int, Remark)]) -> List<
 }
 
 export mutation say(user: User, edit db: State, edit tx: Tx, id: Text, text: RemarkText) {
-  _ = access.game(db, user, id)
+  game = access.game(db, user, id)
+  check_limits(game, access.remarks(db, user, id), user.id)
   latest = db.talk.all().under(id).reversed().limit(1).keys()
   number = (latest.first()?.1 else 0) + 1
   db.talk.insert((id, number), Private(id, Remark { author: user.id, text, said_at: tx.now }))
-  db.talk.remove((id, number - remarks_kept))
+}
+
+fn check_limits(game: Game, earlier: [(Int, Remark)], user_id: Str) {
+  if earlier.count(((_, remark)) => remark.author == user_id) >= max_remarks_each {
+    fail calls.invalid("You've sent all {max_remarks_each} of your messages in this game.")
+  }
+
+  if game.bargain is none and earlier.size >= max_remarks_before_opening {
+    fail calls.invalid(
+      "The table has sent the {max_remarks_before_opening} messages that it may send before the bargaining opens."
+    )
+  }
 }

@@ -1,5 +1,7 @@
+import tasks
 import test_tabs { css }
 import server/scenarios { TestClient, kill, start, wait }
+import ../share/samples { Sample }
 import ./account { joined }
 import ./deals { open_as, open_table, seated_table }
 import ./main { play }
@@ -166,4 +168,46 @@ test "a message over either limit stays in its box, with the reason" with test_t
     cy.click("Send")
     expect cy.texts(css(".remark p"))[199..] == ["My last word", "Hello"]
   })
+}
+
+test "when several messages race for the last place under a limit, just one is sent" {
+  set_time_limit(2m)
+  play(() => {
+    table = seated_table()
+    is_alone = each(true, false)
+    chatter(table.ann, table.id, 99)
+    if not is_alone { chatter(table.bo, table.id, 100) }
+    senders = [copy table.ann, copy table.cy, copy table.flo]
+    simulate(only: [], () => {
+      replies = tasks.map_index(3, i => {
+        senders[if is_alone { 0 } else { i }].post_call(Server.talk.say(table.id, "Me!"))
+      })
+
+      expect replies.count(reply => reply.status() == 200) == 1
+      expect replies.count(it => it.contains(if is_alone { own_limit } else { table_limit })) == 2
+      expect table.flo.send(Server.talk.list(table.id)).size == if is_alone { 100 } else { 200 }
+    })
+  })
+}
+
+// Such a game kept its latest 200, so their numbers needn't start at 1.
+test "in a game from before the limits, the remarks that it kept count toward them" {
+  var game = Game {
+    title: "Dry Valley",
+    facilitator: "flo",
+    hosted_at: Moment.epoch(),
+    invitation: "CODE",
+    valley: Sample.three_farms.valley(),
+    players: [some("ann"), some("bo"), some("cy")],
+  }
+
+  kept = List.filled_by(200, i => {
+    author = if i < 99 { "ann" } else { "bo" }
+    (301 + i, Remark { author, text: "Well?", said_at: Moment.epoch() })
+  })
+
+  expect check_limits(game, kept, "ann") fails e and e.message == table_limit
+  game.open_bargaining()
+  check_limits(game, kept, "ann")
+  expect check_limits(game, kept, "bo") fails e and e.message == own_limit
 }

@@ -1,5 +1,6 @@
 // What the people in a game have said, and the form to say more.
 import widgets/relative_time { RelativeTime }
+import ../../share/talk_limits { max_remarks_each }
 import ../../src/games { GameView }
 import ../../src/talk { RemarkText, ShownRemark }
 import ./board { Emblem }
@@ -8,6 +9,9 @@ import ./board { Emblem }
 var unsent = Map<Text, Text>()
 
 pub view TableTalk(game: GameView, remarks: [ShownRemark]) {
+  // In a game that was saved before there was a limit, they may be over it.
+  live left = max(0, max_remarks_each - remarks.count(remark => remark.is_mine))
+
   fn say(text: RemarkText) {
     id = copy game.id
     await Server.talk.say(id, text)
@@ -54,5 +58,10 @@ pub view TableTalk(game: GameView, remarks: [ShownRemark]) {
       </div>
       <button>"Send"</button>
     </form>
+    if @left <= 10 {
+      <p class="allowance muted" role="status">
+        "You have {@left.with_noun("message", "messages")} left in this game."
+      </p>
+    }
   </section>
 }
