@@ -119,7 +119,9 @@ pub fn remarks(db: State, user: User, id: Str) -> List<(Int, Remark)> {
 
   // They get nothing else, and nothing twice, so the limits can count these.
   claim result.strictly_sorted((one, other) => one.0 < other.0)
-  claim every said in result { db.talk.row((id, said.0))?.read(private_rows.read_as(id)) == said.1 }
+  claim every said in result {
+    db.talk.row((id, said.0))?.read(private_rows.read_as(id)) == said.1
+  }
 
   if find_game(db, user, id) is none { return [] }
   open_remarks(talk_rows(db, id), private_rows.read_as(id))
@@ -141,7 +143,10 @@ fn open_remarks(rows: [((Text, Int), Private<Remark>)], reader: Reader) -> List<
     if row.1.read(reader) is some(remark) { result.has((row.0.1, remark)) }
   }
 
-  claim every said in result { any row in rows { row.0.1 == said.0 and row.1.read(reader) == said.1 } }
+  claim every said in result {
+    any row in rows { row.0.1 == said.0 and row.1.read(reader) == said.1 }
+  }
+
   claim if rows.strictly_sorted((one, other) => one.0.1 < other.0.1) {
     result.strictly_sorted((one, other) => one.0 < other.0)
   }

@@ -12,6 +12,7 @@ import ./access
 import ./bargain { Bargain }
 import ./deals
 import ./game { Game }
+import ./games
 import ./maps
 import ./seats { Seat }
 import ./state { Remark, RemarkText, State }
@@ -129,6 +130,62 @@ pub fn removing_a_village_moves_no_player(
     and now.players == was.players[..gone] + was.players[gone + 1..]
     and now.valley.villages == was.valley.villages[..gone] + was.valley.villages[gone + 1..]
   proof_only(is_kept)
+}
+
+// ## Deciding about people
+// The page was drawn from the store as it was `earlier`, and anything may have happened since.
+
+// Returns the seats on this user's page, and the ids of the people who were in them.
+fn page_of(earlier: State, user: User, id: Text) -> (List<Seat>, List<Text?>)? {
+  game = try access.find_game(earlier, user, id)
+  page = games.one(user, earlier, id) catch _ { return none }
+  (page.seats, game.players)
+}
+
+pub fn only_the_person_shown_is_removed(
+  earlier: State,
+  edit db: State,
+  user: User,
+  id: Text,
+  seen: Seen<Seat>,
+  with_village: Bool,
+) -> ProofOnly<Bool> fails nothing {
+  claim result
+
+  (shown, people) = page_of(earlier, user, id) else return proof_only(true)
+  place = shown.find(seen.value) else return proof_only(true)
+  was = access.find_game(db, user, id) else return proof_only(true)
+  {
+    if with_village {
+      maps.remove_village(user, edit db, id, seen)
+    } else {
+      seats.remove_player(user, edit db, id, seen)
+    }
+  } catch _ {
+    return proof_only(true)
+  }
+
+  spec are_others_kept = access.saved_game(db, id) is some(now) and every player in was.players {
+    player is none or player == people[place] or now.players.has(player)
+  }
+
+  proof_only(are_others_kept)
+}
+
+pub fn bargaining_opens_with_the_people_shown(
+  earlier: State,
+  edit db: State,
+  user: User,
+  id: Text,
+  seen: Seen<List<Seat>>,
+) -> ProofOnly<Bool> fails nothing {
+  claim result
+
+  (shown, people) = page_of(earlier, user, id) else return proof_only(true)
+  if seen.value != shown { return proof_only(true) }
+  deals.open(user, edit db, id, seen) catch _ { return proof_only(true) }
+  spec are_the_same = access.saved_game(db, id)?.players == people
+  proof_only(are_the_same)
 }
 
 // ## Bargaining
