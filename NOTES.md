@@ -2,7 +2,6 @@
 
 ## Open questions
 These can harm a player, so please decide them before a release.
-- **May two people have the same name?** Today yes, and a game shows only names. So anyone with the invitation can pass for another player, and a facilitator who removes "Sam", or opens the bargaining, may not be warned if a second Sam has just taken that seat. The alternative is to show the facilitator each player's email address.
 - **Should one account be able to store about 25 MB?** That's 100 games that are full of talk, and anyone can join. The alternatives are lower limits, or accounts by invitation only (share/joining.stet).
 
 The brief is silent on these too, so here is what was decided.
@@ -30,7 +29,7 @@ Games
 
 8. A game has one spring and up to eight villages, each on its own square.
 9. A village has one player, and nobody plays two villages in a game. Nobody is given a village that they didn't choose. A player's village stays on the square where they took it, for as long as they have it, even if they're the facilitator.
-10. Only the facilitator changes the map, opens the bargaining, ends it early or deletes the game.
+10. Only the facilitator changes the map, opens the bargaining, ends it early or deletes the game. They only remove, or open the bargaining with, the very people whom their page showed.
 11. Once bargaining opens, the map, the prices and the players are fixed.
 
 Who sees what
@@ -57,6 +56,7 @@ Lapses, endings and talk
 - A game ends when every village is in a deal, or when the facilitator ends it. A village with no deal then builds alone.
 - Until bargaining opens, a player can change village or leave, and the facilitator can remove them or replace the invitation. Removing a village removes its player from the game.
 - Until then, the facilitator may also rename any village, move one that has no player, move the spring and paint the ground. Moving one that has a player is refused, with a message that says to free the seat first, which the map editor says as soon as it's picked up.
+- Two people may share a name, and a game shows nobody's email address. Freeing a seat, removing its village and opening the bargaining are refused if the seat has changed hands since the page showed it, even between namesakes.
 - No two villages in a game have the same name, even with another case, extra spaces or invisible characters. Letters that only look alike count as different.
 - Table talk is open to the whole game at every stage.
 - Each person may send 100 messages in a game, and leaving and coming back doesn't renew them. Someone who has ten or fewer left is told how many.

@@ -25,6 +25,9 @@ For today's calls that take a village, propose, accept, decline and end a game:
 - A deal binds when every village in it has accepted, and only then. No village is in two deals.
 - A game is over just when the facilitator has ended it or every village is in a deal.
 
+For today's calls that free a seat, remove a village and open the bargaining:
+- The facilitator only removes, or opens with, the very accounts that were in the seats which their page was sent, whatever their names. That the page sends back the seats that it showed, and that these calls work when nothing has changed, is only tested.
+
 For today's call that sends a message:
 - It's saved as it was written if its sender is in the game, has sent fewer than 100 there, and either the bargaining has opened or the table has sent fewer than 200. Any other is refused.
 

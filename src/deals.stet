@@ -9,7 +9,7 @@ import ./state { State }
 // The players are fixed from here on, so they have to be the ones that the facilitator saw.
 export mutation open(user: User, edit db: State, id: Text, seen: Seen<List<Seat>>) {
   var game = access.facilitated(db, user, id)
-  seen.check_unchanged(seats_of(db.names, game))
+  seen.check_unchanged(seats_of(db.names, user, game))
   game.open_bargaining()
   db.save_game(id, game)
 }

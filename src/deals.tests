@@ -87,7 +87,7 @@ test "only the facilitator opens the bargaining, with the players they saw in ev
 test "once it opens, the map and the players can't change, and the invitation is spent" {
   play(() => {
     Table { id, code, flo, ann, .. } = open_table()
-    anns_seat = Seen.of(Seat { village: "Ashby", player: "ann" })
+    anns_seat = Seen.of(flo.send(Server.games.one(id)).seats[0])
     for call in [
       Server.maps.paint(id, 0, :meadow),
       Server.maps.move_spring(id, 0),

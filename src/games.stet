@@ -64,7 +64,7 @@ export query one(user: User, db: State, id: Text) -> GameView {
     title: saved.title,
     facilitator: account.name_of(db.names, saved.facilitator),
     valley: saved.valley,
-    seats: seats_of(db.names, saved),
+    seats: seats_of(db.names, user, saved),
     my_village: saved.village_of(user.id),
     is_facilitator,
     invitation: if is_facilitator and saved.bargain is none { saved.invitation } else { none },

@@ -107,6 +107,7 @@ data Lobby { id: Text, code: Text, clients: List<TestClient> }
 fn Lobby.client(self, person: Person) -> TestClient { @clients[Int(person)] }
 
 fn Lobby.send(self, model: Model, step: Step, new_name: VillageName) {
+  shown = @client(:flo).send(Server.games.one(@id)).seats
   match step {
     :join(person, pick) =>
       _ = @client(person).send(Server.seats.join(@code, model.seats[model.place(pick)].village))
@@ -114,9 +115,9 @@ fn Lobby.send(self, model: Model, step: Step, new_name: VillageName) {
       @client(person).send(Server.seats.choose(@id, model.seats[model.place(pick)].village))
     :leave(person) => @client(person).send(Server.seats.leave(@id))
     :remove_player(person, pick) =>
-      @client(person).send(Server.seats.remove_player(@id, Seen.of(model.seats[model.place(pick)])))
+      @client(person).send(Server.seats.remove_player(@id, Seen.of(shown[model.place(pick)])))
     :remove_village(person, pick) =>
-      @client(person).send(Server.maps.remove_village(@id, Seen.of(model.seats[model.place(pick)])))
+      @client(person).send(Server.maps.remove_village(@id, Seen.of(shown[model.place(pick)])))
     :rename(person, pick) => @client(person)
       .send(Server.maps.rename_village(@id, model.seats[model.place(pick)].village, new_name))
     :move(person, pick) => {
@@ -124,7 +125,7 @@ fn Lobby.send(self, model: Model, step: Step, new_name: VillageName) {
       @client(person).send(Server.maps.move_village(@id, village, model.empty_square()))
     }
     :replace_invitation(person) => @client(person).send(Server.seats.replace_invitation(@id))
-    :open(person) => @client(person).send(Server.deals.open(@id, Seen.of(model.seats)))
+    :open(person) => @client(person).send(Server.deals.open(@id, Seen.of(shown)))
     :restart => {
       kill()
       start([])
@@ -138,7 +139,9 @@ fn Lobby.compare_with(self, model: Model) {
     expect client.send(Server.games.mine()).size == Int(model.has(person))
     if model.has(person) {
       shown = client.send(Server.games.one(@id))
-      expect shown.seats == model.seats and (shown.stage is :bargaining) == model.is_open
+      expect shown.seats.map(seat => Seat { ..seat, player_id: none }) == model.seats
+      expect person is :flo or shown.seats == model.seats
+      expect (shown.stage is :bargaining) == model.is_open
       expect shown.valley.villages.map(village => village.square) == model.squares
       expect shown.my_village == model.seats.find_where(seat => seat.player == person.name)
       expect (shown.invitation is not none) == model.may_edit(person)

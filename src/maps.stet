@@ -75,7 +75,7 @@ export mutation rename_village(
 export mutation remove_village(user: User, edit db: State, id: Text, seen: Seen<Seat>) {
   var game = editable(db, user, id)
   number = game.village_named(seen.value.village)
-  seen.check_unchanged(seat_at(db.names, game, number))
+  seen.check_unchanged(seat_at(db.names, user, game, number))
   game.remove_village(number)
   db.save_game(id, game)
 }

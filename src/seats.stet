@@ -9,20 +9,22 @@ import ./game { Game }
 import ./invitations
 import ./state { Names, State }
 
-// `player` is the name of whoever has the village.
-pub data Seat { key village: Text, player: Text? }
+// `player` is the name of whoever has the village. Two people may share a name, so the facilitator,
+// who decides about them, also gets their `player_id`.
+pub data Seat { key village: Text, player: Text?, player_id: Text? = none }
 
 // What someone with an invitation may see. They get `game_id` once they're in the game.
 pub data Invitation { title: Text, valley: Valley, seats: List<Seat>, game_id: Text? }
 
-pub fn seats_of(names: Names, game: Game) -> List<Seat> {
-  List.filled_by(game.players.size, village => seat_at(names, game, village))
+pub fn seats_of(names: Names, user: User, game: Game) -> List<Seat> {
+  List.filled_by(game.players.size, village => seat_at(names, user, game, village))
 }
 
-pub fn seat_at(names: Names, game: Game, village: VillageNumber) -> Seat {
+pub fn seat_at(names: Names, user: User, game: Game, village: VillageNumber) -> Seat {
   Seat {
     village: game.valley.villages[village].name,
     player: game.players[village].map(id => account.name_of(names, id)),
+    player_id: if game.facilitator == user.id { game.players[village] } else { none },
   }
 }
 
@@ -31,7 +33,7 @@ export query invitation(user: User, db: State, code: Text) -> Invitation {
   Invitation {
     title: game.title,
     valley: game.valley,
-    seats: seats_of(db.names, game),
+    seats: seats_of(db.names, user, game),
     game_id: if game.includes(user.id) { id } else { none },
   }
 }
@@ -62,7 +64,7 @@ export mutation leave(user: User, edit db: State, id: Text) {
 export mutation remove_player(user: User, edit db: State, id: Text, seen: Seen<Seat>) {
   var game = access.facilitated(db, user, id)
   village = game.village_named(seen.value.village)
-  seen.check_unchanged(seat_at(db.names, game, village))
+  seen.check_unchanged(seat_at(db.names, user, game, village))
   game.unseat(village)
   db.save_game(id, game)
 }

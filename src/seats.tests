@@ -55,7 +55,7 @@ test "the facilitator removes only the player they saw, who can't return by a re
     (ann, bo, cy) = (joined("ann"), joined("bo"), joined("cy"))
     (id, code) = hosted(ann)
     _ = bo.send(Server.seats.join(code, "Ashby"))
-    remove_bo = Server.seats.remove_player(id, Seen.of(Seat { village: "Ashby", player: "bo" }))
+    remove_bo = Server.seats.remove_player(id, Seen.of(ann.send(Server.games.one(id)).seats[0]))
     expect bo.send(remove_bo) fails e and e.message == "Only the facilitator can do that."
     expect bo.send(Server.seats.replace_invitation(id)) fails e and e.kind is :forbidden
     ann.send(remove_bo)
