@@ -9,7 +9,6 @@ The brief is silent on these too, so here is what was decided.
 - **Where may pipes run?** From square to square, never diagonally. They may branch on any square, and pass through a village that isn't in the group. So the cheapest network can be cheaper than one that only joins village to village, and a map may have no split that satisfies every group, as The Ring shows.
 - **Is an overcharging proposal allowed?** Yes. The groups that could do better are shown beside it, and the players decide.
 - **Who is a facilitator?** Whoever hosts a game, for that game alone. Anyone with an account can host, and may also play one village.
-- **Should an invitation say who sent it?** It doesn't, since rule 13 shows only the title, the map and who plays. The facilitator's name appears once you've joined.
 - **What if a player walks away?** Nobody takes their place, since that would let one person accept for two villages. The others can deal without them, and the facilitator can end the game. If the facilitator has gone too, it never ends and shows no results.
 
 ## Rules that must always hold
@@ -35,7 +34,7 @@ Games
 Who sees what
 
 12. A game's facilitator and players see all of it: the map, every proposal and the table talk.
-13. Someone with its invitation sees its title, its map and who plays, until bargaining opens.
+13. Someone with its invitation sees its title, its facilitator's name, its map and who plays, and nothing more, until bargaining opens.
 14. Anyone else can't tell that it exists. That includes staff and admins, who only look after accounts.
 
 Lapses, endings and talk

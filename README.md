@@ -44,7 +44,7 @@ Those rules are about changes, so they say nothing of rows that another release 
 
 Who sees what, for today's four queries on games (one game, your games, the talk and an invitation):
 - A game's facilitator and players get its map, every proposal and every remark.
-- Someone who only holds its invitation gets a reply that depends on nothing in the game but its title, its map and who plays. Once bargaining opens, the invitation finds nothing.
+- Someone who only holds its invitation gets a reply that depends on nothing in the game but its title, its map, and the names of its facilitator and of each village's player. Once bargaining opens, the invitation finds nothing.
 - Anyone else, whatever their role, gets the same replies and refusals as if the game didn't exist. If they name it in a mutation, they're refused as if it didn't, though for hosting it again and replacing its invitation that's only tested.
 
 That says nothing of how long a reply takes, or of how hard an invitation is to guess. Reading a typed code, whatever its case, spacing and punctuation, is only tested. A new export isn't covered until it's added to src/privacy_proof.stet.

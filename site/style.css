@@ -48,7 +48,8 @@ fieldset[name=code] { display: contents }
 
 .game { display: grid; gap: 1rem; width: 100%; max-width: 80rem; margin-inline: auto; padding: 1rem }
 .game > header { display: flex; flex-wrap: wrap; align-items: center; gap: .25rem .75rem }
-.game > header h1 { margin: 0; font-size: 1.6rem; overflow-wrap: anywhere }
+.game > header :is(h1, .muted) { overflow-wrap: anywhere }
+.game > header h1 { margin: 0; font-size: 1.6rem }
 .game > header h2 { margin: 0; font-size: 1.25rem }
 .game > header select { width: auto }
 .table { display: grid; grid-template-columns: minmax(0, 1fr); gap: 1rem 1.75rem; align-items: start }

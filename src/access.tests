@@ -3,7 +3,7 @@ import server/access_test { Customer }
 import server/scenarios { Reply, TestClient, anonymous }
 import server/two_worlds
 import ../share/samples { Sample }
-import ./account { joined, signed_in }
+import ./account { joined, namesake, signed_in }
 import ./deals { open_as, split }
 import ./main { play }
 import ./maps
@@ -52,23 +52,26 @@ test "nobody outside a game can tell that it exists, even an admin" with scenari
   })
 }
 
-// The two games have the same title, map, players and invitation. They differ in who facilitates,
-// and in their talk. Joining is left out, since that's how the holder comes to see the rest.
-test "an invitation shows a game's title, map and players, and nothing more" with scenarios {
+// The two games have the same title, map, players and invitation. They differ in which Ann
+// facilitates, and in their talk. Joining is left out, since that's how the holder sees the rest.
+test "an invitation shows a game's title, facilitator's name, map and players, and nothing more"
+    with scenarios {
   set_time_limit(5m)
   two_worlds.run(
     play,
     worlds => {
-      (ann, bo, cy, holder) = (joined("ann"), joined("bo"), joined("cy"), invited("mal").0)
+      (ann, other_ann) = (joined("ann"), namesake("ann", "ann2"))
+      (bo, holder) = (joined("bo"), invited("mal").0)
       hosted_game = worlds.secretly_either(
         owner: bo,
         outsiders: [copy holder],
         () => set_a_table(ann, bo, ["Let's leave Cole Hill out"]),
-        () => set_a_table(cy, bo, ["Hello", "Is anyone there?"]),
+        () => set_a_table(other_ann, bo, ["Hello", "Is anyone there?"]),
       )
 
       shown = holder.send(Server.seats.invitation(hosted_game.text_at("invitation")))
       expect shown.title == "Dry Valley" and shown.valley == Sample.three_farms.valley()
+      expect shown.facilitator == "ann"
       expect shown.seats.map(seat => seat.player else "") == ["bo", "", ""]
 
       // Even its id would get them no further.

@@ -13,7 +13,7 @@ import ./games
 import ./invitations
 import ./maps
 import ./seats { Seat }
-import ./state { Remark, RemarkText, State }
+import ./state { Names, Remark, RemarkText, State }
 import ./talk
 
 type Outcome<T, E> = replied(T) | refused(E)
@@ -155,9 +155,9 @@ pub fn a_change_is_refused_as_if_it_were_missing(
   proof_only(first is :refused(_) and identical(first, second))
 }
 
-// ## An invitation shows only a game's title, its map and who plays
+// ## An invitation shows only a game's title, its facilitator's name, its map and who plays
 
-// The two games may differ in all else, even in their ids.
+// The two games may differ in all else, even in their ids and in which accounts have those names.
 pub fn an_invitation_shows_no_more(
   db: State,
   user: User,
@@ -167,8 +167,7 @@ pub fn an_invitation_shows_no_more(
 ) -> ProofOnly<Bool> fails nothing {
   claim result
 
-  are_alike = (secret.game.title, secret.game.valley, secret.game.players)
-    == (twin.game.title, twin.game.valley, twin.game.players)
+  are_alike = look_alike(db.names, secret.game, twin.game)
   if not (are_alike and only_holds(user, secret.game, code) and only_holds(user, twin.game, code)) {
     return proof_only(true)
   }
@@ -179,6 +178,14 @@ pub fn an_invitation_shows_no_more(
   first = outcome(() => seats.invitation(user, one, code))
   second = outcome(() => seats.invitation(user, other, code))
   proof_only(first is :replied(_) and identical(first, second))
+}
+
+fn look_alike(names: Names, one: Game, other: Game) -> Bool {
+  (one.title, one.valley) == (other.title, other.valley)
+    and names.get(one.facilitator) == names.get(other.facilitator)
+    and every village, player in one.players {
+      player.map(id => names.get(id)) == other.players[village].map(id => names.get(id))
+    }
 }
 
 fn only_holds(user: User, game: Game, code: Str) -> Bool {

@@ -14,7 +14,13 @@ import ./state { Names, State }
 pub data Seat { key village: Text, player: Text?, player_id: Text? = none }
 
 // What someone with an invitation may see. They get `game_id` once they're in the game.
-pub data Invitation { title: Text, valley: Valley, seats: List<Seat>, game_id: Text? }
+pub data Invitation {
+  title: Text,
+  facilitator: Text,
+  valley: Valley,
+  seats: List<Seat>,
+  game_id: Text?,
+}
 
 pub fn seats_of(names: Names, user: User, game: Game) -> List<Seat> {
   List.filled_by(game.players.size, village => seat_at(names, user, game, village))
@@ -32,6 +38,7 @@ export query invitation(user: User, db: State, code: Text) -> Invitation {
   (id, game) = access.invited_to(db, code)
   Invitation {
     title: game.title,
+    facilitator: account.name_of(db.names, game.facilitator),
     valley: game.valley,
     seats: seats_of(db.names, user, game),
     game_id: if game.includes(user.id) { id } else { none },

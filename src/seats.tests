@@ -5,6 +5,7 @@ import ./account { join_by_form, joined }
 import ./games
 import ./main { play }
 import ./hosting
+import ./talk
 
 with scenarios
 
@@ -93,6 +94,23 @@ test "a player types the code and takes a village, and the facilitator sees it" 
     host_tab.click("Remove bo")
     host_tab.click("Remove")
     expect becomes_true(15s, () => tab.has_text(css("h1"), "you aren't in it"))
+  })
+}
+
+test "an invitation says whose game it is, and shows no talk and no email address" with test_tabs {
+  play(() => {
+    (id, code) = hosted(joined("ann"))
+    bo = joined("bo")
+    _ = bo.send(Server.seats.join(code, "Ashby"))
+    bo.send(Server.talk.say(id, "Leave Cole Hill out"))
+
+    tab = joined("cy").open_tab("/join/{code}")
+    expect tab.texts(css("main > header > *")) == ["Dry Valley", "ann invites you to play"]
+    expect tab.texts(css(".board .village .name")) == ["Ashby", "Brook End", "Cole Hill"]
+    expect tab.is_visible("bo · 90 alone")
+    received = tab.received_text()
+    expect received.contains("Dry Valley")
+    expect not received.contains("Leave Cole Hill out") and not received.contains("@example.com")
   })
 }
 

@@ -20,7 +20,7 @@ view JoinScreen(code: Text) at "/join/{code}" in Shell {
   <main class="game">
     <header>
       <h1>{@invitation.title}</h1>
-      <span class="muted">"You're invited to play"</span>
+      <span class="muted">"{@invitation.facilitator} invites you to play"</span>
     </header>
     <div class="table">
       <figure>
