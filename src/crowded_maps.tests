@@ -121,3 +121,51 @@ test "the ready-made maps keep all of their names, with figures and without" {
     }
   })
 }
+
+// ## Any crowded map
+
+table Spelling | text: Str {
+  short        | "A"
+  ordinary     | "Hollin "
+  narrow       | "Illililililil"
+  wide         | "WWWWWWWWWWWWW"
+  spaced       | "Top     End "
+  cyrillic     | "Жуковщина"
+  arabic       | "عين الماء"
+  emoji        | "🏠🏠🏠🏠"
+}
+
+// The spring and the villages stand in a patch of 5 by 5 squares, which may be at any edge.
+type Spot = Int where 0 <= it < 25
+
+test "nothing is covered on a crowded map, even by the largest figures" (
+  corner: Square,
+  spots: [Spot; 9],
+  spellings: [Spelling; 8],
+) {
+  set_time_limit(2m)
+  (left, top) = (min(corner % 12, 7), min(corner / 12, 4))
+  var free: List<Square> = List.filled_by(25, i => (top + i / 5) * 12 + left + i % 5)
+  var squares = List<Square>()
+  for spot in spots { squares.push(free.remove(spot % free.size)) }
+  names = List.filled_by(8, i => VillageName.of("{spellings[i].text}{i}") else panic("it fits"))
+  play(() => {
+    ann = joined("ann")
+    id = opened_with(ann, squares[0], squares[1..], names)
+    tab = ann.open_tab("/games/{id}")
+    expect tab.count(css(".tag")) == 8
+    expect_legible(tab)
+
+    for village in 1..8 { tab.click(css(".village.village-{village} .initial")) }
+    for village in 1..=8 {
+      tab.type(css(".shares li:nth-child({village}) .amount input"), "9999")
+    }
+
+    expect tab.count(css(".tag", text: "9999")) == 8
+    expect_legible(tab)
+
+    // The same map, before it has figures.
+    tab.visit("/games/{ann.send(Server.hosting.host_again(id))}")
+    expect_legible(tab)
+  })
+}
