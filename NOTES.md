@@ -57,6 +57,8 @@ Lapses, endings and talk
 - Until then, the facilitator may also rename any village, move one that has no player, move the spring and paint the ground. Moving one that has a player is refused, with a message that says to free the seat first, which the map editor says as soon as it's picked up.
 - Two people may share a name, and a game shows nobody's email address. Freeing a seat, removing its village and opening the bargaining are refused if the seat has changed hands since the page showed it, even between namesakes.
 - No two villages in a game have the same name, even with another case, extra spaces or invisible characters. Letters that only look alike count as different.
+- On every map, no name or figure covers another, the spring or another village's house. A figure has its village's color and touches its house. It's over the roof, or under the house if the square above is taken or it's in the top row.
+- A name goes under its house, or else beside it, and is left off the map if it has no room in a phone's lettering. So is the word "Spring". The ready-made maps keep all of their names.
 - Table talk is open to the whole game at every stage.
 - Each person may send 100 messages in a game, and leaving and coming back doesn't renew them. Someone who has ten or fewer left is told how many.
 - Before bargaining opens, the whole table may send 200 between them, counting those of people who have left. That limit ends when it opens.

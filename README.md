@@ -18,6 +18,7 @@ For every map:
 - Each of the three suggested splits adds up exactly.
 - In the results, a village pays its share of its deal, or its price alone if it has none. It never pays more than it would alone, unless it accepted that amount.
 - If any split of one network for everyone overcharges no group, the results offer a split, and it names every village.
+- Every figure is given room on the map, and the room for a name or a figure overlaps no other's, nor the spring's or another house's. That the page draws each within its room is only tested, by measuring crowded maps in Chromium at a desktop's and a phone's size. So is that the ready-made maps keep their names.
 
 For today's calls that take a village, propose, accept, decline and end a game:
 - A valid one is taken and saved as it was asked for, and any other is refused. That includes the limits of 3 open proposals and 60 in a game, and that they never stop a village from building alone.
@@ -58,7 +59,7 @@ That says nothing of how long a reply takes, or of how hard an invitation is to 
 ## Where things are
 - share/ has the mathematics, which the server and the page both use. Start at networks.stet, survey.stet and objections.stet.
 - src/ is the server. Start at game.stet and bargain.stet. state.stet and rules.stet say how a game may change, and access.stet who may see it. moves_proof.stet and privacy_proof.stet have the proofs about whole calls.
-- site/ is the page, which starts in site/src/app.stet. It uses Stet's look, data table, tabs, dialogs, toasts and tooltips. It leaves extra/zoomable, since the whole map fits on a phone and dragging paints it; extra/panes, since the map has a fixed shape; and MultiSelect, since each of the eight villages needs a row for its share anyway.
+- site/ is the page, which starts in site/src/app.stet. map_layout.stet places the map's names and figures. It uses Stet's look, data table, tabs, dialogs, toasts and tooltips. It leaves extra/zoomable, since the whole map fits on a phone and dragging paints it; extra/panes, since the map has a fixed shape; and MultiSelect, since each of the eight villages needs a row for its share anyway.
 - Anyone can join, unless share/joining.stet says otherwise. Staff and admins only look after accounts, at /people. Admins give roles, and can demote or disable each other.
 
 ## Putting it online

@@ -58,8 +58,10 @@ figcaption .breakaway { color: var(--breakaway); font-weight: 600 }
   font-size: 16px; font-weight: 650;
   stroke: var(--paper); stroke-width: 4.5; stroke-linejoin: round; paint-order: stroke;
 }
-.board .name.at-left { text-anchor: start; translate: -28px }
-.board .name.at-right { text-anchor: end; translate: 28px }
+.board .name.from-start { text-anchor: start }
+.board .name.from-end { text-anchor: end }
+/* A few characters are far wider or taller than the rest. */
+.board .clipped { overflow: hidden }
 .tag { pointer-events: none }
 .tag rect { fill: var(--paper); stroke: var(--village); stroke-width: 2.5 }
 .tag text { font-size: 16px; font-weight: 700 }
@@ -95,8 +97,9 @@ figcaption .breakaway { color: var(--breakaway); font-weight: 600 }
 .swatch.woods { background: var(--woods) }
 .swatch.rock { background: var(--rock) }
 
+/* map_layout.stet leaves room for these sizes. */
 @media (max-width: 40rem) {
   .board .name { font-size: 22px }
   .board .edge { font-size: 18px }
-  .tag > * { scale: 1.4; translate: 0 11px }
+  .tag text { font-size: 22px }
 }

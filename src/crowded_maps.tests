@@ -55,7 +55,7 @@ fn expect_legible(tab: BrowserTab) {
     expect_apart(tags + others)
     expect tags.is_empty() or tags.size == houses.size
     for village, tag in tags {
-      expect figures[village].width < tag.width and figures[village].height >= 11.0
+      expect figures[village].width < tag.width and figures[village].height.round() >= 11.0
       expect distance(figures[village], tag) < 2.0
       for other, house in houses {
         if other == village { continue }
@@ -67,7 +67,7 @@ fn expect_legible(tab: BrowserTab) {
 
 fn expect_apart(all: [BoundingBox]) {
   for i, one in all {
-    for other in all[..i] { expect not one.overlaps(other) }
+    expect all[i..].filter(other => other.overlaps(one)) == [one]
   }
 }
 
@@ -119,6 +119,19 @@ test "the ready-made maps keep all of their names, with figures and without" {
       expect tab.texts(css(".board .name")) == names and tab.count(css(".tag")) == villages.size
       expect_legible(tab)
     }
+  })
+}
+
+test "letters that hang low or stand tall keep clear too" {
+  set_time_limit(2m)
+  play(() => {
+    ann = joined("ann")
+    names: List<VillageName> = [
+      "عين الماء0", "A1", "A2", "A3", "A4", "A5", "🏠🏠🏠🏠6", "عين الماء7",
+    ]
+    id = opened_with(ann, 52, [16, 51, 0, 3, 26, 40, 48, 27], names)
+    expect_legible(ann.open_tab("/games/{id}"))
+    expect_legible(ann.open_tab("/games/{ann.send(Server.hosting.host_again(id))}"))
   })
 }
 

@@ -1,20 +1,21 @@
 // Draws a valley, and the pipes in it.
 import ../../share/grid { Square, column_name, column_of, columns, row_of, rows, square_count }
 import ../../share/networks { Pipe }
-import ../../share/valleys { Terrain, Valley, Village }
-
-pub const side = 60
+import ../../share/valleys { Terrain, Valley }
+import ./map_layout { Plot, ems_of, halo, lay_out, middle_of, side }
 
 pub fn left_of(square: Square) -> Int { column_of(square) * side }
 pub fn top_of(square: Square) -> Int { row_of(square) * side }
 
 pub fn center_of(square: Square) -> Text {
-  "{left_of(square) + side / 2} {top_of(square) + side / 2}"
+  (x, y) = middle_of(square)
+  "{x} {y}"
 }
 
-// The ground, with `children` on top. The margin has room for the columns' and rows' names.
+// The ground, with `children` on top. The margin has room for the columns' and rows' names, and for
+// those of villages in the last row.
 pub view Board(ground: [Terrain], children: view(), ...svg) {
-  <svg class="board" viewBox="-24 -24 {columns * side + 40} {rows * side + 40}" ...>
+  <svg class="board" viewBox="-24 -24 {columns * side + 40} {rows * side + 54}" ...>
     <g aria-hidden="true">
       <rect class="meadow" width={columns * side} height={rows * side}/>
       <path class="woods" d={on_each(ground, :woods, whole_square)}/>
@@ -64,22 +65,67 @@ pub view Pipes(pipes: [Pipe], ...g) {
   </g>
 }
 
-pub view Spring(square: Square) {
-  <g class="spring" transform="translate({center_of(square)})">
+pub view Spring(plot: Plot) {
+  <g class="spring" transform="translate({center_of(plot.square)})">
     <circle r="21"/>
     <path d="M0-13c5 7 9 11 9 16a9 9 0 0 1-18 0c0-5 4-9 9-16z"/>
-    <text class="name" y="32">"Spring"</text>
+    <Name plot={plot}/>
   </g>
 }
 
-pub view House(number: Int, village: Village, ...g) {
-  live column = column_of(village.square)
+const tall_house = "M-19 19v-23l19-18l19 18v23z"
+const raised_house = "M-21 3v-19l21-12l21 12v19z"
 
-  <g class="village village-{number}" transform="translate({center_of(village.square)})" ...>
-    <path class="house" d="M-19 19v-23l19-18l19 18v23z"/>
-    <text class="initial" y="3">{initial_of(village.name)}</text>
-    <text class="name" class.at-left={@column == 0} class.at-right={@column == columns - 1} y="32">
-      {village.name}
+pub view House(number: Int, plot: Plot, ...g) {
+  live is_raised = plot.figure is :under_house
+
+  <g class="village village-{number}" transform="translate({center_of(plot.square)})" ...>
+    <path class="house" d={if @is_raised { raised_house } else { tall_house }}/>
+    <svg class="clipped" x="-19" y={if @is_raised { -23 } else { -10 }} width="38" height="26">
+      <text class="initial" x="19" y="13">{initial_of(plot.name)}</text>
+    </svg>
+    <Name plot={plot}/>
+  </g>
+}
+
+view Name(plot: Plot) {
+  label = plot.label else return
+  (x, y) = middle_of(plot.square)
+  (width, height) = (label.area.right - label.area.left, label.area.bottom - label.area.top)
+  from = match label.anchor {
+    :start => halo
+    :middle => width / 2
+    :end => width - halo
+  }
+
+  <svg class="clipped" x={label.area.left - x} y={label.area.top - y} width={width} height={height}>
+    <text
+      class="name from-{label.anchor.name}"
+      x={from}
+      y={height / 2}
+      textLength="{ems_of(plot.name)}em"
+      lengthAdjust="spacingAndGlyphs"
+    >
+      {plot.name}
+    </text>
+  </svg>
+}
+
+// A village's figure, which touches its house and has its color.
+pub view Tag(number: Int, plot: Plot, amount: Int) {
+  live top = if plot.figure is :under_house { 4 } else { -47 }
+  live width = if amount < 100 { 44 } else { 56 }
+
+  <g class="tag village-{number}" transform="translate({center_of(plot.square)})">
+    <rect
+      x={-@width / 2}
+      y={@top}
+      width={@width}
+      height="24"
+      rx={if plot.figure is :under_house { 3 } else { 11 }}
+    />
+    <text y={@top + 13} textLength="{ems_of("{amount}")}em" lengthAdjust="spacingAndGlyphs">
+      "{amount}"
     </text>
   </g>
 }
@@ -91,8 +137,10 @@ pub fn initial_of(name: Str) -> Text {
 
 // The spring and every village, for a map that can't be pressed.
 pub view Places(valley: Valley) {
-  <Spring square={valley.spring}/>
-  for number, village in valley.villages key number { <House number={number} village={village}/> }
+  live plots = lay_out(valley, [])
+
+  <Spring plot={@plots[valley.villages.size]}/>
+  for number in 0..valley.villages.size { <House number={number} plot={@plots[number]}/> }
 }
 
 pub view Thumbnail(valley: Valley) {

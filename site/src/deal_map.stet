@@ -2,7 +2,8 @@
 import ../../share/groups { Group, VillageNumber }
 import ../../share/survey { Survey }
 import ../../share/terms { Terms }
-import ./board { Board, House, Legend, Pipes, Spring, center_of }
+import ./board { Board, House, Legend, Pipes, Spring, Tag }
+import ./map_layout { lay_out }
 
 // `built` is the deals that bind, `terms` is the proposal that's being looked at, and `breakaway`
 // is a group whose own network is drawn over it.
@@ -13,7 +14,7 @@ pub data Picture {
   breakaway: Group? = none,
 }
 
-// The figure over a village's roof, which is what it would pay.
+// A village's figure, which is what it would pay.
 fn Picture.tag(self, survey: Survey, village: VillageNumber) -> Int? {
   if @terms is some(terms) {
     return if terms.group.has(village) { terms.shares[village] } else { none }
@@ -27,6 +28,8 @@ fn Picture.tag(self, survey: Survey, village: VillageNumber) -> Int? {
 pub view DealMap(survey: Survey, picture: Picture, on.press: VillageNumber) {
   live valley = survey.valley
   live in_focus = picture.breakaway else picture.terms?.group else @valley.everyone()
+  live figures = List.filled_by(@valley.villages.size, village => picture.tag(survey, village))
+  live plots = lay_out(@valley, @figures)
 
   <figure id="map" class="deal-map">
     <Board ground={@valley.ground} role="group" aria-label="The map">
@@ -51,11 +54,11 @@ pub view DealMap(survey: Survey, picture: Picture, on.press: VillageNumber) {
       if picture.breakaway is some(group) {
         <Pipes class="breakaway" pipes={survey.network(group)}/>
       }
-      <Spring square={@valley.spring}/>
+      <Spring plot={@plots[@valley.villages.size]}/>
       for number, village in @valley.villages key number {
         <House
           number={number}
-          village={village}
+          plot={@plots[number]}
           class.faint={not @in_focus.has(number)}
           role="button"
           tabindex="0"
@@ -65,12 +68,9 @@ pub view DealMap(survey: Survey, picture: Picture, on.press: VillageNumber) {
           on.keydown.space.prevent={on.press(number)}
         />
       }
-      for number, village in @valley.villages key number {
-        if picture.tag(survey, number) is some(amount) {
-          <g class="tag village-{number}" transform="translate({center_of(village.square)})">
-            <rect x="-22" y="-47" width="44" height="23" rx="11.5"/>
-            <text y="-35">"{amount}"</text>
-          </g>
+      for number, figure in @figures key number {
+        if figure is some(amount) {
+          <Tag number={number} plot={@plots[number]} amount={amount}/>
         }
       }
     </Board>

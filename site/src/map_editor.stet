@@ -9,7 +9,8 @@ import ../../share/valleys { Terrain, Valley, VillageName }
 import ../../src/games { GameView }
 import ../../src/maps
 import ../../src/seats { Seat }
-import ./board { Board, Pipes, Places, left_of, side, top_of }
+import ./board { Board, Pipes, Places, left_of, top_of }
+import ./map_layout { side }
 
 // What the facilitator has picked up, to move it or change it.
 type Held = spring | village(Text)
