@@ -1,16 +1,5 @@
 # Notes
 
-## Open questions
-These can harm a player, so please decide them before a release.
-- **Should one account be able to store about 25 MB?** That's 100 games that are full of talk, and anyone can join. The alternatives are lower limits, or accounts by invitation only (share/joining.stet).
-
-The brief is silent on these too, so here is what was decided.
-- **Which groups can object to a proposal?** Those made of its own villages. A group that would need a village from outside it isn't listed.
-- **Where may pipes run?** From square to square, never diagonally. They may branch on any square, and pass through a village that isn't in the group. So the cheapest network can be cheaper than one that only joins village to village, and a map may have no split that satisfies every group, as The Ring shows.
-- **Is an overcharging proposal allowed?** Yes. The groups that could do better are shown beside it, and the players decide.
-- **Who is a facilitator?** Whoever hosts a game, for that game alone. Anyone with an account can host, and may also play one village.
-- **What if a player walks away?** Nobody takes their place, since that would let one person accept for two villages. The others can deal without them, and the facilitator can end the game. If the facilitator has gone too, it never ends and shows no results.
-
 ## Rules that must always hold
 Money
 1. Shares are whole numbers, none is negative, and they add up exactly to the cost of the group's cheapest network.
@@ -45,14 +34,19 @@ Lapses, endings and talk
 
 ## Other rules
 - The grid is 12 by 9. A pipe costs 10 crowns to lay into meadow, 20 into woods and 50 into rock, and that includes a village's own square.
+- Pipes run from square to square, never diagonally. They may branch on any square, and pass through a village that isn't in the group. So the cheapest network can be cheaper than one that only joins village to village, and a map may have no split that satisfies every group, as The Ring shows.
+- Only groups made of a proposal's own villages can object to it. One that would need a village from outside it isn't listed.
+- An overcharging proposal is allowed. The groups that could do better are shown beside it, and the players decide.
 - Each deal pays for all of its own pipes, even where another's run the same way.
 - Proposing counts as accepting. So a proposal to build alone binds at once.
 - A village may accept several proposals. The first to bind wins, and every open one that names any of its villages lapses.
 - One village's refusal closes a proposal. A village can back out after accepting, until the deal binds.
 - The same terms can't be open twice. A counter is a new proposal, and leaves the first one open.
 - A village may have 3 proposals open, and make 60 in a game. Building alone is always allowed while it has no deal.
+- Anyone may create an account, and host. Whoever hosts a game is the facilitator of that game alone, and may also play one village.
 - Bargaining needs at least two villages, each with a player.
 - A game ends when every village is in a deal, or when the facilitator ends it. A village with no deal then builds alone.
+- Nobody takes the place of a player who walks away from the bargaining, since that would let one person accept for two villages. The others can deal without them, and the facilitator can end the game. If the facilitator has gone too, it never ends and shows no results.
 - Until bargaining opens, a player can change village or leave, and the facilitator can remove them or replace the invitation. Removing a village removes its player from the game.
 - Until then, the facilitator may also rename any village, move one that has no player, move the spring and paint the ground. Moving one that has a player is refused, with a message that says to free the seat first, which the map editor says as soon as it's picked up.
 - Two people may share a name, and a game shows nobody's email address. Freeing a seat, removing its village and opening the bargaining are refused if the seat has changed hands since the page showed it, even between namesakes.

@@ -53,7 +53,7 @@ That says nothing of how long a reply takes, or of how hard an invitation is to 
 ## What's checked or tested
 - **Checked on every change:** there are at most eight villages, each with its own square, and nobody plays two. The saved types also check shares, acceptances and deals again, whichever mutation made the change. Only staff can set someone else's name.
 - **Checked on every call:** the split that the results offer adds up, and overcharges no group.
-- **Only tested:** everything that the page shows, including that it draws the networks, objections and payments above, and keeps what's half written; what each kind of ground costs; that no set of deals costs less than one network for everyone; that hosting, editing the map, leaving, opening and deleting work when they should; that village names differ in more than case, extra spaces and invisible characters; the limit of 100 games; accounts; and races, lost replies, crashes and restarts. Setting a table is compared with a plain model.
+- **Only tested:** everything that the page shows, including that it draws the networks, objections and payments above, keeps what's half written, and says how many messages are left; what each kind of ground costs; that no set of deals costs less than one network for everyone; that hosting, editing the map, leaving, opening and deleting work when they should; that village names differ in more than case, extra spaces and invisible characters; the limit of 100 games; accounts; and races, lost replies, crashes and restarts. Setting a table is compared with a plain model.
 - **Who sees what is also tested on every route,** including new ones, by comparing the replies that an outsider or an invitation's holder gets from two servers that differ in a secret. Games and their talk are private rows, which only src/access.stet and the rules can open.
 
 ## Where things are
@@ -64,6 +64,8 @@ That says nothing of how long a reply takes, or of how hard an invitation is to 
 
 ## Putting it online
 Stet's pages are experimental, and `stet doc KNOWN.pages` lists their known bugs.
+
+Anyone can join and host 100 games, so allow for what they can store. One account that fills those with its own longest messages stores about 17 MB on disk, and takes about 25 MB of memory. It can add about 0.17 MB to each game of someone else's that it joins. With other accounts' help a game can reach 1,100 messages, which makes about 180 MB for one host's 100 games. Nothing limits the number of accounts, unless share/joining.stet makes them by invitation only.
 
 For a hosting service, run `stet release --verify --target x86_64-linux-gnu` and then `stet deploy docker`, which adds a Dockerfile and out/backup. Ship everything in out/, and give it these settings. `stet doc DEPLOY BACKUPS` has the rest.
 - HOST=0.0.0.0 serves other machines, and PORT is 8080 by default. HOSTS lists the names that people call it by, separated by commas, such as notes.example.com or a router's nas.lan or nas.fritz.box. The server refuses any other, apart from an address or a local name such as localhost.
