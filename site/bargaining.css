@@ -65,6 +65,8 @@
 .remark > div { grid-column: 2 }
 .remark time { color: var(--muted-foreground) }
 .talk form { max-width: none; margin: 0 }
+/* A refusal comes after the button, and gets a line of its own. */
+.talk form > button ~ * { flex-basis: 100% }
 
 @media (max-width: 40rem) {
   .shares li, .shares label { gap: .4rem }

@@ -76,6 +76,7 @@ figcaption .breakaway { color: var(--breakaway); font-weight: 600 }
 .tools .swatch { margin: 0 }
 .hint { display: grid; align-items: center; min-height: 2.25rem; color: var(--muted-foreground) }
 .hint form { max-width: none }
+.hint form > div { min-width: 8rem }
 .hint form p { align-self: center }
 
 .emblem {

@@ -150,11 +150,13 @@ test "a message over either limit stays in its box, with the reason" with test_t
     chatter(table.ann, table.id, 99)
     (ann, cy) = (table.tab_of(table.ann), table.tab_of(table.cy))
     expect ann.texts(css(".allowance")) == ["You have 1 message left in this game."]
+    width = ann.bounding_box("Message").width
     for text in ["My last word", "And another thing"] {
       ann.type("Message", text)
       ann.click("Send")
     }
 
+    expect ann.bounding_box("Message").width == width
     expect ann.texts(css(".allowance")) == ["You have 0 messages left in this game."]
     expect ann.has_text(css(".talk form"), own_limit)
       and ann.value("Message") == "And another thing"
