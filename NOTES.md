@@ -16,7 +16,7 @@ Deals
 Games
 
 8. A game has one spring and up to eight villages, each on its own square.
-9. A village has one player, and nobody plays two villages in a game. Nobody is given a village that they didn't choose. A player's village stays on the square where they took it, for as long as they have it, even if they're the facilitator.
+9. A village has one player, and nobody plays two villages in a game. Nobody is given a village that they didn't choose, and "Seat me anywhere" counts as choosing. A player's village stays on the square where they took it, for as long as they have it, even if they're the facilitator.
 10. Only the facilitator changes the map, opens the bargaining, ends it early or deletes the game. They only remove, or open the bargaining with, the very people whom their page showed.
 11. Once bargaining opens, the map, the prices and the players are fixed.
 
@@ -32,6 +32,16 @@ Lapses, endings and talk
 16. A game that's over never reopens, and its results never change.
 17. Only a game's facilitator and players add to its table talk. A message that was sent stays, unchanged, until its game is deleted.
 
+Classes
+
+18. A class has 2 to 20 numbered tables. Each is a game, and the rules above hold for it. The class's facilitator is each table's, and plays at none. A table has no invitation, and is deleted only with its class.
+19. Nobody has two seats in a class, and nobody whose table has opened ever sits at another.
+20. A table's map never changes, except that a village with no player may be removed from that table alone, down to two.
+21. Only its facilitator ends a class, and it never reopens. No table bargains after that, and one that hadn't opened never does.
+22. Someone with a class's invitation sees its title, its facilitator's name, its map and who sits where at tables that haven't opened, until it ends. Apart from its facilitator, nobody without a seat or the invitation can tell that it exists.
+23. Until the class ends, a player is sent nothing of another table's proposals, deals or talk. Afterwards, they get only what the comparison shows, which names no people.
+24. Every figure in the comparison agrees with the tables' own results.
+
 ## Other rules
 - The grid is 12 by 9. A pipe costs 10 crowns to lay into meadow, 20 into woods and 50 into rock, and that includes a village's own square.
 - Pipes run from square to square, never diagonally. They may branch on any square, and pass through a village that isn't in the group. So the cheapest network can be cheaper than one that only joins village to village, and a map may have no split that satisfies every group, as The Ring shows.
@@ -43,12 +53,12 @@ Lapses, endings and talk
 - One village's refusal closes a proposal. A village can back out after accepting, until the deal binds.
 - The same terms can't be open twice. A counter is a new proposal, and leaves the first one open.
 - A village may have 3 proposals open, and make 60 in a game. Building alone is always allowed while it has no deal.
-- Anyone may create an account, and host. Whoever hosts a game is the facilitator of that game alone, and may also play one village.
+- Anyone may create an account, and host. Whoever hosts a game is the facilitator of that game alone, and outside a class may also play one village.
 - Bargaining needs at least two villages, each with a player.
 - A game ends when every village is in a deal, or when the facilitator ends it. A village with no deal then builds alone.
 - Nobody takes the place of a player who walks away from the bargaining, since that would let one person accept for two villages. The others can deal without them, and the facilitator can end the game. If the facilitator has gone too, it never ends and shows no results.
 - Until bargaining opens, a player can change village or leave, and the facilitator can remove them or replace the invitation. Removing a village removes its player from the game.
-- Until then, the facilitator may also rename any village, move one that has no player, move the spring and paint the ground. Moving one that has a player is refused, with a message that says to free the seat first, which the map editor says as soon as it's picked up.
+- Until then, outside a class, the facilitator may also rename any village, move one that has no player, move the spring and paint the ground. Moving one that has a player is refused, with a message that says to free the seat first, which the map editor says as soon as it's picked up.
 - Two people may share a name, and a game shows nobody's email address. Freeing a seat, removing its village and opening the bargaining are refused if the seat has changed hands since the page showed it, even between namesakes.
 - No two villages in a game have the same name, even with another case, extra spaces or invisible characters. Letters that only look alike count as different.
 - On every map, no name or figure covers another, the spring or another village's house. A figure has its village's color and touches its house. It's over the roof, or under the house if the square above is taken or it's in the top row.
@@ -59,4 +69,16 @@ Lapses, endings and talk
 - A message over either limit is refused, with the reason, and stays in its box. If it's over both, the reason is the person's own limit.
 - A game that was saved before those limits keeps the messages that it had, and they count toward them.
 - A half-written message or split is kept, for each game, until the page is reloaded.
-- Anyone in a game can host a new one on its map. One person can host 100 games at a time.
+- Anyone in a game can host a new one on its map. One person can host 100 games at a time, and each table of a class counts as one.
+
+Classes
+- A class is hosted on a copy of a ready-made map, or of that of any game or table which its facilitator is in. The map needs at least two villages. The facilitator's list of games shows the class once, and a player's shows their table.
+- A guest picks a table and a village. Picking another gives up the first, and is refused once the first's table has opened. Moving to another table takes the current invitation, and what they said at the first stays there.
+- "Seat me anywhere" takes the table with the fewest free villages, of those that have any, and the lowest-numbered on a tie. It gives that table's first free village. It leaves someone who's seated where they are, and otherwise is refused if nothing is free.
+- "Open the full tables" opens those that the page showed waiting with every village played when it was pressed. If any of those has changed since, none opens. One that has filled since stays waiting.
+- "End the class" ends the invitation and every table that's bargaining. A class ends in no other way, even if every table has finished.
+- A table that hadn't opened by then is "Not played". Its map and its players are fixed from then on, as a finished table's are, so its players keep the comparison. Its talk stays open, with the limits of a game that hasn't opened.
+- A class can be deleted, ended or not, unless a table is bargaining. Its tables and their talk go with it.
+- The facilitator sees the comparison throughout, and everyone with a seat once the class has ended, with their own table marked. It has a row for each finished table.
+- A village that has agreed to build alone counts as having a deal on the class page. The comparison doesn't list it as having dealt together, or tell it from one that made no deal.
+- A village's lowest, mean and highest payment count only finished tables that kept every village, and are blank if there are none. A mean has one decimal, with halves rounded up.
