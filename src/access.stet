@@ -4,6 +4,7 @@ import calls
 import server/backend { User }
 import server/private_rows { Private, Reader }
 import ../share/groups { VillageNumber }
+import ./class { Class }
 import ./game { Game }
 import ./invitations
 import ./state { Remark, State }
@@ -82,7 +83,7 @@ pub fn games_of(db: State, user: User) -> List<(Text, Game)> {
   leave_out_missing(found)
 }
 
-fn leave_out_missing(found: [(Text, Game?)]) -> List<(Text, Game)> {
+fn leave_out_missing<T: Copy + Owned>(found: [(Text, T?)]) -> List<(Text, T)> {
   found.filter_map(((id, row)) => some((copy id, copy try row)))
 }
 
@@ -152,4 +153,35 @@ fn open_remarks(rows: [((Text, Int), Private<Remark>)], reader: Reader) -> List<
   }
 
   rows.filter_map(((key, stored)) => some((key.1, copy try stored.read(reader))))
+}
+
+// ## Classes
+
+// Returns none unless the user is this class's facilitator.
+pub fn find_class(db: State, user: User, id: Str) -> Class? {
+  claim if saved_class(db, id) is some(saved) and saved.facilitator == user.id {
+    result == saved
+  } else {
+    result is none
+  }
+
+  stored = try db.classes.get(id)
+  found = try stored.read(private_rows.read_as(id))
+  if found.facilitator == user.id { copy found } else { none }
+}
+
+pub spec fn saved_class(db: State, id: Str) -> Class? {
+  db.classes.row(id)?.read(private_rows.read_as(id))
+}
+
+// Anyone else gets the same answer as for a class that doesn't exist.
+pub fn class(db: State, user: User, id: Str) -> Class {
+  find_class(db, user, id)
+    else fail calls.not_found("That class has been deleted, or you aren't its facilitator.")
+}
+
+// The classes that the user hosts, by id.
+pub fn classes_of(db: State, user: User) -> List<(Text, Class)> {
+  ids = db.classes.all_with_key(it => it.facilitator, user.id).keys()
+  leave_out_missing(ids.map(id => (copy id, find_class(db, user, id))))
 }

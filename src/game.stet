@@ -12,16 +12,23 @@ pub type Title = Text
 
 pub type Stage = setting_up | bargaining | finished
 
+// Where a game stands in its class. Tables are numbered from 1.
+pub data ClassTable { class_id: Text, number: Int }
+
 // `facilitator` and `players` are user ids, and `players` is by village.
 pub data Game {
   title: Title,
   facilitator: Text,
   hosted_at: Moment,
-  invitation: Text,
+  invitation: Text?,  // none for a table of a class
   valley: Valley,
   players: List<Text?>,
-  bargain: Bargain? = none,  // none until the bargaining opens
-} where players.size == valley.villages.size, play_once(players)
+  bargain: Bargain? = none,   // none until the bargaining opens
+  table: ClassTable? = none,  // none outside a class
+}
+  where players.size == valley.villages.size,
+    play_once(players),
+    table is none or invitation is none
 
 // Whether nobody plays two villages.
 pub fn play_once(players: [Text?]) -> Bool {

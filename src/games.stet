@@ -6,7 +6,7 @@ import ../share/proposals { Proposal }
 import ../share/valleys { Valley }
 import ./access
 import ./account
-import ./game { Game, Stage }
+import ./game { ClassTable, Game, Stage }
 import ./seats { Seat, seats_of }
 import ./state { Names, State }
 
@@ -19,6 +19,7 @@ pub data ListedGame {
   stage: Stage,
   my_village: Text?,
   waiting_count: Int,  // how many proposals wait for this person's answer
+  table_number: Int?,  // in a class
 }
 
 // A game as one of its people sees it.
@@ -33,12 +34,17 @@ pub data GameView {
   invitation: Text?,  // for the facilitator, while it works
   stage: Stage,
   proposals: List<Proposal>,
+  table: ClassTable?,
 }
 
-// Gives the newest first.
+// Gives the newest first. A class's facilitator, who has no village there, gets the class from
+// `classes.mine` in place of its tables.
 export query mine(user: User, db: State) -> List<ListedGame> {
   listed = access.games_of(db, user).map(((id, saved)) => listing(db.names, user, id, saved))
-  listed.sorted_by(it => it.hosted_at).reversed()
+  listed
+    .filter(it => it.table_number is none or it.my_village is not none)
+    .sorted_by(it => it.hosted_at)
+    .reversed()
 }
 
 fn listing(names: Names, user: User, id: Str, saved: Game) -> ListedGame {
@@ -53,6 +59,7 @@ fn listing(names: Names, user: User, id: Str, saved: Game) -> ListedGame {
     stage: saved.stage(),
     my_village: mine.map(village => Text(saved.valley.villages[village].name)),
     waiting_count: proposals.count(it => mine is some(village) and it.waits_for(village)),
+    table_number: saved.table?.number,
   }
 }
 
@@ -70,6 +77,7 @@ export query one(user: User, db: State, id: Text) -> GameView {
     invitation: if is_facilitator and saved.bargain is none { saved.invitation } else { none },
     stage: saved.stage(),
     proposals: saved.bargain?.proposals else [],
+    table: saved.table,
   }
 }
 

@@ -1,4 +1,4 @@
-// Starting a game.
+// Starting a game, or a class.
 import calls
 import codec
 import server/backend { After, Tx, User }
@@ -6,11 +6,13 @@ import server/private_rows { Private }
 import ../share/samples { Sample }
 import ../share/valleys { Valley }
 import ./access
-import ./game { Game }
+import ./class { Class }
+import ./game { ClassTable, Game }
 import ./invitations
 import ./state { State }
 
 pub type Title = game.Title
+pub type TableCount = class.TableCount
 
 // This keeps one person from filling the server.
 const max_hosted = 100
@@ -25,12 +27,12 @@ export mutation host_again(_user: User, id: Text) -> After<Rematch, Text> {
   After(Rematch { earlier_id: id, keys: Keys() })
 }
 
-// A game's id is random, so that it doesn't count other people's games.
 data Keys { id: Text, invitation: Text }
 
-fn Keys.new() -> Keys {
-  Keys { id: codec.hex(Random.bytes(12)), invitation: invitations.new_code() }
-}
+fn Keys.new() -> Keys { Keys { id: new_id(), invitation: invitations.new_code() } }
+
+// An id is random, so that it doesn't count other people's games.
+fn new_id() -> Text { codec.hex(Random.bytes(12)) }
 
 data NewGame { title: Title, map: Sample, keys: Keys }
 
@@ -74,4 +76,69 @@ fn add_game(
 
   db.games.insert(keys.id, Private(keys.id, hosted))
   keys.id
+}
+
+// ## Classes
+
+// A ready-made map, or that of the game with this id.
+pub type MapSource = sample(Sample) | game(Text)
+
+// Returns the new class's id.
+export mutation host_class(
+  _user: User,
+  title: Title,
+  table_count: TableCount,
+  map: MapSource,
+) -> After<NewClass, Text> {
+  After(NewClass { title, map, keys: Keys(), tables: List.filled_by(table_count, _ => new_id()) })
+}
+
+data NewClass { title: Title, map: MapSource, keys: Keys, tables: List<Text> }
+
+NewClass is backend.Change {
+  // allow(slow-guard): there are eight players at most.
+  fn save(self, user: User, edit db: State, edit tx: Tx) -> Text {
+    valley = match @map {
+      :sample(sample) => sample.valley()
+      :game(id) => access.game(db, user, id).valley
+    }
+
+    if valley.villages.size < 2 {
+      fail calls.invalid("A class needs a map with at least two villages.")
+    }
+
+    room = max_hosted - access.hosted_count(db, user)
+    if @tables.size > room {
+      fail calls.invalid(
+        "You can host {max_hosted} games, and each table counts as one. You have room for {room} more."
+      )
+    }
+
+    (title, facilitator, hosted_at) = (@title, user.id, tx.now)
+    for i, id in @tables {
+      game = Game {
+        title,
+        facilitator,
+        hosted_at,
+        invitation: none,
+        valley,
+        players: List.filled(valley.villages.size, none),
+        table: ClassTable { class_id: @keys.id, number: i + 1 },
+      }
+
+      db.games.insert(id, Private(id, game))
+    }
+
+    hosted = Class {
+      title,
+      facilitator,
+      hosted_at,
+      invitation: @keys.invitation,
+      valley,
+      tables: @tables,
+    }
+
+    db.classes.insert(@keys.id, Private(@keys.id, hosted))
+    @keys.id
+  }
 }

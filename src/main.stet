@@ -19,9 +19,10 @@ import ./privacy_proof
 import ./routes
 import ./state { database }
 
-// Only these can look inside a saved game or its talk. This doesn't cover a copy of what they
-// return.
+// Only these can look inside a saved game, its talk or a class. This doesn't cover a copy of what
+// they return.
 claim never uses private_rows.read_as except [
+  access.find_class,
   access.find_game,
   access.invited_to,
   access.remarks,

@@ -86,6 +86,10 @@ data NewInvitation { id: Text, code: Text }
 NewInvitation is backend.Change {
   fn save(self, user: User, edit db: State, edit _tx: Tx) {
     var game = access.facilitated(db, user, @id)
+    if game.table is not none {
+      fail calls.invalid("A table has no invitation but its class's.")
+    }
+
     game.invitation = @code
     db.save_game(@id, game)
   }

@@ -4,6 +4,7 @@ import server/members
 import server/private_rows { Private }
 import server/saved_state
 import server/store
+import ./class { Class }
 import ./game { Game }
 import ./roles { Role }
 import ./rules { proposals_in }
@@ -27,7 +28,7 @@ pub GameIndexes is store.Indexes<Text, Private<Game>> {
   fn add_keys(edit self, _id: Text, stored: Private<Game>) {
     claim every code: Text {
       @invitation.has(code)
-        == ((old @invitation).has(code) or code == stored.read_for_index(@member).invitation)
+        == ((old @invitation).has(code) or stored.read_for_index(@member).invitation == code)
     }
 
     claim every person: Text {
@@ -36,7 +37,7 @@ pub GameIndexes is store.Indexes<Text, Private<Game>> {
     }
 
     game = stored.read_for_index(@member)
-    @invitation.add_unique(game.invitation)
+    if game.invitation is some(code) { @invitation.add_unique(code) }
     @member.add(game.facilitator)
     for player in game.players {
       if player is some(id) and id != game.facilitator { @member.add(id) }
@@ -44,7 +45,17 @@ pub GameIndexes is store.Indexes<Text, Private<Game>> {
   }
 }
 
-// A private row's owner is its game's id, and access.stet says who may look inside.
+pub data ClassIndexes { facilitator: store.Index<Text>, invitation: store.Index<Text> }
+
+pub ClassIndexes is store.Indexes<Text, Private<Class>> {
+  fn add_keys(edit self, _id: Text, stored: Private<Class>) {
+    class = stored.read_for_index(@facilitator)
+    @facilitator.add(class.facilitator)
+    @invitation.add_unique(class.invitation)
+  }
+}
+
+// A private row's owner is its game's or its class's id, and access.stet says who may look inside.
 pub type State {
   // By user id. Show these to others, and not email addresses.
   pub names: store.Table<Text, UserName> = store.Table(),
@@ -52,6 +63,8 @@ pub type State {
   pub games: store.Table<Text, Private<Game>, store.InMemory, GameIndexes> = store.Table(),
   // By game id and then number.
   pub talk: store.Table<(Text, Int), Private<Remark>> = store.Table(),
+  // by id
+  pub classes: store.Table<Text, Private<Class>, store.InMemory, ClassIndexes> = store.Table(),
 }
 
 pub State is store.Tables
@@ -79,7 +92,7 @@ pub State is saved_state.Stored {
   // This runs after every change, whichever mutation, job or sign-up made it. If a rule is broken,
   // nothing is saved. state.tests breaks each one on purpose.
   fn rules(before: State, after: State, edit tx: saved_state.Tx) {
-    State { names, games, talk } = after
+    State { names, games, talk, classes } = after
 
     only_own_name = names.all_changes(before.names, (member_id, _, _) => member_id == tx.user_id)
     tx.guard_rule(
@@ -197,7 +210,8 @@ pub State is saved_state.Stored {
     // Under any other owner, a row would be hidden from its own people.
     is_filed = games.all_changes(before.games, (id, _, now) => now is none or now?.owner == id)
       and talk.all_changes(before.talk, (key, _, now) => now is none or now?.owner == key.0)
-    kept_is_filed = tx.keeps_rule("a private row's owner is its game's id", is_filed)
+      and classes.all_changes(before.classes, (id, _, now) => now is none or now?.owner == id)
+    kept_is_filed = tx.keeps_rule("a private row's owner is its game's or its class's id", is_filed)
     proved require kept_is_filed
   }
 }
