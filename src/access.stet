@@ -185,3 +185,57 @@ pub fn classes_of(db: State, user: User) -> List<(Text, Class)> {
   ids = db.classes.all_with_key(it => it.facilitator, user.id).keys()
   leave_out_missing(ids.map(id => (copy id, find_class(db, user, id))))
 }
+
+// Returns the class that this code lets someone into, and its id. A code lasts until the class
+// ends.
+pub fn invited_to_class(db: State, code: Str) -> (Text, Class) {
+  claim if succeeds {
+    result.1.invitation == invitations.tidy(code) and not result.1.has_ended
+  }
+
+  claim if succeeds { saved_class(db, result.0) == result.1 }
+
+  wanted = invitations.tidy(code)
+  if db.classes.find(it => it.invitation, wanted) is some((id, stored))
+      and stored.read(private_rows.read_as(id)) is some(found)
+      and found.invitation == wanted
+      and not found.has_ended {
+    return (copy id, copy found)
+  }
+
+  fail calls.not_found("That invitation is wrong or has been replaced, or its class has ended.")
+}
+
+// One of a class's tables. `id` is its game's.
+pub data Table { id: Text, number: Int, game: Game }
+
+// The tables that a class's invitation shows, which are those that haven't opened.
+pub fn waiting_tables(db: State, code: Str) -> List<Table> {
+  (_, class) = invited_to_class(db, code)
+  found = class.tables.map(id => unopened(db, id))
+  number_tables(class, found)
+}
+
+fn unopened(db: State, id: Str) -> Game? {
+  stored = try db.games.get(id)
+  found = try stored.read(private_rows.read_as(id))
+  if found.bargain is none { copy found } else { none }
+}
+
+// The table at which the user has a seat.
+pub fn own_table(db: State, user: User, class: Class) -> Table? {
+  found = class.tables.map(id => find_game(db, user, id))
+  number_tables(class, found).first_where(it => it.game.village_of(user.id) is not none)
+}
+
+// `found` has a game, or none, for each of the class's tables.
+fn number_tables(class: Class, found: [Game?]) -> List<Table> {
+  var tables = List<Table>()
+  for i, row in found {
+    if row is some(game) {
+      tables.push(Table { id: class.tables[i], number: i + 1, game })
+    }
+  }
+
+  tables
+}

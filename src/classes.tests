@@ -3,6 +3,7 @@ import calls { Seen }
 import server/scenarios { TestClient }
 import ../share/samples { Sample }
 import ./account { joined }
+import ./class_seats
 import ./class { TableCount }
 import ./games
 import ./hosting
@@ -26,6 +27,26 @@ pub fn Room.shown(self) -> ClassView { @flo.send(Server.classes.one(@id)) }
 
 // The game id of the table with this number.
 pub fn Room.table(self, number: Int) -> Text { @tables[number - 1] }
+
+pub fn Room.seat(self, guest: TestClient, table_number: Int, village: Str) {
+  id = guest.send(Server.class_seats.join(@code, table_number, village))
+  expect id == @table(table_number)
+}
+
+// Seats a new account in each of the table's first villages, and returns them.
+pub fn Room.fill(self, table_number: Int, count: Int = 3) -> List<TestClient> {
+  seats = @shown().tables[table_number - 1].seats
+  List.filled_by(count, i => {
+    guest = joined("{["ann", "bo", "cy"][i]}{table_number}")
+    @seat(guest, table_number, seats[i].village)
+    guest
+  })
+}
+
+// A line for each table, with "-" for a free village.
+pub fn Room.seating(self) -> List<Text> {
+  @shown().tables.map(table => table.seats.map(seat => seat.player else "-").join(" "))
+}
 
 test "a class has numbered tables with no invitations, and its facilitator's list has it once" {
   play(() => {

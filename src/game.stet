@@ -28,7 +28,7 @@ pub data Game {
 }
   where players.size == valley.villages.size,
     play_once(players),
-    table is none or invitation is none
+    table is none or (invitation is none and players.all(player => player != facilitator))
 
 // Whether nobody plays two villages.
 pub fn play_once(players: [Text?]) -> Bool {
@@ -91,6 +91,10 @@ pub fn Game.seat(edit self, user_id: Str, name: Str) {
   claim never panics
 
   @check_setting_up()
+  if @table is not none and user_id == @facilitator {
+    fail calls.forbidden("You see every table of your class, so you can't play at one.")
+  }
+
   village = @village_named(name)
   if @players[village] is some(player) and player != user_id {
     fail calls.invalid("Someone has just taken {name}. Choose another village.")

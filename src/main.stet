@@ -25,7 +25,9 @@ claim never uses private_rows.read_as except [
   access.find_class,
   access.find_game,
   access.invited_to,
+  access.invited_to_class,
   access.remarks,
+  access.waiting_tables,
   state.State.rules,
 ]
 

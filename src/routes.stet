@@ -3,6 +3,7 @@ import server/backend
 import server/http
 import ./account
 import ./account_mail
+import ./class_seats
 import ./classes
 import ./deals
 import ./games
@@ -24,6 +25,7 @@ pub fn config() -> http.Config {
 // A file's add_routes serves its queries and mutations.
 pub fn add(edit router: backend.Router) {
   account.add_routes(edit router)
+  class_seats.add_routes(edit router)
   classes.add_routes(edit router)
   deals.add_routes(edit router)
   games.add_routes(edit router)

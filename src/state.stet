@@ -71,6 +71,10 @@ pub State is store.Tables
 
 pub fn State.save_game(edit self, id: Str, take game: Game) { @games.put(id, Private(id, game)) }
 
+pub fn State.save_class(edit self, id: Str, take class: Class) {
+  @classes.put(id, Private(id, class))
+}
+
 pub const database = saved_state.Database<State>.new()
 
 // Users sign in with an email address that they've shown is theirs. Their session is in a cookie.

@@ -1,0 +1,107 @@
+// Who sits where in a class. Within one table, seats.stet has the rest.
+import calls
+import server/backend { After, Tx, User }
+import ../share/valleys { Valley }
+import ./access { Table }
+import ./account
+import ./invitations
+import ./seats { Seat, seats_of }
+import ./state { Names, State }
+
+pub data WaitingTable { key number: Int, seats: List<Seat> }
+
+pub data OwnSeat { game_id: Text, table_number: Int, village: Text, has_opened: Bool }
+
+// What someone with a class's invitation may see. Only its facilitator gets `class_id`.
+pub data ClassInvitation {
+  title: Text,
+  facilitator: Text,
+  valley: Valley,
+  tables: List<WaitingTable>,
+  own_seat: OwnSeat?,
+  class_id: Text?,
+}
+
+export query invitation(user: User, db: State, code: Text) -> ClassInvitation {
+  (id, class) = access.invited_to_class(db, code)
+  ClassInvitation {
+    title: class.title,
+    facilitator: account.name_of(db.names, class.facilitator),
+    valley: class.valley,
+    tables: show(db.names, user, access.waiting_tables(db, code)),
+    own_seat: own_seat(user, access.own_table(db, user, class)),
+    class_id: if class.facilitator == user.id { id } else { none },
+  }
+}
+
+fn show(names: Names, user: User, tables: [Table]) -> List<WaitingTable> {
+  tables.map(it => WaitingTable { number: it.number, seats: seats_of(names, user, it.game) })
+}
+
+fn own_seat(user: User, table: Table?) -> OwnSeat? {
+  Table { id, number, game } = try table
+  OwnSeat {
+    game_id: id,
+    table_number: number,
+    village: game.valley.villages[try game.village_of(user.id)].name,
+    has_opened: game.bargain is not none,
+  }
+}
+
+// Gives up any other seat that the user has in the class. Returns the table's game id.
+export mutation join(
+  user: User,
+  edit db: State,
+  code: Text,
+  table_number: Int,
+  village: Text,
+) -> Text {
+  (_, class) = access.invited_to_class(db, code)
+  earlier = access.own_table(db, user, class)
+  if earlier is some(own) and own.game.bargain is not none {
+    fail calls.invalid("Your table has opened, so you can't take another seat.")
+  }
+
+  Table { id, game: found, .. } = access.waiting_tables(db, code)
+      .first_where(it => it.number == table_number)
+    else fail calls.invalid("Table {table_number} isn't waiting for players. Choose another.")
+  var game = copy found
+  game.seat(user.id, village)
+  if earlier is some(own) and own.id != id { seats.leave(user, edit db, own.id) }
+  db.save_game(id, game)
+  id
+}
+
+// Fills the fullest table first, so that as many as possible can open. Returns the table's game id.
+export mutation join_anywhere(user: User, edit db: State, code: Text) -> Text {
+  (_, class) = access.invited_to_class(db, code)
+  if access.own_table(db, user, class) is some(own) { return own.id }
+  Table { id, game: found, .. } = nearest_to_full(access.waiting_tables(db, code))
+    else fail calls.invalid("No village is free at any table.")
+  village = found.players.find(none) else panic("it has a free village")
+  var game = copy found
+  game.seat(user.id, found.valley.villages[village].name)
+  db.save_game(id, game)
+  id
+}
+
+fn nearest_to_full(tables: [Table]) -> Table? {
+  tables.filter(it => free_count(it) > 0).min_by(it => (free_count(it), it.number))
+}
+
+fn free_count(table: Table) -> Int { table.game.players.count(player => player is none) }
+
+// The old invitation stops working, and those who have a seat keep it.
+export mutation replace_invitation(_user: User, id: Text) -> After<NewInvitation, ()> {
+  After(NewInvitation { id, code: invitations.new_code() })
+}
+
+data NewInvitation { id: Text, code: Text }
+
+NewInvitation is backend.Change {
+  fn save(self, user: User, edit db: State, edit _tx: Tx) {
+    var class = access.class(db, user, @id)
+    class.invitation = @code
+    db.save_class(@id, class)
+  }
+}
