@@ -5,6 +5,7 @@ import ../share/samples { Sample }
 import ./account { joined }
 import ./class_seats
 import ./class { TableCount }
+import ./deals { open_as }
 import ./games
 import ./hosting
 import ./main { play }
@@ -125,5 +126,45 @@ test "a class keeps the map of an earlier game, which its facilitator has to be 
       expect flo.send(Server.games.one(table.id)).valley == valley
       expect table.seats.all(seat => seat.player is none)
     }
+  })
+}
+
+test "no table's map can be edited, and no table is deleted alone" {
+  play(() => {
+    room = hosted_class(joined("flo"), 2)
+    id = room.table(each(1, 2))
+    for call in [
+      Server.maps.paint(id, 0, :meadow),
+      Server.maps.move_spring(id, 0),
+      Server.maps.add_village(id, 0),
+      Server.maps.move_village(id, "Ashby", 0),
+      Server.maps.rename_village(id, "Ashby", "Mine"),
+    ] {
+      expect room.flo.send(call) fails e and e.message == "A class's map can't be edited."
+    }
+
+    expect room.flo.send(Server.games.delete(id, Seen.of(:setting_up))) fails e
+      and e.message == "A table is only deleted with its class."
+  })
+}
+
+// Removes the village at this place in the table's list, as the facilitator's page now shows it.
+pub fn Room.remove_village(self, table_number: Int, village: Int) {
+  seat = @shown().tables[table_number - 1].seats[village]
+  @flo.send(Server.maps.remove_village(@table(table_number), Seen.of(seat)))
+}
+
+test "a short table loses a village that has no player, down to two, and the others keep it" {
+  play(() => {
+    room = hosted_class(joined("flo"), 3)
+    _ = room.fill(3, 2)
+    expect room.remove_village(3, 0) fails e and e.message.contains("Ashby has a player")
+    room.remove_village(3, 2)
+    open_as(room.flo, room.table(3))
+    expect room.seating() == ["- - -", "- - -", "ann3 bo3"]
+
+    room.remove_village(1, 0)
+    expect room.remove_village(1, 0) fails e and e.message.contains("at least two villages")
+    expect room.shown().valley == Sample.three_farms.valley()
   })
 }

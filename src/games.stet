@@ -83,7 +83,12 @@ export query one(user: User, db: State, id: Text) -> GameView {
 
 // A game whose bargaining is open has to be ended first, so that its players see how it came out.
 export mutation delete(user: User, edit db: State, id: Text, seen: Seen<Stage>) {
-  stage = access.facilitated(db, user, id).stage()
+  saved = access.facilitated(db, user, id)
+  if saved.table is not none {
+    fail calls.invalid("A table is only deleted with its class.")
+  }
+
+  stage = saved.stage()
   seen.check_unchanged(stage)
   if stage is :bargaining { fail calls.invalid("End the game before you delete it.") }
   db.games.remove(id)

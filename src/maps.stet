@@ -3,7 +3,7 @@ import calls { Seen }
 import unicode
 import server/backend { User }
 import ../share/grid { Square }
-import ../share/groups { max_villages }
+import ../share/groups { VillageNumber, max_villages }
 import ../share/samples { stock_names }
 import ../share/valleys { Terrain, Valley, Village, VillageName }
 import ./access
@@ -73,15 +73,27 @@ export mutation rename_village(
 
 // Its player leaves the game with it, so this is refused if that isn't who the facilitator saw.
 export mutation remove_village(user: User, edit db: State, id: Text, seen: Seen<Seat>) {
-  var game = editable(db, user, id)
+  var game = access.facilitated(db, user, id)
+  game.check_setting_up()
   number = game.village_named(seen.value.village)
   seen.check_unchanged(seat_at(db.names, user, game, number))
+  if game.table is not none { check_table_can_spare(game, number) }
   game.remove_village(number)
   db.save_game(id, game)
 }
 
+// In a class, a village is only removed so that a short table can play.
+fn check_table_can_spare(game: Game, village: VillageNumber) {
+  if game.players[village] is not none {
+    fail calls.invalid("{game.valley.villages[village].name} has a player, so it can't be removed.")
+  }
+
+  if game.players.size <= 2 { fail calls.invalid("A table keeps at least two villages.") }
+}
+
 fn editable(db: State, user: User, id: Str) -> Game {
   game = access.facilitated(db, user, id)
+  if game.table is not none { fail calls.invalid("A class's map can't be edited.") }
   game.check_setting_up()
   game
 }

@@ -137,3 +137,17 @@ pub fn proposals_in(game: Game?) -> List<Proposal> {
   found = game else return []
   found.bargain?.proposals else []
 }
+
+// ## A class's tables
+
+// Whether a table's map has lost nothing but villages that had no player, and still has two.
+pub fn table_keeps_its_map(was: Game, now: Game) -> Bool {
+  if was.table is none or now.valley == was.valley { return true }
+  now.valley.ground == was.valley.ground
+    and now.valley.spring == was.valley.spring
+    and now.valley.villages.size >= 2
+    and now.valley.villages.all(village => was.valley.villages.has(village))
+    and every number, village in was.valley.villages {
+      was.players[number] is none or now.valley.villages.has(village)
+    }
+}

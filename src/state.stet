@@ -211,6 +211,13 @@ pub State is saved_state.Stored {
     kept_is_tidy = tx.keeps_rule("a game's talk is deleted with it", is_tidy)
     proved require kept_is_tidy
 
+    is_same_map = all_edits(before, after, (was, now) => rules.table_keeps_its_map(was, now))
+    kept_is_same_map = tx.keeps_rule(
+      "a table's map only loses villages that have no player, down to two",
+      is_same_map,
+    )
+    proved require kept_is_same_map
+
     // Under any other owner, a row would be hidden from its own people.
     is_filed = games.all_changes(before.games, (id, _, now) => now is none or now?.owner == id)
       and talk.all_changes(before.talk, (key, _, now) => now is none or now?.owner == key.0)

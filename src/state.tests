@@ -4,7 +4,9 @@ import ../share/groups { Group }
 import ../share/proposals { Proposal }
 import ../share/samples { Sample }
 import ../share/terms { Terms }
+import ../share/valleys { Village }
 import ./bargain { Bargain }
+import ./game { ClassTable }
 
 // Ann facilitates. Bo plays the first village, Cy the second, and the third is free.
 fn sample_game() -> Game {
@@ -310,5 +312,53 @@ test "a game isn't deleted in mid-bargain" {
 
   for game in [seated_game(), ended_game(), fully_dealt_game()] {
     expect broken_by_deleting(game) == ""
+  }
+}
+
+// ## Classes
+
+// Ann facilitates two tables. At table 1, Bo and Cy play the first two villages.
+fn class_state() -> State {
+  var current = State {}
+  current.save_class("c", sample_class())
+  current.save_game("1", Game { ..empty_table(1), players: [some("bo"), some("cy"), none] })
+  current.save_game("2", empty_table(2))
+  current
+}
+
+fn sample_class() -> Class {
+  Game { title, facilitator, hosted_at, valley, .. } = sample_game()
+  Class { title, facilitator, hosted_at, invitation: "CODE", valley, tables: ["1", "2"] }
+}
+
+fn empty_table(number: Int) -> Game {
+  table = ClassTable { class_id: "c", number }
+  Game { ..sample_game(), invitation: none, players: [none, none, none], table }
+}
+
+fn edit_game(edit current: State, id: Str, make_edit: fn(edit Game)) {
+  var game = inside(current.games.get(id)) else panic("the test saved it")
+  make_edit(edit game)
+  current.save_game(id, game)
+}
+
+fn broken_at(id: Str, user_id: Str, make_edit: fn(edit Game)) -> Text {
+  broken_by(user_id, class_state(), current => edit_game(edit current, id, make_edit))
+}
+
+test "a table's map only loses villages that have no player, down to two" {
+  expect broken_at("1", "ann", game => game.remove_village(2)) == ""
+  for broken in [
+    broken_at("1", "ann", game => game.remove_village(0)),
+    broken_at("2", "ann", game => game.valley.ground[0] = :meadow),
+    broken_at("2", "ann", game => game.valley.spring = 0),
+    broken_at("2", "ann", game => game.valley.villages[0].square = 0),
+    broken_at("2", "ann", game => game.rename_village(0, "Aston")),
+    broken_at("2", "ann", game => game.add_village(Village { name: "Dunmere", square: 0 })),
+    broken_at("2", "ann", game => {
+      for village in [2, 1] { game.remove_village(village) }
+    }),
+  ] {
+    expect broken.contains("down to two")
   }
 }
