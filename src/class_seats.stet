@@ -101,6 +101,7 @@ data NewInvitation { id: Text, code: Text }
 NewInvitation is backend.Change {
   fn save(self, user: User, edit db: State, edit _tx: Tx) {
     var class = access.class(db, user, @id)
+    if class.has_ended { fail calls.invalid("The class has ended.") }
     class.invitation = @code
     db.save_class(@id, class)
   }

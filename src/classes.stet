@@ -1,8 +1,10 @@
-// A class as its facilitator sees it.
+// A class as its facilitator sees and runs it.
+import calls { Seen }
 import server/backend { User }
 import ../share/proposals { settled }
 import ../share/valleys { Valley }
 import ./access
+import ./deals
 import ./game { Game, Stage }
 import ./seats { Seat, seats_of }
 import ./state { Names, State }
@@ -69,4 +71,39 @@ fn summary(names: Names, user: User, id: Str, number: Int, game: Game) -> TableS
     seats: seats_of(names, user, game),
     settled_count: settled(game.bargain?.proposals else []).size(),
   }
+}
+
+// `seen` has the full tables that the page showed. Any other may have changed, or filled, since.
+export mutation open_full(user: User, edit db: State, id: Text, seen: Seen<List<TableSummary>>) {
+  tables = one(user, db, id).tables.filter(table => seen.value.any(it => it.id == table.id))
+  seen.check_unchanged(
+    tables,
+    "One of those tables has just changed, so none was opened. Look again.",
+  )
+  if tables.is_empty() { fail calls.invalid("No table is full yet.") }
+  for table in tables { deals.open(user, edit db, table.id, Seen.of(table.seats)) }
+}
+
+export mutation end(user: User, edit db: State, id: Text) {
+  var class = access.class(db, user, id)
+  for game_id in class.tables {
+    var game = access.facilitated(db, user, game_id)
+    game.end_with_class()
+    db.save_game(game_id, game)
+  }
+
+  class.has_ended = true
+  db.save_class(id, class)
+}
+
+// `seen` has each table's stage.
+export mutation delete(user: User, edit db: State, id: Text, seen: Seen<List<Stage>>) {
+  tables = one(user, db, id).tables
+  seen.check_unchanged(tables.map(table => table.stage))
+  if tables.first_where(table => table.stage is :bargaining) is some(table) {
+    fail calls.invalid("Table {table.number} is bargaining. End it before you delete the class.")
+  }
+
+  for table in tables { db.remove_game(table.id) }
+  db.classes.remove(id)
 }

@@ -1,16 +1,19 @@
 // Hosting and running a class, by calls to the server.
 import calls { Seen }
+import tasks
 import server/scenarios { TestClient }
 import ../share/samples { Sample }
-import ./account { joined }
+import ../share/terms { Share }
+import ./account { joined, namesake }
 import ./class_seats
 import ./class { TableCount }
-import ./deals { open_as }
+import ./deals { open_as, split }
 import ./games
 import ./hosting
 import ./main { play }
 import ./maps
 import ./seats { hosted }
+import ./talk
 
 with scenarios
 
@@ -166,5 +169,191 @@ test "a short table loses a village that has no player, down to two, and the oth
     room.remove_village(1, 0)
     expect room.remove_village(1, 0) fails e and e.message.contains("at least two villages")
     expect room.shown().valley == Sample.three_farms.valley()
+  })
+}
+
+// ## Opening, ending and deleting
+
+// What the facilitator's page would send with "Open the full tables".
+pub fn Room.full_tables(self) -> Seen<List<TableSummary>> {
+  waiting = @shown().tables.filter(it => it.stage is :setting_up)
+  Seen.of(waiting.filter(it => it.seats.all(seat => seat.player is not none)))
+}
+
+pub fn Room.open_full(self) { @flo.send(Server.classes.open_full(@id, @full_tables())) }
+
+pub fn Room.stages(self) -> List<Stage> { @shown().tables.map(table => table.stage) }
+
+pub fn Room.delete(self) { @flo.send(Server.classes.delete(@id, Seen.of(@stages()))) }
+
+test "the full tables open together, unless one of them has changed since the page showed it" {
+  play(() => {
+    room = hosted_class(joined("flo"), 3)
+    expect room.open_full() fails e and e.message == "No table is full yet."
+    (first_sam, second_sam) = (namesake("Sam", "sam1"), namesake("Sam", "sam2"))
+    (ann, _, _) = (room.fill(1)[0], room.fill(2, 2), room.fill(3, 1))
+    room.seat(first_sam, 2, "Cole Hill")
+    as_it_was = room.full_tables()
+    first_sam.send(Server.seats.leave(room.table(2)))
+    room.seat(second_sam, 2, "Cole Hill")
+    expect room.flo.send(Server.classes.open_full(room.id, as_it_was)) fails e
+      and e.code == "changed_elsewhere"
+    expect room.stages() == [:setting_up, :setting_up, :setting_up]
+
+    as_it_is = room.full_tables()
+    expect ann.send(Server.classes.open_full(room.id, as_it_is)) fails e and e.kind is :not_found
+    room.seat(joined("late"), 3, "Brook End")
+    room.flo.send(Server.classes.open_full(room.id, as_it_is))
+    expect room.stages() == [:bargaining, :bargaining, :setting_up]
+    expect first_sam.send(Server.class_seats.invitation(room.code)).tables.map(it => it.number)
+      == [3]
+
+    expect room.seat(ann, 3, "Cole Hill") fails e and e.kind is :invalid
+    room.flo.send(Server.deals.end(room.table(1)))
+    expect room.seat(ann, 3, "Cole Hill") fails e and e.kind is :invalid
+    expect room.remove_village(3, 0) fails e and e.kind is :invalid
+    room.remove_village(3, 2)
+    open_as(room.flo, room.table(3))
+    expect room.seating() == ["ann1 bo1 cy1", "ann2 bo2 Sam", "ann3 late"]
+  })
+}
+
+test "a table that fills after the page was drawn stays waiting, and one that has opened is a change" {
+  play(() => {
+    room = hosted_class(joined("flo"), 3)
+    _ = (room.fill(1), room.fill(2))
+    both = room.full_tables()
+    open_as(room.flo, room.table(2))
+    expect room.flo.send(Server.classes.open_full(room.id, both)) fails e
+      and e.code == "changed_elsewhere"
+
+    just_one = room.full_tables()
+    _ = room.fill(3)
+    room.flo.send(Server.classes.open_full(room.id, just_one))
+    expect room.stages() == [:bargaining, :bargaining, :setting_up]
+  })
+}
+
+// Has the villages that pay something deal at these shares.
+pub fn Room.deal(self, table_number: Int, players: [TestClient], shares: [Share]) {
+  id = @table(table_number)
+  payers = split(shares).group.members().map(village => copy players[village])
+  number = payers[0].send(Server.deals.propose(id, split(shares)))
+  for partner in payers[1..] { partner.send(Server.deals.accept(id, number)) }
+}
+
+// Tables 1, 3 and 5 have finished. At table 2 Cole Hill has no deal, table 4 has only an open
+// proposal, table 5 lost Cole Hill, and table 6 has one player. Returns each table's players too.
+pub fn six_tables() -> (Room, List<List<TestClient>>) {
+  room = hosted_class(joined("flo"), 6)
+  players = List.filled_by(6, i => room.fill(i + 1, [3, 3, 3, 3, 2, 1][i]))
+  room.remove_village(5, 2)
+  room.open_full()
+  room.deal(1, players[0], [54, 66, 50])
+  room.deal(2, players[1], [50, 70])
+  room.deal(3, players[2], [75, 85, 10])
+  _ = players[3][0].send(Server.deals.propose(room.table(4), split([55, 65])))
+  room.deal(5, players[4], [60, 60])
+  (room, players)
+}
+
+test "ending a class ends its invitation and its bargaining, and the rest aren't played" {
+  play(() => {
+    (room, players) = six_tables()
+    expect room.shown().tables.map(it => it.settled_count) == [3, 2, 3, 0, 2, 0]
+    expect players[0][0].send(Server.classes.end(room.id)) fails e and e.kind is :not_found
+    room.flo.send(Server.classes.end(room.id))
+    expect room.stages() == [:finished, :finished, :finished, :finished, :finished, :not_played]
+    expect room.flo.send(Server.games.one(room.table(4))).proposals[0].status is :lapsed
+
+    late = joined("late")
+    expect room.shown().invitation is none
+    expect late.send(Server.class_seats.invitation(room.code)) fails e and e.kind is :not_found
+    expect late.send(Server.class_seats.join_anywhere(room.code)) fails e and e.kind is :not_found
+    expect room.seat(late, 6, "Cole Hill") fails e and e.kind is :not_found
+    expect room.flo.send(Server.class_seats.replace_invitation(room.id)) fails e
+      and e.message == "The class has ended."
+  })
+}
+
+test "a table that wasn't played never opens or changes, even if it was full" {
+  play(() => {
+    room = hosted_class(joined("flo"), 2)
+    (ann, _) = (room.fill(1, 1)[0], room.fill(2))
+    (seen, anns_seat) = (room.full_tables(), Seen.of(room.shown().tables[0].seats[0]))
+    room.flo.send(Server.classes.end(room.id))
+    expect room.flo.send(Server.classes.open_full(room.id, seen)) fails e
+      and e.code == "changed_elsewhere"
+    expect open_as(room.flo, room.table(2)) fails e and e.message.contains("won't be played")
+    expect room.remove_village(1, 2) fails e and e.message.contains("won't be played")
+    for (member, call) in [
+      (copy room.flo, Server.seats.remove_player(room.table(1), anns_seat)),
+      (copy ann, Server.seats.choose(room.table(1), "Cole Hill")),
+      (copy ann, Server.seats.leave(room.table(1))),
+    ] {
+      expect member.send(call) fails e and e.message.contains("won't be played")
+    }
+
+    ann.send(Server.talk.say(room.table(1), "Next time"))
+  })
+}
+
+test "a class doesn't end by itself when every table has finished" {
+  play(() => {
+    room = hosted_class(joined("flo"), 2)
+    _ = (room.fill(1), room.fill(2))
+    room.open_full()
+    for id in room.tables { room.flo.send(Server.deals.end(id)) }
+    expect room.shown().invitation == room.code
+    expect joined("late").send(Server.class_seats.join_anywhere(room.code)) fails e
+      and e.message == "No village is free at any table."
+  })
+}
+
+test "a class is deleted with its tables and their talk, but not while any is bargaining" {
+  play(() => {
+    (room, players) = six_tables()
+    for i, id in room.tables { players[i][0].send(Server.talk.say(id, "Hello")) }
+    expect room.delete() fails e and e.message.contains("Table 2 is bargaining")
+    expect room.flo.send(Server.games.delete(room.table(1), Seen.of(:finished))) fails e
+      and e.kind is :invalid
+
+    if each(true, false) {
+      room.flo.send(Server.classes.end(room.id))
+    } else {
+      for number in [2, 4] { room.flo.send(Server.deals.end(room.table(number))) }
+    }
+
+    by_a_player = Server.classes.delete(room.id, Seen.of(room.stages()))
+    expect players[0][0].send(by_a_player) fails e and e.kind is :not_found
+    room.delete()
+    expect room.flo.send(Server.classes.mine()).is_empty()
+    for i, id in room.tables {
+      expect players[i][0].send(Server.games.mine()).is_empty()
+      expect room.flo.send(Server.talk.list(id)) fails e and e.kind is :not_found
+    }
+  })
+}
+
+test "when opening the full tables races the class's end, no table is left bargaining" {
+  play(() => {
+    room = hosted_class(joined("flo"), 2)
+    _ = (room.fill(1), room.fill(2))
+    calls = [Server.classes.open_full(room.id, room.full_tables()), Server.classes.end(room.id)]
+    simulate(only: [], () => {
+      replies = tasks.map_index(2, i => room.flo.post_call(calls[i]))
+      stage = if replies[0].status() == 200 { Stage.finished } else { Stage.not_played }
+      expect replies[1].status() == 200 and room.stages() == [stage, stage]
+    })
+  })
+}
+
+test "the full tables open all or none, even if the server crashes or its disk fails" {
+  play(() => {
+    room = hosted_class(joined("flo"), 2)
+    _ = (room.fill(1), room.fill(2))
+    call = Server.classes.open_full(room.id, room.full_tables())
+    _ = simulate(() => room.flo.post_call(call))
+    expect room.stages()[0] == room.stages()[1]
   })
 }

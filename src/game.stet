@@ -10,10 +10,11 @@ import ./bargain { Bargain }
 pub type Title = Text
   where not it.is_blank() and it.char_count() <= 60, "Enter a title of up to 60 characters."
 
-pub type Stage = setting_up | bargaining | finished
+// A table is `not_played` if its class ended before it opened.
+pub type Stage = setting_up | bargaining | finished | not_played
 
 // Where a game stands in its class. Tables are numbered from 1.
-pub data ClassTable { class_id: Text, number: Int }
+pub data ClassTable { class_id: Text, number: Int, class_has_ended: Bool = false }
 
 // `facilitator` and `players` are user ids, and `players` is by village.
 pub data Game {
@@ -57,7 +58,8 @@ pub fn Game.village_of(self, user_id: Str) -> VillageNumber? {
 pub fn Game.stage(self) -> Stage {
   // The rules see to it that a game opens with a price for each group, and keeps those.
   require @bargain is none or @bargain?.prices.size == Int(@valley.everyone().bits) + 1
-  claim (result is :setting_up) == (@bargain is none)
+  claim (result is (:setting_up | :not_played)) == (@bargain is none)
+  claim (result is :not_played) == (@bargain is none and @table?.class_has_ended == true)
 
   // A game ends when the facilitator ends it, or when every village is in a deal.
   claim if @bargain is some(opened) {
@@ -66,15 +68,21 @@ pub fn Game.stage(self) -> Stage {
         or every village in 0..@valley.villages.size { is_in_a_deal(opened.proposals, village) })
   }
 
-  bargain = @bargain else return :setting_up
+  bargain = @bargain else return if @class_has_ended() { :not_played } else { :setting_up }
   if bargain.is_over() { :finished } else { :bargaining }
 }
+
+fn Game.class_has_ended(self) -> Bool { @table?.class_has_ended == true }
 
 // ## Setting up
 
 pub fn Game.check_setting_up(self) {
   if @bargain is not none {
     fail calls.invalid("The bargaining has opened, so the map and the players are fixed.")
+  }
+
+  if @class_has_ended() {
+    fail calls.invalid("The class has ended, so this table won't be played.")
   }
 }
 
@@ -133,6 +141,7 @@ pub fn Game.remove_village(edit self, village: VillageNumber) {
 // Prices every group once, so that no later move has to.
 pub fn Game.open_bargaining(edit self) {
   if @bargain is not none { fail calls.invalid("The bargaining has already opened.") }
+  @check_setting_up()
   if @players.size < 2 { fail calls.invalid("A game needs at least two villages.") }
   if @players.find(none) is some(village) {
     fail calls.invalid("{@valley.villages[village].name} has no player yet.")
@@ -143,4 +152,11 @@ pub fn Game.open_bargaining(edit self) {
 
 pub fn Game.opened_bargain(self) -> Bargain {
   @bargain else fail calls.invalid("The bargaining hasn't opened yet.")
+}
+
+// Ends a table's bargaining, or else leaves it not played.
+// allow(slow-guard): there are eight players at most.
+pub fn Game.end_with_class(edit self) {
+  if edit @table is some(table) { table.class_has_ended = true }
+  if edit @bargain is some(bargain) { bargain.end() }
 }

@@ -91,6 +91,5 @@ export mutation delete(user: User, edit db: State, id: Text, seen: Seen<Stage>) 
   stage = saved.stage()
   seen.check_unchanged(stage)
   if stage is :bargaining { fail calls.invalid("End the game before you delete it.") }
-  db.games.remove(id)
-  _ = db.talk.remove_range(:under(id))
+  db.remove_game(id)
 }

@@ -71,6 +71,11 @@ pub State is store.Tables
 
 pub fn State.save_game(edit self, id: Str, take game: Game) { @games.put(id, Private(id, game)) }
 
+pub fn State.remove_game(edit self, id: Str) {
+  @games.remove(id)
+  _ = @talk.remove_range(:under(id))
+}
+
 pub fn State.save_class(edit self, id: Str, take class: Class) {
   @classes.put(id, Private(id, class))
 }

@@ -63,6 +63,7 @@ view GameCard(listed: ListedGame) {
           </span>
           :bargaining => <span class="badge primary">"Bargaining"</span>
           :finished => <span class="badge success">"Finished"</span>
+          :not_played => <span class="badge">"Not played"</span>
         }
         <span>
           if listed.my_village is some(name) { "You play {name}" } else { "You facilitate" }
