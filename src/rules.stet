@@ -1,11 +1,12 @@
-// How a game may change. `State.rules` applies these to every change, and each is given the game
-// as it `was` and as it is `now`. They don't call the game's own methods, so that a slip in one of
-// those can't be in its rule too.
+// How a game or a class may change. `State.rules` applies these to every change, and each is given
+// the game as it `was` and as it is `now`. They don't call the game's own methods, so that a slip
+// in one of those can't be in its rule too.
 import ../share/grid { Square }
 import ../share/groups { VillageNumber, max_villages }
 import ../share/proposals { Proposal }
 import ../share/survey { Survey }
-import ./game { Game }
+import ./class { Class }
+import ./game { ClassTable, Game }
 
 // Whether only the facilitator has changed the map, or opened or ended the bargaining.
 pub fn facilitator_is_in_charge(was: Game, now: Game, user_id: Str) -> Bool {
@@ -138,7 +139,46 @@ pub fn proposals_in(game: Game?) -> List<Proposal> {
   found.bargain?.proposals else []
 }
 
-// ## A class's tables
+// ## Classes
+
+// Whether all that has changed is the invitation or the ending of a class that hadn't ended.
+pub fn class_stands(was: Class, now: Class) -> Bool {
+  if was.has_ended { return now == was }
+  now == Class { ..was, invitation: now.invitation, has_ended: now.has_ended }
+}
+
+// Whether this is a new class's table with that number, on the class's own map.
+pub fn is_set_for(game: Game?, class_id: Str, class: Class, number: Int) -> Bool {
+  found = game else return false
+  found.table == ClassTable { class_id, number }
+    and found.facilitator == class.facilitator
+    and found.valley == class.valley
+}
+
+// Whether a game is still the same table of the same class, or still in none.
+pub fn table_keeps_its_place(was: Game, now: Game) -> Bool {
+  now.table?.class_id == was.table?.class_id and now.table?.number == was.table?.number
+}
+
+pub fn class_has_ended(game: Game?) -> Bool { game?.table?.class_has_ended == true }
+
+// Whether a table whose class has ended isn't bargaining, and has the map and the players that it
+// had then.
+pub fn table_rests_after_its_class(was: Game, now: Game) -> Bool {
+  if not class_has_ended(now) { return not class_has_ended(was) }
+  now.valley == was.valley
+    and now.players == was.players
+    and if was.bargain is none {
+      now.bargain is none
+    } else {
+      was_ended(now) or class_has_ended(was)
+    }
+}
+
+pub fn is_seated(game: Game?, player: Text?) -> Bool {
+  found = game else return false
+  found.players.has(player)
+}
 
 // Whether a table's map has lost nothing but villages that had no player, and still has two.
 pub fn table_keeps_its_map(was: Game, now: Game) -> Bool {

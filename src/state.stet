@@ -223,6 +223,55 @@ pub State is saved_state.Stored {
     )
     proved require kept_is_same_map
 
+    is_own_class = classes.all_changes(before.classes, (_, was, now) => {
+      inside(was else now)?.facilitator == user_id
+    })
+
+    kept_is_own_class =
+      tx.keeps_rule("only its facilitator can host, change or delete a class", is_own_class)
+    proved require kept_is_own_class
+
+    is_same_class = classes.all_changes(before.classes, (_, old_row, new_row) => {
+      (some(was), some(now)) = (inside(old_row), inside(new_row)) else return true
+      rules.class_stands(was, now)
+    })
+
+    kept_is_same_class =
+      tx.keeps_rule("a class keeps its map and its tables, and never reopens", is_same_class)
+    proved require kept_is_same_class
+
+    is_in_place = games.all_changes(before.games, (id, was, now) => {
+      stays_with_its_class(before, after, id, inside(was), inside(now))
+    })
+
+    kept_is_in_place = tx.keeps_rule("a table comes and goes only with its class", is_in_place)
+    proved require kept_is_in_place
+
+    is_whole = classes.all_changes(before.classes, (id, was, now) => {
+      brings_its_tables(after, id, inside(was), inside(now))
+    })
+
+    kept_is_whole =
+      tx.keeps_rule("a class is hosted, ended and deleted with all its tables", is_whole)
+    proved require kept_is_whole
+
+    is_at_rest = all_edits(before, after, (was, now) => {
+      rules.table_rests_after_its_class(was, now)
+        and (rules.class_has_ended(was) == rules.class_has_ended(now)
+          or class_of(after, now)?.has_ended == true)
+    })
+
+    kept_is_at_rest = tx.keeps_rule("a table stops when its class ends, and for good", is_at_rest)
+    proved require kept_is_at_rest
+
+    is_only_seat = games.all_changes(before.games, (id, was, now) => {
+      game = inside(now) else return true
+      newcomers_sit_nowhere_else(after, id, inside(was), game)
+    })
+
+    kept_is_only_seat = tx.keeps_rule("nobody has two seats in a class", is_only_seat)
+    proved require kept_is_only_seat
+
     // Under any other owner, a row would be hidden from its own people.
     is_filed = games.all_changes(before.games, (id, _, now) => now is none or now?.owner == id)
       and talk.all_changes(before.talk, (key, _, now) => now is none or now?.owner == key.0)
@@ -237,6 +286,42 @@ fn all_edits(before: State, after: State, is_allowed: fn(Game, Game) -> Bool) ->
   after.games.all_changes(before.games, (_, old_row, new_row) => {
     (some(was), some(now)) = (inside(old_row), inside(new_row)) else return true
     is_allowed(was, now)
+  })
+}
+
+fn class_of(db: State, game: Game) -> Class? { inside(db.classes.get((try game.table).class_id)) }
+
+// Whether a new table is one that a new class lists, and a deleted one's class has gone too.
+fn stays_with_its_class(before: State, after: State, id: Str, was: Game?, now: Game?) -> Bool {
+  match (was, now) {
+    (some(earlier), some(game)) => rules.table_keeps_its_place(earlier, game)
+    (none, some(game)) => game.table is none
+      or (class_of(before, game) is none and class_of(after, game)?.tables.has(id) == true)
+    (some(game), none) => class_of(after, game) is none
+    (none, none) => true
+  }
+}
+
+// Whether each table of a class that was just hosted, ended or deleted has been too.
+fn brings_its_tables(after: State, id: Str, was: Class?, now: Class?) -> Bool {
+  match (was, now) {
+    (none, some(class)) => every i, game_id in class.tables {
+      rules.is_set_for(inside(after.games.get(game_id)), id, class, i + 1)
+    }
+    (some(earlier), some(class)) => class.has_ended == earlier.has_ended
+      or class.tables.all(game_id => rules.class_has_ended(inside(after.games.get(game_id))))
+    (some(class), none) => class.tables.all(game_id => not after.games.has(game_id))
+    (none, none) => true
+  }
+}
+
+// Whether each player who is new to this table has no seat at another of its class.
+fn newcomers_sit_nowhere_else(after: State, id: Str, was: Game?, now: Game) -> Bool {
+  class = class_of(after, now) else return true
+  now.players.all(player => {
+    player is none or rules.is_seated(was, player) or class.tables.all(other => {
+      other == id or not rules.is_seated(inside(after.games.get(other)), player)
+    })
   })
 }
 

@@ -362,3 +362,127 @@ test "a table's map only loses villages that have no player, down to two" {
     expect broken.contains("down to two")
   }
 }
+
+fn edit_class(edit current: State, make_edit: fn(edit Class)) {
+  var class = inside(current.classes.get("c")) else panic("the test saved it")
+  make_edit(edit class)
+  current.save_class("c", class)
+}
+
+fn broken_in_class(before: State, user_id: Str, make_edit: fn(edit Class)) -> Text {
+  broken_by(user_id, before, current => edit_class(edit current, make_edit))
+}
+
+fn host_class(edit current: State) {
+  current.save_class("c", sample_class())
+  for number in 1..=2 { current.save_game("{number}", empty_table(number)) }
+}
+
+fn end_class(edit current: State) {
+  edit_class(edit current, class => class.has_ended = true)
+  for id in ["1", "2"] { edit_game(edit current, id, game => game.end_with_class()) }
+}
+
+fn ended_class_state() -> State {
+  var current = class_state()
+  end_class(edit current)
+  current
+}
+
+test "only its facilitator can host, change or delete a class" {
+  expect broken_by("ann", State {}, current => host_class(edit current)) == ""
+  expect broken_by("bo", State {}, it => it.save_class("c", sample_class())).contains("a class")
+  expect broken_in_class(class_state(), "ann", class => class.invitation = "NEW") == ""
+  expect broken_in_class(class_state(), "bo", class => class.invitation = "NEW")
+    .contains("only its")
+  expect broken_by("bo", class_state(), current => end_class(edit current)).contains("only its")
+  expect broken_by("bo", class_state(), it => it.classes.remove("c")).contains("only its")
+  expect broken_by("ann", class_state(), it => it.classes.put("c", Private("1", sample_class())))
+    .contains("owner")
+}
+
+test "a class keeps its map and its tables, and never reopens" {
+  for broken in [
+    broken_in_class(class_state(), "ann", class => class.valley.spring = 0),
+    broken_in_class(class_state(), "ann", class => class.tables.swap(0, 1)),
+    broken_in_class(class_state(), "ann", class => class.facilitator = "bo"),
+    broken_in_class(ended_class_state(), "ann", class => class.has_ended = false),
+  ] {
+    expect broken.contains("never reopens")
+  }
+}
+
+test "a table comes and goes only with its class" {
+  for broken in [
+    broken_by("ann", class_state(), it => it.save_game("3", empty_table(3))),
+    broken_by("ann", State {}, it => it.save_game("1", empty_table(1))),
+    broken_by("ann", class_state(), it => it.remove_game("2")),
+    broken_at("2", "ann", game => game.table = none),
+    broken_at("2", "ann", game => game.table = ClassTable { class_id: "c", number: 1 }),
+  ] {
+    expect broken.contains("only with its class")
+  }
+}
+
+test "a class is hosted, ended and deleted with all its tables" {
+  expect broken_by("ann", class_state(), current => end_class(edit current)) == ""
+  deleted = broken_by("ann", class_state(), current => {
+    current.classes.remove("c")
+    for id in ["1", "2"] { current.remove_game(id) }
+  })
+
+  on_another_map = broken_by("ann", State {}, current => {
+    host_class(edit current)
+    edit_game(edit current, "2", game => game.valley.spring = 0)
+  })
+
+  expect deleted == ""
+  for broken in [
+    on_another_map,
+    broken_by("ann", State {}, it => it.save_class("c", sample_class())),
+    broken_in_class(class_state(), "ann", class => class.has_ended = true),
+    broken_by("ann", class_state(), it => it.classes.remove("c")),
+  ] {
+    expect broken.contains("with all its tables")
+  }
+}
+
+test "a table stops when its class ends, and for good" {
+  var short = class_state()
+  edit_game(edit short, "1", game => game.remove_village(2))
+  var ended = copy short, opened = copy short
+  end_class(edit ended)
+  prices = [0, 90, 100, 120]
+  edit_game(edit opened, "1", game => game.bargain = Bargain { prices })
+  still_bargaining = broken_by("ann", opened, current => {
+    end_class(edit current)
+    edit_game(edit current, "1", game => game.bargain = Bargain { prices })
+  })
+
+  for broken in [
+    still_bargaining,
+    broken_at("2", "ann", game => game.end_with_class()),
+    broken_by("ann", ended, it => edit_game(edit it, "1", game => game.bargain = Bargain {
+      prices,
+    })),
+    broken_by("di", ended, it => edit_game(edit it, "2", game => game.players[0] = "di")),
+    broken_by("ann", ended, it => it.save_game("2", empty_table(2))),
+  ] {
+    expect broken.contains("for good")
+  }
+}
+
+test "nobody has two seats in a class" {
+  expect broken_at("2", "di", game => game.players[0] = "di") == ""
+  expect broken_at("2", "bo", game => game.players[0] = "bo").contains("two seats")
+  moved = broken_by("bo", class_state(), current => {
+    edit_game(edit current, "1", game => game.players[0] = none)
+    edit_game(edit current, "2", game => game.players[0] = "bo")
+  })
+
+  both_at_once = broken_by("di", class_state(), current => {
+    for id in ["1", "2"] { edit_game(edit current, id, game => game.players[2] = "di") }
+  })
+
+  expect moved == "" and both_at_once.contains("two seats")
+}
