@@ -212,14 +212,40 @@ pub data Table { id: Text, number: Int, game: Game }
 // The tables that a class's invitation shows, which are those that haven't opened.
 pub fn waiting_tables(db: State, code: Str) -> List<Table> {
   (_, class) = invited_to_class(db, code)
-  found = class.tables.map(id => unopened(db, id))
-  number_tables(class, found)
+  number_tables(class, class.tables.map(id => unopened(db, id)))
 }
 
 fn unopened(db: State, id: Str) -> Game? {
+  found = try any_game(db, id)
+  if found.bargain is none { found } else { none }
+}
+
+// Returns a class and all its tables, for the comparison alone. That's for its facilitator, and
+// once it has ended, for everyone with a seat.
+pub fn compared(db: State, user: User, id: Str) -> (Class, List<Table>) {
+  claim if succeeds {
+    result.0.facilitator == user.id
+      or (result.0.has_ended and own_table(db, user, result.0) is not none)
+  }
+
+  if db.classes.get(id) is some(stored) and stored.read(private_rows.read_as(id)) is some(class) {
+    is_seated = own_table(db, user, class) is not none
+    if class.facilitator == user.id or (is_seated and class.has_ended) {
+      return (copy class, number_tables(class, class.tables.map(it => any_game(db, it))))
+    }
+
+    if is_seated {
+      fail calls.forbidden("You can see the comparison once the class has ended.")
+    }
+  }
+
+  fail calls.not_found("That class has been deleted, or you aren't in it.")
+}
+
+// This doesn't ask who wants it, so the claim in main.stet lists its callers.
+fn any_game(db: State, id: Str) -> Game? {
   stored = try db.games.get(id)
-  found = try stored.read(private_rows.read_as(id))
-  if found.bargain is none { copy found } else { none }
+  copy try stored.read(private_rows.read_as(id))
 }
 
 // The table at which the user has a seat.

@@ -22,6 +22,7 @@ import ./state { database }
 // Only these can look inside a saved game, its talk or a class. This doesn't cover a copy of what
 // they return.
 claim never uses private_rows.read_as except [
+  access.compared,
   access.find_class,
   access.find_game,
   access.invited_to,

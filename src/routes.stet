@@ -5,6 +5,7 @@ import ./account
 import ./account_mail
 import ./class_seats
 import ./classes
+import ./comparison
 import ./deals
 import ./games
 import ./hosting
@@ -27,6 +28,7 @@ pub fn add(edit router: backend.Router) {
   account.add_routes(edit router)
   class_seats.add_routes(edit router)
   classes.add_routes(edit router)
+  comparison.add_routes(edit router)
   deals.add_routes(edit router)
   games.add_routes(edit router)
   hosting.add_routes(edit router)
