@@ -1,6 +1,7 @@
 @import "stet/look";
 @import "./board.css";
 @import "./bargaining.css";
+@import "./classes.css";
 
 /* The build works out the page's colors from this one, which is the water's. */
 @palette { color: #14679e; gray: warm }

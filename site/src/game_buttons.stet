@@ -11,22 +11,13 @@ pub view GameButtons(game: GameView) {
   live stage = calls.deciding_on(game.stage)
 
   fn open() {
-    detail = "The map and the players can't change after this."
-    if await dialog.confirm("Open the bargaining?", detail: detail, accept: "Open it") {
+    if await confirm_opening("Open the bargaining?") {
       await Server.deals.open(game.id, @players.seen)
     }
   }
 
   fn end() {
-    detail = "Open proposals will lapse, and each village that has no deal will build alone."
-    if await dialog.confirm(
-      "End the game now?",
-      detail: detail,
-      accept: "End it",
-      is_destructive: true,
-    ) {
-      await Server.deals.end(game.id)
-    }
+    if await confirm_ending("End the game now?") { await Server.deals.end(game.id) }
   }
 
   fn delete() {
@@ -63,4 +54,14 @@ pub view GameButtons(game: GameView) {
       else => {}
     }
   </div>
+}
+
+pub fn confirm_opening(question: Text) -> Bool {
+  detail = "The map and the players can't change after this."
+  await dialog.confirm(question, detail: detail, accept: "Open it")
+}
+
+pub fn confirm_ending(question: Text) -> Bool {
+  detail = "Open proposals will lapse, and each village that has no deal will build alone."
+  await dialog.confirm(question, detail: detail, accept: "End it", is_destructive: true)
 }

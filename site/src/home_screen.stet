@@ -7,6 +7,7 @@ import ../../src/games { ListedGame }
 import ../../src/seats
 import ./board { Thumbnail }
 import ./layout { Shell }
+import ./lobby { StageBadge }
 
 view HomeScreen() at "/" in Shell {
   live my_games = await Server.games.mine()
@@ -56,14 +57,10 @@ view GameCard(listed: ListedGame) {
       <Thumbnail valley={listed.valley}/>
       <h3>{listed.title}</h3>
       <div class="row">
-        match listed.stage {
-          :setting_up => <span class="badge">"Setting up"</span>
-          :bargaining if listed.waiting_count > 0 => <span class="badge warning">
-            "{listed.waiting_count} to answer"
-          </span>
-          :bargaining => <span class="badge primary">"Bargaining"</span>
-          :finished => <span class="badge success">"Finished"</span>
-          :not_played => <span class="badge">"Not played"</span>
+        if listed.stage is :bargaining and listed.waiting_count > 0 {
+          <span class="badge warning">"{listed.waiting_count} to answer"</span>
+        } else {
+          <StageBadge stage={listed.stage}/>
         }
         <span>
           if listed.my_village is some(name) { "You play {name}" } else { "You facilitate" }

@@ -8,12 +8,19 @@ import widgets/dialog
 import widgets/toasts
 import ../../share/groups { Group, VillageNumber }
 import ../../share/survey { Survey }
+import ../../src/game { Stage }
 import ../../src/games { GameView }
 import ../../src/seats { Seat }
 import ./board { Emblem }
 
 pub view Lobby(game: GameView, survey: Survey) {
-  if game.invitation is some(code) { <InvitationCard id={game.id} code={code}/> }
+  if game.invitation is some(code) {
+    <InvitationCard
+      code={code}
+      path="/join/{code}"
+      on.replace={await Server.seats.replace_invitation(game.id)}
+    />
+  }
   <section class="card">
     <h2>"Villages and players"</h2>
     <ul class="list seats" tabindex="-1">
@@ -26,9 +33,9 @@ pub view Lobby(game: GameView, survey: Survey) {
   </section>
 }
 
-view InvitationCard(id: Text, code: Text) {
+pub view InvitationCard(code: Text, path: Text, on.replace) {
   fn copy_link() {
-    if await Clipboard.write("{window.origin}/join/{code}") {
+    if await Clipboard.write("{window.origin}{path}") {
       toasts.show("The link is ready to paste.", kind: :success)
     } else {
       toasts.show("The link couldn't be copied. Give your players the code instead.", kind: :error)
@@ -36,9 +43,9 @@ view InvitationCard(id: Text, code: Text) {
   }
 
   fn replace_code() {
-    detail = "The old link and code will stop working. Players who have joined stay in the game."
+    detail = "The old link and code will stop working. Players who have joined keep their seats."
     if await dialog.confirm("Replace the invitation?", detail: detail, accept: "Replace it") {
-      await Server.seats.replace_invitation(id)
+      await on.replace()
     }
   }
 
@@ -108,5 +115,14 @@ view SeatButton(game: GameView, seat: Seat, is_mine: Bool) {
     >
       "Play"
     </button>
+  }
+}
+
+pub view StageBadge(stage: Stage) {
+  match stage {
+    :setting_up => <span class="badge">"Setting up"</span>
+    :bargaining => <span class="badge primary">"Bargaining"</span>
+    :finished => <span class="badge success">"Finished"</span>
+    :not_played => <span class="badge">"Not played"</span>
   }
 }

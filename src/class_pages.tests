@@ -1,0 +1,89 @@
+// What a class's facilitator and its guests see.
+import test_tabs { BrowserTab, css }
+import server/scenarios { wait }
+import ./account { joined, namesake }
+import ./classes { Room, hosted_class, six_tables }
+import ./main { play }
+import ./playing { soon_shows }
+import ./seats
+
+with scenarios, test_tabs
+
+fn class_tab(room: Room) -> BrowserTab { room.flo.open_tab("/classes/{room.id}") }
+
+fn confirm(tab: BrowserTab, answer: Str) { tab.click(css("dialog button", text: answer)) }
+
+fn stages(tab: BrowserTab) -> List<Text> { tab.texts(css(".class-tables .badge")) }
+
+test "the class page shows each table's stage, players and deals, and keeps up" {
+  play(() => {
+    room = hosted_class(joined("flo"), 2)
+    tab = class_tab(room)
+    expect tab.is_visible("0 of 6 seats are taken.") and tab.is_disabled("Open the full tables")
+    (players, _) = (room.fill(1), room.fill(2, 1))
+    expect soon_shows(tab, "4 of 6 seats are taken.")
+    expect tab.texts(css(".players li")) == [
+      "ann1 Ashby",
+      "bo1 Brook End",
+      "cy1 Cole Hill",
+      "ann2 Ashby",
+      "No player Brook End",
+      "No player Cole Hill",
+    ]
+    expect not tab.is_visible("Open table 2")
+
+    tab.click("Open table 1")
+    confirm(tab, "Open it")
+    room.deal(1, players, [50, 70])
+    expect soon_shows(tab, "2 of 3") and stages(tab) == ["Bargaining", "Setting up"]
+    expect not tab.is_visible("Delete")
+    tab.click("End table 1")
+    confirm(tab, "End it")
+    expect stages(tab) == ["Finished", "Setting up"]
+    expect players[0].open_tab("/classes/{room.id}").has_text(css("h1"), "aren't its facilitator")
+  })
+}
+
+test "the page opens the tables that were full at the press, unless one of those changes" {
+  play(() => {
+    room = hosted_class(joined("flo"), 3)
+    (first_sam, second_sam) = (namesake("Sam", "sam1"), namesake("Sam", "sam2"))
+    _ = (room.fill(1), room.fill(2, 2), room.fill(3, 2))
+    room.seat(first_sam, 2, "Cole Hill")
+    tab = class_tab(room)
+    tab.click("Open the full tables")
+    expect tab.is_visible("Open tables 1, 2?")
+    first_sam.send(Server.seats.leave(room.table(2)))
+    room.seat(second_sam, 2, "Cole Hill")
+    wait(10s)
+    confirm(tab, "Open")
+    expect tab.has_text(css("body"), "changed") and room.stages().all(it => it is :setting_up)
+
+    tab.click("Open the full tables")
+    room.seat(first_sam, 3, "Cole Hill")
+    wait(10s)
+    confirm(tab, "Open")
+    expect stages(tab) == ["Bargaining", "Bargaining", "Setting up"]
+  })
+}
+
+test "the facilitator replaces the invitation, ends the class and deletes it" {
+  play(() => {
+    (room, _) = six_tables()
+    tab = class_tab(room)
+    expect tab.texts(css(".code")) == [copy room.code]
+    tab.click("Replace")
+    confirm(tab, "Replace it")
+    expect room.shown().invitation != room.code
+    expect room.shown().invitation == tab.texts(css(".code"))[0]
+
+    tab.click("End the class")
+    confirm(tab, "End it")
+    expect stages(tab) == List<Text>.filled(5, "Finished") + ["Not played"]
+    expect tab.is_visible("The class has ended.") and tab.count(css(".code")) == 0
+    expect not tab.is_visible("Open the full tables") and not tab.is_visible("Open table 6")
+    tab.click("Delete")
+    confirm(tab, "Delete it")
+    expect tab.address() == "/" and tab.has_text(css(".empty"), "No games yet")
+  })
+}
