@@ -42,7 +42,9 @@ fieldset[name=code] { display: contents }
 .tile .muted { font-weight: 400 }
 .hosting { max-width: none }
 .hosting input[name=title] { max-width: 28rem }
+.hosting input[name=table_count] { max-width: 6rem }
 .maps { grid-template-columns: repeat(auto-fit, minmax(min(11rem, 45%), 1fr)) }
+.for-class .maps { grid-template-columns: repeat(auto-fill, minmax(min(11rem, 45%), 1fr)) }
 .maps legend { margin-bottom: .5rem }
 
 /* ## A game's screen. The map stays in view while the panel beside it scrolls. */

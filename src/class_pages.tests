@@ -3,9 +3,11 @@ import test_tabs { BrowserTab, css }
 import server/scenarios { wait }
 import ./account { joined, namesake }
 import ./classes { Room, hosted_class, six_tables }
+import ./hosting
 import ./main { play }
 import ./playing { soon_shows }
-import ./seats
+import ./maps
+import ./seats { hosted }
 
 with scenarios, test_tabs
 
@@ -14,6 +16,52 @@ fn class_tab(room: Room) -> BrowserTab { room.flo.open_tab("/classes/{room.id}")
 fn confirm(tab: BrowserTab, answer: Str) { tab.click(css("dialog button", text: answer)) }
 
 fn stages(tab: BrowserTab) -> List<Text> { tab.texts(css(".class-tables .badge")) }
+
+test "someone hosts a class, and their list of games shows it once" {
+  play(() => {
+    flo = joined("flo")
+    _ = hosted(flo)
+    tab = flo.open_tab("/")
+    tab.click("Host a class")
+    tab.type("Title", "Economics 101")
+    tab.type("Tables, from 2 to 20", each("1", "21"))
+    tab.click("Set the tables")
+    expect tab.is_visible("A class has 2 to 20 tables.")
+
+    tab.type("Tables, from 2 to 20", "4")
+    tab.click("The High Pass")
+    tab.click("Set the tables")
+    expect tab.is_visible("0 of 20 seats are taken.") and stages(tab).size == 4
+    wait(1s)
+    _ = flo.send(Server.hosting.host("Friday", :ring))
+    tab.visit("/")
+    expect tab.texts(css(".games h3")) == ["Friday", "Economics 101", "Dry Valley"]
+    tab.click(css(".tile", showing: "A class of 4 tables"))
+    expect stages(tab).size == 4
+  })
+}
+
+test "the maps on offer are those with two villages, and an earlier class's is there once" {
+  play(() => {
+    flo = joined("flo")
+    _ = hosted_class(flo, 3, :ring)
+    wait(1s)
+    sketch = flo.send(Server.hosting.host("Sketch", :open_meadow))
+    flo.send(Server.maps.add_village(sketch, 0))
+    tab = flo.open_tab("/host/class")
+    ready_made: List<Text> = ["Three Farms", "The High Pass", "The Long Valley", "The Ring"]
+    expect tab.texts(css(".tile strong")) == ready_made + ["Economics 101"]
+
+    flo.send(Server.maps.add_village(sketch, 1))
+    tab.reload()
+    expect tab.texts(css(".tile strong")) == ready_made + ["Sketch", "Economics 101"]
+    tab.type("Title", "Monday")
+    tab.type("Tables, from 2 to 20", "2")
+    tab.click("Sketch")
+    tab.click("Set the tables")
+    expect tab.is_visible("0 of 4 seats are taken.")
+  })
+}
 
 test "the class page shows each table's stage, players and deals, and keeps up" {
   play(() => {

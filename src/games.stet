@@ -63,6 +63,20 @@ fn listing(names: Names, user: User, id: Str, saved: Game) -> ListedGame {
   }
 }
 
+pub data ListedMap { key game_id: Text, title: Text, valley: Valley }
+
+// The maps of the user's games and tables, newest first. A class's tables mostly share theirs.
+export query maps(user: User, db: State) -> List<ListedMap> {
+  var found = List<ListedMap>()
+  for (id, saved) in reverse access.games_of(db, user).sorted_by(it => it.1.hosted_at) {
+    if not found.any(it => it.title == saved.title and it.valley == saved.valley) {
+      found.push(ListedMap { game_id: id, title: saved.title, valley: saved.valley })
+    }
+  }
+
+  found
+}
+
 export query one(user: User, db: State, id: Text) -> GameView {
   saved = access.game(db, user, id)
   is_facilitator = saved.facilitator == user.id

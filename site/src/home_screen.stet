@@ -1,16 +1,31 @@
-// The first screen has the games that someone hosts or plays in.
+// The first screen has the games and classes that someone hosts or plays in.
 import calls
 import icons { Icon }
 import router
 import widgets/relative_time { RelativeTime }
+import ../../src/classes { ListedClass }
 import ../../src/games { ListedGame }
 import ../../src/seats
 import ./board { Thumbnail }
 import ./layout { Shell }
 import ./lobby { StageBadge }
 
+type Card = game(ListedGame) | class(ListedClass)
+
+// Its time, and then its id.
+fn Card.order(self) -> (Moment, Text) {
+  match self {
+    :game(listed) => (listed.hosted_at, copy listed.id)
+    :class(listed) => (listed.hosted_at, copy listed.id)
+  }
+}
+
 view HomeScreen() at "/" in Shell {
   live my_games = await Server.games.mine()
+  live my_classes = await Server.classes.mine()
+  live cards = (@my_games.map(it => Card.game(it)) + @my_classes.map(it => Card.class(it)))
+    .sorted_by(card => card.order())
+    .reversed()
 
   <title>"Your games"</title>
   <main class="flow">
@@ -28,13 +43,19 @@ view HomeScreen() at "/" in Shell {
         </div>
         <button>"Find the game"</button>
       </form>
+      <a class="button" href="/host/class"><Icon name={icons.users}/>"Host a class"</a>
       <a class="button primary" href="/host"><Icon name={icons.plus}/>"Host a game"</a>
     </header>
-    if @my_games.is_empty() {
+    if @cards.is_empty() {
       <p class="empty">"No games yet. Host one, or open an invitation from your facilitator."</p>
     }
     <ul class="games">
-      for listed in @my_games { <GameCard listed={listed}/> }
+      for card in @cards key card.order().1 {
+        match card {
+          :game(listed) => <GameCard listed={listed}/>
+          :class(listed) => <ClassCard listed={listed}/>
+        }
+      }
     </ul>
   </main>
 }
@@ -64,11 +85,28 @@ view GameCard(listed: ListedGame) {
         }
         <span>
           if listed.my_village is some(name) { "You play {name}" } else { "You facilitate" }
+          if listed.table_number is some(number) { " at table {number}" }
         </span>
       </div>
       <small class="muted">
         "Hosted by {listed.facilitator}, "
         <RelativeTime at={listed.hosted_at} is_past={true}/>
+      </small>
+    </a>
+  </li>
+}
+
+view ClassCard(listed: ListedClass) {
+  <li>
+    <a class="card tile" href="/classes/{listed.id}">
+      <Thumbnail valley={listed.valley}/>
+      <h3>{listed.title}</h3>
+      <div class="row">
+        if listed.has_ended { <span class="badge success">"Ended"</span> }
+        <span>"A class of {listed.table_count} tables"</span>
+      </div>
+      <small class="muted">
+        "Hosted by you, " <RelativeTime at={listed.hosted_at} is_past={true}/>
       </small>
     </a>
   </li>
