@@ -135,3 +135,83 @@ test "the facilitator replaces the invitation, ends the class and deletes it" {
     expect tab.address() == "/" and tab.has_text(css(".empty"), "No games yet")
   })
 }
+
+// ## Guests, and a table's own page
+
+test "a guest finds a class by its code or its link, picks a seat, and picks another" {
+  play(() => {
+    room = hosted_class(joined("flo"), 3)
+    _ = room.fill(1)
+    room.open_full()
+    room.remove_village(3, 0)
+    tab = joined("di").open_tab("/")
+    tab.type(
+      "Invitation code",
+      each(copy room.code, "https://app.example/classes/join/{room.code}"),
+    )
+    tab.click("Find the game")
+    expect tab.is_visible("flo invites you to play")
+    expect tab.texts(css(".card h2")) == ["Table 2", "Table 3"]
+    expect tab.texts(css(".card:last-child small"))
+      == ["No player yet · 100 alone", "No player yet · 60 alone"]
+
+    tab.click("Play Brook End at table 2")
+    expect tab.texts(css("h1")) == ["Economics 101, table 2"]
+    tab.back()
+    expect tab.is_visible("You play Brook End at table 2. Go to it.")
+    tab.click("Play Cole Hill at table 3")
+    expect room.seating() == ["ann1 bo1 cy1", "- - -", "- di"]
+    tab.visit("/")
+    expect tab.texts(css(".tile .row > span")) == ["Setting up", "You play Cole Hill at table 3"]
+  })
+}
+
+test "the invitation offers no other seat to an opened table's player, or to the facilitator" {
+  play(() => {
+    room = hosted_class(joined("flo"), 2)
+    _ = room.fill(2, 2)
+    tab = joined("di").open_tab("/classes/join/{room.code}")
+    tab.click("Seat me anywhere")
+    expect tab.address() == "/games/{room.table(2)}"
+    room.open_full()
+    tab.visit("/classes/join/{room.code}")
+    expect tab.is_visible("You play Cole Hill at table 2. Go to it.")
+    expect tab.count(css(".seats li")) == 3 and tab.count(css(".seats button")) == 0
+
+    flo = room.flo.open_tab("/classes/join/{room.code}")
+    expect flo.count(css("main button")) == 0
+    flo.click("You're this class's facilitator. Go to it.")
+    expect flo.address() == "/classes/{room.id}"
+  })
+}
+
+test "at a table, the facilitator can't edit the map or play, but removes a free village" {
+  play(() => {
+    room = hosted_class(joined("flo"), 2)
+    _ = room.fill(2, 1)
+    tab = class_tab(room)
+    tab.click("Table 2")
+    expect tab.count(css(".square")) == 0 and tab.count(css(".code")) == 0
+    expect not tab.is_visible("Delete")
+    expect tab.texts(css(".seats button"))
+      == ["Free the seat", "Remove the village", "Remove the village"]
+    tab.click("Remove Cole Hill from this table")
+    confirm(tab, "Remove it")
+    expect tab.texts(css(".seats button")) == ["Free the seat"]
+    tab.click("Back to the class")
+    expect tab.is_visible("1 of 5 seats are taken.")
+  })
+}
+
+test "a table that wasn't played says so, and its seats have no buttons" {
+  play(() => {
+    room = hosted_class(joined("flo"), 2)
+    tab = room.fill(1, 1)[0].open_tab("/games/{room.table(1)}")
+    expect tab.texts(css(".seats button")) == ["Leave", "Play", "Play"]
+    room.flo.send(Server.classes.end(room.id))
+    expect soon_shows(tab, "You play Ashby. Not played: the class ended before this table opened.")
+    expect tab.count(css(".seats button")) == 0
+    tab.visit("/")
+    expect tab.texts(css(".badge")) == ["Not played"]
+  })
+}

@@ -39,7 +39,11 @@ pub view GameButtons(game: GameView) {
   }
 
   <div class="row end">
-    if game.is_facilitator and game.stage is not :bargaining {
+    if game.table is some(table) {
+      if game.is_facilitator {
+        <a class="button ghost" href="/classes/{table.class_id}">"Back to the class"</a>
+      }
+    } else if game.is_facilitator and game.stage is not :bargaining {
       <button class="ghost" on.click={await delete()}>"Delete"</button>
     }
     match game.stage {

@@ -19,12 +19,13 @@ view GameScreen(id: Text) at "/games/{id}" in Shell {
   // The survey is only worked out again when the map changes, and not after every move.
   live valley = @game.valley
   live survey = Survey(@valley)
+  live title = @game.table.map(it => "{@game.title}, table {it.number}") else @game.title
 
-  <title>{@game.title}</title>
+  <title>{@title}</title>
   <main class="game">
     <header>
       <hgroup>
-        <h1>{@game.title}</h1>
+        <h1>{@title}</h1>
         <p class="situation" role="status">
           if @game.my_village is some(mine) {
             <Emblem number={mine} name={@game.seats[mine].village}/>
@@ -34,7 +35,7 @@ view GameScreen(id: Text) at "/games/{id}" in Shell {
       </hgroup>
       <GameButtons game={@game}/>
     </header>
-    if @game.stage is :setting_up {
+    if @game.stage is (:setting_up | :not_played) {
       <SettingUp game={@game} survey={@survey}>
         <TableTalk game={@game} remarks={@remarks}/>
       </SettingUp>
@@ -68,6 +69,10 @@ fn situation(game: GameView) -> Text {
 fn next_step(game: GameView) -> Text {
   if game.stage is :finished { return "The game has ended." }
   if game.stage is :bargaining { return "The bargaining is open." }
+  if game.stage is :not_played {
+    return "Not played: the class ended before this table opened."
+  }
+
   if not game.is_facilitator {
     return "The bargaining opens when {game.facilitator} is ready."
   }
@@ -84,7 +89,7 @@ view SettingUp(game: GameView, survey: Survey, children: view()) {
 
   <div class="table">
     <figure>
-      if game.is_facilitator {
+      if game.is_facilitator and game.table is none {
         <MapEditor game={game} pipes={survey.network(@everyone)}/>
       } else {
         <Board ground={game.valley.ground} role="img" aria-label="The map">

@@ -3,6 +3,7 @@ import calls
 import icons { Icon }
 import router
 import widgets/relative_time { RelativeTime }
+import ../../src/class_seats
 import ../../src/classes { ListedClass }
 import ../../src/games { ListedGame }
 import ../../src/seats
@@ -68,7 +69,15 @@ fn follow_invitation(code: Text) {
     fail calls.invalid("Enter the code that your facilitator gave you.")
   }
 
-  _ = await Server.seats.invitation(typed)
+  _ = await Server.seats.invitation(typed) catch refusal {
+    if refusal.kind is not :not_found { fail refusal }
+    _ = await Server.class_seats.invitation(typed) catch other {
+      fail if other.kind is :not_found { refusal } else { other }
+    }
+
+    return router.push("/classes/join/{typed}")
+  }
+
   router.push("/join/{typed}")
 }
 

@@ -10,6 +10,7 @@ import ../../share/groups { Group, VillageNumber }
 import ../../share/survey { Survey }
 import ../../src/game { Stage }
 import ../../src/games { GameView }
+import ../../src/maps
 import ../../src/seats { Seat }
 import ./board { Emblem }
 
@@ -96,8 +97,20 @@ view SeatButton(game: GameView, seat: Seat, is_mine: Bool) {
     }
   }
 
+  fn remove_village() {
+    detail = "The other tables keep it. It can't be put back."
+    if await dialog.confirm(
+      "Remove {seat.village} from this table?",
+      detail: detail,
+      accept: "Remove it",
+    ) {
+      await Server.maps.remove_village(game.id, @decision.seen)
+    }
+  }
+
+  if is_mine { <span class="badge primary">"You"</span> }
+  if game.stage is :not_played { return }
   if is_mine {
-    <span class="badge primary">"You"</span>
     <button class="small" aria-label="Leave {seat.village}" on.click={await leave()}>
       "Leave"
     </button>
@@ -105,6 +118,16 @@ view SeatButton(game: GameView, seat: Seat, is_mine: Bool) {
     if game.is_facilitator {
       <button class="small" aria-label="Remove {player}" on.click={await remove(player)}>
         "Free the seat"
+      </button>
+    }
+  } else if game.is_facilitator and game.table is not none {
+    if game.seats.size > 2 {
+      <button
+        class="small"
+        aria-label="Remove {seat.village} from this table"
+        on.click={await remove_village()}
+      >
+        "Remove the village"
       </button>
     }
   } else {
