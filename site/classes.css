@@ -7,3 +7,29 @@
 .players li { margin: 0; line-height: 1.2; overflow-wrap: anywhere }
 .players small { display: block; margin: 0 }
 .class-tables td:has(.players) { width: 100% }
+
+.game.comparison { grid-template-columns: minmax(0, 1fr); max-width: none }
+.comparison tr:has(.yours) { --row-background: color-mix(in srgb, var(--primary) 10%, var(--background)) }
+.comparison .yours { margin-inline: .25em 0 }
+.comparison .lost { color: var(--muted-foreground); white-space: normal }
+
+@media (max-width: 40rem) {
+  .comparison tr:has(.yours) { box-shadow: -.5rem 0 var(--row-background), .5rem 0 var(--row-background) }
+  .comparison .spreads :is(th, td) { padding-inline: .35rem }
+}
+
+/* For a projector, the lettering grows with the screen, and the headings stay in view. */
+@media screen and (min-width: 48rem) {
+  .comparison :is(th, td) { height: auto; padding: .2em .4em; font-size: clamp(1rem, 1.35vw, 1.5rem); line-height: 1.25 }
+  .comparison th, .comparison th * { color: inherit; white-space: normal; vertical-align: bottom }
+  .comparison th { font-size: clamp(.875rem, 1.15vw, 1.25rem); font-weight: 600 }
+  .comparison .results { max-height: max(100dvh - 9rem, 22rem) }
+  .comparison .results :is(th, td):nth-last-child(4) { padding-inline-start: 1.5vw }
+  .comparison .lost { font-size: .8em }
+  .comparison .results th:last-child { width: 11em }
+  .comparison .spreads { max-width: 56rem }
+}
+
+@media (min-width: 60rem) {
+  .shell:has(.game.comparison) > header { padding-inline: 1.75rem }
+}

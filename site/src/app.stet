@@ -5,6 +5,7 @@ import ./layout { Layout }
 import ./account_screen
 import ./class_join_screen
 import ./class_screen
+import ./comparison_screen
 import ./game_screen
 import ./home_screen
 import ./host_screen

@@ -88,6 +88,13 @@ view ClassButtons(shown: ClassView) {
     if shown.tables.all(table => table.stage is not :bargaining) {
       <button class="ghost" on.click={await delete()}>"Delete"</button>
     }
+    <a
+      class="button"
+      class.primary={shown.invitation is none}
+      href="/classes/{shown.id}/comparison"
+    >
+      "Compare the tables"
+    </a>
     if shown.invitation is not none {
       <button on.click={await end()}>"End the class"</button>
       <button class="primary" disabled={@full_tables.is_empty()} on.click={await open_full()}>

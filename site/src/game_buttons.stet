@@ -43,6 +43,11 @@ pub view GameButtons(game: GameView) {
       if game.is_facilitator {
         <a class="button ghost" href="/classes/{table.class_id}">"Back to the class"</a>
       }
+      if table.class_has_ended {
+        <a class="button primary" href="/classes/{table.class_id}/comparison">
+          "Compare the tables"
+        </a>
+      }
     } else if game.is_facilitator and game.stage is not :bargaining {
       <button class="ghost" on.click={await delete()}>"Delete"</button>
     }

@@ -1,0 +1,81 @@
+// What the comparison's page shows.
+import test_tabs { BrowserTab, css }
+import server/scenarios
+import ./account { joined }
+import ./classes { hosted_class, six_tables }
+import ./comparison { twenty_long_valleys }
+import ./main { play }
+import ./playing { soon_shows }
+
+with scenarios, test_tabs
+
+// A line for each of the table's rows.
+fn lines(tab: BrowserTab, table: Str) -> List<Text> {
+  cells = tab.texts(css("{table} tbody td"))
+  cells.chunks(tab.count(css("{table} thead th"))).map(row => row.join(" | "))
+}
+
+test "the facilitator's comparison keeps up, and its spreads are blank until a table counts" {
+  play(() => {
+    room = hosted_class(joined("flo"), 2)
+    players = room.fill(2)
+    room.open_full()
+    tab = room.flo.open_tab("/classes/{room.id}")
+    tab.click("Compare the tables")
+    expect tab.is_visible("No table has finished.")
+    expect lines(tab, ".spreads")
+      == ["Ashby | 90 |  |  | ", "Brook End | 100 |  |  | ", "Cole Hill | 60 |  |  | "]
+
+    room.deal(2, players, [54, 66, 50])
+    expect soon_shows(tab, "All three")
+    expect lines(tab, ".spreads")[0] == "Ashby | 90 | 54 | 54.0 | 54"
+    tab.click("Back to the class")
+    expect tab.address() == "/classes/{room.id}"
+  })
+}
+
+test "once the class ends, a player's table leads to the comparison, with that table marked" {
+  play(() => {
+    (room, players) = six_tables()
+    own = each(2, 6)
+    tab = players[own - 1][0].open_tab("/games/{room.table(own)}")
+    expect not tab.is_visible("Compare the tables")
+    room.flo.send(Server.classes.end(room.id))
+    expect soon_shows(tab, "Compare the tables")
+    tab.click("Compare the tables")
+    expect tab.texts(css(".results th"))[1..4] == ["Ashby", "Brook End", "Cole Hill"]
+    expect lines(tab, ".results") == [
+      "Table 1 | 54 | 66 | 50 | All three | 170 | 0 | 0",
+      "Table 2{if own == 2 { " Yours" } else { "" }} | 50 | 70 | 60 | Ashby and Brook End | 180 | 10 | 0",
+      "Table 3 | 75 | 85 | 10 | All three | 170 | 0 | 1",
+      "Table 4 | 90 | 100 | 60 | None | 250 | 80 | 3",
+      "Table 5 | 60 | 60 | No Cole Hill | Ashby and Brook End | 120 | 0 | 0",
+    ]
+
+    expect lines(tab, ".spreads") == [
+      "Ashby | 90 | 50 | 67.3 | 90",
+      "Brook End | 100 | 66 | 80.3 | 100",
+      "Cole Hill | 60 | 10 | 45.0 | 60",
+    ]
+    expect tab.has_text(css("main"), "Your table, table 6, wasn't played.") == (own == 6)
+    for name in ["flo", "ann1", "ann2", "bo2"] { expect not tab.has_text(css("main"), name) }
+  })
+}
+
+test "every figure of the largest class is in sight across a phone and a projector" {
+  set_time_limit(5m)
+  play(() => {
+    (room, player) = twenty_long_valleys()
+    tab = player.open_tab("/classes/{room.id}/comparison")
+    rows = lines(tab, ".results")
+    expect rows.size == 20 and rows.all(row => row.ends_with("| None | 550 | 240 | 232"))
+    for (width, height) in [(390, 800), (1024, 768), (1920, 1080)] {
+      tab.resize(width, height)
+      cells = tab.bounding_boxes(css("tbody td"))
+      expect cells.size == 20 * 13 + 8 * 5
+      expect cells.all(
+        cell => cell.x >= 0.0 and cell.x + cell.width <= F64(width) and cell.height >= 14.0
+      )
+    }
+  })
+}
