@@ -3,7 +3,12 @@ import server/access_test { Customer }
 import server/scenarios { Reply, TestClient, anonymous }
 import server/two_worlds
 import ../share/samples { Sample }
+import ../share/valleys { Terrain }
 import ./account { joined, namesake, signed_in }
+import ./class_seats
+import ./classes { Room, hosted_class }
+import ./comparison
+import ./hosting { Title }
 import ./deals { open_as, split }
 import ./main { play }
 import ./maps
@@ -21,6 +26,9 @@ test "each route keeps users apart" with scenarios {
     :shared("/_calls/reset/*"),
     :shared_input("/_calls/seats/invitation", "code"),
     :shared_input("/_calls/seats/join", "code"),
+    :shared_input("/_calls/class_seats/invitation", "code"),
+    :shared_input("/_calls/class_seats/join", "code"),
+    :shared_input("/_calls/class_seats/join_anywhere", "code"),
   ])
 }
 
@@ -38,6 +46,7 @@ test "only staff can tell what a member's email address is" with scenarios {
     )
 
     _ = play_a_while(bo, admin)
+    _ = hosted_class(bo, 2)
   })
 }
 
@@ -49,6 +58,8 @@ test "nobody outside a game can tell that it exists, even an admin" with scenari
     _ = worlds.secretly(owner: ann, outsiders: [mal, admin, anonymous()], () => {
       ann.post_call(Server.deals.end(play_a_while(ann, bo)))
     })
+
+    _ = hosted_class(mal, 2)
   })
 }
 
@@ -79,6 +90,8 @@ test "an invitation shows a game's title, facilitator's name, map and players, a
       expect shown.game_id is none and holder.send(Server.games.mine()).is_empty()
       expect holder.send(Server.games.one(id)) fails e and e.kind is :not_found
       expect holder.send(Server.deals.propose(id, split([90]))) fails e and e.kind is :not_found
+      expect holder.send(Server.hosting.host_class("Mine", 2, :game(id))) fails e
+        and e.kind is :not_found
     },
     except: ["POST /_calls/seats/join"],
   )
@@ -110,6 +123,21 @@ fn play_a_while(host: TestClient, guest: TestClient) -> Text {
   id
 }
 
+// Hosts one class that ends, and one that has a full table waiting.
+fn teach(host: TestClient, one: TestClient, other: TestClient, title: Str) {
+  for has_ended in [true, false] {
+    room = hosted_class(host, 2, title: Title.of(title) else panic("it's short"))
+    room.remove_village(1, 2)
+    _ = one.send(Server.class_seats.invitation(room.code))
+    room.seat(one, 1, "Ashby")
+    _ = other.send(Server.class_seats.join_anywhere(room.code))
+    if not has_ended { return }
+    room.open_full()
+    host.send(Server.classes.end(room.id))
+    _ = one.send(Server.comparison.of_class(room.id))
+  }
+}
+
 // List what a lower role may use after `except`, so that a route that's added later is refused too.
 const only_for_admins = """
   /_calls/people/* except /_calls/people/list /_calls/people/invite /_calls/people/withdraw
@@ -131,6 +159,9 @@ fn set_up_users(name: Str) -> Customer {
   partner = joined("partner-{name}")
   _ = play_a_while(user, partner)
   user.send(Server.deals.end(play_a_while(user, partner)))
+  for terrain in Terrain.all { user.send(Server.maps.paint(id, 0, terrain)) }
+  hosted_class(user, 2).delete()
+  teach(user, partner, joined("pupil-{name}"), name)
   Customer {
     people: [user, partner],
     staff: [copy admin, copy clerk],  // They may see every user's data.

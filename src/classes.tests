@@ -9,7 +9,7 @@ import ./class_seats
 import ./class { TableCount }
 import ./deals { open_as, split }
 import ./games
-import ./hosting
+import ./hosting { Title }
 import ./main { play }
 import ./maps
 import ./seats { hosted }
@@ -20,8 +20,13 @@ with scenarios
 // Flo facilitates. `tables` has each table's game id.
 pub data Room { id: Text, code: Text, flo: TestClient, tables: List<Text> }
 
-pub fn hosted_class(flo: TestClient, count: TableCount, map: Sample = :three_farms) -> Room {
-  id = flo.send(Server.hosting.host_class("Economics 101", count, :sample(map)))
+pub fn hosted_class(
+  flo: TestClient,
+  count: TableCount,
+  map: Sample = :three_farms,
+  title: Title = "Economics 101",
+) -> Room {
+  id = flo.send(Server.hosting.host_class(title, count, :sample(map)))
   shown = flo.send(Server.classes.one(id))
   code = shown.invitation else panic("a facilitator gets it")
   Room { id, code, flo, tables: shown.tables.map(it => copy it.id) }
