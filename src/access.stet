@@ -7,7 +7,7 @@ import ../share/groups { VillageNumber }
 import ./class { Class }
 import ./game { Game }
 import ./invitations
-import ./state { Remark, State }
+import ./state { Games, Remark, State, game_in }
 
 // Returns none unless the user is this game's facilitator or one of its players.
 pub fn find_game(db: State, user: User, id: Str) -> Game? {
@@ -54,7 +54,9 @@ pub fn own_village(game: Game, user: User) -> VillageNumber {
 // opens.
 pub fn invited_to(db: State, code: Str) -> (Text, Game) {
   claim if succeeds {
-    result.1.invitation == invitations.tidy(code) and result.1.bargain is none
+    result.1.invitation == invitations.tidy(code)
+      and result.1.bargain is none
+      and result.1.table is none
   }
 
   claim if succeeds { saved_game(db, result.0) == result.1 }
@@ -209,29 +211,89 @@ pub fn invited_to_class(db: State, code: Str) -> (Text, Class) {
 // One of a class's tables. `id` is its game's.
 pub data Table { id: Text, number: Int, game: Game }
 
-// The tables that a class's invitation shows, which are those that haven't opened.
-pub fn waiting_tables(db: State, code: Str) -> List<Table> {
-  (_, class) = invited_to_class(db, code)
-  number_tables(class, class.tables.map(id => unopened(db, id)))
+pub spec fn Table.is_in(self, games: Games) -> Bool { identical(game_in(games, @id), some(@game)) }
+
+// Whether this is one of the class's tables, as it's saved.
+pub spec fn is_table(db: State, class_id: Str, class: Class, it: Table) -> Bool {
+  class.tables.has(it.id)
+    and it.is_in(db.games)
+    and it.game.table?.class_id == class_id
+    and it.game.table?.number == it.number
+    and it.game.facilitator == class.facilitator
 }
 
-fn unopened(db: State, id: Str) -> Game? {
-  found = try any_game(db, id)
-  if found.bargain is none { found } else { none }
+// All the tables of a class that the user hosts.
+pub fn tables(db: State, user: User, class_id: Str) -> List<Table> {
+  claim if succeeds {
+    saved_class(db, class_id) is some(hosted)
+      and hosted.facilitator == user.id
+      and result.size == hosted.tables.size
+      and every i, it in result {
+        it.id == hosted.tables[i] and is_table(db, class_id, hosted, it)
+      }
+  }
+
+  hosted = class(db, user, class_id)
+  hosted.tables.map(id => table(db, class_id, hosted, id))
+}
+
+// The tables that a class's invitation shows, which are those that haven't opened.
+pub fn waiting_tables(db: State, class_id: Str, class: Class) -> List<Table> {
+  // So that a caller can't get them with a Class that it has made up, or one that has ended.
+  proved require saved_class(db, class_id) == class and not class.has_ended
+  claim every it in result {
+    is_table(db, class_id, class, it) and it.game.bargain is none
+  }
+
+  present(class.tables.map(id => if_waiting(table(db, class_id, class, id))))
+}
+
+fn if_waiting(take found: Table) -> Table? {
+  if found.game.bargain is none { found } else { none }
+}
+
+// The table at which the user has a seat.
+pub fn own_table(db: State, user: User, class_id: Str, class: Class) -> Table? {
+  claim if result is some(own) {
+    is_table(db, class_id, class, own) and own.game.players.has(user.id)
+  }
+
+  claim every id in class.tables {
+    saved_game(db, id) is some(saved)
+      and (result?.id == id or saved.players.all(player => player != user.id))
+  }
+
+  found = present(class.tables.map(id => if_seated(user, table(db, class_id, class, id))))
+  own = try found.first()
+  if found.any(other => other.id != own.id) { panic("nobody has two seats in a class") }
+  copy own
+}
+
+fn if_seated(user: User, take found: Table) -> Table? {
+  if found.game.village_of(user.id) is none { none } else { found }
+}
+
+fn present(found: [Table?]) -> List<Table> {
+  claim every it in result {
+    any row in found { identical(row, some(it)) }
+  }
+
+  claim every row in found {
+    if row is some(it) {
+      any kept in result { identical(kept, it) }
+    }
+  }
+
+  found.filter_map(it => copy it)
 }
 
 // Returns a class and all its tables, for the comparison alone. That's for its facilitator, and
 // once it has ended, for everyone with a seat.
 pub fn compared(db: State, user: User, id: Str) -> (Class, List<Table>) {
-  claim if succeeds {
-    result.0.facilitator == user.id
-      or (result.0.has_ended and own_table(db, user, result.0) is not none)
-  }
-
   if db.classes.get(id) is some(stored) and stored.read(private_rows.read_as(id)) is some(class) {
-    is_seated = own_table(db, user, class) is not none
+    is_seated = own_table(db, user, id, class) is not none
     if class.facilitator == user.id or (is_seated and class.has_ended) {
-      return (copy class, number_tables(class, class.tables.map(it => any_game(db, it))))
+      return (copy class, class.tables.map(it => table(db, id, class, it)))
     }
 
     if is_seated {
@@ -242,26 +304,18 @@ pub fn compared(db: State, user: User, id: Str) -> (Class, List<Table>) {
   fail calls.not_found("That class has been deleted, or you aren't in it.")
 }
 
-// This doesn't ask who wants it, so the claim in main.stet lists its callers.
-fn any_game(db: State, id: Str) -> Game? {
-  stored = try db.games.get(id)
-  copy try stored.read(private_rows.read_as(id))
-}
+// This doesn't ask who wants it, so the claim in main.stet lists its callers. The rules keep a
+// table in step with its class, but their proof starts from any rows at all, so that's tested here.
+fn table(db: State, class_id: Str, class: Class, id: Str) -> Table {
+  claim result.id == id and (is_table(db, class_id, class, result) or not class.tables.has(id))
 
-// The table at which the user has a seat.
-pub fn own_table(db: State, user: User, class: Class) -> Table? {
-  found = class.tables.map(id => find_game(db, user, id))
-  number_tables(class, found).first_where(it => it.game.village_of(user.id) is not none)
-}
-
-// `found` has a game, or none, for each of the class's tables.
-fn number_tables(class: Class, found: [Game?]) -> List<Table> {
-  var tables = List<Table>()
-  for i, row in found {
-    if row is some(game) {
-      tables.push(Table { id: class.tables[i], number: i + 1, game })
-    }
+  if db.games.get(id) is some(stored)
+      and stored.read(private_rows.read_as(id)) is some(game)
+      and game.table is some(place)
+      and place.class_id == class_id
+      and game.facilitator == class.facilitator {
+    return Table { id, number: place.number, game }
   }
 
-  tables
+  panic("a class has all its tables")
 }

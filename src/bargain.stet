@@ -150,9 +150,22 @@ pub fn Bargain.decline(edit self, village: VillageNumber, number: Int) {
 pub fn Bargain.end(edit self) {
   claim never panics
   claim @is_over() and @proposals.all(proposal => proposal.status is not :open)
+  claim (old self).has_ended_as(self)
 
   @proposals = @proposals.map(proposal => lapse_if(proposal, true))
   @was_ended = true
+}
+
+// Whether `now` is this bargain with its open proposals lapsed.
+pub spec fn Bargain.has_ended_as(self, now: Bargain) -> Bool {
+  now.was_ended
+    and identical(now.prices, @prices)
+    and now.proposals.size == @proposals.size
+    and every number, it in now.proposals {
+      was = @proposals[number]
+      identical((it.proposer, it.terms, it.accepted), (was.proposer, was.terms, was.accepted))
+        and it.status == if was.status is :open { :lapsed } else { was.status }
+    }
 }
 
 // What becomes of another proposal, once a move has left the one that it was about as `moved`.

@@ -1,6 +1,6 @@
 // A class: several tables that play on one map, behind one invitation. Each table is a Game.
 import ../share/valleys { Valley }
-import ./game { Title }
+import ./game { ClassTable, Game, Title }
 
 // A form shows the message that follows the `where`.
 pub type TableCount = Int where 2 <= it <= 20, "A class has 2 to 20 tables."
@@ -16,3 +16,16 @@ pub data Class {
   tables: List<Text>,
   has_ended: Bool = false,
 } where 2 <= tables.size <= 20, valley.villages.size >= 2
+
+// allow(slow-guard): there are eight players at most.
+pub fn Class.empty_table(self, class_id: Str, number: Int) -> Game {
+  Game {
+    title: @title,
+    facilitator: @facilitator,
+    hosted_at: @hosted_at,
+    invitation: none,
+    valley: @valley,
+    players: List.filled(@valley.villages.size, none),
+    table: ClassTable { class_id, number },
+  }
+}

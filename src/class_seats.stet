@@ -7,6 +7,7 @@ import ./account
 import ./invitations
 import ./seats { Seat, seats_of }
 import ./state { Names, State }
+import ./table_edits
 
 pub data WaitingTable { key number: Int, seats: List<Seat> }
 
@@ -28,8 +29,8 @@ export query invitation(user: User, db: State, code: Text) -> ClassInvitation {
     title: class.title,
     facilitator: account.name_of(db.names, class.facilitator),
     valley: class.valley,
-    tables: show(db.names, user, access.waiting_tables(db, code)),
-    own_seat: own_seat(user, access.own_table(db, user, class)),
+    tables: show(db.names, user, access.waiting_tables(db, id, class)),
+    own_seat: own_seat(user, access.own_table(db, user, id, class)),
     class_id: if class.facilitator == user.id { id } else { none },
   }
 }
@@ -56,36 +57,51 @@ export mutation join(
   table_number: Int,
   village: Text,
 ) -> Text {
-  (_, class) = access.invited_to_class(db, code)
-  earlier = access.own_table(db, user, class)
+  (class_id, class) = access.invited_to_class(db, code)
+  earlier = access.own_table(db, user, class_id, class)
   if earlier is some(own) and own.game.bargain is not none {
     fail calls.invalid("Your table has opened, so you can't take another seat.")
   }
 
-  Table { id, game: found, .. } = access.waiting_tables(db, code)
-      .first_where(it => it.number == table_number)
+  table = numbered(access.waiting_tables(db, class_id, class), table_number)
     else fail calls.invalid("Table {table_number} isn't waiting for players. Choose another.")
-  var game = copy found
-  game.seat(user.id, village)
-  if earlier is some(own) and own.id != id { seats.leave(user, edit db, own.id) }
-  db.save_game(id, game)
-  id
+  table_edits.sit(edit db.games, user, class, table, village, earlier)
+  table.id
+}
+
+fn numbered(tables: [Table], number: Int) -> Table? {
+  claim if result is some(found) {
+    found.number == number and any it in tables { identical(it, found) }
+  }
+
+  tables.first_where(it => it.number == number)
 }
 
 // Fills the fullest table first, so that as many as possible can open. Returns the table's game id.
 export mutation join_anywhere(user: User, edit db: State, code: Text) -> Text {
-  (_, class) = access.invited_to_class(db, code)
-  if access.own_table(db, user, class) is some(own) { return own.id }
-  Table { id, game: found, .. } = nearest_to_full(access.waiting_tables(db, code))
+  (class_id, class) = access.invited_to_class(db, code)
+  if access.own_table(db, user, class_id, class) is some(own) { return own.id }
+  table = nearest_to_full(access.waiting_tables(db, class_id, class))
     else fail calls.invalid("No village is free at any table.")
-  village = found.players.find(none) else panic("it has a free village")
-  var game = copy found
-  game.seat(user.id, found.valley.villages[village].name)
-  db.save_game(id, game)
-  id
+  village = table.game.players.find(none) else panic("it has a free village")
+  table_edits.sit(edit db.games, user, class, table, table.game.valley.villages[village].name, none)
+  table.id
 }
 
 fn nearest_to_full(tables: [Table]) -> Table? {
+  claim (result is none) == tables.all(it => free_count(it) == 0)
+  claim if result is some(found) {
+    free_count(found) > 0 and any it in tables { identical(it, found) }
+  }
+
+  claim if result is some(found) {
+    every it in tables {
+      free_count(it) == 0
+        or free_count(it) > free_count(found)
+        or (free_count(it) == free_count(found) and it.number >= found.number)
+    }
+  }
+
   tables.filter(it => free_count(it) > 0).min_by(it => (free_count(it), it.number))
 }
 

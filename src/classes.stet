@@ -3,11 +3,11 @@ import calls { Seen }
 import server/backend { User }
 import ../share/proposals { settled }
 import ../share/valleys { Valley }
-import ./access
-import ./deals
-import ./game { Game, Stage }
+import ./access { Table }
+import ./game { Stage }
 import ./seats { Seat, seats_of }
 import ./state { Names, State }
+import ./table_edits
 
 pub data ListedClass {
   key id: Text,
@@ -49,61 +49,52 @@ export query mine(user: User, db: State) -> List<ListedClass> {
 
 export query one(user: User, db: State, id: Text) -> ClassView {
   class = access.class(db, user, id)
-  var tables = List<TableSummary>()
-  for i, game_id in class.tables {
-    tables.push(summary(db.names, user, game_id, i + 1, access.facilitated(db, user, game_id)))
-  }
-
   ClassView {
     id,
     title: class.title,
     valley: class.valley,
     invitation: if class.has_ended { none } else { class.invitation },
-    tables,
+    tables: summaries(db.names, user, access.tables(db, user, id)),
   }
 }
 
-fn summary(names: Names, user: User, id: Str, number: Int, game: Game) -> TableSummary {
-  TableSummary {
-    id,
-    number,
-    stage: game.stage(),
-    seats: seats_of(names, user, game),
-    settled_count: settled(game.bargain?.proposals else []).size(),
-  }
+fn summaries(names: Names, user: User, tables: [Table]) -> List<TableSummary> {
+  tables.map(table => TableSummary {
+    id: table.id,
+    number: table.number,
+    stage: table.game.stage(),
+    seats: seats_of(names, user, table.game),
+    settled_count: settled(table.game.bargain?.proposals else []).size(),
+  })
 }
 
 // `seen` has the full tables that the page showed. Any other may have changed, or filled, since.
 export mutation open_full(user: User, edit db: State, id: Text, seen: Seen<List<TableSummary>>) {
-  tables = one(user, db, id).tables.filter(table => seen.value.any(it => it.id == table.id))
+  tables = access.tables(db, user, id).filter(table => seen.value.any(it => it.id == table.id))
   seen.check_unchanged(
-    tables,
+    summaries(db.names, user, tables),
     "One of those tables has just changed, so none was opened. Look again.",
   )
   if tables.is_empty() { fail calls.invalid("No table is full yet.") }
-  for table in tables { deals.open(user, edit db, table.id, Seen.of(table.seats)) }
+  table_edits.open(edit db.games, user, tables)
 }
 
 export mutation end(user: User, edit db: State, id: Text) {
   var class = access.class(db, user, id)
-  for game_id in class.tables {
-    var game = access.facilitated(db, user, game_id)
-    game.end_with_class()
-    db.save_game(game_id, game)
-  }
-
+  tables = access.tables(db, user, id)
+  table_edits.end(edit db.games, user, id, tables)
   class.has_ended = true
   db.save_class(id, class)
 }
 
 // `seen` has each table's stage.
 export mutation delete(user: User, edit db: State, id: Text, seen: Seen<List<Stage>>) {
-  tables = one(user, db, id).tables
-  seen.check_unchanged(tables.map(table => table.stage))
-  if tables.first_where(table => table.stage is :bargaining) is some(table) {
+  tables = access.tables(db, user, id)
+  seen.check_unchanged(tables.map(table => table.game.stage()))
+  if tables.first_where(table => table.game.stage() is :bargaining) is some(table) {
     fail calls.invalid("Table {table.number} is bargaining. End it before you delete the class.")
   }
 
-  for table in tables { db.remove_game(table.id) }
+  table_edits.remove(edit db, tables)
   db.classes.remove(id)
 }

@@ -38,7 +38,7 @@ export query of_class(user: User, db: State, id: Text) -> Comparison {
     valley: class.valley,
     results,
     spreads: List.filled_by(class.valley.villages.size, village => spread_of(results, village)),
-    own_table: access.own_table(db, user, class)?.number,
+    own_table: access.own_table(db, user, id, class)?.number,
   }
 }
 

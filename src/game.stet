@@ -97,6 +97,7 @@ pub fn Game.village_named(self, name: Str) -> VillageNumber {
 // allow(slow-guard): there are eight players at most.
 pub fn Game.seat(edit self, user_id: Str, name: Str) {
   claim never panics
+  claim if succeeds { (old self).is_reseated_as(self, user_id) }
 
   @check_setting_up()
   if @table is not none and user_id == @facilitator {
@@ -110,6 +111,20 @@ pub fn Game.seat(edit self, user_id: Str, name: Str) {
 
   if @village_of(user_id) is some(earlier) { @players[earlier] = none }
   @players[village] = Text(user_id)
+}
+
+// Whether nothing has changed but this person's seat, in a game that's setting up.
+pub spec fn Game.is_reseated_as(self, now: Game, user_id: Str) -> Bool {
+  @bargain is none
+    and now.bargain is none
+    and @table?.class_has_ended != true
+    and identical((now.title, now.facilitator, now.hosted_at), (@title, @facilitator, @hosted_at))
+    and identical((now.invitation, now.valley, now.table), (@invitation, @valley, @table))
+    and every village, player in now.players {
+      player == @players[village]
+        or (@players[village] is none and player == user_id)
+        or (@players[village] == user_id and player is none)
+    }
 }
 
 // allow(slow-guard): there are eight players at most.
@@ -150,13 +165,41 @@ pub fn Game.open_bargaining(edit self) {
   @bargain = Bargain { prices: Survey(@valley).prices() }
 }
 
+// Whether `now` is this game just after its bargaining has opened.
+pub spec fn Game.has_opened_as(self, now: Game) -> Bool {
+  @bargain is none
+    and @table?.class_has_ended != true
+    and @players.size >= 2
+    and @players.all(player => player is not none)
+    and now.bargain is some(bargain)
+    and identical(now, Game { ..self, bargain: now.bargain })
+    and bargain.prices == Survey(@valley).prices()
+    and bargain.proposals.is_empty()
+    and not bargain.was_ended
+}
+
 pub fn Game.opened_bargain(self) -> Bargain {
   @bargain else fail calls.invalid("The bargaining hasn't opened yet.")
 }
 
-// Ends a table's bargaining, or else leaves it not played.
+// This table once its class has ended, which ends its bargaining or else leaves it not played.
 // allow(slow-guard): there are eight players at most.
-pub fn Game.end_with_class(edit self) {
-  if edit @table is some(table) { table.class_has_ended = true }
-  if edit @bargain is some(bargain) { bargain.end() }
+pub fn Game.after_class(self) -> Game {
+  claim if @table is not none { @has_ended_as(result) }
+
+  var game = copy self
+  if edit game.table is some(table) { table.class_has_ended = true }
+  if edit game.bargain is some(bargain) { bargain.end() }
+  game
+}
+
+pub spec fn Game.has_ended_as(self, now: Game) -> Bool {
+  identical(now, Game { ..self, bargain: now.bargain, table: now.table })
+    and @table is some(table)
+    and identical(now.table, some(ClassTable { ..table, class_has_ended: true }))
+    and match (@bargain, now.bargain) {
+      (some(was), some(ended)) => was.has_ended_as(ended)
+      (none, none) => true
+      else => false
+    }
 }

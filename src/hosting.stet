@@ -7,9 +7,9 @@ import ../share/samples { Sample }
 import ../share/valleys { Valley }
 import ./access
 import ./class { Class }
-import ./game { ClassTable, Game }
+import ./game { Game }
 import ./invitations
-import ./state { State }
+import ./state { Games, State, game_in }
 
 pub type Title = game.Title
 pub type TableCount = class.TableCount
@@ -75,6 +75,7 @@ fn add_game(
   }
 
   db.games.insert(keys.id, Private(keys.id, hosted))
+  prove game_in(db.games, keys.id) is some(saved) and saved.table is none
   keys.id
 }
 
@@ -96,7 +97,6 @@ export mutation host_class(
 data NewClass { title: Title, map: MapSource, keys: Keys, tables: List<Text> }
 
 NewClass is backend.Change {
-  // allow(slow-guard): there are eight players at most.
   fn save(self, user: User, edit db: State, edit tx: Tx) -> Text {
     valley = match @map {
       :sample(sample) => sample.valley()
@@ -114,31 +114,53 @@ NewClass is backend.Change {
       )
     }
 
-    (title, facilitator, hosted_at) = (@title, user.id, tx.now)
-    for i, id in @tables {
-      game = Game {
-        title,
-        facilitator,
-        hosted_at,
-        invitation: none,
-        valley,
-        players: List.filled(valley.villages.size, none),
-        table: ClassTable { class_id: @keys.id, number: i + 1 },
-      }
-
-      db.games.insert(id, Private(id, game))
-    }
-
     hosted = Class {
-      title,
-      facilitator,
-      hosted_at,
+      title: @title,
+      facilitator: user.id,
+      hosted_at: tx.now,
       invitation: @keys.invitation,
       valley,
       tables: @tables,
     }
 
+    add_tables(edit db.games, @keys.id, hosted)
     db.classes.insert(@keys.id, Private(@keys.id, hosted))
     @keys.id
   }
+}
+
+fn add_tables(edit games: Games, class_id: Str, class: Class) {
+  claim has_added(old games, games, class_id, class, class.tables.size)
+
+  for done, id in class.tables {
+    invariant has_added(old games, games, class_id, class, done)
+
+    games.insert(id, Private(id, class.empty_table(class_id, done + 1)))
+  }
+}
+
+// Whether the class's first tables have been added, and nothing else has changed.
+spec fn has_added(before: Games, after: Games, class_id: Str, class: Class, count: Int) -> Bool {
+  every i, id in class.tables {
+    i >= count
+      or (before.row(id) is none
+        and is_empty_table(after, id, class_id, class)
+        and game_in(after, id)?.table?.number == i + 1)
+  }
+    and every id: Text {
+      identical(after.row(id), before.row(id))
+        or (before.row(id) is none
+          and class.tables.has(id)
+          and is_empty_table(after, id, class_id, class))
+    }
+}
+
+spec fn is_empty_table(games: Games, id: Str, class_id: Str, class: Class) -> Bool {
+  game_in(games, id) is some(game)
+    and game.facilitator == class.facilitator
+    and identical(game.valley, class.valley)
+    and every player in game.players { player is none }
+    and game.bargain is none
+    and game.table?.class_id == class_id
+    and game.table?.class_has_ended == false
 }

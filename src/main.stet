@@ -27,7 +27,9 @@ claim never uses private_rows.read_as except [
   access.find_game,
   access.invited_to,
   access.invited_to_class,
+  access.own_table,
   access.remarks,
+  access.tables,
   access.waiting_tables,
   state.State.rules,
 ]

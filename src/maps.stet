@@ -8,6 +8,7 @@ import ../share/samples { stock_names }
 import ../share/valleys { Terrain, Valley, Village, VillageName }
 import ./access
 import ./game { Game }
+import ./rules
 import ./seats { Seat, seat_at }
 import ./state { State }
 
@@ -67,7 +68,9 @@ export mutation rename_village(
     fail calls.invalid("Another village has that name.", field: "name")
   }
 
+  spec was = game
   game.rename_village(number, trimmed)
+  prove rules.players_chose_their_villages(was, game, user.id)
   db.save_game(id, game)
 }
 
@@ -92,6 +95,8 @@ fn check_table_can_spare(game: Game, village: VillageNumber) {
 }
 
 fn editable(db: State, user: User, id: Str) -> Game {
+  claim if succeeds { identical(access.saved_game(db, id), some(result)) }
+
   game = access.facilitated(db, user, id)
   if game.table is not none { fail calls.invalid("A class's map can't be edited.") }
   game.check_setting_up()

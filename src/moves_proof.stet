@@ -21,7 +21,9 @@ import ./talk
 // ## Taking a village
 
 spec fn is_free_for(game: Game, user: User, name: Str) -> Bool {
-  game.bargain is none and any number, village in game.valley.villages {
+  may_sit =
+    game.table is none or (game.facilitator != user.id and game.table?.class_has_ended == false)
+  may_sit and game.bargain is none and any number, village in game.valley.villages {
     village.name == name and (game.players[number] is none or game.players[number] == user.id)
   }
 }

@@ -175,9 +175,9 @@ pub fn table_rests_after_its_class(was: Game, now: Game) -> Bool {
     }
 }
 
-pub fn is_seated(game: Game?, player: Text?) -> Bool {
+pub fn is_seated(game: Game?, user_id: Str) -> Bool {
   found = game else return false
-  found.players.has(player)
+  any _, player in found.players { player == user_id }
 }
 
 // Whether a table's map has lost nothing but villages that had no player, and still has two.

@@ -45,6 +45,12 @@ pub GameIndexes is store.Indexes<Text, Private<Game>> {
   }
 }
 
+pub type Games = store.Table<Text, Private<Game>, store.InMemory, GameIndexes>
+
+pub spec fn game_in(games: Games, id: Str) -> Game? {
+  games.row(id)?.read(private_rows.read_as(id))
+}
+
 pub data ClassIndexes { facilitator: store.Index<Text>, invitation: store.Index<Text> }
 
 pub ClassIndexes is store.Indexes<Text, Private<Class>> {
@@ -264,9 +270,9 @@ pub State is saved_state.Stored {
     kept_is_at_rest = tx.keeps_rule("a table stops when its class ends, and for good", is_at_rest)
     proved require kept_is_at_rest
 
+    // By the rule on choosing, the only person who can be new to a table is the caller.
     is_only_seat = games.all_changes(before.games, (id, was, now) => {
-      game = inside(now) else return true
-      newcomers_sit_nowhere_else(after, id, inside(was), game)
+      sits_nowhere_else(after, id, inside(was), inside(now), user_id)
     })
 
     kept_is_only_seat = tx.keeps_rule("nobody has two seats in a class", is_only_seat)
@@ -309,20 +315,24 @@ fn brings_its_tables(after: State, id: Str, was: Class?, now: Class?) -> Bool {
       rules.is_set_for(inside(after.games.get(game_id)), id, class, i + 1)
     }
     (some(earlier), some(class)) => class.has_ended == earlier.has_ended
-      or class.tables.all(game_id => rules.class_has_ended(inside(after.games.get(game_id))))
+      or every _, game_id in class.tables {
+        rules.class_has_ended(inside(after.games.get(game_id)))
+      }
     (some(class), none) => class.tables.all(game_id => not after.games.has(game_id))
     (none, none) => true
   }
 }
 
-// Whether each player who is new to this table has no seat at another of its class.
-fn newcomers_sit_nowhere_else(after: State, id: Str, was: Game?, now: Game) -> Bool {
-  class = class_of(after, now) else return true
-  now.players.all(player => {
-    player is none or rules.is_seated(was, player) or class.tables.all(other => {
-      other == id or not rules.is_seated(inside(after.games.get(other)), player)
-    })
-  })
+// Whether this player, if they're new to a table, has no seat at another of its class.
+fn sits_nowhere_else(after: State, id: Str, was: Game?, now: Game?, user_id: Str) -> Bool {
+  claim if now?.table is none { result }
+
+  game = now else return true
+  class = class_of(after, game) else return true
+  if rules.is_seated(was, user_id) or not rules.is_seated(game, user_id) { return true }
+  every _, other in class.tables {
+    other == id or not rules.is_seated(inside(after.games.get(other)), user_id)
+  }
 }
 
 // This is for the rules alone, as the claim in main.stet checks.

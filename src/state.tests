@@ -380,7 +380,9 @@ fn host_class(edit current: State) {
 
 fn end_class(edit current: State) {
   edit_class(edit current, class => class.has_ended = true)
-  for id in ["1", "2"] { edit_game(edit current, id, game => game.end_with_class()) }
+  for id in ["1", "2"] {
+    edit_game(edit current, id, game => game = game.after_class())
+  }
 }
 
 fn ended_class_state() -> State {
@@ -461,7 +463,7 @@ test "a table stops when its class ends, and for good" {
 
   for broken in [
     still_bargaining,
-    broken_at("2", "ann", game => game.end_with_class()),
+    broken_at("2", "ann", game => game = game.after_class()),
     broken_by("ann", ended, it => edit_game(edit it, "1", game => game.bargain = Bargain {
       prices,
     })),
