@@ -20,7 +20,7 @@ spec fn loses_none(was: Bill, now: Bill) -> Bool {
     and every terms: Terms { not was.allows(terms) or now.allows(terms) }
 }
 
-// allow(deep-input): each call halves the range of one of eight shares.
+// allow(may-not-terminate): each call halves the range of one of eight shares.
 pub fn find_split(bill: Bill) -> Terms? {
   claim if result is none {
     every terms: Terms { not bill.allows(terms) }

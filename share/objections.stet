@@ -25,6 +25,8 @@ pub fn objections_to(survey: Survey, terms: Terms) -> List<Objection> {
     }
   }
 
+  claim result.size == terms.group.parts().count(part => survey.price(part) < terms.charge(part))
+
   terms.group.parts()
     .map(group => Objection { group, charged: terms.charge(group), price: survey.price(group) })
     .filter(objection => objection.price < objection.charged)

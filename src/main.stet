@@ -13,6 +13,7 @@ import server/http
 import server/private_rows
 import server/saved_state
 import ./access
+import ./comparison_proof
 import ./moves_proof
 import ./people
 import ./privacy_proof
