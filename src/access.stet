@@ -184,8 +184,20 @@ pub fn class(db: State, user: User, id: Str) -> Class {
 
 // The classes that the user hosts, by id.
 pub fn classes_of(db: State, user: User) -> List<(Text, Class)> {
-  ids = db.classes.all_with_key(it => it.facilitator, user.id).keys()
-  leave_out_missing(ids.map(id => (copy id, find_class(db, user, id))))
+  found = class_ids(db, user).map(id => (copy id, find_class(db, user, id)))
+  leave_out_missing(found)
+}
+
+// The claims pin this list down, as those of `game_ids` do.
+pub fn class_ids(db: State, user: User) -> List<Text> {
+  claim result.strictly_sorted((one, other) => one < other)
+  claim every id: Text {
+    result.has(id)
+      == (db.classes.row(id) is some(stored)
+        and stored.read(private_rows.read_as(stored.owner))?.facilitator == user.id)
+  }
+
+  db.classes.all_with_key(it => it.facilitator, user.id).keys()
 }
 
 // Returns the class that this code lets someone into, and its id. A code lasts until the class
@@ -196,6 +208,13 @@ pub fn invited_to_class(db: State, code: Str) -> (Text, Class) {
   }
 
   claim if succeeds { saved_class(db, result.0) == result.1 }
+  claim every id: Text {
+    if saved_class(db, id) is some(saved)
+        and saved.invitation == invitations.tidy(code)
+        and not saved.has_ended {
+      succeeds and result.0 == id
+    }
+  }
 
   wanted = invitations.tidy(code)
   if db.classes.find(it => it.invitation, wanted) is some((id, stored))
@@ -245,8 +264,17 @@ pub fn waiting_tables(db: State, class_id: Str, class: Class) -> List<Table> {
     is_table(db, class_id, class, it) and it.game.bargain is none
   }
 
+  claim identical(result, present(class.tables.map(id => saved_if_waiting(db, id))))
+
   present(class.tables.map(id => if_waiting(table(db, class_id, class, id))))
 }
+
+pub spec fn saved_table(db: State, id: Str) -> Table? {
+  game = try saved_game(db, id)
+  Table { id, number: (try game.table).number, game }
+}
+
+pub spec fn saved_if_waiting(db: State, id: Str) -> Table? { if_waiting(try saved_table(db, id)) }
 
 fn if_waiting(take found: Table) -> Table? {
   if found.game.bargain is none { found } else { none }
@@ -290,6 +318,12 @@ fn present(found: [Table?]) -> List<Table> {
 // Returns a class and all its tables, for the comparison alone. That's for its facilitator, and
 // once it has ended, for everyone with a seat.
 pub fn compared(db: State, user: User, id: Str) -> (Class, List<Table>) {
+  claim if succeeds {
+    identical(saved_class(db, id), some(result.0))
+      and result.1.size == result.0.tables.size
+      and every i, it in result.1 { identical(saved_table(db, result.0.tables[i]), some(it)) }
+  }
+
   if db.classes.get(id) is some(stored) and stored.read(private_rows.read_as(id)) is some(class) {
     is_seated = own_table(db, user, id, class) is not none
     if class.facilitator == user.id or (is_seated and class.has_ended) {
@@ -308,6 +342,7 @@ pub fn compared(db: State, user: User, id: Str) -> (Class, List<Table>) {
 // table in step with its class, but their proof starts from any rows at all, so that's tested here.
 fn table(db: State, class_id: Str, class: Class, id: Str) -> Table {
   claim result.id == id and (is_table(db, class_id, class, result) or not class.tables.has(id))
+  claim identical(saved_table(db, id), some(result))
 
   if db.games.get(id) is some(stored)
       and stored.read(private_rows.read_as(id)) is some(game)

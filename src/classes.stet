@@ -4,6 +4,7 @@ import server/backend { User }
 import ../share/proposals { settled }
 import ../share/valleys { Valley }
 import ./access { Table }
+import ./class { Class }
 import ./game { Stage }
 import ./seats { Seat, seats_of }
 import ./state { Names, State }
@@ -37,7 +38,11 @@ pub data ClassView {
 
 // The classes that the user hosts.
 export query mine(user: User, db: State) -> List<ListedClass> {
-  access.classes_of(db, user).map(((id, class)) => ListedClass {
+  listings(access.classes_of(db, user))
+}
+
+fn listings(classes: [(Text, Class)]) -> List<ListedClass> {
+  classes.map(((id, class)) => ListedClass {
     id,
     title: class.title,
     hosted_at: class.hosted_at,

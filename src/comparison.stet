@@ -6,6 +6,7 @@ import ../share/terms { Share, Terms }
 import ../share/valleys { Valley }
 import ./access { Table }
 import ./bargain { Bargain }
+import ./class { Class }
 import ./state { State }
 
 // Villages are numbered as on the class's map, whichever the table has lost.
@@ -32,13 +33,18 @@ pub data Comparison {
 
 export query of_class(user: User, db: State, id: Text) -> Comparison {
   (class, tables) = access.compared(db, user, id)
-  results = tables.filter_map(table => result_of(class.valley, table))
+  rows = tables.map(table => result_of(class.valley, table))
+  put_together(class, rows, access.own_table(db, user, id, class)?.number)
+}
+
+fn put_together(class: Class, rows: [TableResult?], own_table: Int?) -> Comparison {
+  results = rows.filter_map(row => copy row)
   Comparison {
     title: class.title,
     valley: class.valley,
     results,
     spreads: List.filled_by(class.valley.villages.size, village => spread_of(results, village)),
-    own_table: access.own_table(db, user, id, class)?.number,
+    own_table,
   }
 }
 

@@ -67,8 +67,12 @@ pub data ListedMap { key game_id: Text, title: Text, valley: Valley }
 
 // The maps of the user's games and tables, newest first. A class's tables mostly share theirs.
 export query maps(user: User, db: State) -> List<ListedMap> {
+  distinct_maps(access.games_of(db, user))
+}
+
+fn distinct_maps(games: [(Text, Game)]) -> List<ListedMap> {
   var found = List<ListedMap>()
-  for (id, saved) in reverse access.games_of(db, user).sorted_by(it => it.1.hosted_at) {
+  for (id, saved) in reverse games.sorted_by(it => it.1.hosted_at) {
     if not found.any(it => it.title == saved.title and it.valley == saved.valley) {
       found.push(ListedMap { game_id: id, title: saved.title, valley: saved.valley })
     }

@@ -16,14 +16,14 @@ import ./seats { Seat }
 import ./state { Names, Remark, RemarkText, State }
 import ./talk
 
-type Outcome<T, E> = replied(T) | refused(E)
+pub type Outcome<T, E> = replied(T) | refused(E)
 
-fn outcome<T, E>(call: fn() -> T fails E) -> Outcome<T, E> {
+pub fn outcome<T, E>(call: fn() -> T fails E) -> Outcome<T, E> {
   :replied(call() catch failure { return :refused(failure) })
 }
 
 // This doesn't call `Game.includes`, or a slip there would be in the proof too.
-fn is_outside(user: User, game: Game) -> Bool {
+pub fn is_outside(user: User, game: Game) -> Bool {
   game.facilitator != user.id and game.players.all(player => player != user.id)
 }
 
@@ -76,6 +76,18 @@ pub fn it_is_not_listed(db: State, user: User, secret: Secret) -> ProofOnly<Bool
   (ids, other_ids) = (access.game_ids(one, user), access.game_ids(other, user))
   proof same_members_sorted(ids, other_ids, (a, b) => a < b)
   (first, second) = (outcome(() => games.mine(user, one)), outcome(() => games.mine(user, other)))
+  proof_only(identical(first, second))
+}
+
+pub fn its_map_is_not_offered(db: State, user: User, secret: Secret) -> ProofOnly<Bool>
+    fails nothing {
+  claim result
+
+  if not is_outside(user, secret.game) { return proof_only(true) }
+  (one, other) = two_stores(db, secret)
+  (ids, other_ids) = (access.game_ids(one, user), access.game_ids(other, user))
+  proof same_members_sorted(ids, other_ids, (a, b) => a < b)
+  (first, second) = (outcome(() => games.maps(user, one)), outcome(() => games.maps(user, other)))
   proof_only(identical(first, second))
 }
 
