@@ -64,6 +64,12 @@ export query one(user: User, db: State, id: Text) -> ClassView {
 }
 
 fn summaries(names: Names, user: User, tables: [Table]) -> List<TableSummary> {
+  claim result.size == tables.size and every i, it in result {
+    it.id == tables[i].id
+      and (tables[i].game.facilitator != user.id
+        or it.seats.map(seat => seat.player_id) == tables[i].game.players)
+  }
+
   tables.map(table => TableSummary {
     id: table.id,
     number: table.number,

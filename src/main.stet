@@ -13,6 +13,7 @@ import server/http
 import server/private_rows
 import server/saved_state
 import ./access
+import ./class_moves_proof
 import ./class_privacy_proof
 import ./comparison_proof
 import ./moves_proof

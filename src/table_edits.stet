@@ -31,6 +31,12 @@ pub fn sit(
     every id in class.tables { id == table.id or is_away(games, id, user) }
   }
 
+  claim if succeeds {
+    game_in(games, table.id) is some(now)
+      and table.game.is_reseated_as(now, user.id)
+      and any i, it in now.valley.villages { it.name == village and now.players[i] == user.id }
+  }
+
   var game = copy table.game
   game.seat(user.id, village)
   games.put(table.id, Private(table.id, game))
@@ -48,13 +54,21 @@ spec fn is_away(games: Games, id: Str, user: User) -> Bool {
 pub fn open(edit games: Games, user: User, tables: [Table]) {
   proved require are_hosted(games, user, tables)
   claim every id: Text {
-    identical(games.row(id), (old games).row(id)) or has_opened(old games, games, user, id)
+    identical(games.row(id), (old games).row(id))
+      or (has_opened(old games, games, user, id) and any it in tables { it.id == id })
   }
 
-  for table in tables {
+  claim if succeeds {
+    every it in tables { has_opened(old games, games, user, it.id) }
+  }
+
+  for done, table in tables {
     invariant every id: Text {
-      identical(games.row(id), (old games).row(id)) or has_opened(old games, games, user, id)
+      identical(games.row(id), (old games).row(id))
+        or (has_opened(old games, games, user, id) and any it in tables { it.id == id })
     }
+
+    invariant every it in tables[..done] { has_opened(old games, games, user, it.id) }
 
     var game = copy table.game
     game.open_bargaining()
