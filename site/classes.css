@@ -16,6 +16,7 @@
 @media (max-width: 40rem) {
   .comparison tr:has(.yours) { box-shadow: -.5rem 0 var(--row-background), .5rem 0 var(--row-background) }
   .comparison .spreads :is(th, td) { padding-inline: .35rem }
+  .comparison .named { white-space: normal; overflow-wrap: anywhere }
 }
 
 /* For a projector, the lettering grows with the screen, and the headings stay in view. */
@@ -26,6 +27,8 @@
   .comparison .results { max-height: max(100dvh - 9rem, 22rem) }
   .comparison .results :is(th, td):nth-last-child(4) { padding-inline-start: 1.5vw }
   .comparison .lost { font-size: .8em }
+  /* Eight long names only fit if they may break. */
+  .long-names :is(th, td:has(.lost)):nth-last-child(n+5) { max-width: min(5.5em, 6.25vw); overflow-wrap: break-word }
   .comparison .results th:last-child { width: 11em }
   .comparison .spreads { max-width: 56rem }
 }

@@ -26,7 +26,10 @@ pub fn hosted_class(
   map: Sample = :three_farms,
   title: Title = "Economics 101",
 ) -> Room {
-  id = flo.send(Server.hosting.host_class(title, count, :sample(map)))
+  room_of(flo, flo.send(Server.hosting.host_class(title, count, :sample(map))))
+}
+
+pub fn room_of(flo: TestClient, id: Str) -> Room {
   shown = flo.send(Server.classes.one(id))
   code = shown.invitation else panic("a facilitator gets it")
   Room { id, code, flo, tables: shown.tables.map(it => copy it.id) }

@@ -1,10 +1,18 @@
 // What the comparison's page shows.
 import test_tabs { BrowserTab, css }
 import server/scenarios
+import ../share/groups { Group }
+import ../share/samples { Sample, stock_names }
+import ../share/splits { split }
+import ../share/survey { Survey }
+import ../share/valleys { VillageName }
 import ./account { joined }
-import ./classes { hosted_class, six_tables }
+import ./class_seats
+import ./classes { hosted_class, room_of, six_tables }
 import ./comparison { twenty_long_valleys }
+import ./hosting
 import ./main { play }
+import ./maps
 import ./playing { soon_shows }
 
 with scenarios, test_tabs
@@ -69,13 +77,48 @@ test "every figure of the largest class is in sight across a phone and a project
     tab = player.open_tab("/classes/{room.id}/comparison")
     rows = lines(tab, ".results")
     expect rows.size == 20 and rows.all(row => row.ends_with("| None | 550 | 240 | 232"))
-    for (width, height) in [(390, 800), (1024, 768), (1920, 1080)] {
-      tab.resize(width, height)
-      cells = tab.bounding_boxes(css("tbody td"))
-      expect cells.size == 20 * 13 + 8 * 5
-      expect cells.all(
-        cell => cell.x >= 0.0 and cell.x + cell.width <= F64(width) and cell.height >= 14.0
-      )
-    }
+    expect_all_in_sight(tab, 20)
+
+    // On a phone each row is a card, which labels each of its figures.
+    last_row = List.filled_by(8, i => css(".results tbody tr:last-child td:nth-child({i + 2})"))
+    expect last_row.map(cell => tab.attribute(cell, "data-label") else "")
+      == stock_names.map(name => Text(name))
   })
+}
+
+test "so is every figure on a map with the longest names, where a table has several deals" {
+  set_time_limit(2m)
+  play(() => {
+    flo = joined("flo")
+    sketch = flo.send(Server.hosting.host("Sketch", :long_valley))
+    for i, name in stock_names {
+      long_name = VillageName.of("Wommermouthaw{i}") else panic("it has 14 characters")
+      flo.send(Server.maps.rename_village(sketch, name, long_name))
+    }
+
+    room = room_of(flo, flo.send(Server.hosting.host_class("Economics 101", 2, :game(sketch))))
+    room.remove_village(2, 3)
+    guests = List.filled_by(15, i => joined("guest{i}"))
+    for guest in guests { _ = guest.send(Server.class_seats.join_anywhere(room.code)) }
+    room.open_full()
+    survey = Survey(Sample.long_valley.valley())
+    for group in [Group.of([1, 2, 7]), Group.of([0, 4]), Group.of([3, 5, 6])] {
+      room.deal(1, guests[7..], split(survey, group, :equally).shares)
+    }
+
+    flo.send(Server.classes.end(room.id))
+    expect_all_in_sight(guests[0].open_tab("/classes/{room.id}/comparison"), 2)
+  })
+}
+
+// The class has eight villages. Nothing needs scrolling sideways.
+fn expect_all_in_sight(tab: BrowserTab, row_count: Int) {
+  for (width, height) in [(1920, 1080), (1024, 768), (360, 800)] {
+    tab.resize(width, height)
+    cells = tab.bounding_boxes(css("tbody td"))
+    expect cells.size == row_count * 13 + 8 * 5
+    for cell in cells {
+      expect cell.x >= 0.0 and cell.x + cell.width <= F64(width) and cell.height >= 14.0
+    }
+  }
 }

@@ -74,6 +74,7 @@ fn together(valley: Valley, partnerships: [Group]) -> Text {
 
 view Results(shown: Comparison) {
   live lines = shown.results.map(it => line_of(shown.valley, it))
+  live has_long_names = shown.valley.villages.any(it => it.name.char_count() > 9)
 
   // A village's column is known by the village's number.
   live columns = [data_table.column("table", "Table", has_data: false)]
@@ -101,7 +102,7 @@ view Results(shown: Comparison) {
     table={@table}
     label="Finished tables"
     empty="No table has finished."
-    class="results pin-first"
+    class={if @has_long_names { "results pin-first long-names" } else { "results pin-first" }}
   >
     view cell(line, field) {
       if field.to_int() is some(village) {
