@@ -2,6 +2,8 @@
 
 A bargaining game for two to eight players. Each speaks for a village that needs a pipe from the spring, and sharing pipes is cheaper, if they can agree who pays what. A facilitator draws the map and sends an invitation. Players then propose partnerships, counter, accept and decline. The app draws each group's cheapest network, and lists beside every proposal the smaller groups that would pay less by themselves. At the end it compares what was paid with what was possible.
 
+For a whole class, a facilitator hosts 2 to 20 tables on one map, with one invitation. They open and end the tables from one page, and then compare how each came out.
+
     stet run --watch    # serves it at http://127.0.0.1:8081, and needs Node 22.15 or later
     stet test           # checks the code and runs its tests
     stet prove          # proves the claims
@@ -20,7 +22,7 @@ For every map:
 - If any split of one network for everyone overcharges no group, the results offer a split, and it names every village.
 - Every figure is given room on the map, and the room for a name or a figure overlaps no other's, nor the spring's or another house's. That the page draws each within its room is only tested, by measuring crowded maps in Chromium at a desktop's and a phone's size. So is that the ready-made maps keep their names.
 
-For today's calls that take a village, propose, accept, decline and end a game:
+For today's calls that take a village within a game, propose, accept, decline and end a game:
 - A valid one is taken and saved as it was asked for, and any other is refused. That includes the limits of 3 open proposals and 60 in a game, and that they never stop a village from building alone.
 - Shares are whole numbers, never negative, that add up exactly to the group's price.
 - A deal binds when every village in it has accepted, and only then. No village is in two deals.
@@ -28,6 +30,12 @@ For today's calls that take a village, propose, accept, decline and end a game:
 
 For today's calls that free a seat, remove a village and open the bargaining:
 - The facilitator only removes, or opens with, the very accounts that were in the seats which their page was sent, whatever their names. That the page sends back the seats that it showed, and that these calls work when nothing has changed, is only tested.
+
+For today's calls on a class:
+- "Open the full tables" opens just the tables that it was sent, all or none, with the very accounts that were in the seats which the page was sent. That it works when those haven't changed is only tested.
+- A guest whose pick is taken gets the table and the village that they asked for. Of the tables that it's given, "Seat me anywhere" takes the one with the fewest free villages but at least one, and the lowest-numbered on a tie. The rest of that call, and just when either is refused, is only tested, against a plain model.
+- A table gets a row in the comparison just when it has finished. The row's payments, total, distance from the least and count of smaller groups are those of the table's own results, and its partnerships are the table's deals of two or more villages.
+- The lowest, mean and highest are right for the payments that they're given, with halves rounded up. Choosing those payments, and each price alone, is only tested.
 
 For today's call that sends a message:
 - It's saved as it was written if its sender is in the game, has sent fewer than 100 there, and either the bargaining has opened or the table has sent fewer than 200. Any other is refused.
@@ -40,32 +48,43 @@ For every mutation, including any that's added later:
 - Only the facilitator changes the map, opens the bargaining, ends it early, deletes the game or frees someone else's village.
 - Nobody is put in a village by someone else. A player's village stays on its square for as long as they have it, even if they're the facilitator.
 - Only a game's own people add to its talk, in their own names. A remark is never edited, and goes only when its game is deleted, which deletes all of its talk.
+- Only its facilitator hosts, changes, ends or deletes a class. It keeps its map and its tables, and never reopens. A table comes and goes only with its class, and starts on its map.
+- Nobody takes a seat at a table while they keep one at another of its class. Since an opened table's players are fixed, they never sit at another.
+- A table's map only loses villages that have no player, down to two.
+- Ending a class ends all its tables' bargaining, and one that hadn't opened never opens or changes its players.
 
-Those rules are about changes, so they say nothing of rows that another release saved. They can't see a call's arguments either, so a new mutation that seated its caller without an invitation, or in a village that they hadn't asked for, would pass them. Today's map edits are each proved to leave every player in their village.
+Those rules are about changes, so they say nothing of rows that another release saved. A call that reads a class's tables panics if one is missing or isn't that class's, or if it finds its caller in two seats, and the proofs are of the calls that get past that. They can't see a call's arguments either, so a new mutation that seated its caller without an invitation, or in a village that they hadn't asked for, would pass them. Today's map edits are each proved to leave every player in their village.
 
-Who sees what, for today's four queries on games (one game, your games, the talk and an invitation):
+Who sees what, for today's five queries on games (one game, your games, their maps, the talk and an invitation), which cover a class's tables too:
 - A game's facilitator and players get its map, every proposal and every remark.
 - Someone who only holds its invitation gets a reply that depends on nothing in the game but its title, its map, and the names of its facilitator and of each village's player. Once bargaining opens, the invitation finds nothing.
-- Anyone else, whatever their role, gets the same replies and refusals as if the game didn't exist. If they name it in a mutation, they're refused as if it didn't, though for hosting it again and replacing its invitation that's only tested.
+- Anyone else, whatever their role, gets the same replies and refusals as if the game didn't exist. If they name it in a mutation, they're refused as if it didn't, though for hosting a game or a class on its map and replacing its invitation that's only tested.
 
-That says nothing of how long a reply takes, or of how hard an invitation is to guess. Reading a typed code, whatever its case, spacing and punctuation, is only tested. A new export isn't covered until it's added to src/privacy_proof.stet.
+Who sees what, for today's four queries on classes (one class, your classes, the comparison and an invitation):
+- Anyone but its facilitator is refused its page, and the calls that open, end and delete it, as if it didn't exist, and it isn't in their list. So is anyone with no seat who asks for its comparison. No other code finds it, and nor does its own once it has ended. That replacing its invitation is refused in that way is only tested.
+- Nothing about an opened table that someone is outside, apart from its having opened, changes what they get from the invitation, from picking a seat or from "Seat me anywhere".
+- Until the class ends, nobody but its facilitator gets the comparison, and the refusal doesn't depend on another table's play. Afterwards the reply depends on another table only through its row.
+
+That says nothing of how long a reply takes, or of how hard an invitation is to guess. Reading a typed code, whatever its case, spacing and punctuation, is only tested. A new export isn't covered until it's added to src/privacy_proof.stet or src/class_privacy_proof.stet.
 
 ## What's checked or tested
-- **Checked on every change:** there are at most eight villages, each with its own square, and nobody plays two. The saved types also check shares, acceptances and deals again, whichever mutation made the change. Only staff can set someone else's name.
+- **Checked on every change:** there are at most eight villages, each with its own square, and nobody plays two. A class has 2 to 20 tables, which have no invitation, and its facilitator plays at none. The saved types also check shares, acceptances and deals again, whichever mutation made the change. Only staff can set someone else's name.
 - **Checked on every call:** the split that the results offer adds up, and overcharges no group.
-- **Only tested:** everything that the page shows, including that it draws the networks, objections and payments above, keeps what's half written, and says how many messages are left; what each kind of ground costs; that no set of deals costs less than one network for everyone; that hosting, editing the map, leaving, opening and deleting work when they should; that village names differ in more than case, extra spaces and invisible characters; the limit of 100 games; accounts; and races, lost replies, crashes and restarts. Setting a table is compared with a plain model.
-- **Who sees what is also tested on every route,** including new ones, by comparing the replies that an outsider or an invitation's holder gets from two servers that differ in a secret. Games and their talk are private rows, which only src/access.stet and the rules can open.
+- **Only tested:** everything that the page shows, including that it draws the networks, objections and payments above, keeps what's half written, and says how many messages are left; what each kind of ground costs; that no set of deals costs less than one network for everyone; that hosting, editing the map, leaving, opening and deleting work when they should; that village names differ in more than case, extra spaces and invisible characters; that hosting, ending and deleting a class work when they should; that the comparison fits a phone and a projector, which is measured in Chromium; the limit of 100 games; accounts; and races, lost replies, crashes and restarts. Setting a table and running a class are each compared with a plain model.
+- **Who sees what is also tested on every route,** including new ones, by comparing the replies that an outsider, an invitation's holder or a player at another table gets from two servers that differ in a secret. Games, their talk and classes are private rows, which only src/access.stet and the rules can open.
 
 ## Where things are
 - share/ has the mathematics, which the server and the page both use. Start at networks.stet, survey.stet and objections.stet.
-- src/ is the server. Start at game.stet and bargain.stet. state.stet and rules.stet say how a game may change, and access.stet who may see it. moves_proof.stet and privacy_proof.stet have the proofs about whole calls.
+- src/ is the server. Start at game.stet and bargain.stet. state.stet and rules.stet say how a game may change, and access.stet who may see it. moves_proof.stet and privacy_proof.stet have the proofs about whole calls. A class is in class.stet, and each of its tables is a game. classes.stet, class_seats.stet and comparison.stet have its calls.
 - site/ is the page, which starts in site/src/app.stet. map_layout.stet places the map's names and figures. It uses Stet's look, data table, tabs, dialogs, toasts and tooltips. It leaves extra/zoomable, since the whole map fits on a phone and dragging paints it; extra/panes, since the map has a fixed shape; and MultiSelect, since each of the eight villages needs a row for its share anyway.
 - Anyone can join, unless share/joining.stet says otherwise. Staff and admins only look after accounts, at /people. Admins give roles, and can demote or disable each other.
 
 ## Putting it online
 Stet's pages are experimental, and `stet doc KNOWN.pages` lists their known bugs.
 
-Anyone can join and host 100 games, so allow for what they can store. One account that fills those with its own longest messages stores about 17 MB on disk, and takes about 25 MB of memory. It can add about 0.17 MB to each game of someone else's that it joins. With other accounts' help a game can reach 1,100 messages, which makes about 180 MB for one host's 100 games. Nothing limits the number of accounts, unless share/joining.stet makes them by invitation only.
+Once this release has saved a class, an earlier one won't start on the data.
+
+Anyone can join and host 100 games, so allow for what they can store. One account that fills those with its own longest messages stores about 17 MB on disk, and takes about 25 MB of memory. It can add about 0.17 MB to each game or table of someone else's that it joins. With other accounts' help a game can reach 1,100 messages, which makes about 180 MB for one host's 100 games. Nothing limits the number of accounts, unless share/joining.stet makes them by invitation only.
 
 For a hosting service, run `stet release --verify --target x86_64-linux-gnu` and then `stet deploy docker`, which adds a Dockerfile and out/backup. Ship everything in out/, and give it these settings. `stet doc DEPLOY BACKUPS` has the rest.
 - HOST=0.0.0.0 serves other machines, and PORT is 8080 by default. HOSTS lists the names that people call it by, separated by commas, such as notes.example.com or a router's nas.lan or nas.fritz.box. The server refuses any other, apart from an address or a local name such as localhost.
