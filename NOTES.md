@@ -73,7 +73,7 @@ Classes
 
 Classes
 - A class is hosted on a copy of a ready-made map, or of that of any game or table which its facilitator is in. The map needs at least two villages. The facilitator's list of games shows the class once, and a player's shows their table.
-- A guest picks a table and a village. Picking another gives up the first, and is refused once the first's table has opened. Moving to another table takes the current invitation, and what they said at the first stays there.
+- A guest picks a table and a village. Picking another gives up the first, and is refused once the first's table has opened. Moving to another table takes the current invitation, and what they said at the first stays there. They then read the new table's talk from its start, as anyone who joins a game does.
 - "Seat me anywhere" takes the table with the fewest free villages, of those that have any, and the lowest-numbered on a tie. It gives that table's first free village. It leaves someone who's seated where they are, and otherwise is refused if nothing is free.
 - "Open the full tables" opens those that the page showed waiting with every village played when it was pressed. If any of those has changed since, none opens. One that has filled since stays waiting.
 - "End the class" ends the invitation and every table that's bargaining. A class ends in no other way, even if every table has finished.

@@ -34,7 +34,7 @@ For today's calls that free a seat, remove a village and open the bargaining:
 For today's calls on a class:
 - "Open the full tables" opens just the tables that it was sent, all or none, with the very accounts that were in the seats which the page was sent. That it works when those haven't changed is only tested.
 - A guest whose pick is taken gets the table and the village that they asked for. Of the tables that it's given, "Seat me anywhere" takes the one with the fewest free villages but at least one, and the lowest-numbered on a tie. The rest of that call, and just when either is refused, is only tested, against a plain model.
-- A table gets a row in the comparison just when it has finished. The row's payments, total, distance from the least and count of smaller groups are those of the table's own results, and its partnerships are the table's deals of two or more villages.
+- A row of the comparison is worked out for a table just when it has finished. Its payments, total, distance from the least and count of smaller groups are those of the table's own results. The partnerships that are found for it are the table's deals of two or more villages. That the reply has those partnerships, and every table's row, is only tested.
 - The lowest, mean and highest are right for the payments that they're given, with halves rounded up. Choosing those payments, and each price alone, is only tested.
 
 For today's call that sends a message:
@@ -61,7 +61,7 @@ Who sees what, for today's five queries on games (one game, your games, their ma
 - Anyone else, whatever their role, gets the same replies and refusals as if the game didn't exist. If they name it in a mutation, they're refused as if it didn't, though for hosting a game or a class on its map and replacing its invitation that's only tested.
 
 Who sees what, for today's four queries on classes (one class, your classes, the comparison and an invitation):
-- Anyone but its facilitator is refused its page, and the calls that open, end and delete it, as if it didn't exist, and it isn't in their list. So is anyone with no seat who asks for its comparison. No other code finds it, and nor does its own once it has ended. That replacing its invitation is refused in that way is only tested.
+- Anyone but its facilitator is refused its page, and the calls that open, end and delete it, as if it didn't exist, and it isn't in their list. So is anyone with no seat who asks for its comparison. Looking up an invitation finds it by no other code, nor by its own once it has ended. That the calls for guests all go by that lookup, and that replacing its invitation is refused in that way, is only tested.
 - Nothing about an opened table that someone is outside, apart from its having opened, changes what they get from the invitation, from picking a seat or from "Seat me anywhere".
 - Until the class ends, nobody but its facilitator gets the comparison, and the refusal doesn't depend on another table's play. Afterwards the reply depends on another table only through its row.
 

@@ -75,6 +75,8 @@ fn add_game(
   }
 
   db.games.insert(keys.id, Private(keys.id, hosted))
+
+  // For the proof that nobody has two seats in a class.
   prove game_in(db.games, keys.id) is some(saved) and saved.table is none
   keys.id
 }

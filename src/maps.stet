@@ -70,6 +70,8 @@ export mutation rename_village(
 
   spec was = game
   game.rename_village(number, trimmed)
+
+  // The proof of `State.rules` doesn't find this by itself.
   prove rules.players_chose_their_villages(was, game, user.id)
   db.save_game(id, game)
 }
