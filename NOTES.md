@@ -1,5 +1,8 @@
 # Notes
 
+## Open question
+Should a player get "Beside the other tables" before the class ends? The ticket puts the card beneath any finished table, for its players too. But its figures come from other tables' deals, and with one other table the mean is that table's very split, which a player could pass to a table that's still bargaining. Rule 23 forbids that, and the ticket doesn't name it, so the rule is kept: until the class ends, a player's card only says when its figures will come. Showing them sooner means changing rule 23.
+
 ## Rules that must always hold
 Money
 1. Shares are whole numbers, none is negative, and they add up exactly to the cost of the group's cheapest network.
@@ -40,7 +43,8 @@ Classes
 21. Only its facilitator ends a class, and it never reopens. No table bargains after that, and one that hadn't opened never does.
 22. Someone with a class's invitation sees its title, its facilitator's name, its map and who sits where at tables that haven't opened, until it ends. Apart from its facilitator, nobody without a seat or the invitation can tell that it exists.
 23. Until the class ends, a player is sent nothing of another table's proposals, deals or talk. Afterwards, they get only what the comparison shows, which names no people.
-24. Every figure in the comparison agrees with the tables' own results.
+24. Every figure in the comparison, and on the card "Beside the other tables", agrees with the tables' own results.
+25. On each line of that card, the three counts add up to the number of other tables. A table is never one of its own others.
 
 ## Other rules
 - The grid is 12 by 9. A pipe costs 10 crowns to lay into meadow, 20 into woods and 50 into rock, and that includes a village's own square.
@@ -82,3 +86,6 @@ Classes
 - The facilitator sees the comparison throughout, and everyone with a seat once the class has ended, with their own table marked. It has a row for each finished table.
 - A village that has agreed to build alone counts as having a deal on the class page. The comparison doesn't list it as having dealt together, or tell it from one that made no deal.
 - A village's lowest, mean and highest payment count only finished tables that kept every village, and are blank if there are none. A mean has one decimal, with halves rounded up.
+- A finished table has the card "Beside the other tables" beneath its results. The facilitator gets its figures at once, and its players once the class has ended, with their own village marked. No other table has the card, and nor does a game outside a class.
+- The card has a line for each of the table's villages: what it pays here, its mean at the other tables, and at how many of those it pays less than here, the same and more. The other tables are the class's other finished ones that have just the same villages. If there are none, it says "No other table to compare with."
+- On the class page, a village has the same color and column at every table, and one that a table has lost leaves a gap. A table's own page, with its card, colors the villages in the order of its own map.
