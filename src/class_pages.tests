@@ -1,6 +1,7 @@
 // What a class's facilitator and its guests see.
 import test_tabs { BrowserTab, css }
 import server/scenarios { wait }
+import ../share/samples { Sample }
 import ./account { joined, namesake }
 import ./classes { Room, hosted_class, six_tables }
 import ./hosting
@@ -89,6 +90,32 @@ test "the class page shows each table's stage, players and deals, and keeps up" 
     confirm(tab, "End it")
     expect stages(tab) == ["Finished", "Setting up"]
     expect players[0].open_tab("/classes/{room.id}").has_text(css("h1"), "aren't its facilitator")
+  })
+}
+
+// The village's entry at one of the class page's tables, if it has this color.
+fn entry(table_number: Int, village: Str, color: Int) -> Text {
+  css("tbody tr:nth-child({table_number}) .players li:has(.village-{color})", showing: village)
+}
+
+test "a village has the same color and column at every table, whichever others were lost" {
+  set_time_limit(2m)
+  play(() => {
+    map = each(Sample.three_farms, Sample.long_valley)
+    room = hosted_class(joined("flo"), 3, map)
+    lost = [0, 0, 2]
+    for i, village in lost { room.remove_village(i + 1, village) }
+    _ = room.fill(1, 2)
+    tab = class_tab(room)
+    for width in [1280, 600, 360] {
+      tab.resize(width, 800)
+      for number, village in map.valley().villages {
+        tables = [1, 2, 3].filter(it => lost[it - 1] != number)
+        expect tab.count(css(".players .village-{number}")) == tables.size
+        lefts = tables.map(it => tab.bounding_box(entry(it, village.name, number)).x)
+        expect lefts.all(left => left == lefts[0])
+      }
+    }
   })
 }
 

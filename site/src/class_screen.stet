@@ -4,6 +4,7 @@ import fields
 import router
 import extra/data_table
 import widgets/dialog
+import ../../share/valleys { Valley }
 import ../../src/class_seats
 import ../../src/classes { ClassView, TableSummary }
 import ../../src/deals
@@ -29,7 +30,7 @@ view ClassScreen(id: Text) at "/classes/{id}" in Shell {
           on.replace={await Server.class_seats.replace_invitation(id)}
         />
       }
-      <Tables tables={@class.tables}/>
+      <Tables valley={@class.valley} tables={@class.tables}/>
     </div>
   </main>
 }
@@ -108,7 +109,7 @@ pub data TableLine { number: Int }
 
 pub TableLine is fields.Fields
 
-view Tables(tables: [TableSummary]) {
+view Tables(valley: Valley, tables: [TableSummary]) {
   live columns = [
     data_table.column("table", "Table", has_data: false),
     data_table.column("stage", "Stage", cell_class: "card-top", has_data: false),
@@ -125,7 +126,7 @@ view Tables(tables: [TableSummary]) {
       match field {
         "table" => <a href="/games/{summary.id}">"Table {summary.number}"</a>
         "stage" => <StageBadge stage={summary.stage}/>
-        "players" => <Players table={summary}/>
+        "players" => <Players valley={valley} table={summary}/>
         "deals" => "{summary.settled_count} of {summary.seats.size}"
         else => <TableButton table={summary}/>
       }
@@ -133,13 +134,18 @@ view Tables(tables: [TableSummary]) {
   </data_table.Table>
 }
 
-view Players(table: TableSummary) {
+// This goes by the class's map, so that a village has the same color and column at every table.
+view Players(valley: Valley, table: TableSummary) {
   <ul class="players">
-    for number, seat in table.seats {
-      <li class="named" class.muted={seat.player is none}>
-        <Emblem number={number} name={seat.village}/>
-        <span>{seat.player else "No player"} <small>{seat.village}</small></span>
-      </li>
+    for number, village in valley.villages key number {
+      if table.seats.first_where(it => it.village == village.name) is some(seat) {
+        <li class="named" class.muted={seat.player is none}>
+          <Emblem number={number} name={seat.village}/>
+          <span>{seat.player else "No player"} <small>{seat.village}</small></span>
+        </li>
+      } else {
+        <li aria-hidden="true"></li>
+      }
     }
   </ul>
 }
