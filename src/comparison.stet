@@ -1,6 +1,7 @@
 // How a class's tables came out, side by side. It names no people.
 import server/backend { User }
 import ../share/groups { Group, VillageNumber, max_villages }
+import ../share/means { mean_in_tenths }
 import ../share/proposals { Proposal, deal_of, is_in_a_deal }
 import ../share/terms { Share, Terms }
 import ../share/valleys { Valley }
@@ -164,8 +165,8 @@ fn spread(amounts: [Share]) -> Spread? {
       < (2 * it.mean_in_tenths + 1) * amounts.size
   }
 
-  (lowest, highest, count) = (try amounts.min(), try amounts.max(), amounts.size)
-  Spread { lowest, mean_in_tenths: (20 * amounts.sum() + count) / (2 * count), highest }
+  (lowest, highest) = (try amounts.min(), try amounts.max())
+  Spread { lowest, mean_in_tenths: mean_in_tenths(amounts), highest }
 }
 
 expect spread([]) is none

@@ -3,6 +3,7 @@
 import fields
 import extra/data_table
 import ../../share/groups { Group }
+import ../../share/means { tenths_text }
 import ../../share/survey { Survey }
 import ../../share/valleys { Valley }
 import ../../src/comparison { Comparison, Spread, TableResult }
@@ -139,7 +140,7 @@ view Spreads(shown: Comparison) {
       village: @valley.villages[village].name,
       alone: @survey.price(Group.only(village)),
       lowest: spread.map(it => "{it.lowest}") else "",
-      mean: spread.map(it => "{it.mean_in_tenths / 10}.{it.mean_in_tenths % 10}") else "",
+      mean: spread.map(it => tenths_text(it.mean_in_tenths)) else "",
       highest: spread.map(it => "{it.highest}") else "",
     }
   })
