@@ -1,4 +1,4 @@
-/* A class: its tables, and their comparison. */
+/* A class: its tables, their comparison, and the card that sets one beside the others. */
 
 .players {
   display: grid; grid-template-columns: repeat(auto-fill, minmax(9rem, 1fr)); gap: .35rem .75rem;
@@ -36,3 +36,11 @@
 @media (min-width: 60rem) {
   .shell:has(.game.comparison) > header { padding-inline: 1.75rem }
 }
+
+/* ## Beside the other tables */
+
+.beside { margin-top: 1rem }
+.beside :is(th, td) { padding-inline: .35rem }
+.beside th, .beside th * { white-space: normal; vertical-align: bottom }
+.beside .named { white-space: normal; overflow-wrap: anywhere }
+.beside tr:has(.yours) { --row-background: color-mix(in srgb, var(--primary) 10%, var(--card)) }

@@ -18,7 +18,7 @@ import ./playing { soon_shows }
 with scenarios, test_tabs
 
 // A line for each of the table's rows.
-fn lines(tab: BrowserTab, table: Str) -> List<Text> {
+pub fn lines(tab: BrowserTab, table: Str) -> List<Text> {
   cells = tab.texts(css("{table} tbody td"))
   cells.chunks(tab.count(css("{table} thead th"))).map(row => row.join(" | "))
 }

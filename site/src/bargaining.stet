@@ -8,6 +8,7 @@ import ../../src/talk { ShownRemark }
 import ./composer { Composer, Offer }
 import ./deal_map { DealMap, Picture }
 import ./notices { Notices }
+import ./other_tables_card { OtherTablesCard }
 import ./pictures { Focus, built_in, first_to_answer, picture_of }
 import ./proposal_list { ProposalList }
 import ./propose_button { ProposeButton }
@@ -140,6 +141,7 @@ pub view Bargaining(game: GameView, survey: Survey, remarks: [ShownRemark]) {
               on.draw={@regret = value}
               on.explore={rework(Offer.from(value))}
             />
+            if @is_finished { <OtherTablesCard game={game}/> }
           }
         }
       </tabs.Panel>
