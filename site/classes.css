@@ -42,5 +42,16 @@
 .beside { margin-top: 1rem }
 .beside :is(th, td) { padding-inline: .35rem }
 .beside th, .beside th * { white-space: normal; vertical-align: bottom }
+.beside th { padding-bottom: .35rem; line-height: 1.2 }
+.beside td:first-child { width: 45% }
 .beside .named { white-space: normal; overflow-wrap: anywhere }
 .beside tr:has(.yours) { --row-background: color-mix(in srgb, var(--primary) 10%, var(--card)) }
+
+/* On a phone, a village's name gets a line of its own, over its five figures. */
+@media (max-width: 30rem) {
+  .beside tr { display: grid; grid-template-columns: repeat(5, minmax(0, 1fr)) }
+  .beside tr:has(.yours) { box-shadow: -.625rem 0 var(--row-background), .625rem 0 var(--row-background) }
+  .beside :is(th, td) { height: auto; padding: .2rem .15rem }
+  .beside td:first-child { grid-column: 1 / -1; width: auto; padding-block: .35rem 0; border: 0 }
+  .beside th:first-child { position: absolute; clip-path: inset(50%) }
+}

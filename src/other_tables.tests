@@ -1,11 +1,18 @@
 // The card "Beside the other tables". deals.tests has the prices.
 import test_tabs { BrowserTab, css }
 import server/scenarios { TestClient, kill, start, wait }
+import ../share/samples { stock_names }
+import ../share/valleys { VillageName }
 import ./account { joined }
-import ./classes { Room, hosted_class, six_tables }
+import ./class_seats
+import ./classes { Room, hosted_class, room_of, six_tables }
+import ./comparison { twenty_long_valleys }
 import ./comparison_page { lines }
 import ./deals { open_table }
+import ./games
+import ./hosting
 import ./main { play }
+import ./maps
 import ./playing { soon_shows }
 
 with scenarios, test_tabs
@@ -153,4 +160,63 @@ test "a mean's half is rounded up, and tables that paid the same are counted so"
       "Cole Hill | 50 | 50.0 | 0 | 4 | 0",
     ]
   })
+}
+
+test "in the largest class, every figure can be read with its village and its heading" {
+  set_time_limit(5m)
+  play(() => {
+    (room, player) = twenty_long_valleys()
+    expected = List.filled_by(8, i => {
+      alone = [70, 40, 90, 70, 60, 90, 40, 90][i]
+      "{stock_names[i]} | {alone} | {alone}.0 | 0 | 19 | 0"
+    })
+
+    for table_number in [1, 20] {
+      expect card(tab_at(room, table_number, room.flo)) == expected
+    }
+
+    tab = player.open_tab("/games/{player.send(Server.games.mine())[0].id}")
+    expect card(tab).map(line => line.replace(" Yours", "")) == expected
+    expect_readable(tab)
+  })
+}
+
+test "so can every figure on a map with the longest names" {
+  set_time_limit(2m)
+  play(() => {
+    flo = joined("flo")
+    sketch = flo.send(Server.hosting.host("Sketch", :long_valley))
+    for i, name in stock_names {
+      long_name = VillageName.of("Wommermouthaw{i}") else panic("it has 14 characters")
+      flo.send(Server.maps.rename_village(sketch, name, long_name))
+    }
+
+    room = room_of(flo, flo.send(Server.hosting.host_class("Economics 101", 2, :game(sketch))))
+    guests = List.filled_by(16, i => joined("guest{i}"))
+    for guest in guests { _ = guest.send(Server.class_seats.join_anywhere(room.code)) }
+    room.open_full()
+    flo.send(Server.classes.end(room.id))
+    expect_readable(tab_at(room, 1, guests[0]))
+  })
+}
+
+// The table has eight villages. They fit on the screen with their headings, nothing is cut off, and
+// each figure is under its heading, and by its own village rather than the next.
+fn expect_readable(tab: BrowserTab) {
+  for (width, height) in [(1280, 800), (960, 700), (360, 640), (320, 640)] {
+    tab.resize(width, height)
+    expect not tab.overflows_horizontally(css(".beside, .beside div, .beside td"))
+    table = tab.bounding_box(css(".beside table"))
+    expect table.x >= 0.0 and table.x + table.width <= F64(width)
+    expect table.height <= F64(height - 60)  // The bar at the top takes the rest.
+    (headings, cells) =
+      (tab.bounding_boxes(css(".beside th")), tab.bounding_boxes(css(".beside td")))
+    expect cells.size == 8 * 6
+    for i, cell in cells {
+      (column, village) = (i % 6, cells[i - i % 6])
+      if column == 0 { continue }
+      expect cell.x == headings[column].x and cell.width == headings[column].width
+      expect cell.height >= 14.0 and village.y <= cell.y <= village.y + village.height + 1.0
+    }
+  }
 }
