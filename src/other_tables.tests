@@ -80,6 +80,23 @@ test "a player is sent no figures until the class ends, and then gets them witho
   })
 }
 
+test "in an outage the card says so, and then it catches up" {
+  play(() => {
+    (room, _) = six_tables()
+    tab = tab_at(room, 1, room.flo)
+    tab.click("Talk")
+    tab.set_network(:offline)
+    tab.click("Results")
+    wait(1m)
+    expect tab.has_text(css(".beside"), "can't be reached") and not has_no_others(tab)
+
+    room.flo.send(Server.deals.end(room.table(2)))
+    tab.set_network(:ok)
+    wait(1m)
+    expect card(tab)[0] == "Ashby | 54 | 62.5 | 1 | 0 | 1"
+  })
+}
+
 test "a table that made no deal has a card, also after a restart, and the comparison is as it was" {
   play(() => {
     (room, players) = six_tables()
