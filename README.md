@@ -2,7 +2,7 @@
 
 A bargaining game for two to eight players. Each speaks for a village that needs a pipe from the spring, and sharing pipes is cheaper, if they can agree who pays what. A facilitator draws the map and sends an invitation. Players then propose partnerships, counter, accept and decline. The app draws each group's cheapest network, and lists beside every proposal the smaller groups that would pay less by themselves. At the end it compares what was paid with what was possible.
 
-For a whole class, a facilitator hosts 2 to 20 tables on one map, with one invitation. They open and end the tables from one page, and then compare how each came out.
+For a whole class, a facilitator hosts 2 to 20 tables on one map, with one invitation. They open and end the tables from one page, and then compare how each came out. Beneath a finished table's results, a card shows how each of its villages did beside the other tables. The facilitator gets its figures at once, and players when the class has ended.
 
     stet run --watch    # serves it at http://127.0.0.1:8081, and needs Node 22.15 or later
     stet test           # checks the code and runs its tests
@@ -37,6 +37,11 @@ For today's calls on a class:
 - A row of the comparison is worked out for a table just when it has finished. Its payments, total, distance from the least and count of smaller groups are those of the table's own results. The partnerships that are found for it are the table's deals of two or more villages. That the reply has those partnerships, and every table's row, is only tested.
 - The lowest, mean and highest are right for the payments that they're given, with halves rounded up. Choosing those payments, and each price alone, is only tested.
 
+For the card "Beside the other tables", which the page works out from the comparison's rows:
+- A table's others are just the other rows that have the same villages, and never its own.
+- A village's payment is that of its table's row. Its mean, with halves rounded up, and its three counts are right for those others, and the counts add up to the number of them.
+- Finding the table's row and each village's place in it, writing out the figures, marking a player's own village and which tables have the card are only tested.
+
 For today's call that sends a message:
 - It's saved as it was written if its sender is in the game, has sent fewer than 100 there, and either the bargaining has opened or the table has sent fewer than 200. Any other is refused.
 
@@ -63,20 +68,20 @@ Who sees what, for today's five queries on games (one game, your games, their ma
 Who sees what, for today's four queries on classes (one class, your classes, the comparison and an invitation):
 - Anyone but its facilitator is refused its page, and the calls that open, end and delete it, as if it didn't exist, and it isn't in their list. So is anyone with no seat who asks for its comparison. Looking up an invitation finds it by no other code, nor by its own once it has ended. That the calls for guests all go by that lookup, and that replacing its invitation is refused in that way, is only tested.
 - Nothing about an opened table that someone is outside, apart from its having opened, changes what they get from the invitation, from picking a seat or from "Seat me anywhere".
-- Until the class ends, nobody but its facilitator gets the comparison, and the refusal doesn't depend on another table's play. Afterwards the reply depends on another table only through its row.
+- Until the class ends, nobody but its facilitator gets the comparison, and the refusal doesn't depend on another table's play. Afterwards the reply depends on another table only through its row. The card "Beside the other tables" has no query of its own, and uses this one.
 
 That says nothing of how long a reply takes, or of how hard an invitation is to guess. Reading a typed code, whatever its case, spacing and punctuation, is only tested. A new export isn't covered until it's added to src/privacy_proof.stet or src/class_privacy_proof.stet.
 
 ## What's checked or tested
 - **Checked on every change:** there are at most eight villages, each with its own square, and nobody plays two. A class has 2 to 20 tables, which have no invitation, and its facilitator plays at none. The saved types also check shares, acceptances and deals again, whichever mutation made the change. Only staff can set someone else's name.
 - **Checked on every call:** the split that the results offer adds up, and overcharges no group.
-- **Only tested:** everything that the page shows, including that it draws the networks, objections and payments above, keeps what's half written, and says how many messages are left; what each kind of ground costs; that no set of deals costs less than one network for everyone; that hosting, editing the map, leaving, opening and deleting work when they should; that village names differ in more than case, extra spaces and invisible characters; that hosting, ending and deleting a class work when they should; that the comparison fits a phone and a projector, which is measured in Chromium; the limit of 100 games; accounts; and races, lost replies, crashes and restarts. Setting a table and running a class are each compared with a plain model.
+- **Only tested:** everything that the page shows, including that it draws the networks, objections and payments above, keeps what's half written, and says how many messages are left; what each kind of ground costs; that no set of deals costs less than one network for everyone; that hosting, editing the map, leaving, opening and deleting work when they should; that village names differ in more than case, extra spaces and invisible characters; that hosting, ending and deleting a class work when they should; that the comparison fits a phone and a projector, that the card beneath a table's results fits a phone, and that a village keeps its color and column on the class page, which are measured in Chromium; the limit of 100 games; accounts; and races, lost replies, crashes and restarts. Setting a table and running a class are each compared with a plain model.
 - **Who sees what is also tested on every route,** including new ones, by comparing the replies that an outsider, an invitation's holder or a player at another table gets from two servers that differ in a secret. Games, their talk and classes are private rows, which only src/access.stet and the rules can open.
 
 ## Where things are
 - share/ has the mathematics, which the server and the page both use. Start at networks.stet, survey.stet and objections.stet.
 - src/ is the server. Start at game.stet and bargain.stet. state.stet and rules.stet say how a game may change, and access.stet who may see it. moves_proof.stet and privacy_proof.stet have the proofs about whole calls. A class is in class.stet, and each of its tables is a game. classes.stet, class_seats.stet and comparison.stet have its calls.
-- site/ is the page, which starts in site/src/app.stet. map_layout.stet places the map's names and figures. It uses Stet's look, data table, tabs, dialogs, toasts and tooltips. It leaves extra/zoomable, since the whole map fits on a phone and dragging paints it; extra/panes, since the map has a fixed shape; and MultiSelect, since each of the eight villages needs a row for its share anyway.
+- site/ is the page, which starts in site/src/app.stet. map_layout.stet places the map's names and figures, and other_tables.stet sets a table beside the others. The page uses Stet's look, data table, tabs, dialogs, toasts and tooltips. It leaves extra/zoomable, since the whole map fits on a phone and dragging paints it; extra/panes, since the map has a fixed shape; and MultiSelect, since each of the eight villages needs a row for its share anyway.
 - Anyone can join, unless share/joining.stet says otherwise. Staff and admins only look after accounts, at /people. Admins give roles, and can demote or disable each other.
 
 ## Putting it online
