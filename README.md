@@ -12,7 +12,7 @@ For a whole class, a facilitator hosts 2 to 20 tables on one map, with one invit
 Create an account with the code that `stet run` prints in place of a mail, and host a game. A built server needs the mail settings below before anyone can join, or `SMTP=log` to print the mail. To try it alone, open /how-to-play, which needs no account. NOTES.md has the rules in full.
 
 ## What's proved
-The proofs are about calls that return, and take Stet's store, sign-in and private rows on trust.
+The proofs say what a call does if it finishes, and don't promise that it won't crash or hang. They take Stet's store, sign-in and private rows on trust. What the page shows and sends is only tested. "Today's calls" are those that the app has now, so a new one needs its own proof.
 
 For every map:
 - A group's network reaches each of its villages from the spring and costs exactly its price, and no network along the grid costs less.
@@ -20,32 +20,35 @@ For every map:
 - Each of the three suggested splits adds up exactly.
 - In the results, a village pays its share of its deal, or its price alone if it has none. It never pays more than it would alone, unless it accepted that amount.
 - If any split of one network for everyone overcharges no group, the results offer a split, and it names every village.
-- Every figure is given room on the map, and the room for a name or a figure overlaps no other's, nor the spring's or another house's. That the page draws each within its room is only tested, by measuring crowded maps in Chromium at a desktop's and a phone's size. So is that the ready-made maps keep their names.
+- Every figure gets a space on the map. No name's or figure's space overlaps another, the spring or another house. That each is drawn inside its space, and that the ready-made maps keep their names, is only tested, in Chromium at a desktop's and a phone's size.
 
 For today's calls that take a village within a game, propose, accept, decline and end a game:
-- A valid one is taken and saved as it was asked for, and any other is refused. That includes the limits of 3 open proposals and 60 in a game, and that they never stop a village from building alone.
+- A valid move is saved as it was asked for, and any other is refused. A village may have 3 proposals open and make 60 in a game, and neither limit stops it from building alone.
+- A player gets the village whose name they picked. It may have been moved since their page showed it.
 - Shares are whole numbers, never negative, that add up exactly to the group's price.
 - A deal binds when every village in it has accepted, and only then. No village is in two deals.
 - A game is over just when the facilitator has ended it or every village is in a deal.
 
 For today's calls that free a seat, remove a village and open the bargaining:
-- The facilitator only removes, or opens with, the very accounts that were in the seats which their page was sent, whatever their names. That the page sends back the seats that it showed, and that these calls work when nothing has changed, is only tested.
+- The facilitator only removes, or opens with, the very people whom their page was sent, even if two share a name. That these calls work when nothing has changed is only tested, and the page sometimes refuses a first try (REVIEWS.md).
 
 For today's calls on a class:
-- "Open the full tables" opens just the tables that it was sent, all or none, with the very accounts that were in the seats which the page was sent. That it works when those haven't changed is only tested.
-- A guest whose pick is taken gets the table and the village that they asked for. Of the tables that it's given, "Seat me anywhere" takes the one with the fewest free villages but at least one, and the lowest-numbered on a tie. The rest of that call, and just when either is refused, is only tested, against a plain model.
-- A row of the comparison is worked out for a table just when it has finished. Its payments, total, distance from the least and count of smaller groups are those of the table's own results. The partnerships that are found for it are the table's deals of two or more villages. That the reply has those partnerships, and every table's row, is only tested.
+- "Open the full tables" opens just the tables that the page asks for, all or none, with the very people whom the page was sent. That it works when nothing has changed is only tested.
+- A guest who picks a seat gets that table and village, or is refused. Which picks are refused is only tested.
+- "Seat me anywhere" chooses the table with the fewest free villages but at least one, and the lowest-numbered on a tie. Only that choice is proved. Counting the free villages and seating the guest are only tested.
+- Only a finished table gets a row in the comparison. The row's payments, total, "Above the least" and count of smaller groups agree with the table's own results. That the comparison lists every finished table is only tested.
+- The partnerships that are found for a table are its deals of two or more villages. Putting them in its row is only tested.
 - The lowest, mean and highest are right for the payments that they're given, with halves rounded up. Choosing those payments, and each price alone, is only tested.
 
 For the card "Beside the other tables", which the page works out from the comparison's rows:
-- A table's others are just the other rows that have the same villages, and never its own.
-- A village's payment is that of its table's row. Its mean, with halves rounded up, and its three counts are right for those others, and the counts add up to the number of them.
-- Finding the table's row and each village's place in it, writing out the figures, marking a player's own village and which tables have the card are only tested.
+- A table is set beside just the other tables in the comparison that have the same villages, and never beside itself.
+- A village's payment is the one in the comparison. Its mean, with halves rounded up, and its three counts are right for those other tables, and the counts add up to the number of them.
+- Matching those figures to the table and the villages on the screen, marking a player's own village and choosing which tables have the card are only tested.
 
 For today's call that sends a message:
 - It's saved as it was written if its sender is in the game, has sent fewer than 100 there, and either the bargaining has opened or the table has sent fewer than 200. Any other is refused.
 
-For every mutation, including any that's added later:
+For every call that changes anything, including any that's added later:
 - Only a village's own player proposes, accepts or declines for it, and only in a proposal that names it.
 - Terms never change, a closed proposal stays as it closed, and a deal stands for as long as its game is kept. A proposal lapses only if one of its villages is in a deal, or the game is ended.
 - Bargaining opens with two or more villages, a player for each and the map's true prices, and all of those are then fixed.
@@ -58,17 +61,20 @@ For every mutation, including any that's added later:
 - A table's map only loses villages that have no player, down to two.
 - Ending a class ends all its tables' bargaining, and one that hadn't opened never opens or changes its players.
 
-Those rules are about changes, so they say nothing of rows that another release saved. A call that reads a class's tables panics if one is missing or isn't that class's, or if it finds its caller in two seats, and the proofs are of the calls that get past that. They can't see a call's arguments either, so a new mutation that seated its caller without an invitation, or in a village that they hadn't asked for, would pass them. Today's map edits are each proved to leave every player in their village.
+Those rules have two gaps:
+- They judge each change, so they say nothing of data that another release saved. If a class has lost a table, or has the caller in two seats, a call that notices stops with an error.
+- They don't know what the caller asked for. A new call that seated its caller without an invitation, or in the wrong village, would pass them. Today's map edits are each proved to leave every player in their village.
 
 Who sees what, for today's five queries on games (one game, your games, their maps, the talk and an invitation), which cover a class's tables too:
 - A game's facilitator and players get its map, every proposal and every remark.
 - Someone who only holds its invitation gets a reply that depends on nothing in the game but its title, its map, and the names of its facilitator and of each village's player. Once bargaining opens, the invitation finds nothing.
-- Anyone else, whatever their role, gets the same replies and refusals as if the game didn't exist. If they name it in a mutation, they're refused as if it didn't, though for hosting a game or a class on its map and replacing its invitation that's only tested.
+- Anyone else, whatever their role, gets the same replies and refusals as if the game didn't exist. That includes any change that they try to make to it. For hosting on its map and replacing its invitation, that's only tested.
 
 Who sees what, for today's four queries on classes (one class, your classes, the comparison and an invitation):
-- Anyone but its facilitator is refused its page, and the calls that open, end and delete it, as if it didn't exist, and it isn't in their list. So is anyone with no seat who asks for its comparison. Looking up an invitation finds it by no other code, nor by its own once it has ended. That the calls for guests all go by that lookup, and that replacing its invitation is refused in that way, is only tested.
-- Nothing about an opened table that someone is outside, apart from its having opened, changes what they get from the invitation, from picking a seat or from "Seat me anywhere".
-- Until the class ends, nobody but its facilitator gets the comparison, and the refusal doesn't depend on another table's play. Afterwards the reply depends on another table only through its row. The card "Beside the other tables" has no query of its own, and uses this one.
+- Only its facilitator can list a class, see its page, open its tables together, end it or delete it. To anyone else it's as if it didn't exist, and so is its comparison to anyone else who has no seat. For replacing its invitation, that's only tested.
+- Only a class's own code finds it, and only until it ends. That every call for guests checks the code in this way is only tested.
+- The invitation, picking a seat and "Seat me anywhere" tell a guest nothing about someone else's opened table, except that it has opened. Before a table opens, any guest may take a free seat there and read its talk.
+- Until the class ends, nobody but its facilitator gets the comparison, and the refusal doesn't depend on another table's play. Afterwards it tells a player nothing about another table that played, beyond that table's row. The card "Beside the other tables" gets its figures from the comparison, so the same holds for it.
 
 That says nothing of how long a reply takes, or of how hard an invitation is to guess. Reading a typed code, whatever its case, spacing and punctuation, is only tested. A new export isn't covered until it's added to src/privacy_proof.stet or src/class_privacy_proof.stet.
 
