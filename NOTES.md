@@ -1,8 +1,5 @@
 # Notes
 
-## Open question
-Should a player get "Beside the other tables" before the class ends? The ticket puts the card beneath any finished table, for its players too. But its figures come from other tables' deals, and with one other table the mean is that table's very split, which a player could pass to a table that's still bargaining. Rule 23 forbids that, and the ticket doesn't name it, so the rule is kept: until the class ends, a player's card only says when its figures will come. Showing them sooner means changing rule 23.
-
 ## Rules that must always hold
 Money
 1. Shares are whole numbers, none is negative, and they add up exactly to the cost of the group's cheapest network.
