@@ -30,7 +30,7 @@ For today's calls that take a village within a game, propose, accept, decline an
 - A game is over just when the facilitator has ended it or every village is in a deal.
 
 For today's calls that free a seat, remove a village and open the bargaining:
-- The facilitator only removes, or opens with, the very people whom their page was sent, even if two share a name. That these calls work when nothing has changed is only tested, and the page sometimes refuses a first try (REVIEWS.md).
+- The facilitator only removes, or opens with, the very people whom their page was sent, even if two share a name. That these calls work when nothing has changed is only tested, and so is that the page sends the seats as it showed them at the press.
 
 For today's calls on a class:
 - "Open the full tables" opens just the tables that the page asks for, all or none, with the very people whom the page was sent. That it works when nothing has changed is only tested.

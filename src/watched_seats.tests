@@ -88,6 +88,18 @@ test "one press removes a table's village after its player has left" {
   })
 }
 
+test "so does one in the map editor, which has nothing to ask then" {
+  play(() => {
+    table = seated_table()
+    tab = table.tab_of(table.flo)
+    tab.click("I3, Ashby")
+    table.ann.send(Server.seats.leave(table.id))
+    watch()
+    tab.click("Remove")
+    expect not is_refused(tab) and tab.texts(css(".seats strong")) == ["Brook End", "Cole Hill"]
+  })
+}
+
 test "a press is refused if another Sam takes the seat while its question is open" {
   play(() => {
     (table, first, second) = (seated_table(), namesake("Sam", "sam1"), namesake("Sam", "sam2"))
@@ -188,12 +200,12 @@ fn set_up_for(press: Press, flo: TestClient) -> (Seating, BrowserTab) {
 type Handovers = List<(Place, Holder)> where it.size <= 4
 
 test "a press works just if the seats that it's about are as the page showed them" (
+  press: Press,
   before: Handovers,
   meanwhile: Handovers,
   hears_meanwhile: Bool,
 ) {
   set_time_limit(2m)
-  press = Press.all[each(0..7)]
   play(() => {
     flo = joined("flo")
     var (seating, tab) = set_up_for(press, flo)

@@ -1,5 +1,4 @@
 // A class, as its facilitator runs it.
-import calls { Seen }
 import fields
 import router
 import extra/data_table
@@ -12,6 +11,7 @@ import ./board { Emblem }
 import ./game_buttons { confirm_ending, confirm_opening }
 import ./layout { Shell }
 import ./lobby { InvitationCard, StageBadge }
+import ./presses { as_shown }
 
 view ClassScreen(id: Text) at "/classes/{id}" in Shell {
   live class = await Server.classes.one(id)
@@ -47,11 +47,9 @@ fn can_open(table: TableSummary) -> Bool {
 
 view ClassButtons(shown: ClassView) {
   live full_tables = shown.tables.filter(can_open)
-  live stages = calls.deciding_on(shown.tables.map(table => table.stage))
 
   fn open_full() {
-    // allow(unchecked-edit): tables keep filling, so this goes by those that show at the press.
-    seen = Seen.of(@full_tables)
+    seen = as_shown(@full_tables)
     numbers = seen.value.map(table => "{table.number}").join(", ")
     question = if seen.value.size == 1 { "Open table {numbers}?" } else { "Open tables {numbers}?" }
     detail = "Their players can't change after this. Latecomers can still join the other tables."
@@ -73,6 +71,7 @@ view ClassButtons(shown: ClassView) {
   }
 
   fn delete() {
+    seen = as_shown(shown.tables.map(table => table.stage))
     detail = "Its tables, their deals and their talk will be gone for everyone."
     if await dialog.confirm(
       "Delete {shown.title}?",
@@ -80,7 +79,7 @@ view ClassButtons(shown: ClassView) {
       accept: "Delete it",
       is_destructive: true,
     ) {
-      await Server.classes.delete(shown.id, @stages.seen)
+      await Server.classes.delete(shown.id, seen)
       router.replace("/")
     }
   }
@@ -151,11 +150,10 @@ view Players(valley: Valley, table: TableSummary) {
 }
 
 view TableButton(table: TableSummary) {
-  live players = calls.deciding_on(table.seats)
-
   fn open() {
+    seen = as_shown(table.seats)
     if await confirm_opening("Open table {table.number}?") {
-      await Server.deals.open(table.id, @players.seen)
+      await Server.deals.open(table.id, seen)
     }
   }
 

@@ -1,18 +1,16 @@
 // The buttons that move a game on from one stage to the next.
-import calls
 import router
 import widgets/dialog
 import ../../src/deals
 import ../../src/games { GameView }
 import ../../src/hosting
+import ./presses { as_shown }
 
 pub view GameButtons(game: GameView) {
-  live players = calls.deciding_on(game.seats)
-  live stage = calls.deciding_on(game.stage)
-
   fn open() {
+    seen = as_shown(game.seats)
     if await confirm_opening("Open the bargaining?") {
-      await Server.deals.open(game.id, @players.seen)
+      await Server.deals.open(game.id, seen)
     }
   }
 
@@ -21,6 +19,7 @@ pub view GameButtons(game: GameView) {
   }
 
   fn delete() {
+    seen = as_shown(game.stage)
     detail = "Its map, its deals and its talk will be gone for everyone."
     if await dialog.confirm(
       "Delete {game.title}?",
@@ -28,7 +27,7 @@ pub view GameButtons(game: GameView) {
       accept: "Delete it",
       is_destructive: true,
     ) {
-      await Server.games.delete(game.id, @stage.seen)
+      await Server.games.delete(game.id, seen)
       router.replace("/")
     }
   }

@@ -1,6 +1,5 @@
 // Who plays which village, before the bargaining opens.
 import browser { window }
-import calls
 import icons { Icon }
 import page { Clipboard }
 import router
@@ -13,6 +12,7 @@ import ../../src/games { GameView }
 import ../../src/maps
 import ../../src/seats { Seat }
 import ./board { Emblem }
+import ./presses { as_shown }
 
 pub view Lobby(game: GameView, survey: Survey) {
   if game.invitation is some(code) {
@@ -75,8 +75,6 @@ pub view SeatRow(number: VillageNumber, seat: Seat, survey: Survey, children: vi
 }
 
 view SeatButton(game: GameView, seat: Seat, is_mine: Bool) {
-  live decision = calls.deciding_on(seat)
-
   fn leave() {
     if game.is_facilitator { return await Server.seats.leave(game.id) }
     detail = "You'll need the invitation to come back."
@@ -87,24 +85,26 @@ view SeatButton(game: GameView, seat: Seat, is_mine: Bool) {
   }
 
   fn remove(player: Text) {
+    seen = as_shown(seat)
     detail = "They can come back with the invitation, unless you replace it."
     if await dialog.confirm(
       "Remove {player} from {seat.village}?",
       detail: detail,
       accept: "Remove",
     ) {
-      await Server.seats.remove_player(game.id, @decision.seen)
+      await Server.seats.remove_player(game.id, seen)
     }
   }
 
   fn remove_village() {
+    seen = as_shown(seat)
     detail = "The other tables keep it. It can't be put back."
     if await dialog.confirm(
       "Remove {seat.village} from this table?",
       detail: detail,
       accept: "Remove it",
     ) {
-      await Server.maps.remove_village(game.id, @decision.seen)
+      await Server.maps.remove_village(game.id, seen)
     }
   }
 

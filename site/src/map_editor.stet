@@ -1,5 +1,4 @@
 // The facilitator's map, before the bargaining opens.
-import calls
 import icons { Icon }
 import page { Window }
 import widgets/dialog
@@ -11,6 +10,7 @@ import ../../src/maps
 import ../../src/seats { Seat }
 import ./board { Board, Pipes, Places, left_of, top_of }
 import ./map_layout { side }
+import ./presses { as_shown }
 
 // What the facilitator has picked up, to move it or change it.
 type Held = spring | village(Text)
@@ -148,14 +148,13 @@ view Squares(valley: Valley, held: Square?, on.press: Square, on.brush: Square) 
 }
 
 view VillageForm(id: Text, seat: Seat, on.close) {
-  live decision = calls.deciding_on(seat)
-
   fn rename(name: VillageName) {
     await Server.maps.rename_village(id, seat.village, name)
     await on.close()
   }
 
   fn remove() {
+    seen = as_shown(seat)
     if seat.player is some(player) {
       detail = "{player} plays it, and will have to choose another."
       if not await dialog.confirm("Remove {seat.village}?", detail: detail, accept: "Remove it") {
@@ -163,7 +162,7 @@ view VillageForm(id: Text, seat: Seat, on.close) {
       }
     }
 
-    await Server.maps.remove_village(id, @decision.seen)
+    await Server.maps.remove_village(id, seen)
     await on.close()
   }
 
