@@ -1,6 +1,8 @@
 // The page. Each screen is a view with an address, in one of the files that's imported here.
 import calls { CallError }
 import site
+import widgets/dialog
+import ../../src/deals
 import ./layout { Layout }
 import ./account_screen
 import ./class_join_screen
@@ -14,6 +16,10 @@ import ./learn_screen
 import ./people_screen
 import ./reset_screens
 import ./welcome { Welcome }
+
+// An answer can't be taken back, and proposals move under the pointer as others close.
+claim before Server.deals.accept(_, _) { dialog.confirm returned true }
+claim before Server.deals.decline(_, _) { dialog.confirm returned true }
 
 const config = site.Config {}
 
