@@ -10,7 +10,7 @@ Deals
 
 4. A deal binds only when every village in it has accepted the same terms. Terms never change once they're proposed.
 5. No village joins two deals.
-6. Only a village's own player proposes, accepts or declines for it, and only in a proposal that names it.
+6. Only a village's own player proposes, accepts or declines for it, and only in a proposal that names it. Nobody declines a proposal other than the one they confirmed.
 7. A deal that binds is never undone, and a proposal that has closed never reopens. A game can only be deleted before or after its bargaining.
 
 Games
@@ -52,6 +52,7 @@ Classes
 - Proposing counts as accepting. So a proposal to build alone binds at once.
 - A village may accept several proposals. The first to bind wins, and every open one that names any of its villages lapses.
 - One village's refusal closes a proposal. A village can back out after accepting, until the deal binds.
+- "Decline", "Withdraw" and "Back out" ask first, as "Accept" does. The question gives the proposal's number, its proposer and the player's share, and says that this closes it for everyone. If it closes or binds meanwhile, confirming changes no proposal.
 - The same terms can't be open twice. A counter is a new proposal, and leaves the first one open.
 - A village may have 3 proposals open, and make 60 in a game. Building alone is always allowed while it has no deal.
 - Anyone may create an account, and host. Whoever hosts a game is the facilitator of that game alone, and outside a class may also play one village.

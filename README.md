@@ -12,7 +12,7 @@ For a whole class, a facilitator hosts 2 to 20 tables on one map, with one invit
 Create an account with the code that `stet run` prints in place of a mail, and host a game. A built server needs the mail settings below before anyone can join, or `SMTP=log` to print the mail. To try it alone, open /how-to-play, which needs no account. NOTES.md has the rules in full.
 
 ## What's proved
-The proofs say what a call does if it finishes, and don't promise that it won't crash or hang. They take Stet's store, sign-in and private rows on trust. What the page shows and sends is only tested. "Today's calls" are those that the app has now, so a new one needs its own proof.
+The proofs say what a call does if it finishes, and don't promise that it won't crash or hang. They take Stet's store, sign-in and private rows on trust. What the page shows and sends is only tested, apart from the one line about it below. "Today's calls" are those that the app has now, so a new one needs its own proof.
 
 For every map:
 - A group's network reaches each of its villages from the spring and costs exactly its price, and no network along the grid costs less.
@@ -28,6 +28,9 @@ For today's calls that take a village within a game, propose, accept, decline an
 - Shares are whole numbers, never negative, that add up exactly to the group's price.
 - A deal binds when every village in it has accepted, and only then. No village is in two deals.
 - A game is over just when the facilitator has ended it or every village is in a deal.
+
+For the page, including any button that's added later:
+- It only accepts, declines, withdraws or backs out of a proposal after a yes to a question. That the question names that very proposal is only tested.
 
 For today's calls that free a seat, remove a village and open the bargaining:
 - The facilitator only removes, or opens with, the very people whom their page was sent, even if two share a name. That these calls work when nothing has changed is only tested, and so is that the page sends the seats as it showed them at the press.

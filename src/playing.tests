@@ -53,6 +53,7 @@ test "a split is proposed, objected to, countered and accepted" {
     cy.click("Make up the difference with Ashby")
     cy.click("Propose")
     cy.click("Decline proposal 1")
+    cy.click(css("dialog button", text: "Decline"))
     expect soon_shows(flo, "Show 1 closed proposal") and not flo.is_visible("Accept")
     expect flo.texts(css(".pays")) == ["50", "65", "55"]
     flo.click("Show 1 closed proposal")
@@ -145,6 +146,7 @@ test "a proposal is made once, whatever the network does" {
     wait(45s)
     expect table.statuses() == [:open] and ann.texts(css(".pays")) == ["60", "60"]
     ann.click("Withdraw proposal 1")
+    ann.click(css("dialog button", text: "Withdraw"))
     expect soon_shows(ann, "No proposal is open.")
   })
 }

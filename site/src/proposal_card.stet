@@ -51,7 +51,7 @@ pub view ProposalCard(
     </ul>
     if proposal.status is :open and game.my_village is some(mine) and proposal.names(mine) {
       <div class="row">
-        <Answers id={game.id} number={number} proposal={proposal} mine={mine}/>
+        <Answers game={game} number={number} proposal={proposal} mine={mine}/>
         <button
           class="ghost"
           aria-label="Counter proposal {number + 1}"
@@ -118,13 +118,13 @@ view PartnerRow(game: GameView, survey: Survey, proposal: Proposal, village: Vil
   </li>
 }
 
-view Answers(id: Text, number: Int, proposal: Proposal, mine: VillageNumber) {
-  // Cards move as others close, so the question repeats what's being accepted.
+view Answers(game: GameView, number: Int, proposal: Proposal, mine: VillageNumber) {
+  // Cards move as others close, so each question repeats what's being answered.
   fn accept() {
     question = "Accept proposal {number + 1}, and pay {proposal.terms.shares[mine]} crowns?"
     detail = "It binds as soon as every village in it has accepted, and can't be undone after that."
     if await dialog.confirm(question, detail: detail, accept: "Accept") {
-      await Server.deals.accept(id, number)
+      await Server.deals.accept(game.id, number)
     }
   }
 
@@ -135,6 +135,16 @@ view Answers(id: Text, number: Int, proposal: Proposal, mine: VillageNumber) {
   } else {
     "Decline"
   }
+  live label = @verb.strip_suffix(" of") else @verb
+
+  fn decline() {
+    (proposer, share) = (game.seats[proposal.proposer].village, proposal.terms.shares[mine])
+    question = "{@verb} proposal {number + 1} by {proposer}, in which you'd pay {share} crowns?"
+    detail = "This closes it for everyone, and can't be undone."
+    if await dialog.confirm(question, detail: detail, accept: @label, is_destructive: true) {
+      await Server.deals.decline(game.id, number)
+    }
+  }
 
   if proposal.waits_for(mine) {
     <button class="primary" aria-label="Accept proposal {number + 1}" on.click={await accept()}>
@@ -143,8 +153,8 @@ view Answers(id: Text, number: Int, proposal: Proposal, mine: VillageNumber) {
   }
   <button
     aria-label="{@verb} proposal {number + 1}"
-    on.click={await Server.deals.decline(id, number)}
+    on.click={await decline()}
   >
-    {@verb.strip_suffix(" of") else @verb}
+    {@label}
   </button>
 }
