@@ -17,3 +17,8 @@ pub fn game_on_screen(member: TestClient, id: Str, has_touch: Bool) -> BrowserTa
 pub fn is_across(box: BoundingBox, width: Int) -> Bool {
   box.x >= 0.0 and box.x + box.width <= F64(width)
 }
+
+pub type Width = Int where 320 <= it <= 1920
+
+// The ends of the range, and each side of every width at which the layout changes.
+pub const edge_widths: List<Width> = [320, 480, 481, 640, 641, 768, 769, 959, 960, 1920]
