@@ -43,6 +43,10 @@ Classes
 24. Every figure in the comparison, and on the card "Beside the other tables", agrees with the tables' own results.
 25. On each line of that card, the three counts add up to the number of other tables. A table is never one of its own others.
 
+On the screen
+
+26. What each village pays and saves, in Standings and Results, is wholly in sight with its headings, without scrolling sideways. That holds from 320 to 1920 px wide, for any allowed names.
+
 ## Other rules
 - The grid is 12 by 9. A pipe costs 10 crowns to lay into meadow, 20 into woods and 50 into rock, and that includes a village's own square.
 - Pipes run from square to square, never diagonally. They may branch on any square, and pass through a village that isn't in the group. So the cheapest network can be cheaper than one that only joins village to village, and a map may have no split that satisfies every group, as The Ring shows.
@@ -66,6 +70,7 @@ Classes
 - No two villages in a game have the same name, even with another case, extra spaces or invisible characters. Letters that only look alike count as different.
 - On every map, no name or figure covers another, the spring or another village's house. A figure has its village's color and touches its house. It's over the roof, or under the house if the square above is taken or it's in the top row.
 - A name goes under its house, or else beside it, and is left off the map if it has no room in a phone's lettering. So is the word "Spring". The ready-made maps keep all of their names.
+- In Standings and Results, a village's name wraps. A player's name that doesn't fit wraps at up to 768 px, where "Alone" is left out, and otherwise ends in "…", as it does in the bar at the top.
 - Table talk is open to the whole game at every stage.
 - Each person may send 100 messages in a game, and leaving and coming back doesn't renew them. Someone who has ten or fewer left is told how many.
 - Before bargaining opens, the whole table may send 200 between them, counting those of people who have left. That limit ends when it opens.

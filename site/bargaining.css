@@ -33,12 +33,12 @@
 }
 .objection:hover, .objection[aria-pressed=true] { background: var(--card) }
 .objection[aria-pressed=true] { box-shadow: inset 0 0 0 2px var(--breakaway) }
-.objection > :first-child { flex: 1 }
+.objection > :first-child { flex: 1; overflow-wrap: anywhere }
 .objection small { display: block; color: var(--muted-foreground) }
 .objection svg { flex: none; color: var(--muted-foreground) }
 .saving { font-weight: 600; white-space: nowrap }
 
-.situation { display: flex; align-items: center; gap: .5rem }
+.situation { display: flex; align-items: center; gap: .5rem; overflow-wrap: anywhere }
 .panel [role=tabpanel] { margin: 0; padding: 0 }
 .panel > .link { justify-self: start }
 .propose p { flex: 1 1 10rem; font-size: .875rem }
@@ -55,8 +55,20 @@
 
 .standings .stats { grid-template-columns: repeat(3, 1fr); margin: 0 }
 .standings .stats > div { border: 0; padding-top: 0 }
+.standings .card button { white-space: normal }
 .named { display: flex; align-items: center; gap: .5rem }
 .named small { margin-inline-start: .5rem; color: var(--muted-foreground) }
+
+/* The figures take the room that they need, and the names make do with the rest. Up to 48rem, each
+   row is a card, whose names have a line of their own. */
+.standings .names { overflow: hidden }
+@media not all and (max-width: 48rem) {
+  .standings :is(th, td) { padding-inline: .375rem }
+  .standings td:first-child { width: 100%; max-width: 0; padding-block: .25rem; line-height: 1.25 }
+  .standings .names { display: flex; flex-wrap: wrap; align-items: baseline; gap: 0 .5rem }
+  .standings .names > span { white-space: normal; overflow-wrap: anywhere }
+  .standings .names > small { margin: 0; overflow: hidden; text-overflow: ellipsis; white-space: nowrap }
+}
 
 /* A reversed column stays scrolled to its end as remarks are added. */
 .remarks { display: flex; flex-direction: column-reverse; max-height: min(26rem, 50dvh); overflow-y: auto }

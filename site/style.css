@@ -9,6 +9,7 @@
 :root { --font-heading: "Iowan Old Style", "Palatino Linotype", Palatino, Georgia, serif }
 
 .account { display: flex; align-items: center; gap: .5rem; color: inherit; text-decoration: none }
+.account .wide-only { max-width: 30vw; overflow: hidden; text-overflow: ellipsis; white-space: nowrap }
 
 .welcome {
   display: grid; grid-template-columns: repeat(auto-fit, minmax(min(22rem, 100%), 1fr));
@@ -57,7 +58,7 @@ fieldset[name=code] { display: contents }
 .game > header select { width: auto }
 .table { display: grid; grid-template-columns: minmax(0, 1fr); gap: 1rem 1.75rem; align-items: start }
 .table figure { display: grid; gap: .5rem; margin: 0 }
-.table figcaption { display: grid; gap: .35rem; color: inherit; font-size: inherit }
+.table figcaption { display: grid; gap: .35rem; color: inherit; font-size: inherit; overflow-wrap: anywhere }
 .panel { display: grid; grid-template-columns: minmax(0, 1fr); gap: 1rem }
 
 .panel :is(h2, h3) { margin: 0; font-size: 1.15rem }

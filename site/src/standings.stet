@@ -84,7 +84,7 @@ pub view Standings(
           "village" => {
             <span class="named">
               <Emblem number={row.number} name={row.village}/>
-              <span>{row.village} <small>{row.player}</small></span>
+              <span class="names"><span>{row.village}</span> <small>{row.player}</small></span>
             </span>
           }
           else => "{@table.cell_text(row, field)}"
