@@ -1,0 +1,38 @@
+// Measures a game's four tabs in Chromium. The last is the only sign that someone has written.
+import test_tabs { BrowserTab, css }
+import server/scenarios { wait }
+import ./deals { open_table }
+import ./main { play }
+import ./screens { game_on_screen, is_across }
+import ./talk
+
+with scenarios, test_tabs
+
+fn expect_tabs(tab: BrowserTab, width: Int, labels: [Str]) {
+  tab.resize(width, 740)
+  expect tab.texts(css("[role=tab]")) == labels.map(label => Text(label))
+  expect not tab.overflows_horizontally(css("html, [role=tablist], [role=tab]"))
+  (row, boxes) = (tab.bounding_box(css("[role=tablist]")), tab.bounding_boxes(css("[role=tab]")))
+  for i, box in boxes {
+    expect is_across(box, width) and not boxes[..i].any(other => other.overlaps(box))
+    expect row.y <= box.y and box.y + box.height <= row.y + row.height + 1.0
+  }
+}
+
+test "on a touch phone, all four tabs are in sight with their counts" {
+  set_time_limit(2m)
+  play(() => {
+    table = open_table()
+    ann = game_on_screen(table.ann, table.id, true)
+    _ = table.propose(table.bo, [50, 70])
+    for number in 1..=3 { table.bo.send(Server.talk.say(table.id, "Message {number}")) }
+    wait(5s)
+    for width in [320, 360, 375, 390, 412] {
+      expect_tabs(ann, width, ["Proposals (1)", "Make a proposal", "Standings", "Talk (3)"])
+    }
+
+    ann.tap("Talk (3)")
+    expect ann.texts(css(".remark p")) == ["Message 1", "Message 2", "Message 3"]
+    expect_tabs(ann, 320, ["Proposals (1)", "Make a proposal", "Standings", "Talk"])
+  })
+}
