@@ -59,7 +59,7 @@ test "a game ends by itself when every village is in a deal" {
 }
 
 // Returns the game's id and its players. The first of them is its facilitator too.
-fn open_game_on(map: Sample) -> (Text, List<TestClient>) {
+pub fn open_game_on(map: Sample) -> (Text, List<TestClient>) {
   villages = map.valley().villages
   players = List.filled_by(villages.size, i => joined("player-{i}"))
   id = players[0].send(Server.hosting.host("Seminar", map))
