@@ -46,6 +46,7 @@ Classes
 On the screen
 
 26. What each village pays and saves, in Standings and Results, is wholly in sight with its headings, without scrolling sideways. That holds from 320 to 1920 px wide, for any allowed names.
+27. A game's four tabs, with their counts, are in sight without scrolling sideways from 320 px up, with or without touch. Their labels wrap where they have to.
 
 ## Other rules
 - The grid is 12 by 9. A pipe costs 10 crowns to lay into meadow, 20 into woods and 50 into rock, and that includes a village's own square.

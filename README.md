@@ -84,7 +84,7 @@ That says nothing of how long a reply takes, or of how hard an invitation is to 
 ## What's checked or tested
 - **Checked on every change:** there are at most eight villages, each with its own square, and nobody plays two. A class has 2 to 20 tables, which have no invitation, and its facilitator plays at none. The saved types also check shares, acceptances and deals again, whichever mutation made the change. Only staff can set someone else's name.
 - **Checked on every call:** the split that the results offer adds up, and overcharges no group.
-- **Only tested:** everything that the page shows, including that it draws the networks, objections and payments above, keeps what's half written, and says how many messages are left; what each kind of ground costs; that no set of deals costs less than one network for everyone; that hosting, editing the map, leaving, opening and deleting work when they should; that village names differ in more than case, extra spaces and invisible characters; that hosting, ending and deleting a class work when they should; that no name hides what a village pays or saves, that the comparison fits a phone and a projector, that the card beneath a table's results fits a phone, and that a village keeps its color and column on the class page, which are measured in Chromium; the limit of 100 games; accounts; and races, lost replies, crashes and restarts. Setting a table and running a class are each compared with a plain model.
+- **Only tested:** everything that the page shows, including that it draws the networks, objections and payments above, keeps what's half written, and says how many messages are left; what each kind of ground costs; that no set of deals costs less than one network for everyone; that hosting, editing the map, leaving, opening and deleting work when they should; that village names differ in more than case, extra spaces and invisible characters; that hosting, ending and deleting a class work when they should; that no name hides what a village pays or saves, that a game's four tabs fit a phone, that the comparison fits a phone and a projector, that the card beneath a table's results fits a phone, and that a village keeps its color and column on the class page, which are measured in Chromium; the limit of 100 games; accounts; and races, lost replies, crashes and restarts. Setting a table and running a class are each compared with a plain model.
 - **Who sees what is also tested on every route,** including new ones, by comparing the replies that an outsider, an invitation's holder or a player at another table gets from two servers that differ in a secret. Games, their talk and classes are private rows, which only src/access.stet and the rules can open.
 
 ## Where things are

@@ -39,6 +39,12 @@
 .saving { font-weight: 600; white-space: nowrap }
 
 .situation { display: flex; align-items: center; gap: .5rem; overflow-wrap: anywhere }
+/* Where the tabs don't fit, their labels wrap, and in a lettering too large for that, so does the row. */
+.panel [role=tablist] { flex-wrap: wrap; column-gap: clamp(.5rem, 3.5vw, 1.25rem) }
+.panel [role=tab] {
+  flex: 1 1 0; min-width: min-content; max-width: max-content; padding-block: .25rem;
+  line-height: 1.2; text-align: center; white-space: normal;
+}
 .panel [role=tabpanel] { margin: 0; padding: 0 }
 .panel > .link { justify-self: start }
 .propose p { flex: 1 1 10rem; font-size: .875rem }
