@@ -1,0 +1,66 @@
+// Someone presses "Play" on a page that has missed the facilitator's changes to the map. Cole Hill
+// starts on E8, which is square 88. L9 is 107, and L1 is 11.
+import test_tabs { BrowserTab, css }
+import server/scenarios { TestClient, wait }
+import ./account { joined }
+import ./games
+import ./main { play }
+import ./maps
+import ./seats { hosted }
+
+with scenarios, test_tabs
+
+fn pick_late(tab: BrowserTab, changes: fn()) {
+  expect tab.is_visible("No player yet · 60 alone")
+  tab.set_network(:offline)
+  changes()
+  tab.click("Play Cole Hill")
+  tab.set_network(:ok)
+  wait(15s)
+}
+
+fn villages_of(person: TestClient) -> List<Text> {
+  person.send(Server.games.mine()).filter_map(game => copy game.my_village)
+}
+
+test "a guest is told that the village has moved, and one more press gives it to them" {
+  play(() => {
+    (flo, ann) = (joined("flo"), joined("ann"))
+    (id, code) = hosted(flo)
+    tab = ann.open_tab("/join/{code}")
+    pick_late(tab, () => flo.send(Server.maps.move_village(id, "Cole Hill", 107)))
+    expect villages_of(ann).is_empty() and tab.has_text(css("body"), "Cole Hill has moved")
+    expect tab.is_visible("No player yet · 160 alone")
+
+    tab.click("Play Cole Hill")
+    expect villages_of(ann) == ["Cole Hill"] and tab.is_visible("ann · 160 alone")
+  })
+}
+
+test "so is a player, or the facilitator, who keeps the village that they had" {
+  play(() => {
+    flo = joined("flo")
+    (id, code) = hosted(flo)
+    person = if each(true, false) { joined("bo") } else { copy flo }
+    _ = person.send(Server.seats.join(code, "Ashby"))
+    tab = person.open_tab(each(Text("/games/{id}"), Text("/join/{code}")))
+    pick_late(tab, () => flo.send(Server.maps.move_village(id, "Cole Hill", 107)))
+    expect villages_of(person) == ["Ashby"] and tab.has_text(css("body"), "Cole Hill has moved")
+  })
+}
+
+test "a village that has moved back can be picked, whatever else was moved or painted" {
+  play(() => {
+    (flo, ann) = (joined("flo"), joined("ann"))
+    (id, code) = hosted(flo)
+    tab = ann.open_tab("/join/{code}")
+    pick_late(tab, () => {
+      flo.send(Server.maps.move_village(id, "Cole Hill", 107))
+      flo.send(Server.maps.move_village(id, "Cole Hill", 88))
+      flo.send(Server.maps.move_village(id, "Ashby", 11))
+      flo.send(Server.maps.paint(id, 88, :woods))
+    })
+
+    expect villages_of(ann) == ["Cole Hill"] and tab.is_visible("ann · 70 alone")
+  })
+}
