@@ -9,9 +9,7 @@ import ./presses { as_shown }
 pub view GameButtons(game: GameView) {
   fn open() {
     seen = as_shown(game.seats)
-    if await confirm_opening("Open the bargaining?") {
-      await Server.deals.open(game.id, seen)
-    }
+    if await confirm_opening("Open the bargaining?") { await Server.deals.open(game.id, seen) }
   }
 
   fn end() {

@@ -135,6 +135,7 @@ view Answers(game: GameView, number: Int, proposal: Proposal, mine: VillageNumbe
   } else {
     "Decline"
   }
+
   live label = @verb.strip_suffix(" of") else @verb
 
   fn decline() {
@@ -151,10 +152,5 @@ view Answers(game: GameView, number: Int, proposal: Proposal, mine: VillageNumbe
       "Accept"
     </button>
   }
-  <button
-    aria-label="{@verb} proposal {number + 1}"
-    on.click={await decline()}
-  >
-    {@label}
-  </button>
+  <button aria-label="{@verb} proposal {number + 1}" on.click={await decline()}>{@label}</button>
 }
