@@ -7,7 +7,7 @@ import ../share/grid { Square }
 import ../share/groups { VillageNumber }
 import ../share/proposals { Proposal }
 import ../share/terms { Terms }
-import ../share/valleys { Terrain, VillageName }
+import ../share/valleys { Terrain, Village, VillageName }
 import ./access
 import ./bargain { Bargain }
 import ./deals
@@ -19,18 +19,19 @@ import ./state { Remark, RemarkText, State }
 import ./talk
 
 // ## Taking a village
+// `picked` has the name and the square that the page showed. Nothing else on the map counts.
 
-spec fn is_free_for(game: Game, user: User, name: Str) -> Bool {
+spec fn is_free_for(game: Game, user: User, picked: Village) -> Bool {
   may_sit =
     game.table is none or (game.facilitator != user.id and game.table?.class_has_ended == false)
   may_sit and game.bargain is none and any number, village in game.valley.villages {
-    village.name == name and (game.players[number] is none or game.players[number] == user.id)
+    village == picked and (game.players[number] is none or game.players[number] == user.id)
   }
 }
 
-spec fn plays(game: Game?, user: User, name: Str) -> Bool {
+spec fn plays(game: Game?, user: User, picked: Village) -> Bool {
   game is some(found) and any number, village in found.valley.villages {
-    village.name == name and found.players[number] == user.id
+    village == picked and found.players[number] == user.id
   }
 }
 
@@ -38,34 +39,34 @@ pub fn a_guest_gets_the_free_village_they_ask_for(
   edit db: State,
   user: User,
   code: Text,
-  name: Text,
+  picked: Village,
 ) -> ProofOnly<Bool> fails nothing {
   claim result
 
   (id, game) = access.invited_to(db, code) catch _ {
-    _ = seats.join(user, edit db, code, name) catch _ { return proof_only(true) }
+    _ = seats.join(user, edit db, code, picked.name) catch _ { return proof_only(true) }
     return proof_only(false)
   }
 
-  spec is_valid = is_free_for(game, user, name)
-  joined = seats.join(user, edit db, code, name) catch _ { return proof_only(not is_valid) }
+  spec is_valid = is_free_for(game, user, picked)
+  joined = seats.join(user, edit db, code, picked.name) catch _ { return proof_only(not is_valid) }
   saved = access.find_game(db, user, id)
-  proof_only(is_valid and joined == id and plays(saved, user, name))
+  proof_only(is_valid and joined == id and plays(saved, user, picked))
 }
 
 pub fn a_member_gets_the_free_village_they_ask_for(
   edit db: State,
   user: User,
   id: Text,
-  name: Text,
+  picked: Village,
 ) -> ProofOnly<Bool> fails nothing {
   claim result
 
   found = access.find_game(db, user, id)
-  spec is_valid = found is some(game) and is_free_for(game, user, name)
-  seats.choose(user, edit db, id, name) catch _ { return proof_only(not is_valid) }
+  spec is_valid = found is some(game) and is_free_for(game, user, picked)
+  seats.choose(user, edit db, id, picked.name) catch _ { return proof_only(not is_valid) }
   saved = access.find_game(db, user, id)
-  proof_only(is_valid and plays(saved, user, name))
+  proof_only(is_valid and plays(saved, user, picked))
 }
 
 // ## Changing the map
