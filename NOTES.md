@@ -16,7 +16,7 @@ Deals
 Games
 
 8. A game has one spring and up to eight villages, each on its own square.
-9. A village has one player, and nobody plays two villages in a game. Nobody is given a village that they didn't choose, and "Seat me anywhere" counts as choosing. A player's village stays on the square where they took it, for as long as they have it, even if they're the facilitator.
+9. A village has one player, and nobody plays two villages in a game. Nobody is given a village that they didn't choose, or on a square other than the one they picked, and "Seat me anywhere" counts as choosing. A player's village stays on the square where they took it, for as long as they have it, even if they're the facilitator.
 10. Only the facilitator changes the map, opens the bargaining, ends it early or deletes the game. They remove, or open the bargaining with, just the people whom their page showed at the press, and are never refused for a change that it already showed.
 11. Once bargaining opens, the map, the prices and the players are fixed.
 
@@ -66,6 +66,7 @@ On the screen
 - Nobody takes the place of a player who walks away from the bargaining, since that would let one person accept for two villages. The others can deal without them, and the facilitator can end the game. If the facilitator has gone too, it never ends and shows no results.
 - Until bargaining opens, a player can change village or leave, and the facilitator can remove them or replace the invitation. Removing a village removes its player from the game.
 - Until then, outside a class, the facilitator may also rename any village, move one that has no player, move the spring and paint the ground. Moving one that has a player is refused, with a message that says to free the seat first, which the map editor says as soon as it's picked up.
+- "Play" is refused if the village isn't on the square that the page showed at the press, with a message that says where it has moved, and the person keeps any seat that they had. That goes for the invitation and for a game's own page, even the facilitator's. A village that has moved back is fine, and painting or moving anything else never refuses a pick, though it may change the price.
 - Two people may share a name, and a game shows nobody's email address. Freeing a seat, removing its village and opening the bargaining are refused if a seat concerned isn't as the page showed it at the press, even between namesakes or while the question is open. Deleting a game or a class goes by its stages in the same way.
 - A question is taken back, with a notice, if the button that asked it goes while it's open, as "Free the seat" does when its player leaves.
 - No two villages in a game have the same name, even with another case, extra spaces or invisible characters. Letters that only look alike count as different.

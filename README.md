@@ -24,7 +24,7 @@ For every map:
 
 For today's calls that take a village within a game, propose, accept, decline and end a game:
 - A valid move is saved as it was asked for, and any other is refused. A village may have 3 proposals open and make 60 in a game, and neither limit stops it from building alone.
-- A player gets the village whose name they picked. It may have been moved since their page showed it.
+- A player gets the village that they picked, on the square that their page sent, and is refused if it's on another. No other change to the map refuses a pick of a village that still has its name. That the page sends the square that it showed is only tested.
 - Shares are whole numbers, never negative, that add up exactly to the group's price.
 - A deal binds when every village in it has accepted, and only then. No village is in two deals.
 - A game is over just when the facilitator has ended it or every village is in a deal.
@@ -95,6 +95,8 @@ That says nothing of how long a reply takes, or of how hard an invitation is to 
 
 ## Putting it online
 Stet's pages are experimental, and `stet doc KNOWN.pages` lists their known bugs.
+
+On a page that was opened before this release, "Play" is refused until it's reloaded, except on a class's invitation.
 
 Once this release has saved a class, an earlier one won't start on the data.
 

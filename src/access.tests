@@ -3,7 +3,7 @@ import server/access_test { Customer }
 import server/scenarios { Reply, TestClient, anonymous }
 import server/two_worlds
 import ../share/samples { Sample }
-import ../share/valleys { Terrain }
+import ../share/valleys { Terrain, Village }
 import ./account { joined, namesake, signed_in }
 import ./class_seats
 import ./classes { Room, hosted_class }
@@ -13,7 +13,7 @@ import ./deals { open_as, split }
 import ./main { play }
 import ./maps
 import ./people { invited }
-import ./seats { Seat, hosted }
+import ./seats { Seat, ashby, brook_end, cole_hill, hosted }
 import ./games
 import ./talk { RemarkText }
 
@@ -100,7 +100,7 @@ test "an invitation shows a game's title, facilitator's name, map and players, a
 // Returns the game as its facilitator sees it.
 fn set_a_table(host: TestClient, guest: TestClient, remarks: [Str]) -> Reply {
   (id, code) = hosted(host)
-  _ = guest.send(Server.seats.join(code, "Ashby"))
+  _ = guest.send(Server.seats.join(code, ashby))
   for text in remarks {
     guest.send(Server.talk.say(id, RemarkText.of(text) else panic("it's short")))
   }
@@ -114,8 +114,8 @@ fn play_a_while(host: TestClient, guest: TestClient) -> Text {
   host.send(Server.maps.remove_village(id, Seen.of(Seat { village: "Cole Hill", player: none })))
   host.send(Server.maps.move_village(id, "Ashby", 43))
   host.send(Server.maps.rename_village(id, "Ashby", "Aston"))
-  host.send(Server.seats.choose(id, "Aston"))
-  _ = guest.send(Server.seats.join(code, "Brook End"))
+  host.send(Server.seats.choose(id, Village { name: "Aston", square: 43 }))
+  _ = guest.send(Server.seats.join(code, brook_end))
   open_as(host, id)
   guest.send(Server.talk.say(id, "Shall we share?"))
   host.send(Server.deals.decline(id, guest.send(Server.deals.propose(id, split([60, 50])))))
@@ -153,9 +153,9 @@ fn set_up_users(name: Str) -> Customer {
     (invited("clerk-{name}", :staff), invited("left-{name}", :staff))
   (id, code) = hosted(user)
   _ = user.send(Server.seats.invitation(code))
-  _ = leaver.send(Server.seats.join(code, "Brook End"))
-  _ = user.send(Server.seats.join(code, "Ashby"))
-  user.send(Server.seats.choose(id, "Cole Hill"))
+  _ = leaver.send(Server.seats.join(code, brook_end))
+  _ = user.send(Server.seats.join(code, ashby))
+  user.send(Server.seats.choose(id, cole_hill))
   partner = joined("partner-{name}")
   _ = play_a_while(user, partner)
   user.send(Server.deals.end(play_a_while(user, partner)))

@@ -10,7 +10,7 @@ import ./deals { open_as }
 import ./game { Stage }
 import ./games
 import ./main { play }
-import ./seats
+import ./seats { ashby, brook_end, cole_hill }
 
 with scenarios
 
@@ -131,8 +131,12 @@ fn send(room: Room, clients: [TestClient], model: Model, step: Step) {
     :join(person, table, pick) =>
       room.seat(clients[Int(person)], table + 1, model.village(table, pick))
     :anywhere(person) => _ = clients[Int(person)].send(Server.class_seats.join_anywhere(room.code))
-    :choose(person, table, pick) =>
-      clients[Int(person)].send(Server.seats.choose(room.tables[table], model.village(table, pick)))
+    :choose(person, table, pick) => {
+      village = [ashby, brook_end, cole_hill].first_where(
+        it => it.name == model.village(table, pick)
+      ) else panic("it's on Three Farms")
+      clients[Int(person)].send(Server.seats.choose(room.tables[table], village))
+    }
     :leave(person, table) => clients[Int(person)].send(Server.seats.leave(room.tables[table]))
     :remove_village(table, pick) => room.remove_village(table + 1, model.tables[table].place(pick))
     :open(table) => open_as(room.flo, room.tables[table])

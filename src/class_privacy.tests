@@ -11,7 +11,7 @@ import ./games
 import ./hosting
 import ./main { play }
 import ./people { invited }
-import ./seats
+import ./seats { ashby }
 import ./talk
 
 with scenarios
@@ -110,7 +110,7 @@ test "nobody without a seat or the invitation can tell that a class exists, even
     (id, table) = (secret.text_at("id"), secret.text_at("tables.1.id"))
     for outsider in outsiders {
       _ = outsider.post_call(Server.comparison.of_class(id))
-      _ = outsider.post_call(Server.seats.choose(table, "Ashby"))
+      _ = outsider.post_call(Server.seats.choose(table, ashby))
       _ = outsider.post_call(Server.seats.replace_invitation(table))
       _ = outsider.post_call(Server.deals.propose(table, split([90])))
     }

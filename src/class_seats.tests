@@ -7,6 +7,7 @@ import ./classes { Room, hosted_class }
 import ./deals { open_as }
 import ./games
 import ./main { play }
+import ./seats { ashby, brook_end }
 
 with scenarios
 
@@ -47,8 +48,7 @@ test "a class's facilitator can take no seat" {
     expect room.seat(room.flo, 1, "Ashby") fails e and e.kind is :forbidden
     expect room.flo.send(Server.class_seats.join_anywhere(room.code)) fails e
       and e.kind is :forbidden
-    expect room.flo.send(Server.seats.choose(room.table(2), "Ashby")) fails e
-      and e.kind is :forbidden
+    expect room.flo.send(Server.seats.choose(room.table(2), ashby)) fails e and e.kind is :forbidden
     expect room.flo.send(Server.class_seats.invitation(room.code)).class_id == room.id
   })
 }
@@ -78,7 +78,7 @@ test "only the facilitator replaces a class's invitation, and its tables have no
     expect ann.send(replace) fails e and e.kind is :not_found
     expect room.flo.send(Server.seats.replace_invitation(room.table(1))) fails e
       and e.kind is :invalid
-    expect mal.send(Server.seats.join(room.code, "Brook End")) fails e and e.kind is :not_found
+    expect mal.send(Server.seats.join(room.code, brook_end)) fails e and e.kind is :not_found
 
     room.flo.send(replace)
     expect mal.send(Server.class_seats.invitation(room.code)) fails e and e.kind is :not_found

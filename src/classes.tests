@@ -12,7 +12,7 @@ import ./games
 import ./hosting { Title }
 import ./main { play }
 import ./maps
-import ./seats { hosted }
+import ./seats { ashby, cole_hill, hosted }
 import ./talk
 
 with scenarios
@@ -127,7 +127,7 @@ test "a class keeps the map of an earlier game, which its facilitator has to be 
     host = Server.hosting.host_class("Economics 101", 2, :game(earlier))
     expect flo.send(host) fails e and e.kind is :not_found
 
-    _ = flo.send(Server.seats.join(code, "Ashby"))
+    _ = flo.send(Server.seats.join(code, ashby))
     (id, valley) = (flo.send(host), flo.send(Server.games.one(earlier)).valley)
     ann.send(Server.maps.paint(earlier, 5, :woods))
     if each(true, false) { ann.send(Server.games.delete(earlier, Seen.of(:setting_up))) }
@@ -296,7 +296,7 @@ test "a table that wasn't played never opens or changes, even if it was full" {
     expect room.remove_village(1, 2) fails e and e.message.contains("won't be played")
     for (member, call) in [
       (copy room.flo, Server.seats.remove_player(room.table(1), anns_seat)),
-      (copy ann, Server.seats.choose(room.table(1), "Cole Hill")),
+      (copy ann, Server.seats.choose(room.table(1), cole_hill)),
       (copy ann, Server.seats.leave(room.table(1))),
     ] {
       expect member.send(call) fails e and e.message.contains("won't be played")

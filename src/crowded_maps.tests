@@ -3,7 +3,7 @@ import test_tabs { BoundingBox, BrowserTab, css }
 import server/scenarios { TestClient }
 import ../share/grid { Square }
 import ../share/samples { Sample }
-import ../share/valleys { VillageName }
+import ../share/valleys { Village, VillageName }
 import ./account { joined }
 import ./deals { open_as, split }
 import ./games
@@ -24,9 +24,10 @@ fn opened_with(host: TestClient, spring: Square, squares: [Square], names: [Vill
     stock_name = host.send(Server.games.one(id)).seats[number].village
     host.send(Server.maps.rename_village(id, stock_name, names[number]))
     player = if number == 0 { copy host } else { joined("player{number}") }
-    _ = player.send(
-      Server.seats.join(game.invitation else panic("the host gets it"), names[number])
-    )
+    _ = player.send(Server.seats.join(game.invitation else panic("the host gets it"), Village {
+      name: names[number],
+      square,
+    }))
   }
 
   open_as(host, id)

@@ -10,7 +10,7 @@ import ./account { joined, signed_in }
 import ./games
 import ./main { play }
 import ./maps
-import ./seats { hosted }
+import ./seats { ashby, brook_end, cole_hill, hosted }
 import ./hosting
 
 with scenarios
@@ -28,9 +28,9 @@ pub data Table {
 pub fn seated_table() -> Table {
   (flo, ann, bo, cy) = (joined("flo"), joined("ann"), joined("bo"), joined("cy"))
   (id, code) = hosted(flo)
-  _ = ann.send(Server.seats.join(code, "Ashby"))
-  _ = bo.send(Server.seats.join(code, "Brook End"))
-  _ = cy.send(Server.seats.join(code, "Cole Hill"))
+  _ = ann.send(Server.seats.join(code, ashby))
+  _ = bo.send(Server.seats.join(code, brook_end))
+  _ = cy.send(Server.seats.join(code, cole_hill))
   Table { id, code, flo, ann, bo, cy }
 }
 
@@ -74,7 +74,7 @@ test "only the facilitator opens the bargaining, with the players they saw in ev
     seen = Seen.of(flo.send(Server.games.one(id)).seats)
     cy.send(Server.seats.leave(id))
     expect open_as(flo, id) fails e and e.message == "Cole Hill has no player yet."
-    _ = joined("mal").send(Server.seats.join(code, "Cole Hill"))
+    _ = joined("mal").send(Server.seats.join(code, cole_hill))
     expect flo.send(Server.deals.open(id, seen)) fails e and e.code == "changed_elsewhere"
     open_as(flo, id)
     expect open_as(flo, id) fails e and e.message.contains("already opened")
@@ -96,7 +96,7 @@ test "once it opens, the map and the players can't change, and the invitation is
       Server.maps.rename_village(id, "Ashby", "Mine"),
       Server.maps.remove_village(id, anns_seat),
       Server.seats.remove_player(id, anns_seat),
-      Server.seats.choose(id, "Ashby"),
+      Server.seats.choose(id, ashby),
     ] {
       expect flo.send(call) fails e and e.message.contains("are fixed")
     }

@@ -1,5 +1,6 @@
 // One game, from setting the table to the last deal.
 import calls
+import ../share/grid
 import ../share/groups { VillageNumber }
 import ../share/proposals { is_in_a_deal }
 import ../share/survey { Survey }
@@ -91,6 +92,17 @@ pub fn Game.check_setting_up(self) {
 pub fn Game.village_named(self, name: Str) -> VillageNumber {
   @valley.villages.find_where(village => village.name == name)
     else fail calls.invalid("The facilitator has just renamed or removed {name}.")
+}
+
+// `picked` is a village as someone's page showed it, which may be out of date.
+pub fn Game.check_not_moved(self, picked: Village) {
+  @check_setting_up()
+  found = @valley.villages.first_where(village => village.name == picked.name) else return
+  if found.square != picked.square {
+    fail calls.invalid(
+      "{picked.name} has moved to {grid.name_of(found.square)}. Look at the map, and choose again."
+    )
+  }
 }
 
 // Someone who already has a village gives that one up.

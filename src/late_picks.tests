@@ -1,12 +1,13 @@
 // Someone presses "Play" on a page that has missed the facilitator's changes to the map. Cole Hill
 // starts on E8, which is square 88. L9 is 107, and L1 is 11.
+import tasks
 import test_tabs { BrowserTab, css }
 import server/scenarios { TestClient, wait }
 import ./account { joined }
 import ./games
 import ./main { play }
 import ./maps
-import ./seats { hosted }
+import ./seats { ashby, cole_hill, hosted }
 
 with scenarios, test_tabs
 
@@ -42,7 +43,7 @@ test "so is a player, or the facilitator, who keeps the village that they had" {
     flo = joined("flo")
     (id, code) = hosted(flo)
     person = if each(true, false) { joined("bo") } else { copy flo }
-    _ = person.send(Server.seats.join(code, "Ashby"))
+    _ = person.send(Server.seats.join(code, ashby))
     tab = person.open_tab(each(Text("/games/{id}"), Text("/join/{code}")))
     pick_late(tab, () => flo.send(Server.maps.move_village(id, "Cole Hill", 107)))
     expect villages_of(person) == ["Ashby"] and tab.has_text(css("body"), "Cole Hill has moved")
@@ -62,5 +63,26 @@ test "a village that has moved back can be picked, whatever else was moved or pa
     })
 
     expect villages_of(ann) == ["Cole Hill"] and tab.is_visible("ann · 70 alone")
+  })
+}
+
+test "when a pick races a move, just one of them happens" {
+  play(() => {
+    (flo, ann) = (joined("flo"), joined("ann"))
+    (id, code) = hosted(flo)
+    simulate(only: [], () => {
+      replies = tasks.map_index(2, i => match i {
+        0 => ann.post_call(Server.seats.join(code, cole_hill))
+        else => flo.post_call(Server.maps.move_village(id, "Cole Hill", 107))
+      })
+
+      shown = flo.send(Server.games.one(id))
+      (player, square) = (shown.seats[2].player, shown.valley.villages[2].square)
+      if replies[0].status() == 200 {
+        expect replies[1].contains("has a player") and player == "ann" and square == 88
+      } else {
+        expect replies[0].contains("has moved to L9") and player is none and square == 107
+      }
+    })
   })
 }

@@ -3,7 +3,7 @@
 import calls { Seen }
 import server/scenarios { TestClient, kill, start }
 import ../share/grid { Square }
-import ../share/valleys { VillageName }
+import ../share/valleys { Village, VillageName }
 import ./account { joined }
 import ./deals
 import ./games
@@ -19,25 +19,30 @@ type Person = flo | ann | bo | cy
 // A village is picked by its place in the list, wrapping round.
 type Pick = Int where 0 <= it < 3
 
+// A late page has missed every move, and shows each village where it started.
+type Page = current | late
+
 type Step =
-  | join(Person, Pick)
-  | choose(Person, Pick)
+  | join(Person, Pick, Page)
+  | choose(Person, Pick, Page)
   | leave(Person)
   | remove_player(Person, Pick)
   | remove_village(Person, Pick)
   | rename(Person, Pick)
   | move(Person, Pick)
+  | move_back(Person, Pick)
   | replace_invitation(Person)
   | open(Person)
   | restart
 
 type Steps = List<Step> where it.size <= 20
 
-// `squares` is by village, and `is_invited` is whether the first invitation is still the game's
+// The squares are by village, and `is_invited` is whether the first invitation is still the game's
 // own.
 data Model {
   seats: List<Seat>,
   squares: List<Square>,
+  first_squares: List<Square>,
   is_open: Bool = false,
   is_invited: Bool = true,
 }
@@ -50,8 +55,23 @@ fn Model.may_edit(self, person: Person) -> Bool { person is :flo and not @is_ope
 
 fn Model.place(self, pick: Pick) -> Int { pick % @seats.size }
 
-fn Model.is_free(self, person: Person, pick: Pick) -> Bool {
-  not @is_open and (@seats[@place(pick)].player else person.name) == person.name
+fn Model.shown(self, pick: Pick, page: Page) -> Village {
+  place = @place(pick)
+  name = VillageName.of(@seats[place].village) else panic("it's short")
+  Village { name, square: if page is :late { @first_squares[place] } else { @squares[place] } }
+}
+
+fn Model.has_moved(self, pick: Pick) -> Bool {
+  @squares[@place(pick)] != @first_squares[@place(pick)]
+}
+
+fn Model.may_pick(self, person: Person, pick: Pick, page: Page) -> Bool {
+  is_free = (@seats[@place(pick)].player else person.name) == person.name
+  not @is_open and is_free and not (page is :late and @has_moved(pick))
+}
+
+fn Model.may_move(self, person: Person, pick: Pick) -> Bool {
+  @may_edit(person) and @seats[@place(pick)].player is none
 }
 
 fn Model.empty_square(self) -> Square {
@@ -64,11 +84,12 @@ fn Model.empty_square(self) -> Square {
 
 fn Model.allows(self, step: Step) -> Bool {
   match step {
-    :join(person, pick) => @is_invited and @is_free(person, pick)
-    :choose(person, pick) => @has(person) and @is_free(person, pick)
+    :join(person, pick, page) => @is_invited and @may_pick(person, pick, page)
+    :choose(person, pick, page) => @has(person) and @may_pick(person, pick, page)
     :leave(person) => @has(person) and (not @is_open or @seats.all(it => it.player != person.name))
     :remove_player(person, _) | :remove_village(person, _) | :rename(person, _) => @may_edit(person)
-    :move(person, pick) => @may_edit(person) and @seats[@place(pick)].player is none
+    :move(person, pick) => @may_move(person, pick)
+    :move_back(person, pick) => @may_move(person, pick) and @has_moved(pick)
     :replace_invitation(person) => person is :flo
     :open(person) =>
       @may_edit(person) and @seats.size >= 2 and @seats.all(it => it.player is not none)
@@ -84,7 +105,7 @@ fn Model.unseat(edit self, person: Person) {
 
 fn Model.apply(edit self, step: Step, new_name: Str) {
   match step {
-    :join(person, pick) | :choose(person, pick) => {
+    :join(person, pick, _) | :choose(person, pick, _) => {
       @unseat(person)
       @seats[@place(pick)].player = Text(person.name)
     }
@@ -92,10 +113,12 @@ fn Model.apply(edit self, step: Step, new_name: Str) {
     :remove_player(_, pick) => @seats[@place(pick)].player = none
     :remove_village(_, pick) => {
       _ = @squares.remove(@place(pick))
+      _ = @first_squares.remove(@place(pick))
       _ = @seats.remove(@place(pick))
     }
     :rename(_, pick) => @seats[@place(pick)].village = new_name
     :move(_, pick) => @squares[@place(pick)] = @empty_square()
+    :move_back(_, pick) => @squares[@place(pick)] = @first_squares[@place(pick)]
     :replace_invitation(_) => @is_invited = false
     :open(_) => @is_open = true
     :restart => {}
@@ -109,10 +132,10 @@ fn Lobby.client(self, person: Person) -> TestClient { @clients[Int(person)] }
 fn Lobby.send(self, model: Model, step: Step, new_name: VillageName) {
   shown = @client(:flo).send(Server.games.one(@id)).seats
   match step {
-    :join(person, pick) =>
-      _ = @client(person).send(Server.seats.join(@code, model.seats[model.place(pick)].village))
-    :choose(person, pick) =>
-      @client(person).send(Server.seats.choose(@id, model.seats[model.place(pick)].village))
+    :join(person, pick, page) =>
+      _ = @client(person).send(Server.seats.join(@code, model.shown(pick, page)))
+    :choose(person, pick, page) =>
+      @client(person).send(Server.seats.choose(@id, model.shown(pick, page)))
     :leave(person) => @client(person).send(Server.seats.leave(@id))
     :remove_player(person, pick) =>
       @client(person).send(Server.seats.remove_player(@id, Seen.of(shown[model.place(pick)])))
@@ -123,6 +146,10 @@ fn Lobby.send(self, model: Model, step: Step, new_name: VillageName) {
     :move(person, pick) => {
       village = model.seats[model.place(pick)].village
       @client(person).send(Server.maps.move_village(@id, village, model.empty_square()))
+    }
+    :move_back(person, pick) => {
+      first = model.shown(pick, :late)
+      @client(person).send(Server.maps.move_village(@id, first.name, first.square))
     }
     :replace_invitation(person) => @client(person).send(Server.seats.replace_invitation(@id))
     :open(person) => @client(person).send(Server.deals.open(@id, Seen.of(shown)))
@@ -161,6 +188,7 @@ fn follow(steps: [Step]) {
   var model = Model {
     seats: ["Ashby", "Brook End", "Cole Hill"].map(village => Seat { village, player: none }),
     squares: [32, 70, 88],
+    first_squares: [32, 70, 88],
   }
 
   for number, step in steps {
@@ -178,14 +206,17 @@ fn follow(steps: [Step]) {
   }
 }
 
-// Random steps seldom fill a table or open it, so some runs begin there.
-type Start = empty | full | opened
+// Random steps seldom move a village, fill a table or open it, so some runs begin there.
+type Start = empty | moved | full | opened
 
 fn steps_to(from: Start) -> List<Step> {
   match from {
     :empty => []
-    :full => [:join(:ann, 0), :join(:bo, 1), :join(:cy, 2)]
-    :opened => [:join(:ann, 0), :join(:bo, 1), :choose(:flo, 2), :open(:flo)]
+    :moved => [:join(:ann, 0, :current), :move(:flo, 1), :move(:flo, 2)]
+    :full => [:join(:ann, 0, :current), :join(:bo, 1, :current), :join(:cy, 2, :current)]
+    :opened => [
+      :join(:ann, 0, :current), :join(:bo, 1, :current), :choose(:flo, 2, :current), :open(:flo),
+    ]
   }
 }
 

@@ -4,7 +4,7 @@ import ../share/samples { Sample }
 import ./account { joined }
 import ./games
 import ./main { play }
-import ./seats { hosted }
+import ./seats { ashby, cole_hill, hosted }
 import ./hosting
 
 with scenarios
@@ -17,7 +17,7 @@ test "a player can't change the map" {
   play(() => {
     (ann, bo) = (joined("ann"), joined("bo"))
     (id, code) = hosted(ann)
-    _ = bo.send(Server.seats.join(code, "Ashby"))
+    _ = bo.send(Server.seats.join(code, ashby))
     for call in [
       Server.maps.paint(id, 0, :meadow),
       Server.maps.move_spring(id, 0),
@@ -90,13 +90,13 @@ test "removing a village leaves the other players in theirs" {
   play(() => {
     (ann, bo) = (joined("ann"), joined("bo"))
     (id, code) = hosted(ann)
-    _ = bo.send(Server.seats.join(code, "Cole Hill"))
+    _ = bo.send(Server.seats.join(code, cole_hill))
     as_it_was = Seen.of(Seat { village: "Cole Hill", player: none })
     expect ann.send(Server.maps.remove_village(id, as_it_was)) fails e
       and e.code == "changed_elsewhere"
     ann.send(Server.maps.remove_village(id, Seen.of(Seat { village: "Ashby", player: none })))
     expect names(bo, id) == ["Brook End:", "Cole Hill:bo"]
-    expect bo.send(Server.seats.choose(id, "Ashby")) fails e and e.message.contains("removed Ashby")
+    expect bo.send(Server.seats.choose(id, ashby)) fails e and e.message.contains("removed Ashby")
   })
 }
 
@@ -106,7 +106,7 @@ test "a village that has a player can be renamed, but only moves once its seat i
   play(() => {
     (ann, bo) = (joined("ann"), joined("bo"))
     (id, code) = hosted(ann)
-    _ = bo.send(Server.seats.join(code, "Cole Hill"))
+    _ = bo.send(Server.seats.join(code, cole_hill))
     expect ann.send(Server.maps.move_village(id, "Cole Hill", 48)) fails e
       and e.message == "Cole Hill has a player. To move it, free the seat first."
     tab = ann.open_tab("/games/{id}")
@@ -136,7 +136,7 @@ test "a facilitator can't move the village that they play, but can change the re
   play(() => {
     ann = joined("ann")
     (id, _) = hosted(ann)
-    ann.send(Server.seats.choose(id, "Ashby"))
+    ann.send(Server.seats.choose(id, ashby))
     expect ann.send(Server.maps.move_village(id, "Ashby", 0)) fails e
       and e.message == "Ashby has a player. To move it, free the seat first."
     ann.send(Server.maps.move_village(id, "Brook End", 0))

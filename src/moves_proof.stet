@@ -44,12 +44,12 @@ pub fn a_guest_gets_the_free_village_they_ask_for(
   claim result
 
   (id, game) = access.invited_to(db, code) catch _ {
-    _ = seats.join(user, edit db, code, picked.name) catch _ { return proof_only(true) }
+    _ = seats.join(user, edit db, code, picked) catch _ { return proof_only(true) }
     return proof_only(false)
   }
 
   spec is_valid = is_free_for(game, user, picked)
-  joined = seats.join(user, edit db, code, picked.name) catch _ { return proof_only(not is_valid) }
+  joined = seats.join(user, edit db, code, picked) catch _ { return proof_only(not is_valid) }
   saved = access.find_game(db, user, id)
   proof_only(is_valid and joined == id and plays(saved, user, picked))
 }
@@ -64,7 +64,7 @@ pub fn a_member_gets_the_free_village_they_ask_for(
 
   found = access.find_game(db, user, id)
   spec is_valid = found is some(game) and is_free_for(game, user, picked)
-  seats.choose(user, edit db, id, picked.name) catch _ { return proof_only(not is_valid) }
+  seats.choose(user, edit db, id, picked) catch _ { return proof_only(not is_valid) }
   saved = access.find_game(db, user, id)
   proof_only(is_valid and plays(saved, user, picked))
 }

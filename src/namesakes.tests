@@ -7,7 +7,7 @@ import ./deals { Table, seated_table }
 import ./games
 import ./main { play }
 import ./maps
-import ./seats { Seat }
+import ./seats { Seat, ashby }
 
 with scenarios
 
@@ -19,7 +19,7 @@ table Decision  | confirmation: Str {
 
 fn hand_over_ashby(table: Table, from: TestClient, to: TestClient) {
   from.send(Server.seats.leave(table.id))
-  _ = to.send(Server.seats.join(table.code, "Ashby"))
+  _ = to.send(Server.seats.join(table.code, ashby))
 }
 
 fn Decision.send(self, table: Table, shown: List<Seat>) {

@@ -3,10 +3,10 @@ import test_tabs { BrowserTab, css }
 import server/scenarios { wait }
 import ../share/grid { square_count }
 import ../share/groups { Group }
-import ../share/samples { stock_names }
+import ../share/samples { Sample, stock_names }
 import ../share/survey { Survey }
 import ../share/terms { Share }
-import ../share/valleys { VillageName }
+import ../share/valleys { Village, VillageName }
 import ./account { joined, namesake }
 import ./deals { Table, open_as, seated_table, split }
 import ./games
@@ -14,7 +14,7 @@ import ./hosting
 import ./main { play }
 import ./maps
 import ./screens { Width, edge_widths, game_on_screen, is_across }
-import ./seats
+import ./seats { brook_end }
 import ./state { UserName }
 
 with scenarios, test_tabs
@@ -49,7 +49,7 @@ fn expect_in_sight(tab: BrowserTab, width: Int, pays: [Int], saves: [Int]) {
 fn table_with(village: VillageName, player: UserName) -> Table {
   (seated, bo) = (seated_table(), namesake(player, "maria"))
   seated.bo.send(Server.seats.leave(seated.id))
-  _ = bo.send(Server.seats.join(seated.code, "Brook End"))
+  _ = bo.send(Server.seats.join(seated.code, brook_end))
   seated.flo.send(Server.maps.rename_village(seated.id, "Brook End", village))
   open_as(seated.flo, seated.id)
   Table { ..seated, bo }
@@ -137,7 +137,11 @@ test "nor do the longest at a full table, with figures in the thousands" {
       name = VillageName.of("{spelled(spelling, 13)}{i}") else panic("it has 14 characters")
       flo.send(Server.maps.rename_village(id, stock_names[i], name))
       player = namesake(UserName.of(spelled(spelling, 100)) else panic("it has 100"), "player{i}")
-      _ = player.send(Server.seats.join(code, name))
+      _ = player.send(Server.seats.join(code, Village {
+        ..Sample.long_valley.valley().villages[i],
+        name,
+      }))
+
       player
     })
 

@@ -5,7 +5,7 @@ import server/backend { Tx, User }
 import server/private_rows { Private }
 import ../share/grid { Square }
 import ../share/terms { Terms }
-import ../share/valleys { Terrain, VillageName }
+import ../share/valleys { Terrain, Village, VillageName }
 import ./access
 import ./deals
 import ./game { Game, Stage }
@@ -115,7 +115,7 @@ pub type Change =
   | move_village(Text, Square)
   | rename_village(Text, VillageName)
   | remove_village(Seen<Seat>)
-  | choose(Text)
+  | choose(Village)
   | leave
   | remove_player(Seen<Seat>)
   | open(Seen<List<Seat>>)

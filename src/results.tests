@@ -64,7 +64,7 @@ pub fn open_game_on(map: Sample) -> (Text, List<TestClient>) {
   players = List.filled_by(villages.size, i => joined("player-{i}"))
   id = players[0].send(Server.hosting.host("Seminar", map))
   code = players[0].send(Server.games.one(id)).invitation else panic("a facilitator gets it")
-  for i, player in players { _ = player.send(Server.seats.join(code, villages[i].name)) }
+  for i, player in players { _ = player.send(Server.seats.join(code, villages[i])) }
   open_as(players[0], id)
   (id, players)
 }

@@ -2,7 +2,7 @@
 import calls { Seen }
 import server/backend { After, Tx, User }
 import ../share/groups { VillageNumber }
-import ../share/valleys { Valley }
+import ../share/valleys { Valley, Village }
 import ./access
 import ./account
 import ./game { Game }
@@ -45,19 +45,21 @@ export query invitation(user: User, db: State, code: Text) -> Invitation {
   }
 }
 
-// Returns the game's id.
-export mutation join(user: User, edit db: State, code: Text, village: Text) -> Text {
+// `village` is as the page showed it at the press. Returns the game's id.
+export mutation join(user: User, edit db: State, code: Text, village: Village) -> Text {
   (id, found) = access.invited_to(db, code)
   var game = copy found
-  game.seat(user.id, village)
+  game.check_not_moved(village)
+  game.seat(user.id, village.name)
   db.save_game(id, game)
   id
 }
 
 // For the facilitator, or a player who would rather have another village.
-export mutation choose(user: User, edit db: State, id: Text, village: Text) {
+export mutation choose(user: User, edit db: State, id: Text, village: Village) {
   var game = access.game(db, user, id)
-  game.seat(user.id, village)
+  game.check_not_moved(village)
+  game.seat(user.id, village.name)
   db.save_game(id, game)
 }
 

@@ -1,6 +1,7 @@
 import tasks
 import test_tabs { css, open_tab }
 import server/scenarios { TestClient, becomes_true }
+import ../share/valleys { Village }
 import ./account { join_by_form, joined }
 import ./games
 import ./main { play }
@@ -8,6 +9,11 @@ import ./hosting
 import ./talk
 
 with scenarios
+
+// The villages of Three Farms, where they start.
+pub const ashby = Village { name: "Ashby", square: 32 }
+pub const brook_end = Village { name: "Brook End", square: 70 }
+pub const cole_hill = Village { name: "Cole Hill", square: 88 }
 
 // Hosts a game on Three Farms, and returns its id and its invitation.
 pub fn hosted(facilitator: TestClient) -> (Text, Text) {
@@ -25,13 +31,13 @@ test "someone with the invitation takes a village, changes to another, and leave
     (ann, bo) = (joined("ann"), joined("bo"))
     (id, code) = hosted(ann)
     expect bo.send(Server.seats.invitation(code)).game_id is none
-    expect bo.send(Server.seats.choose(id, "Ashby")) fails e and e.kind is :not_found
-    expect bo.send(Server.seats.join(code.lower_ascii(), "Ashby")) == id
+    expect bo.send(Server.seats.choose(id, ashby)) fails e and e.kind is :not_found
+    expect bo.send(Server.seats.join(code.lower_ascii(), ashby)) == id
     expect bo.send(Server.games.mine()).size == 1
     expect bo.send(Server.games.one(id)).invitation is none
 
-    bo.send(Server.seats.choose(id, "Cole Hill"))
-    ann.send(Server.seats.choose(id, "Ashby"))
+    bo.send(Server.seats.choose(id, cole_hill))
+    ann.send(Server.seats.choose(id, ashby))
     expect players(bo, id) == ["ann", "", "bo"]
     expect ann.send(Server.games.mine()).size == 1
     bo.send(Server.seats.leave(id))
@@ -44,7 +50,7 @@ test "of four people who want one village at once, one gets it and the rest are 
     (_, code) = hosted(joined("ann"))
     rivals = ["bo", "cy", "di", "ed"].map(name => joined(name))
     simulate(only: [], () => {
-      replies = tasks.map_index(4, i => rivals[i].post_call(Server.seats.join(code, "Ashby")))
+      replies = tasks.map_index(4, i => rivals[i].post_call(Server.seats.join(code, ashby)))
       expect replies.count(reply => reply.status() == 200) == 1
       expect replies.count(reply => reply.contains("Someone has just taken Ashby")) == 3
     })
@@ -55,16 +61,16 @@ test "the facilitator removes only the player they saw, who can't return by a re
   play(() => {
     (ann, bo, cy) = (joined("ann"), joined("bo"), joined("cy"))
     (id, code) = hosted(ann)
-    _ = bo.send(Server.seats.join(code, "Ashby"))
+    _ = bo.send(Server.seats.join(code, ashby))
     remove_bo = Server.seats.remove_player(id, Seen.of(ann.send(Server.games.one(id)).seats[0]))
     expect bo.send(remove_bo) fails e and e.message == "Only the facilitator can do that."
     expect bo.send(Server.seats.replace_invitation(id)) fails e and e.kind is :forbidden
     ann.send(remove_bo)
-    _ = cy.send(Server.seats.join(code, "Ashby"))
+    _ = cy.send(Server.seats.join(code, ashby))
     expect ann.send(remove_bo) fails e and e.code == "changed_elsewhere"
 
     ann.send(Server.seats.replace_invitation(id))
-    expect bo.send(Server.seats.join(code, "Cole Hill")) fails e and e.kind is :not_found
+    expect bo.send(Server.seats.join(code, cole_hill)) fails e and e.kind is :not_found
     expect players(ann, id) == ["cy", "", ""]
   })
 }
@@ -101,7 +107,7 @@ test "an invitation says whose game it is, and shows no talk and no email addres
   play(() => {
     (id, code) = hosted(joined("ann"))
     bo = joined("bo")
-    _ = bo.send(Server.seats.join(code, "Ashby"))
+    _ = bo.send(Server.seats.join(code, ashby))
     bo.send(Server.talk.say(id, "Leave Cole Hill out"))
 
     tab = joined("cy").open_tab("/join/{code}")

@@ -6,7 +6,7 @@ import ./account { joined }
 import ./deals { open_as, open_table, seated_table }
 import ./main { play }
 import ./playing { soon_shows }
-import ./seats
+import ./seats { ashby }
 
 with scenarios
 
@@ -125,7 +125,7 @@ test "coming back renews nobody's messages, and opening lifts only the table's l
     table = seated_table()
     chatter(table.ann, table.id, 100)
     table.ann.send(Server.seats.leave(table.id))
-    _ = table.ann.send(Server.seats.join(table.code, "Ashby"))
+    _ = table.ann.send(Server.seats.join(table.code, ashby))
     expect chatter(table.ann, table.id, 1) fails e and e.message == own_limit
 
     chatter(table.bo, table.id, 100)

@@ -8,7 +8,7 @@ import ./classes { hosted_class }
 import ./deals { open_as, seated_table }
 import ./games
 import ./main { play }
-import ./seats { Seat, hosted }
+import ./seats { Seat, ashby, brook_end, cole_hill, hosted }
 
 with scenarios, test_tabs
 
@@ -32,7 +32,7 @@ test "one press opens the bargaining with the guests whom the facilitator saw si
     flo = joined("flo")
     (id, code) = hosted(flo)
     tab = flo.open_tab("/games/{id}")
-    for (name, village) in [("ann", "Ashby"), ("bo", "Brook End"), ("cy", "Cole Hill")] {
+    for (name, village) in [("ann", ashby), ("bo", brook_end), ("cy", cole_hill)] {
       _ = joined(name).send(Server.seats.join(code, village))
       watch()
     }
@@ -67,7 +67,7 @@ test "one press frees the seat of someone who has come back" {
     (id, code) = hosted(flo)
     tab = flo.open_tab("/games/{id}")
     for _ in 0..2 {
-      _ = ann.send(Server.seats.join(code, "Ashby"))
+      _ = ann.send(Server.seats.join(code, ashby))
       watch()
       decide(tab, "Remove ann", "Remove")
       expect not is_refused(tab) and ann.send(Server.games.mine()).is_empty()
@@ -104,7 +104,7 @@ test "a press is refused if another Sam takes the seat while its question is ope
   play(() => {
     (table, first, second) = (seated_table(), namesake("Sam", "sam1"), namesake("Sam", "sam2"))
     table.bo.send(Server.seats.leave(table.id))
-    _ = first.send(Server.seats.join(table.code, "Brook End"))
+    _ = first.send(Server.seats.join(table.code, brook_end))
     is_opening = each(true, false)
     (button, answer) = if is_opening {
       ("Open the bargaining", "Open it")
@@ -116,7 +116,7 @@ test "a press is refused if another Sam takes the seat while its question is ope
     tab.click(button)
     first.send(Server.seats.leave(table.id))
     watch()
-    _ = second.send(Server.seats.join(table.code, "Brook End"))
+    _ = second.send(Server.seats.join(table.code, brook_end))
     watch()
     confirm_if_asked(tab, answer)
     expect is_refused(tab) and second.send(Server.games.one(table.id)).stage is :setting_up
@@ -173,7 +173,7 @@ fn Seating.hand_over(edit self, place: Place, holder: Holder) {
       if @is_in_class {
         Server.class_seats.join(@code, 1, village.name)
       } else {
-        Server.seats.join(@code, village.name)
+        Server.seats.join(@code, village)
       }
     )
   }

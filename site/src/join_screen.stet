@@ -1,6 +1,7 @@
 // Where an invitation leads.
 import router
 import ../../share/survey { Survey }
+import ../../share/valleys { Village }
 import ../../src/seats
 import ./board { Board, Legend, Places }
 import ./layout { Shell }
@@ -11,7 +12,7 @@ view JoinScreen(code: Text) at "/join/{code}" in Shell {
   live valley = @invitation.valley
   live survey = Survey(@valley)
 
-  fn join(village: Text) {
+  fn join(village: Village) {
     id = await Server.seats.join(code, village)
     router.replace("/games/{id}")
   }
@@ -41,7 +42,10 @@ view JoinScreen(code: Text) at "/join/{code}" in Shell {
             for number, seat in @invitation.seats {
               <SeatRow number={number} seat={seat} survey={@survey}>
                 if seat.player is none {
-                  <button aria-label="Play {seat.village}" on.click={await join(seat.village)}>
+                  <button
+                    aria-label="Play {seat.village}"
+                    on.click={await join(@valley.villages[number])}
+                  >
                     "Play"
                   </button>
                 }

@@ -27,7 +27,7 @@ pub view Lobby(game: GameView, survey: Survey) {
     <ul class="list seats" tabindex="-1">
       for number, seat in game.seats {
         <SeatRow number={number} seat={seat} survey={survey}>
-          <SeatButton game={game} seat={seat} is_mine={game.my_village == number}/>
+          <SeatButton game={game} number={number} seat={seat}/>
         </SeatRow>
       }
     </ul>
@@ -74,7 +74,9 @@ pub view SeatRow(number: VillageNumber, seat: Seat, survey: Survey, children: vi
   </li>
 }
 
-view SeatButton(game: GameView, seat: Seat, is_mine: Bool) {
+view SeatButton(game: GameView, number: VillageNumber, seat: Seat) {
+  live is_mine = game.my_village == number
+
   fn leave() {
     if game.is_facilitator { return await Server.seats.leave(game.id) }
     detail = "You'll need the invitation to come back."
@@ -108,9 +110,9 @@ view SeatButton(game: GameView, seat: Seat, is_mine: Bool) {
     }
   }
 
-  if is_mine { <span class="badge primary">"You"</span> }
+  if @is_mine { <span class="badge primary">"You"</span> }
   if game.stage is :not_played { return }
-  if is_mine {
+  if @is_mine {
     <button class="small" aria-label="Leave {seat.village}" on.click={await leave()}>
       "Leave"
     </button>
@@ -134,7 +136,7 @@ view SeatButton(game: GameView, seat: Seat, is_mine: Bool) {
     <button
       class="small"
       aria-label="Play {seat.village}"
-      on.click={await Server.seats.choose(game.id, seat.village)}
+      on.click={await Server.seats.choose(game.id, game.valley.villages[number])}
     >
       "Play"
     </button>
