@@ -68,7 +68,7 @@ On the screen
 - Until then, outside a class, the facilitator may also rename any village, move one that has no player, move the spring and paint the ground. Moving one that has a player is refused, with a message that says to free the seat first, which the map editor says as soon as it's picked up.
 - "Play" is refused if the village isn't on the square that the page showed at the press, with a message that says where it has moved, and the person keeps any seat that they had. That goes for the invitation and for a game's own page, even the facilitator's. A village that has moved back is fine, and painting or moving anything else never refuses a pick, though it may change the price.
 - Two people may share a name, and a game shows nobody's email address. Freeing a seat, removing its village and opening the bargaining are refused if a seat concerned isn't as the page showed it at the press, even between namesakes or while the question is open. Deleting a game or a class goes by its stages in the same way.
-- A question is taken back, with a notice, if the button that asked it goes while it's open, as "Free the seat" does when its player leaves.
+- A question is taken back, with a notice, if the button that asked it goes while it's open, as "Free the seat" does when its player leaves. A click on a button that someone else's change has only just moved under the pointer is dropped, also with a notice.
 - No two villages in a game have the same name, even with another case, extra spaces or invisible characters. Letters that only look alike count as different.
 - On every map, no name or figure covers another, the spring or another village's house. A figure has its village's color and touches its house. It's over the roof, or under the house if the square above is taken or it's in the top row.
 - A name goes under its house, or else beside it, and is left off the map if it has no room in a phone's lettering. So is the word "Spring". The ready-made maps keep all of their names.

@@ -12,7 +12,7 @@ For a whole class, a facilitator hosts 2 to 20 tables on one map, with one invit
 Create an account with the code that `stet run` prints in place of a mail, and host a game. A built server needs the mail settings below before anyone can join, or `SMTP=log` to print the mail. To try it alone, open /how-to-play, which needs no account. NOTES.md has the rules in full.
 
 ## What's proved
-The proofs say what a call does if it finishes, and don't promise that it won't crash or hang. They take Stet's store, sign-in and private rows on trust. What the page shows and sends is only tested, apart from the one line about it below. "Today's calls" are those that the app has now, so a new one needs its own proof.
+The proofs say what a call does if it finishes, and don't promise that it won't crash or hang. They take Stet's store, sign-in and private rows on trust. What the page shows and sends is only tested, apart from one rule below, whose proof rests on Stet's experimental model of a page. "Today's calls" are those that the app has now, so a new one needs its own proof.
 
 For every map:
 - A group's network reaches each of its villages from the spring and costs exactly its price, and no network along the grid costs less.

@@ -1,5 +1,7 @@
 # Reviews
 
+Each review tells of the code as it was then. These have been fixed or settled since: the first review's bugs 1 and 2, the second's bug 1, when a player gets the card's figures, picking a village that has moved, and "Decline" not asking first. The rest are open.
+
 ## 2027-01-09, after "Beside the other tables" (f5bbbcd)
 Three bugs, all on the page. None loses data, miscounts money or shows anyone what isn't theirs.
 
