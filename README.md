@@ -87,6 +87,13 @@ That says nothing of how long a reply takes, or of how hard an invitation is to 
 - **Only tested:** everything that the page shows, including that it draws the networks, objections and payments above, keeps what's half written, and says how many messages are left; what each kind of ground costs; that no set of deals costs less than one network for everyone; that hosting, editing the map, leaving, opening and deleting work when they should; that village names differ in more than case, extra spaces and invisible characters; that hosting, ending and deleting a class work when they should; that no name hides what a village pays or saves, that a game's four tabs fit a phone, that the comparison fits a phone and a projector, that the card beneath a table's results fits a phone, and that a village keeps its color and column on the class page, which are measured in Chromium; the limit of 100 games; accounts; and races, lost replies, crashes and restarts. Setting a table and running a class are each compared with a plain model.
 - **Who sees what is also tested on every route,** including new ones, by comparing the replies that an outsider, an invitation's holder or a player at another table gets from two servers that differ in a secret. Games, their talk and classes are private rows, which only src/access.stet and the rules can open.
 
+## Known limits
+- The comparison of a class's tables has no headings in a window that's exactly 768 px wide, as many upright tablets are.
+- The map editor needs 411 px on a touch phone. On a narrower one, the page has to be dragged sideways.
+- After Back, the page can say that a half-written message "may not have been saved", although it was kept.
+- U+202E, the right-to-left override, in a player's name reverses the price beside it. U+2800, the blank Braille pattern, makes a village's name count as different although it reads the same.
+- Nobody can change their name, and a guest who has left can pass for a facilitator of the same name in the talk.
+
 ## Where things are
 - share/ has the mathematics, which the server and the page both use. Start at networks.stet, survey.stet and objections.stet.
 - src/ is the server. Start at game.stet and bargain.stet. state.stet and rules.stet say how a game may change, and access.stet who may see it. moves_proof.stet and privacy_proof.stet have the proofs about whole calls. A class is in class.stet, and each of its tables is a game. classes.stet, class_seats.stet and comparison.stet have its calls.
