@@ -4,17 +4,15 @@ import server/scenarios { wait }
 import ../share/samples { Sample }
 import ./account { joined, namesake }
 import ./classes { Room, hosted_class, six_tables }
+import ./helpers/pages { answer, soon_shows }
 import ./hosting
 import ./main { play }
-import ./playing { soon_shows }
 import ./maps
 import ./seats { hosted }
 
 with scenarios, test_tabs
 
 fn class_tab(room: Room) -> BrowserTab { room.flo.open_tab("/classes/{room.id}") }
-
-fn confirm(tab: BrowserTab, answer: Str) { tab.click(css("dialog button", text: answer)) }
 
 fn stages(tab: BrowserTab) -> List<Text> { tab.texts(css(".class-tables .badge")) }
 
@@ -82,12 +80,12 @@ test "the class page shows each table's stage, players and deals, and keeps up" 
     expect not tab.is_visible("Open table 2")
 
     tab.click("Open table 1")
-    confirm(tab, "Open it")
+    answer(tab, "Open it")
     room.deal(1, players, [50, 70])
     expect soon_shows(tab, "2 of 3") and stages(tab) == ["Bargaining", "Setting up"]
     expect not tab.is_visible("Delete")
     tab.click("End table 1")
-    confirm(tab, "End it")
+    answer(tab, "End it")
     expect stages(tab) == ["Finished", "Setting up"]
     expect players[0].open_tab("/classes/{room.id}").has_text(css("h1"), "aren't its facilitator")
   })
@@ -131,13 +129,13 @@ test "the page opens the tables that were full at the press, unless one of those
     first_sam.send(Server.seats.leave(room.table(2)))
     room.seat(second_sam, 2, "Cole Hill")
     wait(10s)
-    confirm(tab, "Open")
+    answer(tab, "Open")
     expect tab.has_text(css("body"), "changed") and room.stages().all(it => it is :setting_up)
 
     tab.click("Open the full tables")
     room.seat(first_sam, 3, "Cole Hill")
     wait(10s)
-    confirm(tab, "Open")
+    answer(tab, "Open")
     expect stages(tab) == ["Bargaining", "Bargaining", "Setting up"]
   })
 }
@@ -148,17 +146,17 @@ test "the facilitator replaces the invitation, ends the class and deletes it" {
     tab = class_tab(room)
     expect tab.texts(css(".code")) == [copy room.code]
     tab.click("Replace")
-    confirm(tab, "Replace it")
+    answer(tab, "Replace it")
     expect room.shown().invitation != room.code
     expect room.shown().invitation == tab.texts(css(".code"))[0]
 
     tab.click("End the class")
-    confirm(tab, "End it")
+    answer(tab, "End it")
     expect stages(tab) == List<Text>.filled(5, "Finished") + ["Not played"]
     expect tab.is_visible("The class has ended.") and tab.count(css(".code")) == 0
     expect not tab.is_visible("Open the full tables") and not tab.is_visible("Open table 6")
     tab.click("Delete")
-    confirm(tab, "Delete it")
+    answer(tab, "Delete it")
     expect tab.address() == "/" and tab.has_text(css(".empty"), "No games yet")
   })
 }
@@ -223,7 +221,7 @@ test "at a table, the facilitator can't edit the map or play, but removes a free
     expect tab.texts(css(".seats button"))
       == ["Free the seat", "Remove the village", "Remove the village"]
     tab.click("Remove Cole Hill from this table")
-    confirm(tab, "Remove it")
+    answer(tab, "Remove it")
     expect tab.texts(css(".seats button")) == ["Free the seat"]
     tab.click("Back to the class")
     expect tab.is_visible("1 of 5 seats are taken.")

@@ -10,18 +10,12 @@ import ./account { joined }
 import ./class_seats
 import ./classes { hosted_class, room_of, six_tables }
 import ./comparison { twenty_long_valleys }
+import ./helpers/pages { lines, soon_shows }
 import ./hosting
 import ./main { play }
 import ./maps
-import ./playing { soon_shows }
 
 with scenarios, test_tabs
-
-// A line for each of the table's rows.
-pub fn lines(tab: BrowserTab, table: Str) -> List<Text> {
-  cells = tab.texts(css("{table} tbody td"))
-  cells.chunks(tab.count(css("{table} thead th"))).map(row => row.join(" | "))
-}
 
 test "the facilitator's comparison keeps up, and its spreads are blank until a table counts" {
   play(() => {

@@ -2,8 +2,8 @@
 import test_tabs { BrowserTab, css }
 import server/scenarios { wait }
 import ./deals { Table, open_table, split }
+import ./helpers/pages { answer, answer_if_asked }
 import ./main { play }
-import ./watched_seats { confirm_if_asked }
 import ./games
 
 with scenarios, test_tabs
@@ -15,8 +15,6 @@ fn two_offers() -> Table {
   _ = table.propose(table.cy, [85, 0, 55])
   table
 }
-
-fn answer(tab: BrowserTab, label: Str) { tab.click(css("dialog button", text: label)) }
 
 fn closed_badges(tab: BrowserTab, link: Str) -> List<Text> {
   tab.click(link)
@@ -52,7 +50,7 @@ test "if a proposal is withdrawn while the question is open, no answer closes th
     if each(true, false) { ann.set_network(:offline) }
     table.bo.send(Server.deals.decline(table.id, 0))
     wait(5s)
-    confirm_if_asked(ann, each("Decline", "Cancel"))
+    answer_if_asked(ann, each("Decline", "Cancel"))
     ann.set_network(:ok)
     wait(15s)
     expect table.statuses() == [:declined(1), :open]
@@ -120,7 +118,7 @@ test "a press closes nothing but the open proposal that its question named, once
     wait(5s)
     var expected = table.flo.send(Server.games.one(table.id)).proposals
     if confirms and expected[number].status is :open { expected[number].status = :declined(0) }
-    confirm_if_asked(ann, if confirms { closing.answer } else { "Cancel" })
+    answer_if_asked(ann, if confirms { closing.answer } else { "Cancel" })
     ann.set_network(:ok)
     wait(15s)
     expect table.flo.send(Server.games.one(table.id)).proposals == expected

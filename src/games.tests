@@ -3,6 +3,7 @@ import server/scenarios { anonymous, kill, start, wait }
 import ../share/terms { Share }
 import ./account { join_by_form, joined }
 import ./deals { open_table }
+import ./helpers/pages { answer }
 import ./hosting
 import ./main { play }
 import ./talk
@@ -79,7 +80,7 @@ test "only the facilitator deletes a game, and not while the bargaining is open"
 
     tab = table.tab_of(table.flo)
     tab.click("Delete")
-    tab.click("Delete it")
+    answer(tab, "Delete it")
     expect tab.address() == "/" and table.ann.send(Server.games.mine()).is_empty()
   })
 }

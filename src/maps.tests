@@ -1,8 +1,9 @@
 import test_tabs { css }
-import server/scenarios { TestClient, becomes_true }
+import server/scenarios { TestClient }
 import ../share/samples { Sample }
 import ./account { joined }
 import ./games
+import ./helpers/pages { answer }
 import ./main { play }
 import ./seats { ashby, cole_hill, hosted }
 import ./hosting
@@ -123,7 +124,7 @@ test "a village that has a player can be renamed, but only moves once its seat i
     expect names(bo, id) == ["Ashby:", "Brook End:", "Coal Hill:bo"]
 
     tab.click("Remove bo")
-    tab.click("Remove")
+    answer(tab, "Remove")
     tab.click("E8, Coal Hill")
     expect tab.texts(css(".hint p")) == ["Press a square to move it, or"]
     tab.click("A5, meadow")

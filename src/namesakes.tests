@@ -5,6 +5,7 @@ import server/scenarios { TestClient, wait }
 import ./account { namesake }
 import ./deals { Table, seated_table }
 import ./games
+import ./helpers/pages { answer }
 import ./main { play }
 import ./maps
 import ./seats { Seat, ashby }
@@ -37,8 +38,6 @@ fn Decision.begin(self, tab: BrowserTab) {
     :open => tab.click("Open the bargaining")
   }
 }
-
-fn Decision.confirm(self, tab: BrowserTab) { tab.click(css("dialog button", text: @confirmation)) }
 
 fn waits_in_ashby(sam: TestClient) -> Bool {
   sam.send(Server.games.mine())
@@ -75,12 +74,12 @@ test "the page stops that decision too, whether or not it has heard of the chang
     hand_over_ashby(table, first, second)
     wait(10s)
     if not has_heard { tab.set_network(:ok) }
-    decision.confirm(tab)
+    answer(tab, decision.confirmation)
     expect waits_in_ashby(second) and tab.has_text(css("body"), "changed")
 
     wait(30s)
     decision.begin(tab)
-    decision.confirm(tab)
+    answer(tab, decision.confirmation)
     expect not waits_in_ashby(second)
   })
 }

@@ -7,13 +7,12 @@ import ./account { joined }
 import ./class_seats
 import ./classes { Room, hosted_class, room_of, six_tables }
 import ./comparison { twenty_long_valleys }
-import ./comparison_page { lines }
 import ./deals { open_table }
 import ./games
+import ./helpers/pages { answer, lines, soon_shows }
 import ./hosting
 import ./main { play }
 import ./maps
-import ./playing { soon_shows }
 
 with scenarios, test_tabs
 
@@ -44,7 +43,7 @@ test "the facilitator's card keeps up as other tables finish, and an unfinished 
 
     second = tab_at(room, 2, room.flo)
     second.click("End the game")
-    second.click("End it")
+    answer(second, "End it")
     expect soon_shows(tab, "Compared with 2 other finished tables")
     expect card(tab) == [
       "Ashby | 54 | 62.5 | 1 | 0 | 1",

@@ -13,7 +13,7 @@ import ./games
 import ./hosting
 import ./main { play }
 import ./maps
-import ./screens { Width, edge_widths, game_on_screen, is_across }
+import ./helpers/screens { Width, edge_widths, game_on_screen, is_across }
 import ./seats { brook_end }
 import ./state { UserName }
 

@@ -1,20 +1,16 @@
 // The bargaining, through each person's page. deals.tests has the prices.
 import test_tabs { BrowserTab, css }
-import server/scenarios { becomes_true, wait }
+import server/scenarios { wait }
 import ../share/terms { Share }
 import ./deals { open_table, seated_table }
+import ./helpers/pages { answer, piped_squares, soon_shows }
 import ./main { play }
-import ./practice { piped_squares }
 
 with scenarios, test_tabs
 
-pub fn soon_shows(tab: BrowserTab, text: Str) -> Bool {
-  becomes_true(15s, () => tab.has_text(css("body"), text))
-}
-
 fn accept(tab: BrowserTab, number: Int) {
   tab.click("Accept proposal {number}")
-  tab.click(css("dialog button", text: "Accept"))
+  answer(tab, "Accept")
 }
 
 fn fill_in_pair(anns_tab: BrowserTab) {
@@ -28,7 +24,7 @@ test "a split is proposed, objected to, countered and accepted" {
     (flo, ann) = (table.tab_of(table.flo), table.tab_of(table.ann))
     expect not ann.is_visible("Open the bargaining") and ann.count(css(".tools")) == 0
     flo.click("Open the bargaining")
-    flo.click("Open it")
+    answer(flo, "Open it")
     expect soon_shows(ann, "The bargaining is open.")
     expect ann.texts(css(".tag")) == ["90", "100", "60"]
 
@@ -53,7 +49,7 @@ test "a split is proposed, objected to, countered and accepted" {
     cy.click("Make up the difference with Ashby")
     cy.click("Propose")
     cy.click("Decline proposal 1")
-    cy.click(css("dialog button", text: "Decline"))
+    answer(cy, "Decline")
     expect soon_shows(flo, "Show 1 closed proposal") and not flo.is_visible("Accept")
     expect flo.texts(css(".pays")) == ["50", "65", "55"]
     flo.click("Show 1 closed proposal")
@@ -86,7 +82,7 @@ test "an overcharged pair sees its own network, and breaks away" {
     cy.click("Make a proposal")
     expect cy.is_disabled("Include Ashby")
     cy.click("Build alone")
-    cy.click("Build it")
+    answer(cy, "Build it")
     expect cy.is_visible("Cole Hill builds alone, and pays 60 crowns.")
   })
 }
@@ -101,7 +97,7 @@ test "an acceptance that's overtaken by another deal is refused, with the reason
     accept(cy, 2)
     bo.click("Accept proposal 1")
     expect bo.is_visible("Accept proposal 1, and pay 65 crowns?")
-    bo.click(css("dialog button", text: "Accept"))
+    answer(bo, "Accept")
     expect soon_shows(
       cy,
       "That proposal has lapsed, since one of its villages joined another deal.",
@@ -146,7 +142,7 @@ test "a proposal is made once, whatever the network does" {
     wait(45s)
     expect table.statuses() == [:open] and ann.texts(css(".pays")) == ["60", "60"]
     ann.click("Withdraw proposal 1")
-    ann.click(css("dialog button", text: "Withdraw"))
+    answer(ann, "Withdraw")
     expect soon_shows(ann, "No proposal is open.")
   })
 }

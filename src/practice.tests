@@ -1,22 +1,10 @@
 // The practice table on the "How to play" screen, which has the same map and form as a game.
 import test_tabs { BrowserTab, css, open_tab }
 import server/scenarios
+import ./helpers/pages { piped_squares }
 import ./main { play }
 
 with scenarios, test_tabs
-
-// The squares that a drawn network's pipes run into, in the order of the alphabet.
-pub fn piped_squares(tab: BrowserTab, kind: Str) -> Text {
-  path = tab.attribute(css(".pipes.{kind} .main"), "d") else panic("it isn't drawn")
-  var squares = List<Text>()
-  for pipe in path.split('M') {
-    (x, some(y)) = (pipe.cut('L').1 else continue).cut(' ') else continue
-    (column, row) = ((x.to_int() else never) / 60, (y.to_int() else never) / 60)
-    squares.push("{Char(u8('A' + column))}{row + 1}")
-  }
-
-  squares.sorted().join(" ")
-}
 
 fn type_shares(tab: BrowserTab, shares: [Str]) {
   for i, name in ["Ashby", "Brook End", "Cole Hill"] { tab.type("{name} pays", shares[i]) }

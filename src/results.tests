@@ -6,9 +6,9 @@ import ../share/samples { Sample }
 import ./account { joined }
 import ./deals { open_as, open_table, split }
 import ./games
+import ./helpers/pages { answer, soon_shows }
 import ./hosting
 import ./main { play }
-import ./playing { soon_shows }
 import ./seats
 
 with scenarios, test_tabs
@@ -28,7 +28,7 @@ test "when the facilitator ends a game, a village with no deal builds alone" {
     bo.click("Make a proposal")
 
     flo.click("End the game")
-    flo.click("End it")
+    answer(flo, "End it")
     expect soon_shows(bo, "Brook End has no deal, so it builds alone.")
     expect figures(bo) == "90 85 5 100 100 0 60 55 5"
     expect bo.texts(css(".stats dd")) == ["250", "240", "170"]

@@ -4,6 +4,7 @@ import server/scenarios { TestClient, becomes_true }
 import ../share/valleys { Village }
 import ./account { join_by_form, joined }
 import ./games
+import ./helpers/pages { answer }
 import ./main { play }
 import ./hosting
 import ./talk
@@ -98,7 +99,7 @@ test "a player types the code and takes a village, and the facilitator sees it" 
     expect becomes_true(15s, () => host_tab.is_visible("bo · 100 alone"))
 
     host_tab.click("Remove bo")
-    host_tab.click("Remove")
+    answer(host_tab, "Remove")
     expect becomes_true(15s, () => tab.has_text(css("h1"), "you aren't in it"))
   })
 }
@@ -142,7 +143,7 @@ test "a visitor who opens an invitation joins the site, and comes back to it" wi
     join_by_form(tab, "bo")
     tab.click("Play Ashby")
     tab.click("Leave Ashby")
-    tab.click("Leave")
+    answer(tab, "Leave")
     expect tab.has_text(css(".empty"), "No games yet")
   })
 }

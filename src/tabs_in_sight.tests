@@ -5,7 +5,7 @@ import ../share/terms { Share }
 import ./deals { open_table, split }
 import ./main { play }
 import ./results { open_game_on }
-import ./screens { edge_widths, game_on_screen, is_across }
+import ./helpers/screens { edge_widths, game_on_screen, is_across }
 import ./talk
 
 with scenarios, test_tabs

@@ -4,8 +4,8 @@ import server/scenarios { TestClient, kill, start, wait }
 import ../share/samples { Sample }
 import ./account { joined }
 import ./deals { open_as, open_table, seated_table }
+import ./helpers/pages { soon_shows }
 import ./main { play }
-import ./playing { soon_shows }
 import ./seats { ashby }
 
 with scenarios

@@ -7,6 +7,7 @@ import ./class_seats
 import ./classes { hosted_class }
 import ./deals { open_as, seated_table }
 import ./games
+import ./helpers/pages { answer, answer_if_asked, is_asking }
 import ./main { play }
 import ./seats { Seat, ashby, brook_end, cole_hill, hosted }
 
@@ -14,16 +15,6 @@ with scenarios, test_tabs
 
 // Lets the page show the news, and settle, since it drops a press on a button that has just moved.
 fn watch() { wait(5s) }
-
-fn decide(tab: BrowserTab, button: Str, answer: Str) {
-  tab.click(button)
-  tab.click(css("dialog button", text: answer))
-}
-
-// The page takes a question back, and says so, if the button that asked it has gone meanwhile.
-pub fn confirm_if_asked(tab: BrowserTab, answer: Str) {
-  if tab.count(css("dialog")) > 0 { tab.click(css("dialog button", text: answer)) }
-}
 
 fn is_refused(tab: BrowserTab) -> Bool { tab.has_text(css("body"), "changed") }
 
@@ -37,7 +28,8 @@ test "one press opens the bargaining with the guests whom the facilitator saw si
       watch()
     }
 
-    decide(tab, "Open the bargaining", "Open it")
+    tab.click("Open the bargaining")
+    answer(tab, "Open it")
     expect not is_refused(tab) and flo.send(Server.games.one(id)).stage is :bargaining
   })
 }
@@ -56,7 +48,8 @@ test "so it does at a table that has refilled, from its own page or the class's"
     watch()
     room.seat(joined("di"), 1, "Cole Hill")
     watch()
-    decide(tab, button, "Open it")
+    tab.click(button)
+    answer(tab, "Open it")
     expect not is_refused(tab) and room.stages() == [:bargaining, :setting_up]
   })
 }
@@ -69,7 +62,8 @@ test "one press frees the seat of someone who has come back" {
     for _ in 0..2 {
       _ = ann.send(Server.seats.join(code, ashby))
       watch()
-      decide(tab, "Remove ann", "Remove")
+      tab.click("Remove ann")
+      answer(tab, "Remove")
       expect not is_refused(tab) and ann.send(Server.games.mine()).is_empty()
     }
   })
@@ -83,7 +77,8 @@ test "one press removes a table's village after its player has left" {
     watch()
     guest.send(Server.seats.leave(room.table(1)))
     watch()
-    decide(tab, "Remove Ashby from this table", "Remove it")
+    tab.click("Remove Ashby from this table")
+    answer(tab, "Remove it")
     expect not is_refused(tab) and tab.texts(css(".seats strong")) == ["Brook End", "Cole Hill"]
   })
 }
@@ -106,7 +101,7 @@ test "a press is refused if another Sam takes the seat while its question is ope
     table.bo.send(Server.seats.leave(table.id))
     _ = first.send(Server.seats.join(table.code, brook_end))
     is_opening = each(true, false)
-    (button, answer) = if is_opening {
+    (button, yes) = if is_opening {
       ("Open the bargaining", "Open it")
     } else {
       ("Remove Sam", "Remove")
@@ -118,11 +113,12 @@ test "a press is refused if another Sam takes the seat while its question is ope
     watch()
     _ = second.send(Server.seats.join(table.code, brook_end))
     watch()
-    confirm_if_asked(tab, answer)
+    answer_if_asked(tab, yes)
     expect is_refused(tab) and second.send(Server.games.one(table.id)).stage is :setting_up
 
     tab.click("Dismiss")
-    decide(tab, button, answer)
+    tab.click(button)
+    answer(tab, yes)
     stages = second.send(Server.games.mine()).map(game => game.stage)
     expect not is_refused(tab)
       and if is_opening { stages == [:bargaining] } else { stages.is_empty() }
@@ -224,16 +220,16 @@ test "a press works just if the seats that it's about are as the page showed the
     shown = copy seating.holders[..concerned]
     if not hears_meanwhile { tab.set_network(:offline) }
     for (place, holder) in meanwhile { seating.hand_over(place, holder) }
-    is_asking = tab.count(css("dialog")) > 0
-    expect is_asking
+    was_asked = is_asking(tab)
+    expect was_asked
       or meanwhile.any(((place, holder)) => place < concerned and holder != shown[place])
 
     was = flo.send(Server.games.one(seating.id))
-    confirm_if_asked(tab, press.answer)
+    answer_if_asked(tab, press.answer)
     tab.set_network(:ok)
     wait(15s)
     now = flo.send(Server.games.one(seating.id))
-    if not is_asking or seating.holders[..concerned] != shown {
+    if not was_asked or seating.holders[..concerned] != shown {
       expect is_refused(tab) and now == was
       return
     }
@@ -261,7 +257,7 @@ test "deleting works just if the game or the class has got no further than the p
     table.flo.send(Server.deals.end(id))
     watch()
     if not is_played_meanwhile { tab.click("Delete") }
-    confirm_if_asked(tab, "Delete it")
+    answer_if_asked(tab, "Delete it")
     expect is_refused(tab) == is_played_meanwhile
     expect (table.flo.post_call(Server.games.one(id)).status() == 200) == is_played_meanwhile
   })
