@@ -6,14 +6,16 @@ import ../share/samples { Sample }
 import ../share/valleys { Terrain, Village }
 import ./account { joined, namesake, signed_in }
 import ./class_seats
-import ./classes { Room, hosted_class }
+import ./classes
 import ./comparison
+import ./helpers/sample_classes { hosted_class }
+import ./helpers/sample_games { ashby, brook_end, cole_hill, hosted, open_as, paying }
 import ./hosting { Title }
-import ./deals { open_as, split }
+import ./deals
 import ./main { play }
 import ./maps
 import ./people { invited }
-import ./seats { Seat, ashby, brook_end, cole_hill, hosted }
+import ./seats { Seat }
 import ./games
 import ./talk { RemarkText }
 
@@ -89,7 +91,7 @@ test "an invitation shows a game's title, facilitator's name, map and players, a
       id = hosted_game.text_at("id")
       expect shown.game_id is none and holder.send(Server.games.mine()).is_empty()
       expect holder.send(Server.games.one(id)) fails e and e.kind is :not_found
-      expect holder.send(Server.deals.propose(id, split([90]))) fails e and e.kind is :not_found
+      expect holder.send(Server.deals.propose(id, paying([90]))) fails e and e.kind is :not_found
       expect holder.send(Server.hosting.host_class("Mine", 2, :game(id))) fails e
         and e.kind is :not_found
     },
@@ -118,8 +120,8 @@ fn play_a_while(host: TestClient, guest: TestClient) -> Text {
   _ = guest.send(Server.seats.join(code, brook_end))
   open_as(host, id)
   guest.send(Server.talk.say(id, "Shall we share?"))
-  host.send(Server.deals.decline(id, guest.send(Server.deals.propose(id, split([60, 50])))))
-  host.send(Server.deals.accept(id, host.send(Server.deals.propose(id, split([45, 65])))))
+  host.send(Server.deals.decline(id, guest.send(Server.deals.propose(id, paying([60, 50])))))
+  host.send(Server.deals.accept(id, host.send(Server.deals.propose(id, paying([45, 65])))))
   id
 }
 

@@ -1,16 +1,17 @@
 // Runs a class by generated steps, on the server and on a plain model of NOTES.md, and
 // compares them after each.
-import calls { Seen }
 import server/scenarios { TestClient, kill, start }
 import ./account { joined }
 import ./class_seats
-import ./classes { Room, hosted_class }
+import ./classes
 import ./comparison
-import ./deals { open_as }
+import ./deals
 import ./game { Stage }
 import ./games
+import ./helpers/sample_classes { Room, hosted_class }
+import ./helpers/sample_games { ashby, brook_end, cole_hill, open_as }
 import ./main { play }
-import ./seats { ashby, brook_end, cole_hill }
+import ./seats
 
 with scenarios
 

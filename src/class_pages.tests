@@ -3,12 +3,14 @@ import test_tabs { BrowserTab, css }
 import server/scenarios { wait }
 import ../share/samples { Sample }
 import ./account { joined, namesake }
-import ./classes { Room, hosted_class, six_tables }
+import ./classes
 import ./helpers/pages { answer, soon_shows }
+import ./helpers/sample_classes { Room, hosted_class, six_tables }
+import ./helpers/sample_games { hosted }
 import ./hosting
 import ./main { play }
 import ./maps
-import ./seats { hosted }
+import ./seats
 
 with scenarios, test_tabs
 

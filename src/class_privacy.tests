@@ -4,14 +4,16 @@ import server/scenarios { Reply, TestClient, anonymous }
 import server/two_worlds
 import ./account { joined, signed_in }
 import ./class_seats
-import ./classes { Room, hosted_class }
+import ./classes
 import ./comparison
-import ./deals { split }
+import ./deals
 import ./games
+import ./helpers/sample_classes { Room, hosted_class }
+import ./helpers/sample_games { ashby, paying }
 import ./hosting
 import ./main { play }
 import ./people { invited }
-import ./seats { ashby }
+import ./seats
 import ./talk
 
 with scenarios
@@ -63,7 +65,7 @@ test "afterwards, a player gets only what the comparison shows" {
       },
       () => {
         second[2].send(Server.talk.say(room.table(2), "I'm off"))
-        _ = second[1].send(Server.deals.propose(room.table(2), split([54, 66, 50])))
+        _ = second[1].send(Server.deals.propose(room.table(2), paying([54, 66, 50])))
         room.deal(2, second, [0, 0, 60])
         room.deal(2, second, [50, 70])
         look_at_table_2(room)
@@ -112,7 +114,7 @@ test "nobody without a seat or the invitation can tell that a class exists, even
       _ = outsider.post_call(Server.comparison.of_class(id))
       _ = outsider.post_call(Server.seats.choose(table, ashby))
       _ = outsider.post_call(Server.seats.replace_invitation(table))
-      _ = outsider.post_call(Server.deals.propose(table, split([90])))
+      _ = outsider.post_call(Server.deals.propose(table, paying([90])))
     }
   })
 }

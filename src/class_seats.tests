@@ -3,11 +3,12 @@ import calls { Seen }
 import tasks
 import server/scenarios
 import ./account { joined }
-import ./classes { Room, hosted_class }
-import ./deals { open_as }
+import ./deals
 import ./games
+import ./helpers/sample_classes { Room, hosted_class }
+import ./helpers/sample_games { ashby, brook_end, open_as }
 import ./main { play }
-import ./seats { ashby, brook_end }
+import ./seats
 
 with scenarios
 

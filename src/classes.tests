@@ -3,62 +3,19 @@ import calls { Seen }
 import tasks
 import server/scenarios { TestClient }
 import ../share/samples { Sample }
-import ../share/terms { Share }
 import ./account { joined, namesake }
 import ./class_seats
-import ./class { TableCount }
-import ./deals { open_as, split }
+import ./deals
 import ./games
-import ./hosting { Title }
+import ./helpers/sample_classes { hosted_class, six_tables }
+import ./helpers/sample_games { ashby, cole_hill, hosted, open_as }
+import ./hosting
 import ./main { play }
 import ./maps
-import ./seats { ashby, cole_hill, hosted }
+import ./seats
 import ./talk
 
 with scenarios
-
-// Flo facilitates. `tables` has each table's game id.
-pub data Room { id: Text, code: Text, flo: TestClient, tables: List<Text> }
-
-pub fn hosted_class(
-  flo: TestClient,
-  count: TableCount,
-  map: Sample = :three_farms,
-  title: Title = "Economics 101",
-) -> Room {
-  room_of(flo, flo.send(Server.hosting.host_class(title, count, :sample(map))))
-}
-
-pub fn room_of(flo: TestClient, id: Str) -> Room {
-  shown = flo.send(Server.classes.one(id))
-  code = shown.invitation else panic("a facilitator gets it")
-  Room { id, code, flo, tables: shown.tables.map(it => copy it.id) }
-}
-
-pub fn Room.shown(self) -> ClassView { @flo.send(Server.classes.one(@id)) }
-
-// The game id of the table with this number.
-pub fn Room.table(self, number: Int) -> Text { @tables[number - 1] }
-
-pub fn Room.seat(self, guest: TestClient, table_number: Int, village: Str) {
-  id = guest.send(Server.class_seats.join(@code, table_number, village))
-  expect id == @table(table_number)
-}
-
-// Seats a new account in each of the table's first villages, and returns them.
-pub fn Room.fill(self, table_number: Int, count: Int = 3) -> List<TestClient> {
-  seats = @shown().tables[table_number - 1].seats
-  List.filled_by(count, i => {
-    guest = joined("{["ann", "bo", "cy"][i]}{table_number}")
-    @seat(guest, table_number, seats[i].village)
-    guest
-  })
-}
-
-// A line for each table, with "-" for a free village.
-pub fn Room.seating(self) -> List<Text> {
-  @shown().tables.map(table => table.seats.map(seat => seat.player else "-").join(" "))
-}
 
 test "a class has numbered tables with no invitations, and its facilitator's list has it once" {
   play(() => {
@@ -159,12 +116,6 @@ test "no table's map can be edited, and no table is deleted alone" {
   })
 }
 
-// Removes the village at this place in the table's list, as the facilitator's page now shows it.
-pub fn Room.remove_village(self, table_number: Int, village: Int) {
-  seat = @shown().tables[table_number - 1].seats[village]
-  @flo.send(Server.maps.remove_village(@table(table_number), Seen.of(seat)))
-}
-
 test "a short table loses a village that has no player, down to two, and the others keep it" {
   play(() => {
     room = hosted_class(joined("flo"), 3)
@@ -181,18 +132,6 @@ test "a short table loses a village that has no player, down to two, and the oth
 }
 
 // ## Opening, ending and deleting
-
-// What the facilitator's page would send with "Open the full tables".
-pub fn Room.full_tables(self) -> Seen<List<TableSummary>> {
-  waiting = @shown().tables.filter(it => it.stage is :setting_up)
-  Seen.of(waiting.filter(it => it.seats.all(seat => seat.player is not none)))
-}
-
-pub fn Room.open_full(self) { @flo.send(Server.classes.open_full(@id, @full_tables())) }
-
-pub fn Room.stages(self) -> List<Stage> { @shown().tables.map(table => table.stage) }
-
-pub fn Room.delete(self) { @flo.send(Server.classes.delete(@id, Seen.of(@stages()))) }
 
 test "the full tables open together, unless one of them has changed since the page showed it" {
   play(() => {
@@ -240,29 +179,6 @@ test "a table that fills after the page was drawn stays waiting, and one that ha
     room.flo.send(Server.classes.open_full(room.id, just_one))
     expect room.stages() == [:bargaining, :bargaining, :setting_up]
   })
-}
-
-// Has the villages that pay something deal at these shares.
-pub fn Room.deal(self, table_number: Int, players: [TestClient], shares: [Share]) {
-  id = @table(table_number)
-  payers = split(shares).group.members().map(village => copy players[village])
-  number = payers[0].send(Server.deals.propose(id, split(shares)))
-  for partner in payers[1..] { partner.send(Server.deals.accept(id, number)) }
-}
-
-// Tables 1, 3 and 5 have finished. At table 2 Cole Hill has no deal, table 4 has only an open
-// proposal, table 5 lost Cole Hill, and table 6 has one player. Returns each table's players too.
-pub fn six_tables() -> (Room, List<List<TestClient>>) {
-  room = hosted_class(joined("flo"), 6)
-  players = List.filled_by(6, i => room.fill(i + 1, [3, 3, 3, 3, 2, 1][i]))
-  room.remove_village(5, 2)
-  room.open_full()
-  room.deal(1, players[0], [54, 66, 50])
-  room.deal(2, players[1], [50, 70])
-  room.deal(3, players[2], [75, 85, 10])
-  _ = players[3][0].send(Server.deals.propose(room.table(4), split([55, 65])))
-  room.deal(5, players[4], [60, 60])
-  (room, players)
 }
 
 test "ending a class ends its invitation and its bargaining, and the rest aren't played" {

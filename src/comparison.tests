@@ -1,12 +1,12 @@
-// A class's comparison, by calls to the server. deals.tests has the prices.
+// A class's comparison, by calls to the server. helpers/sample_games.tests has the prices.
 import tasks
 import server/scenarios { TestClient, kill, start }
 import ../share/samples { Sample }
 import ../share/splits
 import ../share/survey { Survey }
 import ./account { joined, signed_in }
-import ./class_seats
-import ./classes { Room, hosted_class, six_tables }
+import ./classes
+import ./helpers/sample_classes { Room, hosted_class, six_tables, twenty_long_valleys }
 import ./main { play }
 
 with scenarios
@@ -84,8 +84,7 @@ test "a table that lost its first village is compared by village, and counts tow
 test "deals are listed in the map's order, and building alone isn't one of them" {
   play(() => {
     room = hosted_class(joined("flo"), 2, :high_pass)
-    players = List.filled_by(5, i => joined("player{i}"))
-    for player in players { _ = player.send(Server.class_seats.join_anywhere(room.code)) }
+    players = room.seat_anywhere(5)
     room.open_full()
     survey = Survey(Sample.high_pass.valley())
     for group in [Group.of([1, 2]), Group.of([0, 4])] {
@@ -95,25 +94,6 @@ test "deals are listed in the map's order, and building alone isn't one of them"
     room.deal(1, players, splits.split(survey, Group.only(3), :equally).shares)
     expect compared(room, room.flo).results[0].partnerships == [Group.of([0, 4]), Group.of([1, 2])]
   })
-}
-
-// 161 people press "Seat me anywhere" at once. Returns the ended class, and one of its players.
-pub fn twenty_long_valleys() -> (Room, TestClient) {
-  room = hosted_class(joined("flo"), 20, :long_valley)
-  guests = List.filled_by(161, i => joined("guest{i}"))
-  anywhere = Server.class_seats.join_anywhere(room.code)
-  replies = tasks.map_index(161, i => guests[i].post_call(anywhere))
-  expect replies.count(reply => reply.status() == 200) == 160
-  expect replies.count(reply => reply.contains("No village is free at any table.")) == 1
-
-  seated = room.shown().tables.flat_map(table => table.seats.filter_map(seat => copy seat.player))
-  expect Set.of(seated).size == 160
-  room.open_full()
-  room.flo.send(Server.classes.end(room.id))
-  (
-    room,
-    copy guests[replies.find_where(reply => reply.status() == 200) else panic("one is seated")],
-  )
 }
 
 test "the largest class fills at once, opens, ends and is compared" {

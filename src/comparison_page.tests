@@ -5,15 +5,11 @@ import ../share/groups { Group }
 import ../share/samples { Sample, stock_names }
 import ../share/splits { split }
 import ../share/survey { Survey }
-import ../share/valleys { VillageName }
 import ./account { joined }
-import ./class_seats
-import ./classes { hosted_class, room_of, six_tables }
-import ./comparison { twenty_long_valleys }
+import ./classes
 import ./helpers/pages { lines, soon_shows }
-import ./hosting
+import ./helpers/sample_classes { hosted_class, long_named_class, six_tables, twenty_long_valleys }
 import ./main { play }
-import ./maps
 
 with scenarios, test_tabs
 
@@ -83,24 +79,16 @@ test "every figure of the largest class is in sight across a phone and a project
 test "so is every figure on a map with the longest names, where a table has several deals" {
   set_time_limit(2m)
   play(() => {
-    flo = joined("flo")
-    sketch = flo.send(Server.hosting.host("Sketch", :long_valley))
-    for i, name in stock_names {
-      long_name = VillageName.of("Wommermouthaw{i}") else panic("it has 14 characters")
-      flo.send(Server.maps.rename_village(sketch, name, long_name))
-    }
-
-    room = room_of(flo, flo.send(Server.hosting.host_class("Economics 101", 2, :game(sketch))))
+    room = long_named_class()
     room.remove_village(2, 3)
-    guests = List.filled_by(15, i => joined("guest{i}"))
-    for guest in guests { _ = guest.send(Server.class_seats.join_anywhere(room.code)) }
+    guests = room.seat_anywhere(15)
     room.open_full()
     survey = Survey(Sample.long_valley.valley())
     for group in [Group.of([1, 2, 7]), Group.of([0, 4]), Group.of([3, 5, 6])] {
       room.deal(1, guests[7..], split(survey, group, :equally).shares)
     }
 
-    flo.send(Server.classes.end(room.id))
+    room.flo.send(Server.classes.end(room.id))
     expect_all_in_sight(guests[0].open_tab("/classes/{room.id}/comparison"), 2)
   })
 }

@@ -5,8 +5,9 @@ import ../share/grid { Square }
 import ../share/samples { Sample }
 import ../share/valleys { Village, VillageName }
 import ./account { joined }
-import ./deals { open_as, split }
+import ./deals
 import ./games
+import ./helpers/sample_games { open_as, paying }
 import ./hosting
 import ./main { play }
 import ./maps
@@ -77,7 +78,7 @@ test "villages on F2, G2, H2 and G3 can all be read, with their shares" {
   play(() => {
     ann = joined("ann")
     id = opened_with(ann, 50, [17, 18, 19, 30], ["Ashby", "Brook End", "Cole Hill", "Dunmere"])
-    _ = ann.send(Server.deals.propose(id, split([20, 20, 25, 25])))
+    _ = ann.send(Server.deals.propose(id, paying([20, 20, 25, 25])))
     tab = ann.open_tab("/games/{id}")
     expect tab.texts(css(".tag")) == ["20", "20", "25", "25"]
     expect tab.texts(css(".initial")) == ["A", "B", "C", "D"]
@@ -95,7 +96,7 @@ test "so can eight in the block from A1 to D2, with the longest names" {
       initial => VillageName.of("{initial}{rest}") else panic("it has 14 letters")
     )
     id = opened_with(ann, 50, [0, 1, 2, 3, 12, 13, 14, 15], names)
-    _ = ann.send(Server.deals.propose(id, split([9, 10, 11, 12, 13, 14, 15, 16])))
+    _ = ann.send(Server.deals.propose(id, paying([9, 10, 11, 12, 13, 14, 15, 16])))
     tab = ann.open_tab("/games/{id}")
     expect tab.texts(css(".tag")) == ["9", "10", "11", "12", "13", "14", "15", "16"]
     expect_legible(tab)

@@ -1,73 +1,20 @@
-// The bargaining, by calls to the server. The games are on Three Farms, where the villages would
-// pay 90, 100 and 60 alone, the pairs 120, 140 and 150, and all three 170.
+// The bargaining, by calls to the server. helpers/sample_games.tests has the prices.
 import tasks
-import test_tabs { BrowserTab }
-import server/scenarios { Reply, TestClient, kill, start }
-import ../share/groups { Group }
-import ../share/proposals { Status }
-import ../share/terms { Share }
+import server/scenarios { Reply, kill, start }
 import ./account { joined, signed_in }
 import ./games
+import ./helpers/sample_games { Table, ashby, cole_hill, open_as, open_table, paying, seated_table }
 import ./main { play }
 import ./maps
-import ./seats { ashby, brook_end, cole_hill, hosted }
+import ./seats
 import ./hosting
 
 with scenarios
 
-// Flo facilitates. Ann plays Ashby, Bo plays Brook End, and Cy plays Cole Hill.
-pub data Table {
-  id: Text,
-  code: Text,
-  flo: TestClient,
-  ann: TestClient,
-  bo: TestClient,
-  cy: TestClient,
-}
-
-pub fn seated_table() -> Table {
-  (flo, ann, bo, cy) = (joined("flo"), joined("ann"), joined("bo"), joined("cy"))
-  (id, code) = hosted(flo)
-  _ = ann.send(Server.seats.join(code, ashby))
-  _ = bo.send(Server.seats.join(code, brook_end))
-  _ = cy.send(Server.seats.join(code, cole_hill))
-  Table { id, code, flo, ann, bo, cy }
-}
-
-pub fn open_table() -> Table {
-  table = seated_table()
-  open_as(table.flo, table.id)
-  table
-}
-
-pub fn open_as(member: TestClient, id: Str) {
-  member.send(Server.deals.open(id, Seen.of(member.send(Server.games.one(id)).seats)))
-}
-
-// Names the villages that pay something.
-pub fn split(shares: [Share]) -> Terms {
-  var group = groups.nobody
-  for village, share in shares {
-    if share > 0 { group = group.plus(Group.only(village)) }
-  }
-
-  Terms.of(group, shares)
-}
-
-pub fn Table.propose(self, player: TestClient, shares: [Share]) -> Int {
-  player.send(Server.deals.propose(@id, split(shares)))
-}
-
-pub fn Table.tab_of(self, member: TestClient) -> BrowserTab { member.open_tab("/games/{@id}") }
-
-pub fn Table.statuses(self) -> List<Status> {
-  @flo.send(Server.games.one(@id)).proposals.map(proposal => proposal.status)
-}
-
 test "only the facilitator opens the bargaining, with the players they saw in every village" {
   play(() => {
     Table { id, code, flo, ann, cy, .. } = seated_table()
-    expect ann.send(Server.deals.propose(id, split([90]))) fails e
+    expect ann.send(Server.deals.propose(id, paying([90]))) fails e
       and e.message.contains("hasn't opened")
     expect open_as(ann, id) fails e and e.kind is :forbidden
 
@@ -218,7 +165,7 @@ test "a proposal is saved once, even if the server crashes or its disk fails" {
   play(() => {
     table = open_table()
     same_call = table.ann.with_header("idempotency-key", "first-offer")
-    _ = simulate(() => same_call.post_call(Server.deals.propose(table.id, split([55, 65]))))
+    _ = simulate(() => same_call.post_call(Server.deals.propose(table.id, paying([55, 65]))))
     expect table.propose(same_call, [55, 65]) == 0
     expect table.statuses() == [:open]
   })

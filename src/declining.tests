@@ -1,8 +1,9 @@
 // "Decline", "Withdraw" and "Back out" close a proposal for good, so each asks first.
 import test_tabs { BrowserTab, css }
 import server/scenarios { wait }
-import ./deals { Table, open_table, split }
+import ./deals
 import ./helpers/pages { answer, answer_if_asked }
+import ./helpers/sample_games { Table, open_table, paying }
 import ./main { play }
 import ./games
 
@@ -87,7 +88,7 @@ fn make(table: Table, move: Move) {
   _ = match move {
     :accept(rival, number) => rivals[Int(rival)].post_call(Server.deals.accept(table.id, number))
     :decline(rival, number) => rivals[Int(rival)].post_call(Server.deals.decline(table.id, number))
-    :propose => table.bo.post_call(Server.deals.propose(table.id, split([40, 80])))
+    :propose => table.bo.post_call(Server.deals.propose(table.id, paying([40, 80])))
     :end => table.flo.post_call(Server.deals.end(table.id))
   }
 }

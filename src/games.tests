@@ -2,8 +2,9 @@ import test_tabs { css, open_tab }
 import server/scenarios { anonymous, kill, start, wait }
 import ../share/terms { Share }
 import ./account { join_by_form, joined }
-import ./deals { open_table }
+import ./deals
 import ./helpers/pages { answer }
+import ./helpers/sample_games { open_table }
 import ./hosting
 import ./main { play }
 import ./talk

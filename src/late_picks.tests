@@ -5,9 +5,10 @@ import test_tabs { BrowserTab, css }
 import server/scenarios { TestClient, wait }
 import ./account { joined }
 import ./games
+import ./helpers/sample_games { ashby, cole_hill, hosted }
 import ./main { play }
 import ./maps
-import ./seats { ashby, cole_hill, hosted }
+import ./seats
 
 with scenarios, test_tabs
 

@@ -7,9 +7,10 @@ import ../share/valleys { Village, VillageName }
 import ./account { joined }
 import ./deals
 import ./games
+import ./helpers/sample_games { hosted }
 import ./main { play }
 import ./maps
-import ./seats { Seat, hosted }
+import ./seats { Seat }
 
 with scenarios
 

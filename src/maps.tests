@@ -4,8 +4,9 @@ import ../share/samples { Sample }
 import ./account { joined }
 import ./games
 import ./helpers/pages { answer }
+import ./helpers/sample_games { ashby, cole_hill, hosted }
 import ./main { play }
-import ./seats { ashby, cole_hill, hosted }
+import ./seats
 import ./hosting
 
 with scenarios

@@ -3,12 +3,13 @@ import calls { Seen }
 import test_tabs { BrowserTab, css }
 import server/scenarios { TestClient, wait }
 import ./account { namesake }
-import ./deals { Table, seated_table }
+import ./deals
 import ./games
 import ./helpers/pages { answer }
+import ./helpers/sample_games { Table, ashby, seated_table }
 import ./main { play }
 import ./maps
-import ./seats { Seat, ashby }
+import ./seats { Seat }
 
 with scenarios
 

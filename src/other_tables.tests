@@ -1,18 +1,17 @@
-// The card "Beside the other tables". deals.tests has the prices.
+// The card "Beside the other tables". helpers/sample_games.tests has the prices.
 import test_tabs { BrowserTab, css }
 import server/scenarios { TestClient, kill, start, wait }
 import ../share/samples { stock_names }
-import ../share/valleys { VillageName }
 import ./account { joined }
-import ./class_seats
-import ./classes { Room, hosted_class, room_of, six_tables }
-import ./comparison { twenty_long_valleys }
-import ./deals { open_table }
+import ./classes
+import ./deals
 import ./games
 import ./helpers/pages { answer, lines, soon_shows }
-import ./hosting
+import ./helpers/sample_classes {
+  Room, hosted_class, long_named_class, six_tables, twenty_long_valleys,
+}
+import ./helpers/sample_games { open_table }
 import ./main { play }
-import ./maps
 
 with scenarios, test_tabs
 
@@ -200,18 +199,10 @@ test "in the largest class, every figure can be read with its village and its he
 test "so can every figure on a map with the longest names" {
   set_time_limit(2m)
   play(() => {
-    flo = joined("flo")
-    sketch = flo.send(Server.hosting.host("Sketch", :long_valley))
-    for i, name in stock_names {
-      long_name = VillageName.of("Wommermouthaw{i}") else panic("it has 14 characters")
-      flo.send(Server.maps.rename_village(sketch, name, long_name))
-    }
-
-    room = room_of(flo, flo.send(Server.hosting.host_class("Economics 101", 2, :game(sketch))))
-    guests = List.filled_by(16, i => joined("guest{i}"))
-    for guest in guests { _ = guest.send(Server.class_seats.join_anywhere(room.code)) }
+    room = long_named_class()
+    guests = room.seat_anywhere(16)
     room.open_full()
-    flo.send(Server.classes.end(room.id))
+    room.flo.send(Server.classes.end(room.id))
     expect_readable(tab_at(room, 1, guests[0]))
   })
 }

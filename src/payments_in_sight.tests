@@ -8,13 +8,14 @@ import ../share/survey { Survey }
 import ../share/terms { Share }
 import ../share/valleys { Village, VillageName }
 import ./account { joined, namesake }
-import ./deals { Table, open_as, seated_table, split }
+import ./deals
 import ./games
+import ./helpers/sample_games { Table, brook_end, open_as, paying, seated_table }
 import ./hosting
 import ./main { play }
 import ./maps
 import ./helpers/screens { Width, edge_widths, game_on_screen, is_across }
-import ./seats { brook_end }
+import ./seats
 import ./state { UserName }
 
 with scenarios, test_tabs
@@ -151,7 +152,7 @@ test "nor do the longest at a full table, with figures in the thousands" {
     pays: List<Share> = [Share.of(whole - 7) else panic("it's a price"), 1, 1, 1, 1, 1, 1, 1]
     saves = List.filled_by(8, i => survey.price(Group.only(i)) - pays[i])
     expect pays[0] >= 1000 and saves[0] < -900
-    number = players[0].send(Server.deals.propose(id, split(pays)))
+    number = players[0].send(Server.deals.propose(id, paying(pays)))
     for player in players[1..] { player.send(Server.deals.accept(id, number)) }
     tab = game_on_screen(players[0], id, each(true, false))
     for width in edge_widths { expect_in_sight(tab, width, pays.map(it => Int(it)), saves) }

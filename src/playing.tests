@@ -1,9 +1,10 @@
-// The bargaining, through each person's page. deals.tests has the prices.
+// The bargaining, through each person's page. helpers/sample_games.tests has the prices.
 import test_tabs { BrowserTab, css }
 import server/scenarios { wait }
 import ../share/terms { Share }
-import ./deals { open_table, seated_table }
+import ./deals
 import ./helpers/pages { answer, piped_squares, soon_shows }
+import ./helpers/sample_games { open_table, seated_table }
 import ./main { play }
 
 with scenarios, test_tabs

@@ -1,15 +1,11 @@
-// What people see when a game ends. deals.tests has the prices.
+// What people see when a game ends. helpers/sample_games.tests has the prices.
 import tasks
 import test_tabs { BrowserTab, css }
-import server/scenarios { TestClient }
-import ../share/samples { Sample }
-import ./account { joined }
-import ./deals { open_as, open_table, split }
-import ./games
+import server/scenarios
+import ./deals
 import ./helpers/pages { answer, soon_shows }
-import ./hosting
+import ./helpers/sample_games { open_game_on, open_table, paying }
 import ./main { play }
-import ./seats
 
 with scenarios, test_tabs
 
@@ -58,17 +54,6 @@ test "a game ends by itself when every village is in a deal" {
   })
 }
 
-// Returns the game's id and its players. The first of them is its facilitator too.
-pub fn open_game_on(map: Sample) -> (Text, List<TestClient>) {
-  villages = map.valley().villages
-  players = List.filled_by(villages.size, i => joined("player-{i}"))
-  id = players[0].send(Server.hosting.host("Seminar", map))
-  code = players[0].send(Server.games.one(id)).invitation else panic("a facilitator gets it")
-  for i, player in players { _ = player.send(Server.seats.join(code, villages[i])) }
-  open_as(players[0], id)
-  (id, players)
-}
-
 test "on a map with no stable split, the results don't offer one" {
   play(() => {
     (id, players) = open_game_on(:ring)
@@ -82,7 +67,7 @@ test "on a map with no stable split, the results don't offer one" {
 test "a full table accepts one proposal all at once" {
   play(() => {
     (id, players) = open_game_on(:long_valley)
-    number = players[0].send(Server.deals.propose(id, split([35, 25, 50, 35, 30, 50, 35, 50])))
+    number = players[0].send(Server.deals.propose(id, paying([35, 25, 50, 35, 30, 50, 35, 50])))
     replies = tasks.map_index(7, i => players[i + 1].post_call(Server.deals.accept(id, number)))
     expect replies.all(reply => reply.status() == 200)
     tab = players[7].open_tab("/games/{id}")

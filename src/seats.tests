@@ -1,27 +1,14 @@
 import tasks
 import test_tabs { css, open_tab }
 import server/scenarios { TestClient, becomes_true }
-import ../share/valleys { Village }
 import ./account { join_by_form, joined }
 import ./games
 import ./helpers/pages { answer }
+import ./helpers/sample_games { ashby, cole_hill, hosted }
 import ./main { play }
-import ./hosting
 import ./talk
 
 with scenarios
-
-// The villages of Three Farms, where they start.
-pub const ashby = Village { name: "Ashby", square: 32 }
-pub const brook_end = Village { name: "Brook End", square: 70 }
-pub const cole_hill = Village { name: "Cole Hill", square: 88 }
-
-// Hosts a game on Three Farms, and returns its id and its invitation.
-pub fn hosted(facilitator: TestClient) -> (Text, Text) {
-  id = facilitator.send(Server.hosting.host("Dry Valley", :three_farms))
-  code = facilitator.send(Server.games.one(id)).invitation else panic("a facilitator gets it")
-  (id, copy code)
-}
 
 fn players(member: TestClient, id: Str) -> List<Text> {
   member.send(Server.games.one(id)).seats.map(seat => seat.player else "")

@@ -2,9 +2,9 @@
 import test_tabs { BrowserTab, css }
 import server/scenarios { wait }
 import ../share/terms { Share }
-import ./deals { open_table, split }
+import ./deals
+import ./helpers/sample_games { open_game_on, open_table, paying }
 import ./main { play }
-import ./results { open_game_on }
 import ./helpers/screens { edge_widths, game_on_screen, is_across }
 import ./talk
 
@@ -50,14 +50,14 @@ test "so they are at any width, with every label and the longest counts" {
         var shares: List<Share> = [35, 25, 50, 35, 30, 50, 35, 50]
         shares[village] += extra
         shares[(village + 1) % 8] -= extra
-        _ = player.send(Server.deals.propose(id, split(shares)))
+        _ = player.send(Server.deals.propose(id, paying(shares)))
       }
     }
 
     for number in 1..=100 { players[0].send(Server.talk.say(id, "{number}")) }
     tab.show()
     expect_at_any_width(tab, ["Proposals (24)", "Make a proposal", "Standings", "Talk (100)"])
-    _ = players[1].send(Server.deals.propose(id, split([0, 40])))
+    _ = players[1].send(Server.deals.propose(id, paying([0, 40])))
     expect_at_any_width(tab, ["Proposals", "Try a split", "Standings", "Talk (100)"])
     players[0].send(Server.deals.end(id))
     expect_at_any_width(tab, ["Proposals", "Try a split", "Results", "Talk (100)"])

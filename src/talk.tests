@@ -3,10 +3,10 @@ import test_tabs { css }
 import server/scenarios { TestClient, kill, start, wait }
 import ../share/samples { Sample }
 import ./account { joined }
-import ./deals { open_as, open_table, seated_table }
 import ./helpers/pages { soon_shows }
+import ./helpers/sample_games { ashby, hosted, open_as, open_table, seated_table }
 import ./main { play }
-import ./seats { ashby }
+import ./seats
 
 with scenarios
 
@@ -138,7 +138,7 @@ test "coming back renews nobody's messages, and opening lifts only the table's l
     expect table.flo.send(Server.talk.list(table.id)).size == 201
 
     // Each game has its own count.
-    chatter(table.ann, seats.hosted(table.ann).0, 1)
+    chatter(table.ann, hosted(table.ann).0, 1)
   })
 }
 

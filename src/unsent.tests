@@ -1,7 +1,8 @@
 // Nothing that a player has typed is lost while the page is open, wherever they look meanwhile.
 import test_tabs { BrowserTab, css }
 import server/scenarios { wait }
-import ./deals { Table, open_as, seated_table }
+import ./deals
+import ./helpers/sample_games { Table, open_as, seated_table }
 import ./hosting
 import ./main { play }
 import ./talk

@@ -4,12 +4,13 @@ import server/scenarios { TestClient, wait }
 import ../share/samples { Sample }
 import ./account { joined, namesake }
 import ./class_seats
-import ./classes { hosted_class }
-import ./deals { open_as, seated_table }
+import ./deals
 import ./games
 import ./helpers/pages { answer, answer_if_asked, is_asking }
+import ./helpers/sample_classes { hosted_class }
+import ./helpers/sample_games { ashby, brook_end, cole_hill, hosted, open_as, seated_table }
 import ./main { play }
-import ./seats { Seat, ashby, brook_end, cole_hill, hosted }
+import ./seats { Seat }
 
 with scenarios, test_tabs
 
