@@ -1,43 +1,25 @@
 // Two accounts are both named Sam, and the second takes Ashby from the first.
 import calls { Seen }
-import test_tabs { BrowserTab, css }
+import test_tabs
 import server/scenarios { TestClient, wait }
-import ./account { namesake }
+import ./account { joined }
 import ./deals
 import ./games
+import ./helpers/handovers { Press, full_seating, is_refused }
 import ./helpers/pages { answer }
-import ./helpers/sample_games { Table, ashby, seated_table }
 import ./main { play }
 import ./maps
 import ./seats { Seat }
 
 with scenarios
 
-table Decision  | confirmation: Str {
-  free_the_seat | "Remove"
-  remove_ashby  | "Remove it"
-  open          | "Open it"
-}
-
-fn hand_over_ashby(table: Table, from: TestClient, to: TestClient) {
-  from.send(Server.seats.leave(table.id))
-  _ = to.send(Server.seats.join(table.code, ashby))
-}
-
-fn Decision.send(self, table: Table, shown: List<Seat>) {
-  table.flo.send(match self {
-    :free_the_seat => Server.seats.remove_player(table.id, Seen.of(shown[0]))
-    :remove_ashby => Server.maps.remove_village(table.id, Seen.of(shown[0]))
-    :open => Server.deals.open(table.id, Seen.of(shown))
+// Makes the call that the page would, if it showed these seats.
+fn send(flo: TestClient, press: Press, id: Str, shown: List<Seat>) {
+  flo.send(match press {
+    :free_the_seat => Server.seats.remove_player(id, Seen.of(shown[0]))
+    :remove_from_map => Server.maps.remove_village(id, Seen.of(shown[0]))
+    else => Server.deals.open(id, Seen.of(shown))
   })
-}
-
-fn Decision.begin(self, tab: BrowserTab) {
-  match self {
-    :free_the_seat => tab.click("Remove Sam")
-    :remove_ashby => tab.click(css(".hint button", text: "Remove"))
-    :open => tab.click("Open the bargaining")
-  }
 }
 
 fn waits_in_ashby(sam: TestClient) -> Bool {
@@ -47,40 +29,42 @@ fn waits_in_ashby(sam: TestClient) -> Bool {
 
 test "a decision about one Sam is refused once another Sam has the seat" {
   play(() => {
-    (table, first, second) = (seated_table(), namesake("Sam", "sam1"), namesake("Sam", "sam2"))
-    hand_over_ashby(table, table.ann, first)
-    as_it_was = table.flo.send(Server.games.one(table.id)).seats
-    hand_over_ashby(table, first, second)
+    flo = joined("flo")
+    var seating = full_seating(flo)
+    (id, second) = (copy seating.id, seating.guest(0, :second))
+    as_it_was = flo.send(Server.games.one(id)).seats
+    seating.hand_over(0, :second)
 
-    decision = Decision.all[each(0..3)]
-    expect decision.send(table, as_it_was) fails e and e.code == "changed_elsewhere"
+    press = each(Press.free_the_seat, Press.remove_from_map, Press.open_game)
+    expect send(flo, press, id, as_it_was) fails e and e.code == "changed_elsewhere"
     expect waits_in_ashby(second)
-    expect not table.flo.post_call(Server.games.one(table.id)).contains("example.com")
-    decision.send(table, table.flo.send(Server.games.one(table.id)).seats)
+    expect not flo.post_call(Server.games.one(id)).contains("example.com")
+    send(flo, press, id, flo.send(Server.games.one(id)).seats)
     expect not waits_in_ashby(second)
   })
 }
 
 test "the page stops that decision too, whether or not it has heard of the change" with test_tabs {
   play(() => {
-    (table, first, second) = (seated_table(), namesake("Sam", "sam1"), namesake("Sam", "sam2"))
-    hand_over_ashby(table, table.ann, first)
-    tab = table.tab_of(table.flo)
+    flo = joined("flo")
+    var seating = full_seating(flo)
+    second = seating.guest(0, :second)
+    tab = flo.open_tab("/games/{seating.id}")
     tab.click("I3, Ashby")
-    decision = Decision.all[each(0..3)]
-    decision.begin(tab)
+    press = each(Press.free_the_seat, Press.remove_from_map, Press.open_game)
+    tab.click(press.button)
 
     has_heard = each(true, false)
     if not has_heard { tab.set_network(:offline) }
-    hand_over_ashby(table, first, second)
-    wait(10s)
+    seating.hand_over(0, :second)
+    wait(5s)
     if not has_heard { tab.set_network(:ok) }
-    answer(tab, decision.confirmation)
-    expect waits_in_ashby(second) and tab.has_text(css("body"), "changed")
+    answer(tab, press.answer)
+    expect waits_in_ashby(second) and is_refused(tab)
 
     wait(30s)
-    decision.begin(tab)
-    answer(tab, decision.confirmation)
+    tab.click(press.button)
+    answer(tab, press.answer)
     expect not waits_in_ashby(second)
   })
 }

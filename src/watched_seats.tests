@@ -1,11 +1,12 @@
 // The facilitator stays on one page while people come and go, and then decides about them.
 import test_tabs { BrowserTab, css }
 import server/scenarios { TestClient, wait }
-import ../share/samples { Sample }
-import ./account { joined, namesake }
-import ./class_seats
+import ./account { joined }
 import ./deals
 import ./games
+import ./helpers/handovers {
+  Holder, Place, Press, Seating, empty_seating, full_seating, is_refused, seating_in, watch,
+}
 import ./helpers/pages { answer, answer_if_asked, is_asking }
 import ./helpers/sample_classes { hosted_class }
 import ./helpers/sample_games { ashby, brook_end, cole_hill, hosted, open_as, seated_table }
@@ -13,11 +14,6 @@ import ./main { play }
 import ./seats { Seat }
 
 with scenarios, test_tabs
-
-// Lets the page show the news, and settle, since it drops a press on a button that has just moved.
-fn watch() { wait(5s) }
-
-fn is_refused(tab: BrowserTab) -> Bool { tab.has_text(css("body"), "changed") }
 
 test "one press opens the bargaining with the guests whom the facilitator saw sit down" {
   play(() => {
@@ -96,26 +92,24 @@ test "so does one in the map editor, which has nothing to ask then" {
   })
 }
 
-test "a press is refused if another Sam takes the seat while its question is open" {
+test "a press is refused if a namesake takes the seat while its question is open" {
   play(() => {
-    (table, first, second) = (seated_table(), namesake("Sam", "sam1"), namesake("Sam", "sam2"))
-    table.bo.send(Server.seats.leave(table.id))
-    _ = first.send(Server.seats.join(table.code, brook_end))
+    flo = joined("flo")
+    var seating = full_seating(flo)
     is_opening = each(true, false)
     (button, yes) = if is_opening {
       ("Open the bargaining", "Open it")
     } else {
-      ("Remove Sam", "Remove")
+      ("Remove Pat", "Remove")
     }
 
-    tab = table.tab_of(table.flo)
+    tab = flo.open_tab("/games/{seating.id}")
     tab.click(button)
-    first.send(Server.seats.leave(table.id))
-    watch()
-    _ = second.send(Server.seats.join(table.code, brook_end))
-    watch()
+    seating.hand_over(1, :nobody)
+    seating.hand_over(1, :second)
     answer_if_asked(tab, yes)
-    expect is_refused(tab) and second.send(Server.games.one(table.id)).stage is :setting_up
+    second = seating.guest(1, :second)
+    expect is_refused(tab) and second.send(Server.games.one(seating.id)).stage is :setting_up
 
     tab.click("Dismiss")
     tab.click(button)
@@ -128,70 +122,21 @@ test "a press is refused if another Sam takes the seat while its question is ope
 
 // ## Any press, after any comings and goings
 
-table Press        | is_in_class: Bool | button: Str                    | answer: Str {
-  open_game        | false             | "Open the bargaining"          | "Open it"
-  open_table       | true              | "Open the bargaining"          | "Open it"
-  open_from_class  | true              | "Open table 1"                 | "Open it"
-  open_full_tables | true              | "Open the full tables"         | "Open"
-  free_the_seat    | false             | "Remove Sam"                   | "Remove"
-  remove_from_map  | false             | "Remove"                       | "Remove it"
-  remove_at_table  | true              | "Remove Ashby from this table" | "Remove it"
+fn opens(press: Press) -> Bool {
+  press is (:open_game | :open_table | :open_from_class | :open_full_tables)
 }
 
-// The others are about Ashby alone.
-fn Press.opens(self) -> Bool {
-  self is (:open_game | :open_table | :open_from_class | :open_full_tables)
-}
-
-type Place = Int where 0 <= it < 3
-
-// Each village has two guests of its own, who are namesakes.
-type Holder = nobody | first | second
-
-// `guests` has each village's first and second guest, and `holders` says who has it now.
-data Seating {
-  id: Text,
-  code: Text,
-  is_in_class: Bool,
-  guests: List<TestClient>,
-  holders: List<Holder>,
-}
-
-fn Seating.guest(self, place: Place, holder: Holder) -> TestClient? {
-  if holder is :nobody { none } else { @guests[2 * place + Int(holder) - 1] }
-}
-
-fn Seating.hand_over(edit self, place: Place, holder: Holder) {
-  if @holders[place] == holder { return }
-  if @guest(place, @holders[place]) is some(guest) { guest.send(Server.seats.leave(@id)) }
-  if @guest(place, holder) is some(guest) {
-    village = Sample.three_farms.valley().villages[place]
-    _ = guest.send(
-      if @is_in_class {
-        Server.class_seats.join(@code, 1, village.name)
-      } else {
-        Server.seats.join(@code, village)
-      }
-    )
-  }
-
-  @holders[place] = holder
-  watch()
-}
-
-// Returns an empty table, and the facilitator's page that has this button.
+// Returns a game with no players, and the facilitator's page that has this button.
 fn set_up_for(press: Press, flo: TestClient) -> (Seating, BrowserTab) {
-  guests = List.filled_by(6, i => namesake(["Sam", "Pat", "Lee"][i / 2], "guest{i}"))
-  holders = List.filled(3, Holder.nobody)
   if not press.is_in_class {
-    (id, code) = hosted(flo)
-    return (Seating { id, code, is_in_class: false, guests, holders }, flo.open_tab("/games/{id}"))
+    seating = empty_seating(flo)
+    return (copy seating, flo.open_tab("/games/{seating.id}"))
   }
 
   room = hosted_class(flo, 2)
-  (id, is_on_class_page) = (room.table(1), press is (:open_from_class | :open_full_tables))
-  tab = flo.open_tab(if is_on_class_page { "/classes/{room.id}" } else { "/games/{id}" })
-  (Seating { id, code: room.code, is_in_class: true, guests, holders }, tab)
+  is_on_class_page = press is (:open_from_class | :open_full_tables)
+  address = if is_on_class_page { "/classes/{room.id}" } else { "/games/{room.table(1)}" }
+  (seating_in(room), flo.open_tab(address))
 }
 
 type Handovers = List<(Place, Holder)> where it.size <= 4
@@ -208,7 +153,7 @@ test "a press works just if the seats that it's about are as the page showed the
     var (seating, tab) = set_up_for(press, flo)
     if press is :remove_from_map { tab.click("I3, Ashby") }
     for (place, holder) in before { seating.hand_over(place, holder) }
-    concerned = if press.opens() { 3 } else { 1 }
+    concerned = if opens(press) { 3 } else { 1 }
     for place in 0..concerned {
       if press is :remove_at_table {
         seating.hand_over(place, :nobody)
@@ -235,7 +180,7 @@ test "a press works just if the seats that it's about are as the page showed the
       return
     }
 
-    expect not is_refused(tab) and (now.stage is :bargaining) == press.opens()
+    expect not is_refused(tab) and (now.stage is :bargaining) == opens(press)
     expect now.seats == match press {
       :free_the_seat => [Seat { village: "Ashby", player: none }] + was.seats[1..]
       :remove_from_map | :remove_at_table => was.seats[1..]
