@@ -52,7 +52,7 @@ test "until a class ends, nothing that another table does changes what a player 
 }
 
 // Either way Ashby and Brook End pay 50 and 70, and Cole Hill builds alone.
-test "afterwards, a player gets only what the comparison shows" {
+test "once a class has ended, a player gets only what the comparison shows of another table" {
   set_time_limit(5m)
   two_worlds.run(play, worlds => {
     (room, first, second) = two_open_tables()

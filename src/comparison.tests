@@ -39,7 +39,7 @@ test "until a class ends, only its facilitator gets the comparison, of the finis
   })
 }
 
-test "once it has ended, everyone with a seat gets it, also after a restart" {
+test "once a class has ended, everyone with a seat gets the comparison, also after a restart" {
   play(() => {
     (room, players) = six_tables()
     room.flo.send(Server.classes.end(room.id))

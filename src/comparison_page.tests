@@ -76,7 +76,7 @@ test "every figure of the largest class is in sight across a phone and a project
   })
 }
 
-test "so is every figure on a map with the longest names, where a table has several deals" {
+test "every figure of the comparison is in sight with the longest names and several deals" {
   set_time_limit(2m)
   play(() => {
     room = long_named_class()

@@ -87,7 +87,7 @@ test "villages on F2, G2, H2 and G3 can all be read, with their shares" {
   })
 }
 
-test "so can eight in the block from A1 to D2, with the longest names" {
+test "eight villages in the block from A1 to D2 can all be read, with the longest names" {
   set_time_limit(2m)
   play(() => {
     ann = joined("ann")
@@ -124,7 +124,7 @@ test "the ready-made maps keep all of their names, with figures and without" {
   })
 }
 
-test "letters that hang low or stand tall keep clear too" {
+test "letters that hang low or stand tall cover nothing on the map" {
   set_time_limit(2m)
   play(() => {
     ann = joined("ann")

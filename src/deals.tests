@@ -31,7 +31,7 @@ test "only the facilitator opens the bargaining, with the players they saw in ev
   })
 }
 
-test "once it opens, the map and the players can't change, and the invitation is spent" {
+test "once bargaining opens, the map and the players can't change, and the invitation is spent" {
   play(() => {
     Table { id, code, flo, ann, .. } = open_table()
     anns_seat = Seen.of(flo.send(Server.games.one(id)).seats[0])

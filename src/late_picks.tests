@@ -39,7 +39,7 @@ test "a guest is told that the village has moved, and one more press gives it to
   })
 }
 
-test "so is a player, or the facilitator, who keeps the village that they had" {
+test "a player or a facilitator who picks a village that has moved is told, and keeps their own" {
   play(() => {
     flo = joined("flo")
     (id, code) = hosted(flo)

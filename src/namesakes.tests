@@ -44,7 +44,7 @@ test "a decision about one Sam is refused once another Sam has the seat" {
   })
 }
 
-test "the page stops that decision too, whether or not it has heard of the change" with test_tabs {
+test "a press about one Sam doesn't fall on another, even if the page is offline" with test_tabs {
   play(() => {
     flo = joined("flo")
     var seating = full_seating(flo)

@@ -196,7 +196,7 @@ test "in the largest class, every figure can be read with its village and its he
   })
 }
 
-test "so can every figure on a map with the longest names" {
+test "every figure on the card can be read on a map with the longest names" {
   set_time_limit(2m)
   play(() => {
     room = long_named_class()

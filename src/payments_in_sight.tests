@@ -126,7 +126,7 @@ test "no names hide a payment, at any width" (
   })
 }
 
-test "nor do the longest at a full table, with figures in the thousands" {
+test "eight of the longest names hide no payment, even with figures in the thousands" {
   set_time_limit(2m)
   play(() => {
     spelling = each(Spelling.wide, Spelling.ligature)

@@ -39,7 +39,7 @@ test "on a touch phone, all four tabs are in sight with their counts" {
   })
 }
 
-test "so they are at any width, with every label and the longest counts" {
+test "all four tabs are in sight at any width, with every label and the longest counts" {
   set_time_limit(3m)
   play(() => {
     (id, players) = open_game_on(:long_valley)

@@ -31,7 +31,7 @@ test "one press opens the bargaining with the guests whom the facilitator saw si
   })
 }
 
-test "so it does at a table that has refilled, from its own page or the class's" {
+test "one press opens a table that has refilled, from its own page or the class's" {
   play(() => {
     room = hosted_class(joined("flo"), 2)
     (address, button) = each(
@@ -80,7 +80,7 @@ test "one press removes a table's village after its player has left" {
   })
 }
 
-test "so does one in the map editor, which has nothing to ask then" {
+test "one press in the map editor removes a village whose player has left, with no question" {
   play(() => {
     table = seated_table()
     tab = table.tab_of(table.flo)

@@ -14,7 +14,8 @@ with scenarios
 // A village of Three Farms, by its number.
 pub type Place = Int where 0 <= it < 3
 
-// Each village has two guests of its own. Ashby's are both Sam, Brook End's Pat and Cole Hill's Lee.
+// Each village has two guests of its own. Ashby's are both Sam, Brook End's Pat and Cole Hill's
+// Lee.
 pub type Holder = nobody | first | second
 
 // `guests` has each village's first and second guest, and `holders` says who has it now.
