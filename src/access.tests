@@ -78,8 +78,8 @@ test "an invitation shows a game's title, facilitator's name, map and players, a
       hosted_game = worlds.secretly_either(
         owner: bo,
         outsiders: [copy holder],
-        () => set_a_table(ann, bo, ["Let's leave Cole Hill out"]),
-        () => set_a_table(other_ann, bo, ["Hello", "Is anyone there?"]),
+        () => set_up_a_game(ann, bo, ["Let's leave Cole Hill out"]),
+        () => set_up_a_game(other_ann, bo, ["Hello", "Is anyone there?"]),
       )
 
       shown = holder.send(Server.seats.invitation(hosted_game.text_at("invitation")))
@@ -100,7 +100,7 @@ test "an invitation shows a game's title, facilitator's name, map and players, a
 }
 
 // Returns the game as its facilitator sees it.
-fn set_a_table(host: TestClient, guest: TestClient, remarks: [Str]) -> Reply {
+fn set_up_a_game(host: TestClient, guest: TestClient, remarks: [Str]) -> Reply {
   (id, code) = hosted(host)
   _ = guest.send(Server.seats.join(code, ashby))
   for text in remarks {

@@ -3,7 +3,9 @@ import tasks
 import server/scenarios { Reply, kill, start }
 import ./account { joined, signed_in }
 import ./games
-import ./helpers/sample_games { Table, ashby, cole_hill, open_as, open_table, paying, seated_table }
+import ./helpers/sample_games {
+  SampleGame, ashby, cole_hill, open_as, open_game, paying, seated_game,
+}
 import ./main { play }
 import ./maps
 import ./seats
@@ -13,7 +15,7 @@ with scenarios
 
 test "only the facilitator opens the bargaining, with the players they saw in every village" {
   play(() => {
-    Table { id, code, flo, ann, cy, .. } = seated_table()
+    SampleGame { id, code, flo, ann, cy, .. } = seated_game()
     expect ann.send(Server.deals.propose(id, paying([90]))) fails e
       and e.message.contains("hasn't opened")
     expect open_as(ann, id) fails e and e.kind is :forbidden
@@ -33,7 +35,7 @@ test "only the facilitator opens the bargaining, with the players they saw in ev
 
 test "once bargaining opens, the map and the players can't change, and the invitation is spent" {
   play(() => {
-    Table { id, code, flo, ann, .. } = open_table()
+    SampleGame { id, code, flo, ann, .. } = open_game()
     anns_seat = Seen.of(flo.send(Server.games.one(id)).seats[0])
     for call in [
       Server.maps.paint(id, 0, :meadow),
@@ -55,87 +57,87 @@ test "once bargaining opens, the map and the players can't change, and the invit
 
 test "nobody answers for a village that isn't theirs" {
   play(() => {
-    table = open_table()
-    number = table.propose(table.ann, [55, 65])
+    game = open_game()
+    number = game.propose(game.ann, [55, 65])
     (stranger, admin) = (joined("mal"), signed_in("admin"))
-    for call in [Server.deals.accept(table.id, number), Server.deals.decline(table.id, number)] {
-      expect table.flo.send(call) fails e and e.message == "Only a village's player can do that."
-      expect table.cy.send(call) fails e and e.message == "That proposal doesn't name your village."
+    for call in [Server.deals.accept(game.id, number), Server.deals.decline(game.id, number)] {
+      expect game.flo.send(call) fails e and e.message == "Only a village's player can do that."
+      expect game.cy.send(call) fails e and e.message == "That proposal doesn't name your village."
       expect stranger.send(call) fails e and e.kind is :not_found
       expect admin.send(call) fails e and e.kind is :not_found
     }
 
-    expect table.propose(table.flo, [90]) fails e and e.kind is :forbidden
-    expect table.propose(table.cy, [90]) fails e and e.kind is :forbidden
-    expect table.ann.send(Server.deals.end(table.id)) fails e and e.kind is :forbidden
-    expect table.statuses() == [:open]
+    expect game.propose(game.flo, [90]) fails e and e.kind is :forbidden
+    expect game.propose(game.cy, [90]) fails e and e.kind is :forbidden
+    expect game.ann.send(Server.deals.end(game.id)) fails e and e.kind is :forbidden
+    expect game.statuses() == [:open]
   })
 }
 
 // The page's own types can't hold these mistakes, so this writes the call by hand.
-fn post_shares(table: Table, shares: Str) -> Reply {
+fn post_shares(game: SampleGame, shares: Str) -> Reply {
   terms = `{"group":{"bits":3},"shares":[` + shares + ",0,0,0,0,0]}"
-  table.ann.post("/_calls/deals/propose", `{"id":"` + table.id + `","terms":` + terms + "}")
+  game.ann.post("/_calls/deals/propose", `{"id":"` + game.id + `","terms":` + terms + "}")
 }
 
 test "shares that aren't whole, are negative or charge an outsider are refused" {
   play(() => {
-    table = open_table()
+    game = open_game()
     for shares in ["59.5,60.5,0", "-10,130,0", "50,50,20"] {
-      expect post_shares(table, shares).status() == 400
+      expect post_shares(game, shares).status() == 400
     }
 
-    expect post_shares(table, "50,70,0").status() == 200
+    expect post_shares(game, "50,70,0").status() == 200
   })
 }
 
 test "when three pairs all accept at once, exactly one deal binds" {
   play(() => {
-    table = open_table()
-    _ = table.propose(table.ann, [55, 65])
-    _ = table.propose(table.bo, [0, 95, 55])
-    _ = table.propose(table.cy, [85, 0, 55])
-    partners = [copy table.bo, copy table.cy, copy table.ann]
+    game = open_game()
+    _ = game.propose(game.ann, [55, 65])
+    _ = game.propose(game.bo, [0, 95, 55])
+    _ = game.propose(game.cy, [85, 0, 55])
+    partners = [copy game.bo, copy game.cy, copy game.ann]
     simulate(only: [], () => {
-      replies = tasks.map_index(3, i => partners[i].post_call(Server.deals.accept(table.id, i)))
+      replies = tasks.map_index(3, i => partners[i].post_call(Server.deals.accept(game.id, i)))
       expect replies.count(reply => reply.status() == 200) == 1
       expect replies.count(reply => reply.contains("has lapsed")) == 2
-      expect table.statuses().count(status => status is :binds) == 1
+      expect game.statuses().count(status => status is :binds) == 1
     })
   })
 }
 
 test "when an acceptance races a withdrawal, whoever is told that it worked is right" {
   play(() => {
-    table = open_table()
-    _ = table.propose(table.ann, [55, 65])
+    game = open_game()
+    _ = game.propose(game.ann, [55, 65])
     simulate(only: [], () => {
       replies = tasks.map_index(2, i => match i {
-        0 => table.bo.post_call(Server.deals.accept(table.id, 0))
-        else => table.ann.post_call(Server.deals.decline(table.id, 0))
+        0 => game.bo.post_call(Server.deals.accept(game.id, 0))
+        else => game.ann.post_call(Server.deals.decline(game.id, 0))
       })
 
       expect replies.count(reply => reply.status() == 200) == 1
-      expect table.statuses()[0] == if replies[0].status() == 200 { :binds } else { :declined(0) }
+      expect game.statuses()[0] == if replies[0].status() == 200 { :binds } else { :declined(0) }
     })
   })
 }
 
 test "when the last acceptance races the game's end, the results match what each was told" {
   play(() => {
-    table = open_table()
-    _ = table.propose(table.ann, [55, 65])
+    game = open_game()
+    _ = game.propose(game.ann, [55, 65])
     simulate(only: [], () => {
       replies = tasks.map_index(2, i => match i {
-        0 => table.bo.post_call(Server.deals.accept(table.id, 0))
-        else => table.flo.post_call(Server.deals.end(table.id))
+        0 => game.bo.post_call(Server.deals.accept(game.id, 0))
+        else => game.flo.post_call(Server.deals.end(game.id))
       })
 
       expect replies[1].status() == 200
       if replies[0].status() == 200 {
-        expect table.statuses() == [:binds]
+        expect game.statuses() == [:binds]
       } else {
-        expect replies[0].contains("This game has ended.") and table.statuses() == [:lapsed]
+        expect replies[0].contains("This game has ended.") and game.statuses() == [:lapsed]
       }
     })
   })
@@ -143,19 +145,19 @@ test "when the last acceptance races the game's end, the results match what each
 
 test "when opening races a player's leaving or the game's deletion, just one of them happens" {
   play(() => {
-    table = seated_table()
-    seen = Seen.of(table.flo.send(Server.games.one(table.id)).seats)
+    game = seated_game()
+    seen = Seen.of(game.flo.send(Server.games.one(game.id)).seats)
     is_leaving = each(true, false)
     simulate(only: [], () => {
       replies = tasks.map_index(2, i => match i {
-        0 => table.flo.post_call(Server.deals.open(table.id, seen))
-        _ if is_leaving => table.cy.post_call(Server.seats.leave(table.id))
-        else => table.flo.post_call(Server.games.delete(table.id, Seen.of(:setting_up)))
+        0 => game.flo.post_call(Server.deals.open(game.id, seen))
+        _ if is_leaving => game.cy.post_call(Server.seats.leave(game.id))
+        else => game.flo.post_call(Server.games.delete(game.id, Seen.of(:setting_up)))
       })
 
       expect replies.count(reply => reply.status() == 200) == 1
       expect replies.all(reply => reply.status() < 500)
-      stages = table.cy.send(Server.games.mine()).map(listed => listed.stage)
+      stages = game.cy.send(Server.games.mine()).map(listed => listed.stage)
       expect if replies[0].status() == 200 { stages == [:bargaining] } else { stages.is_empty() }
     })
   })
@@ -163,22 +165,22 @@ test "when opening races a player's leaving or the game's deletion, just one of 
 
 test "a proposal is saved once, even if the server crashes or its disk fails" {
   play(() => {
-    table = open_table()
-    same_call = table.ann.with_header("idempotency-key", "first-offer")
-    _ = simulate(() => same_call.post_call(Server.deals.propose(table.id, paying([55, 65]))))
-    expect table.propose(same_call, [55, 65]) == 0
-    expect table.statuses() == [:open]
+    game = open_game()
+    same_call = game.ann.with_header("idempotency-key", "first-offer")
+    _ = simulate(() => same_call.post_call(Server.deals.propose(game.id, paying([55, 65]))))
+    expect game.propose(same_call, [55, 65]) == 0
+    expect game.statuses() == [:open]
   })
 }
 
 test "acceptances last through a restart" {
   play(() => {
-    table = open_table()
-    number = table.propose(table.ann, [55, 65, 50])
-    table.bo.send(Server.deals.accept(table.id, number))
+    game = open_game()
+    number = game.propose(game.ann, [55, 65, 50])
+    game.bo.send(Server.deals.accept(game.id, number))
     kill()
     start([])
-    table.cy.send(Server.deals.accept(table.id, number))
-    expect table.ann.send(Server.games.one(table.id)).stage is :finished
+    game.cy.send(Server.deals.accept(game.id, number))
+    expect game.ann.send(Server.games.one(game.id)).stage is :finished
   })
 }

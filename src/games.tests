@@ -4,7 +4,7 @@ import ../share/terms { Share }
 import ./account { join_by_form, joined }
 import ./deals
 import ./helpers/pages { answer }
-import ./helpers/sample_games { open_table }
+import ./helpers/sample_games { open_game }
 import ./hosting
 import ./main { play }
 import ./talk
@@ -59,43 +59,43 @@ test "a new game shows its map, and the network for all its villages" with test_
 
 test "each game's card says where it stands for that person" with test_tabs {
   play(() => {
-    table = open_table()
-    _ = table.propose(table.ann, [55, 65])
-    _ = table.propose(table.cy, [55, 65, 50])
-    expect table.bo.open_tab("/").texts(css(".tile .row > span"))
+    game = open_game()
+    _ = game.propose(game.ann, [55, 65])
+    _ = game.propose(game.cy, [55, 65, 50])
+    expect game.bo.open_tab("/").texts(css(".tile .row > span"))
       == ["2 to answer", "You play Brook End"]
-    expect table.ann.open_tab("/").texts(css(".badge")) == ["1 to answer"]
-    expect table.flo.open_tab("/").texts(css(".tile .row > span"))
+    expect game.ann.open_tab("/").texts(css(".badge")) == ["1 to answer"]
+    expect game.flo.open_tab("/").texts(css(".tile .row > span"))
       == ["Bargaining", "You facilitate"]
   })
 }
 
 test "only the facilitator deletes a game, and not while the bargaining is open" with test_tabs {
   play(() => {
-    table = open_table()
-    table.ann.send(Server.talk.say(table.id, "Hello"))
-    delete = Server.games.delete(table.id, Seen.of(:bargaining))
-    expect table.flo.send(delete) fails e and e.message == "End the game before you delete it."
-    table.flo.send(Server.deals.end(table.id))
-    expect table.ann.send(delete) fails e and e.kind is :forbidden
+    game = open_game()
+    game.ann.send(Server.talk.say(game.id, "Hello"))
+    delete = Server.games.delete(game.id, Seen.of(:bargaining))
+    expect game.flo.send(delete) fails e and e.message == "End the game before you delete it."
+    game.flo.send(Server.deals.end(game.id))
+    expect game.ann.send(delete) fails e and e.kind is :forbidden
 
-    tab = table.tab_of(table.flo)
+    tab = game.tab_of(game.flo)
     tab.click("Delete")
     answer(tab, "Delete it")
-    expect tab.address() == "/" and table.ann.send(Server.games.mine()).is_empty()
+    expect tab.address() == "/" and game.ann.send(Server.games.mine()).is_empty()
   })
 }
 
 test "a player hosts a finished game's map again, with nobody in it yet" with test_tabs {
   play(() => {
-    table = open_table()
-    table.flo.send(Server.deals.end(table.id))
-    tab = table.tab_of(table.ann)
+    game = open_game()
+    game.flo.send(Server.deals.end(game.id))
+    tab = game.tab_of(game.ann)
     expect not tab.is_visible("Delete")
     tab.click("Host a new game on this map")
     expect tab.texts(css("h1")) == ["Dry Valley, again"]
     expect tab.is_visible("You're the facilitator. 3 villages need a player.")
-    expect joined("mal").send(Server.hosting.host_again(table.id)) fails e and e.kind is :not_found
+    expect joined("mal").send(Server.hosting.host_again(game.id)) fails e and e.kind is :not_found
   })
 }
 
@@ -112,16 +112,16 @@ test "someone who hosts 100 games has to delete one first" {
 
 test "a game isn't over while any one village has no deal" {
   play(() => {
-    table = open_table()
-    players = [copy table.ann, copy table.bo, copy table.cy]
+    game = open_game()
+    players = [copy game.ann, copy game.bo, copy game.cy]
     alone: List<List<Share>> = [[90], [0, 100], [0, 0, 60]]
     last = each(0..3)
     for village in 0..3 {
-      if village != last { _ = table.propose(players[village], alone[village]) }
+      if village != last { _ = game.propose(players[village], alone[village]) }
     }
 
-    expect table.flo.send(Server.games.one(table.id)).stage is :bargaining
-    _ = table.propose(players[last], alone[last])
-    expect table.flo.send(Server.games.one(table.id)).stage is :finished
+    expect game.flo.send(Server.games.one(game.id)).stage is :bargaining
+    _ = game.propose(players[last], alone[last])
+    expect game.flo.send(Server.games.one(game.id)).stage is :finished
   })
 }

@@ -1,4 +1,4 @@
-// Sets a table by generated steps, on the server and on a plain model of NOTES.md, and compares
+// Sets up a game by generated steps, on the server and on a plain model of NOTES.md, and compares
 // them after each. It shows that valid steps work, and who can see the game as people come and go.
 import calls { Seen }
 import server/scenarios { TestClient, kill, start }
@@ -207,7 +207,7 @@ fn follow(steps: [Step]) {
   }
 }
 
-// Random steps seldom move a village, fill a table or open it, so some runs begin there.
+// Random steps seldom move a village, fill a game or open it, so some runs begin there.
 type Start = empty | moved | full | opened
 
 fn steps_to(from: Start) -> List<Step> {
@@ -221,7 +221,7 @@ fn steps_to(from: Start) -> List<Step> {
   }
 }
 
-test "setting a table agrees with a plain model" (from: Start, steps: Steps) {
+test "setting up a game agrees with a plain model" (from: Start, steps: Steps) {
   set_time_limit(2m)
   play(() => follow(steps_to(from) + steps))
 }

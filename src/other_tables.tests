@@ -10,7 +10,7 @@ import ./helpers/pages { answer, lines, soon_shows }
 import ./helpers/sample_classes {
   Room, hosted_class, long_named_class, six_tables, twenty_long_valleys,
 }
-import ./helpers/sample_games { open_table }
+import ./helpers/sample_games { open_game }
 import ./main { play }
 
 with scenarios, test_tabs
@@ -130,9 +130,9 @@ test "a table with no others says so, and one that wasn't played has no card" {
 
 test "a finished game outside a class has no card" {
   play(() => {
-    table = open_table()
-    table.flo.send(Server.deals.end(table.id))
-    tab = table.tab_of(each(copy table.flo, copy table.ann))
+    game = open_game()
+    game.flo.send(Server.deals.end(game.id))
+    tab = game.tab_of(each(copy game.flo, copy game.ann))
     expect tab.is_visible("Could anyone have done better?") and not has_card(tab)
   })
 }

@@ -10,7 +10,7 @@ import ../share/valleys { Village, VillageName }
 import ./account { joined, namesake }
 import ./deals
 import ./games
-import ./helpers/sample_games { Table, brook_end, open_as, paying, seated_table }
+import ./helpers/sample_games { SampleGame, brook_end, open_as, paying, seated_game }
 import ./hosting
 import ./main { play }
 import ./maps
@@ -47,33 +47,33 @@ fn expect_in_sight(tab: BrowserTab, width: Int, pays: [Int], saves: [Int]) {
 }
 
 // Brook End gets this name and this player, and the bargaining opens.
-fn table_with(village: VillageName, player: UserName) -> Table {
-  (seated, bo) = (seated_table(), namesake(player, "maria"))
+fn game_with(village: VillageName, player: UserName) -> SampleGame {
+  (seated, bo) = (seated_game(), namesake(player, "maria"))
   seated.bo.send(Server.seats.leave(seated.id))
   _ = bo.send(Server.seats.join(seated.code, brook_end))
   seated.flo.send(Server.maps.rename_village(seated.id, "Brook End", village))
   open_as(seated.flo, seated.id)
-  Table { ..seated, bo }
+  SampleGame { ..seated, bo }
 }
 
 test "a long name hides neither what the villages pay nor what they save" {
   set_time_limit(2m)
   play(() => {
-    table = if each(true, false) {
-      table_with("Brook End", "María Fernanda González Rodríguez")
+    game = if each(true, false) {
+      game_with("Brook End", "María Fernanda González Rodríguez")
     } else {
-      table_with("WWWWWWWWWWWWWW", UserName.of("W".repeat(100)) else panic("it's the longest"))
+      game_with("WWWWWWWWWWWWWW", UserName.of("W".repeat(100)) else panic("it's the longest"))
     }
 
     has_touch = each(false, true)
     widths = if has_touch { [320, 360, 768] } else { [1024, 1280, 1920] }
-    tab = game_on_screen(table.bo, table.id, has_touch)
+    tab = game_on_screen(game.bo, game.id, has_touch)
     tab.click("Standings")
     for width in widths { expect_in_sight(tab, width, [90, 100, 60], [0, 0, 0]) }
 
-    number = table.propose(table.ann, [54, 66, 50])
-    table.bo.send(Server.deals.accept(table.id, number))
-    table.cy.send(Server.deals.accept(table.id, number))
+    number = game.propose(game.ann, [54, 66, 50])
+    game.bo.send(Server.deals.accept(game.id, number))
+    game.cy.send(Server.deals.accept(game.id, number))
     wait(5s)
     for width in widths { expect_in_sight(tab, width, [54, 66, 50], [36, 34, 10]) }
   })
@@ -114,13 +114,13 @@ test "no names hide a payment, at any width" (
 ) {
   set_time_limit(2m)
   play(() => {
-    table = table_with(
+    game = game_with(
       VillageName.of(spelled(village.0, village.1)) else panic("it's within the limit"),
       UserName.of(spelled(player.0, player.1)) else panic("it's within the limit"),
     )
-    table.bo.send(Server.deals.accept(table.id, table.propose(table.ann, [5, 115])))
-    if has_ended { table.flo.send(Server.deals.end(table.id)) }
-    tab = game_on_screen(table.bo, table.id, has_touch)
+    game.bo.send(Server.deals.accept(game.id, game.propose(game.ann, [5, 115])))
+    if has_ended { game.flo.send(Server.deals.end(game.id)) }
+    tab = game_on_screen(game.bo, game.id, has_touch)
     if not has_ended { tab.click("Standings") }
     expect_in_sight(tab, width, [5, 115, 60], [85, -15, 0])
   })

@@ -1,4 +1,4 @@
-// The practice table on the "How to play" screen, which has the same map and form as a game.
+// The practice on the "How to play" screen, which has the same map and form as a game.
 import test_tabs { BrowserTab, css, open_tab }
 import server/scenarios
 import ./helpers/pages { piped_squares }

@@ -4,7 +4,7 @@ import test_tabs { BrowserTab, css }
 import server/scenarios
 import ./deals
 import ./helpers/pages { answer, soon_shows }
-import ./helpers/sample_games { open_game_on, open_table, paying }
+import ./helpers/sample_games { open_game, open_game_on, paying }
 import ./main { play }
 
 with scenarios, test_tabs
@@ -14,9 +14,9 @@ fn figures(tab: BrowserTab) -> Text { tab.texts(css(".standings td:nth-child(n+3
 
 test "when the facilitator ends a game, a village with no deal builds alone" {
   play(() => {
-    table = open_table()
-    table.cy.send(Server.deals.accept(table.id, table.propose(table.ann, [85, 0, 55])))
-    (flo, bo) = (table.tab_of(table.flo), table.tab_of(table.bo))
+    game = open_game()
+    game.cy.send(Server.deals.accept(game.id, game.propose(game.ann, [85, 0, 55])))
+    (flo, bo) = (game.tab_of(game.flo), game.tab_of(game.bo))
     bo.click("Standings")
     expect bo.texts(css(".standings td:nth-child(2)"))
       == ["Proposal 1", "No deal yet", "Proposal 1"]
@@ -41,12 +41,10 @@ test "when the facilitator ends a game, a village with no deal builds alone" {
 
 test "a game ends by itself when every village is in a deal" {
   play(() => {
-    table = open_table()
-    flo = table.tab_of(table.flo)
-    number = table.propose(table.ann, [20, 100, 50])
-    for player in [copy table.bo, copy table.cy] {
-      player.send(Server.deals.accept(table.id, number))
-    }
+    game = open_game()
+    flo = game.tab_of(game.flo)
+    number = game.propose(game.ann, [20, 100, 50])
+    for player in [copy game.bo, copy game.cy] { player.send(Server.deals.accept(game.id, number)) }
 
     expect soon_shows(flo, "Between you, you paid the least that's possible.")
     expect figures(flo) == "90 20 70 100 100 0 60 50 10"
@@ -64,7 +62,7 @@ test "on a map with no stable split, the results don't offer one" {
   })
 }
 
-test "a full table accepts one proposal all at once" {
+test "eight players accept one proposal all at once" {
   play(() => {
     (id, players) = open_game_on(:long_valley)
     number = players[0].send(Server.deals.propose(id, paying([35, 25, 50, 35, 30, 50, 35, 50])))

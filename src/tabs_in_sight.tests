@@ -3,7 +3,7 @@ import test_tabs { BrowserTab, css }
 import server/scenarios { wait }
 import ../share/terms { Share }
 import ./deals
-import ./helpers/sample_games { open_game_on, open_table, paying }
+import ./helpers/sample_games { open_game, open_game_on, paying }
 import ./main { play }
 import ./helpers/screens { edge_widths, game_on_screen, is_across }
 import ./talk
@@ -24,10 +24,10 @@ fn expect_tabs(tab: BrowserTab, width: Int, labels: [Str]) {
 test "on a touch phone, all four tabs are in sight with their counts" {
   set_time_limit(2m)
   play(() => {
-    table = open_table()
-    ann = game_on_screen(table.ann, table.id, true)
-    _ = table.propose(table.bo, [50, 70])
-    for number in 1..=3 { table.bo.send(Server.talk.say(table.id, "Message {number}")) }
+    game = open_game()
+    ann = game_on_screen(game.ann, game.id, true)
+    _ = game.propose(game.bo, [50, 70])
+    for number in 1..=3 { game.bo.send(Server.talk.say(game.id, "Message {number}")) }
     wait(5s)
     for width in [320, 360, 375, 390, 412] {
       expect_tabs(ann, width, ["Proposals (1)", "Make a proposal", "Standings", "Talk (3)"])

@@ -4,7 +4,7 @@ import server/scenarios { TestClient, kill, start, wait }
 import ../share/samples { Sample }
 import ./account { joined }
 import ./helpers/pages { soon_shows }
-import ./helpers/sample_games { ashby, hosted, open_as, open_table, seated_table }
+import ./helpers/sample_games { ashby, hosted, open_as, open_game, seated_game }
 import ./main { play }
 import ./seats
 
@@ -12,8 +12,8 @@ with scenarios
 
 test "a remark reaches the others, and is counted until they've read it" with test_tabs {
   play(() => {
-    table = open_table()
-    (ann, bo) = (table.tab_of(table.ann), table.tab_of(table.bo))
+    game = open_game()
+    (ann, bo) = (game.tab_of(game.ann), game.tab_of(game.bo))
     ann.click("Talk")
     for text in ["55 is my limit", "Well, 56"] {
       ann.type("Message", text)
@@ -31,8 +31,8 @@ test "a remark reaches the others, and is counted until they've read it" with te
 
 test "a half-written remark is still there after a look at the proposals" with test_tabs {
   play(() => {
-    table = open_table()
-    ann = table.tab_of(table.ann)
+    game = open_game()
+    ann = game.tab_of(game.ann)
     ann.click("Talk")
     ann.type("Message", "I could go as high as")
     ann.click("Proposals")
@@ -44,8 +44,8 @@ test "a half-written remark is still there after a look at the proposals" with t
 test "a remark that's slow to send is cleared once it's sent, unless the next is begun"
     with test_tabs {
   play(() => {
-    table = open_table()
-    ann = table.tab_of(table.ann)
+    game = open_game()
+    ann = game.tab_of(game.ann)
     ann.click("Talk")
     ann.type("Message", "55 is my limit")
     ann.set_network(:late_reply(1s))
@@ -61,15 +61,15 @@ test "a remark that's slow to send is cleared once it's sent, unless the next is
 
 test "a stranger, or a player who has left, can neither read the talk nor add to it" {
   play(() => {
-    table = seated_table()
-    table.cy.send(Server.talk.say(table.id, "Sorry, I have to go"))
-    table.cy.send(Server.seats.leave(table.id))
-    for outsider in [joined("mal"), copy table.cy] {
-      expect outsider.send(Server.talk.list(table.id)) fails e and e.kind is :not_found
-      expect outsider.send(Server.talk.say(table.id, "Hello")) fails e and e.kind is :not_found
+    game = seated_game()
+    game.cy.send(Server.talk.say(game.id, "Sorry, I have to go"))
+    game.cy.send(Server.seats.leave(game.id))
+    for outsider in [joined("mal"), copy game.cy] {
+      expect outsider.send(Server.talk.list(game.id)) fails e and e.kind is :not_found
+      expect outsider.send(Server.talk.say(game.id, "Hello")) fails e and e.kind is :not_found
     }
 
-    expect table.flo.send(Server.talk.list(table.id)).map(it => copy it.author) == ["cy"]
+    expect game.flo.send(Server.talk.list(game.id)).map(it => copy it.author) == ["cy"]
   })
 }
 
@@ -87,11 +87,11 @@ fn chatter(member: TestClient, id: Str, count: Int) {
 test "a promise outlasts all that the others may say, and a restart" with test_tabs {
   set_time_limit(2m)
   play(() => {
-    table = open_table()
-    table.ann.send(Server.talk.say(table.id, "I'll pay 65"))
-    for member in [copy table.bo, copy table.cy, copy table.flo] {
-      chatter(member, table.id, 89)
-      tab = table.tab_of(member)
+    game = open_game()
+    game.ann.send(Server.talk.say(game.id, "I'll pay 65"))
+    for member in [copy game.bo, copy game.cy, copy game.flo] {
+      chatter(member, game.id, 89)
+      tab = game.tab_of(member)
       tab.click("Talk")
       expect tab.count(css(".allowance")) == 0
       tab.type("Message", "90")
@@ -99,8 +99,8 @@ test "a promise outlasts all that the others may say, and a restart" with test_t
       expect tab.texts(css(".allowance")) == ["You have 10 messages left in this game."]
       tab.close()
 
-      chatter(member, table.id, 10)
-      expect chatter(member, table.id, 1) fails e and e.message == own_limit
+      chatter(member, game.id, 10)
+      expect chatter(member, game.id, 1) fails e and e.message == own_limit
     }
 
     if each(false, true) {
@@ -108,47 +108,47 @@ test "a promise outlasts all that the others may say, and a restart" with test_t
       start([])
     }
 
-    for member in [copy table.ann, copy table.bo, copy table.cy, copy table.flo] {
-      tab = table.tab_of(member)
+    for member in [copy game.ann, copy game.bo, copy game.cy, copy game.flo] {
+      tab = game.tab_of(member)
       tab.click("Talk")
       shown = tab.texts(css(".remark p"))
       expect shown.size == 301 and shown[..2] == ["I'll pay 65", "1"]
       tab.close()
     }
 
-    chatter(table.ann, table.id, 1)
+    chatter(game.ann, game.id, 1)
   })
 }
 
 test "coming back renews nobody's messages, and opening lifts only the table's limit" {
   play(() => {
-    table = seated_table()
-    chatter(table.ann, table.id, 100)
-    table.ann.send(Server.seats.leave(table.id))
-    _ = table.ann.send(Server.seats.join(table.code, ashby))
-    expect chatter(table.ann, table.id, 1) fails e and e.message == own_limit
+    game = seated_game()
+    chatter(game.ann, game.id, 100)
+    game.ann.send(Server.seats.leave(game.id))
+    _ = game.ann.send(Server.seats.join(game.code, ashby))
+    expect chatter(game.ann, game.id, 1) fails e and e.message == own_limit
 
-    chatter(table.bo, table.id, 100)
-    expect chatter(table.cy, table.id, 1) fails e and e.message == table_limit
-    expect chatter(table.bo, table.id, 1) fails e and e.message == own_limit
+    chatter(game.bo, game.id, 100)
+    expect chatter(game.cy, game.id, 1) fails e and e.message == table_limit
+    expect chatter(game.bo, game.id, 1) fails e and e.message == own_limit
 
-    open_as(table.flo, table.id)
-    chatter(table.cy, table.id, 1)
-    expect chatter(table.ann, table.id, 1) fails e and e.message == own_limit
-    expect table.flo.send(Server.talk.list(table.id)).size == 201
+    open_as(game.flo, game.id)
+    chatter(game.cy, game.id, 1)
+    expect chatter(game.ann, game.id, 1) fails e and e.message == own_limit
+    expect game.flo.send(Server.talk.list(game.id)).size == 201
 
     // Each game has its own count.
-    chatter(table.ann, hosted(table.ann).0, 1)
+    chatter(game.ann, hosted(game.ann).0, 1)
   })
 }
 
 test "a message over either limit stays in its box, with the reason" with test_tabs {
   set_time_limit(2m)
   play(() => {
-    table = seated_table()
-    chatter(table.bo, table.id, 100)
-    chatter(table.ann, table.id, 99)
-    (ann, cy) = (table.tab_of(table.ann), table.tab_of(table.cy))
+    game = seated_game()
+    chatter(game.bo, game.id, 100)
+    chatter(game.ann, game.id, 99)
+    (ann, cy) = (game.tab_of(game.ann), game.tab_of(game.cy))
     expect ann.texts(css(".allowance")) == ["You have 1 message left in this game."]
     width = ann.bounding_box("Message").width
     for text in ["My last word", "And another thing"] {
@@ -164,7 +164,7 @@ test "a message over either limit stays in its box, with the reason" with test_t
     cy.type("Message", "Hello")
     cy.click("Send")
     expect cy.has_text(css(".talk form"), table_limit) and cy.value("Message") == "Hello"
-    open_as(table.flo, table.id)
+    open_as(game.flo, game.id)
     expect soon_shows(cy, "The bargaining is open.")
     cy.click("Talk")
     cy.click("Send")
@@ -175,19 +175,19 @@ test "a message over either limit stays in its box, with the reason" with test_t
 test "when several messages race for the last place under a limit, just one is sent" {
   set_time_limit(2m)
   play(() => {
-    table = seated_table()
+    game = seated_game()
     is_alone = each(true, false)
-    chatter(table.ann, table.id, 99)
-    if not is_alone { chatter(table.bo, table.id, 100) }
-    senders = [copy table.ann, copy table.cy, copy table.flo]
+    chatter(game.ann, game.id, 99)
+    if not is_alone { chatter(game.bo, game.id, 100) }
+    senders = [copy game.ann, copy game.cy, copy game.flo]
     simulate(only: [], () => {
       replies = tasks.map_index(3, i => {
-        senders[if is_alone { 0 } else { i }].post_call(Server.talk.say(table.id, "Me!"))
+        senders[if is_alone { 0 } else { i }].post_call(Server.talk.say(game.id, "Me!"))
       })
 
       expect replies.count(reply => reply.status() == 200) == 1
       expect replies.count(it => it.contains(if is_alone { own_limit } else { table_limit })) == 2
-      expect table.flo.send(Server.talk.list(table.id)).size == if is_alone { 100 } else { 200 }
+      expect game.flo.send(Server.talk.list(game.id)).size == if is_alone { 100 } else { 200 }
     })
   })
 }

@@ -2,7 +2,7 @@
 import test_tabs { BrowserTab, css }
 import server/scenarios { wait }
 import ./deals
-import ./helpers/sample_games { Table, open_as, seated_table }
+import ./helpers/sample_games { SampleGame, open_as, seated_game }
 import ./hosting
 import ./main { play }
 import ./talk
@@ -14,7 +14,7 @@ type Detour = proposals | standings | how_to_play | another_game | others_move |
 // The tabs' labels change with the game, so these go by their places.
 fn open_panel(tab: BrowserTab, place: Int) { tab.click(css("[role=tab]:nth-child({place})")) }
 
-fn take_detour(table: Table, tab: BrowserTab, detour: Detour) {
+fn take_detour(game: SampleGame, tab: BrowserTab, detour: Detour) {
   match detour {
     :proposals => open_panel(tab, 1)
     :standings => open_panel(tab, 3)
@@ -29,8 +29,8 @@ fn take_detour(table: Table, tab: BrowserTab, detour: Detour) {
       tab.back()
       tab.back()
     }
-    :others_move => table.bo.send(Server.talk.say(table.id, "Well?"))
-    :game_ends => table.flo.send(Server.deals.end(table.id))
+    :others_move => game.bo.send(Server.talk.say(game.id, "Well?"))
+    :game_ends => game.flo.send(Server.deals.end(game.id))
   }
 
   wait(2s)
@@ -39,17 +39,17 @@ fn take_detour(table: Table, tab: BrowserTab, detour: Detour) {
 test "a remark and a split are as they were typed, after any detours" (detours: [Detour; 4]) {
   set_time_limit(2m)
   play(() => {
-    table = seated_table()
-    _ = table.ann.send(Server.hosting.host("Next week", :ring))
-    ann = table.tab_of(table.ann)
+    game = seated_game()
+    _ = game.ann.send(Server.hosting.host("Next week", :ring))
+    ann = game.tab_of(game.ann)
     ann.type("Message", "Shall we")
-    open_as(table.flo, table.id)
+    open_as(game.flo, game.id)
     wait(2s)
     ann.click("Make a proposal")
     ann.click("Include Brook End")
     ann.type("Ashby pays", "30")
     for detour in detours {
-      take_detour(table, ann, detour)
+      take_detour(game, ann, detour)
       open_panel(ann, 2)
       expect ann.value("Ashby pays") == "30" and ann.value("Brook End pays") == "60"
       open_panel(ann, 4)

@@ -9,7 +9,7 @@ import ./helpers/handovers {
 }
 import ./helpers/pages { answer, answer_if_asked, is_asking }
 import ./helpers/sample_classes { hosted_class }
-import ./helpers/sample_games { ashby, brook_end, cole_hill, hosted, open_as, seated_table }
+import ./helpers/sample_games { ashby, brook_end, cole_hill, hosted, open_as, seated_game }
 import ./main { play }
 import ./seats { Seat }
 
@@ -82,10 +82,10 @@ test "one press removes a table's village after its player has left" {
 
 test "one press in the map editor removes a village whose player has left, with no question" {
   play(() => {
-    table = seated_table()
-    tab = table.tab_of(table.flo)
+    game = seated_game()
+    tab = game.tab_of(game.flo)
     tab.click("I3, Ashby")
-    table.ann.send(Server.seats.leave(table.id))
+    game.ann.send(Server.seats.leave(game.id))
     watch()
     tab.click("Remove")
     expect not is_refused(tab) and tab.texts(css(".seats strong")) == ["Brook End", "Cole Hill"]
@@ -192,19 +192,19 @@ test "a press works just if the seats that it's about are as the page showed the
 test "deleting works just if the game or the class has got no further than the page showed" {
   play(() => {
     (is_class, is_played_meanwhile) = (each(true, false), each(true, false))
-    table = seated_table()
-    room = hosted_class(table.flo, 2)
+    game = seated_game()
+    room = hosted_class(game.flo, 2)
     _ = room.fill(1)
-    id = if is_class { room.table(1) } else { copy table.id }
-    tab = table.flo.open_tab(if is_class { "/classes/{room.id}" } else { "/games/{id}" })
+    id = if is_class { room.table(1) } else { copy game.id }
+    tab = game.flo.open_tab(if is_class { "/classes/{room.id}" } else { "/games/{id}" })
     if is_played_meanwhile { tab.click("Delete") }
-    open_as(table.flo, id)
+    open_as(game.flo, id)
     if not is_played_meanwhile { watch() }
-    table.flo.send(Server.deals.end(id))
+    game.flo.send(Server.deals.end(id))
     watch()
     if not is_played_meanwhile { tab.click("Delete") }
     answer_if_asked(tab, "Delete it")
     expect is_refused(tab) == is_played_meanwhile
-    expect (table.flo.post_call(Server.games.one(id)).status() == 200) == is_played_meanwhile
+    expect (game.flo.post_call(Server.games.one(id)).status() == 200) == is_played_meanwhile
   })
 }

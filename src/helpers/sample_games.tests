@@ -43,7 +43,7 @@ pub fn paying(shares: [Share]) -> Terms {
 }
 
 // Flo facilitates. Ann plays Ashby, Bo plays Brook End, and Cy plays Cole Hill.
-pub data Table {
+pub data SampleGame {
   id: Text,
   code: Text,
   flo: TestClient,
@@ -52,28 +52,28 @@ pub data Table {
   cy: TestClient,
 }
 
-pub fn seated_table() -> Table {
+pub fn seated_game() -> SampleGame {
   (flo, ann, bo, cy) = (joined("flo"), joined("ann"), joined("bo"), joined("cy"))
   (id, code) = hosted(flo)
   _ = ann.send(Server.seats.join(code, ashby))
   _ = bo.send(Server.seats.join(code, brook_end))
   _ = cy.send(Server.seats.join(code, cole_hill))
-  Table { id, code, flo, ann, bo, cy }
+  SampleGame { id, code, flo, ann, bo, cy }
 }
 
-pub fn open_table() -> Table {
-  table = seated_table()
-  open_as(table.flo, table.id)
-  table
+pub fn open_game() -> SampleGame {
+  game = seated_game()
+  open_as(game.flo, game.id)
+  game
 }
 
-pub fn Table.propose(self, player: TestClient, shares: [Share]) -> Int {
+pub fn SampleGame.propose(self, player: TestClient, shares: [Share]) -> Int {
   player.send(Server.deals.propose(@id, paying(shares)))
 }
 
-pub fn Table.tab_of(self, member: TestClient) -> BrowserTab { member.open_tab("/games/{@id}") }
+pub fn SampleGame.tab_of(self, member: TestClient) -> BrowserTab { member.open_tab("/games/{@id}") }
 
-pub fn Table.statuses(self) -> List<Status> {
+pub fn SampleGame.statuses(self) -> List<Status> {
   @flo.send(Server.games.one(@id)).proposals.map(proposal => proposal.status)
 }
 
