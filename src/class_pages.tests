@@ -4,7 +4,7 @@ import server/scenarios { wait }
 import ../share/samples { Sample }
 import ./account { joined, namesake }
 import ./classes
-import ./helpers/pages { answer, soon_shows }
+import ./helpers/pages { answer, question, soon_shows }
 import ./helpers/sample_classes { Room, hosted_class, six_tables }
 import ./helpers/sample_games { hosted }
 import ./hosting
@@ -158,6 +158,10 @@ test "the facilitator replaces the invitation, ends the class and deletes it" {
     expect tab.is_visible("The class has ended.") and tab.count(css(".code")) == 0
     expect not tab.is_visible("Open the full tables") and not tab.is_visible("Open table 6")
     tab.click("Delete")
+    expect question(tab) == [
+      "Delete Economics 101?",
+      "Its tables, their deals and their talk will be gone for everyone.",
+    ]
     answer(tab, "Delete it")
     expect tab.address() == "/" and tab.has_text(css(".empty"), "No games yet")
   })
@@ -190,6 +194,26 @@ test "a guest finds a class by its code or its link, picks a seat, and picks ano
     expect room.seating() == ["ann1 bo1 cy1", "- - -", "- di"]
     tab.visit("/")
     expect tab.texts(css(".tile .row > span")) == ["Setting up", "You play Cole Hill at table 3"]
+  })
+}
+
+test "a full class's invitation says so, and shows each table's villages in the class's colors" {
+  play(() => {
+    room = hosted_class(joined("flo"), 2)
+    room.remove_village(1, 0)
+    room.remove_village(2, 2)
+    _ = (room.fill(1, 2), room.fill(2, 2))
+    tab = joined("di").open_tab("/classes/join/{room.code}")
+    expect tab.texts(css(".alert")) == ["No village is free at any table."]
+    expect tab.texts(css(".card :is(h2, strong, small)")) == [
+      "Table 1", "Brook End", "ann1 · 100 alone", "Cole Hill", "bo1 · 60 alone",
+      "Table 2", "Ashby", "ann2 · 90 alone", "Brook End", "bo2 · 100 alone",
+    ]
+    expect tab.texts(css(".seats li:has(.village-1) strong")) == ["Brook End", "Brook End"]
+
+    tab.click("Seat me anywhere")
+    expect tab.texts(css("[role=alert]")) == ["No village is free at any table. Dismiss"]
+    expect room.seating() == ["ann1 bo1", "ann2 bo2"]
   })
 }
 

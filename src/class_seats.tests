@@ -2,6 +2,7 @@
 import calls { Seen }
 import tasks
 import server/scenarios
+import ../share/valleys { Village }
 import ./account { joined }
 import ./deals
 import ./games
@@ -51,6 +52,23 @@ test "a class's facilitator can take no seat" {
       and e.kind is :forbidden
     expect room.flo.send(Server.seats.choose(room.table(2), ashby)) fails e and e.kind is :forbidden
     expect room.flo.send(Server.class_seats.invitation(room.code)).class_id == room.id
+  })
+}
+
+test "a class's facilitator is told that they can't play, unless their pick has the wrong square" {
+  play(() => {
+    room = hosted_class(joined("flo"), 2)
+    _ = room.fill(1, 1)
+    cant_play = "You see every table of your class, so you can't play at one."
+    for village in [ashby, Village { name: "Nowhere", square: 0 }] {
+      expect room.seat(room.flo, 1, village.name) fails e and e.message == cant_play
+      expect room.flo.send(Server.seats.choose(room.table(1), village)) fails e
+        and e.message == cant_play
+    }
+
+    misplaced = Village { ..ashby, square: 0 }
+    expect room.flo.send(Server.seats.choose(room.table(1), misplaced)) fails e
+      and e.message == "Ashby has moved to I3. Look at the map, and choose again."
   })
 }
 

@@ -1,4 +1,5 @@
 // What the comparison's page shows.
+import calls { Seen }
 import test_tabs { BrowserTab, css }
 import server/scenarios
 import ../share/groups { Group }
@@ -8,8 +9,14 @@ import ../share/survey { Survey }
 import ./account { joined }
 import ./classes
 import ./helpers/pages { lines, soon_shows }
-import ./helpers/sample_classes { hosted_class, long_named_class, six_tables, twenty_long_valleys }
+import ./helpers/sample_classes {
+  hosted_class, long_named_class, room_of, six_tables, twenty_long_valleys,
+}
+import ./helpers/sample_games { hosted }
+import ./hosting
 import ./main { play }
+import ./maps
+import ./seats { Seat }
 
 with scenarios, test_tabs
 
@@ -50,6 +57,7 @@ test "once the class ends, a player's table leads to the comparison, with that t
       "Table 5 | 60 | 60 | No Cole Hill | Ashby and Brook End | 120 | 0 | 0",
     ]
 
+    expect tab.texts(css(".results .lost")) == ["No Cole Hill"]
     expect lines(tab, ".spreads") == [
       "Ashby | 90 | 50 | 67.3 | 90",
       "Brook End | 100 | 66 | 80.3 | 100",
@@ -57,6 +65,31 @@ test "once the class ends, a player's table leads to the comparison, with that t
     ]
     expect tab.has_text(css("main"), "Your table, table 6, wasn't played.") == (own == 6)
     for name in ["flo", "ann1", "ann2", "bo2"] { expect not tab.has_text(css("main"), name) }
+  })
+}
+
+test "on a map of two villages, the comparison sets the pair's deal beside building alone" {
+  play(() => {
+    flo = joined("flo")
+    (earlier, _) = hosted(flo)
+    flo.send(Server.maps.remove_village(earlier, Seen.of(Seat {
+      village: "Cole Hill",
+      player: none,
+    })))
+
+    room = room_of(flo, flo.send(Server.hosting.host_class("Economics 101", 2, :game(earlier))))
+    (first, second) = (room.fill(1, 2), room.fill(2, 2))
+    room.open_full()
+    room.deal(1, first, [95, 25])
+    room.deal(2, second, [90])
+    flo.send(Server.classes.end(room.id))
+    tab = flo.open_tab("/classes/{room.id}/comparison")
+    expect lines(tab, ".results") == [
+      "Table 1 | 95 | 25 | Ashby and Brook End | 120 | 0 | 1",
+      "Table 2 | 90 | 100 | None | 190 | 70 | 0",
+    ]
+    expect lines(tab, ".spreads")
+      == ["Ashby | 90 | 90 | 92.5 | 95", "Brook End | 100 | 25 | 62.5 | 100"]
   })
 }
 

@@ -74,6 +74,17 @@ test "nobody answers for a village that isn't theirs" {
   })
 }
 
+test "a facilitator who plays no village can't propose, before the bargaining opens or after" {
+  play(() => {
+    game = seated_game()
+    expect game.propose(game.flo, [90]) fails e and e.message == "The bargaining hasn't opened yet."
+    open_as(game.flo, game.id)
+    expect game.propose(game.flo, [90]) fails e
+      and e.message == "Only a village's player can do that."
+    expect game.statuses().is_empty()
+  })
+}
+
 // The page's own types can't hold these mistakes, so this writes the call by hand.
 fn post_shares(game: SampleGame, shares: Str) -> Reply {
   terms = `{"group":{"bits":3},"shares":[` + shares + ",0,0,0,0,0]}"

@@ -3,9 +3,9 @@ import server/scenarios { anonymous, kill, start, wait }
 import ../share/terms { Share }
 import ./account { join_by_form, joined }
 import ./deals
-import ./helpers/pages { answer }
+import ./helpers/pages { answer, question }
 import ./helpers/sample_games { open_game }
-import ./hosting
+import ./hosting { Title }
 import ./main { play }
 import ./talk
 
@@ -81,6 +81,8 @@ test "only the facilitator deletes a game, and not while the bargaining is open"
 
     tab = game.tab_of(game.flo)
     tab.click("Delete")
+    expect question(tab)
+      == ["Delete Dry Valley?", "Its map, its deals and its talk will be gone for everyone."]
     answer(tab, "Delete it")
     expect tab.address() == "/" and game.ann.send(Server.games.mine()).is_empty()
   })
@@ -96,6 +98,35 @@ test "a player hosts a finished game's map again, with nobody in it yet" with te
     expect tab.texts(css("h1")) == ["Dry Valley, again"]
     expect tab.is_visible("You're the facilitator. 3 villages need a player.")
     expect joined("mal").send(Server.hosting.host_again(game.id)) fails e and e.kind is :not_found
+  })
+}
+
+fn title_of(length: Int) -> Title { Title.of("T".repeat(length)) else panic("it's short enough") }
+
+test "a game that's hosted again has \", again\" after its title, if that fits in 60 characters" {
+  play(() => {
+    ann = joined("ann")
+    for (length, ending) in [(53, ", again"), (54, "")] {
+      earlier = ann.send(Server.hosting.host(title_of(length), :three_farms))
+      id = ann.send(Server.hosting.host_again(earlier))
+      expect ann.send(Server.games.one(id)).title == "{title_of(length)}{ending}"
+    }
+  })
+}
+
+test "a title of 61 characters is refused, with the limit" with test_tabs {
+  play(() => {
+    ann = joined("ann")
+    tab = ann.open_tab("/host")
+    tab.type("Title", "T".repeat(61))
+    tab.click("Set the table")
+    expect tab.is_visible("Enter a title of up to 60 characters.")
+
+    // The page's own types can't hold this title, so the call is written by hand.
+    body = `{"map":"three_farms","title":"` + "T".repeat(61) + `"}`
+    reply = ann.post("/_calls/hosting/host", body)
+    expect reply.status() == 400 and reply.contains("Enter a title of up to 60 characters.")
+    expect ann.send(Server.games.mine()).is_empty()
   })
 }
 

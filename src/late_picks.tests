@@ -3,9 +3,10 @@
 import tasks
 import test_tabs { BrowserTab, css }
 import server/scenarios { TestClient, wait }
+import ../share/valleys { Village }
 import ./account { joined }
 import ./games
-import ./helpers/sample_games { ashby, cole_hill, hosted }
+import ./helpers/sample_games { ashby, brook_end, cole_hill, hosted, open_as }
 import ./main { play }
 import ./maps
 import ./seats
@@ -64,6 +65,34 @@ test "a village that has moved back can be picked, whatever else was moved or pa
     })
 
     expect villages_of(ann) == ["Cole Hill"] and tab.is_visible("ann · 70 alone")
+  })
+}
+
+test "a late pick is told whether its village has moved, been taken or gone, or the game has opened" {
+  play(() => {
+    (flo, ann) = (joined("flo"), joined("ann"))
+    (id, code) = hosted(flo)
+    _ = ann.send(Server.seats.join(code, ashby))
+    moved_cole_hill = Village { ..cole_hill, square: 107 }
+    flo.send(Server.maps.move_village(id, "Cole Hill", 107))
+    _ = joined("cy").send(Server.seats.join(code, moved_cole_hill))
+    flo.send(Server.maps.move_village(id, "Brook End", 11))
+    flo.send(Server.maps.rename_village(id, "Brook End", "Beck"))
+    for (picked, refusal) in [
+      (cole_hill, "Cole Hill has moved to L9. Look at the map, and choose again."),
+      (moved_cole_hill, "Someone has just taken Cole Hill. Choose another village."),
+      (brook_end, "The facilitator has just renamed or removed Brook End."),
+    ] {
+      expect ann.send(Server.seats.join(code, picked)) fails e and e.message == refusal
+      expect ann.send(Server.seats.choose(id, picked)) fails e and e.message == refusal
+      expect villages_of(ann) == ["Ashby"]
+    }
+
+    _ = joined("bo").send(Server.seats.join(code, Village { name: "Beck", square: 11 }))
+    open_as(flo, id)
+    expect ann.send(Server.seats.choose(id, cole_hill)) fails e
+      and e.message == "The bargaining has opened, so the map and the players are fixed."
+    expect villages_of(ann) == ["Ashby"]
   })
 }
 

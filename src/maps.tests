@@ -3,8 +3,8 @@ import server/scenarios { TestClient }
 import ../share/samples { Sample }
 import ./account { joined }
 import ./games
-import ./helpers/pages { answer }
-import ./helpers/sample_games { ashby, cole_hill, hosted }
+import ./helpers/pages { answer, question }
+import ./helpers/sample_games { ashby, cole_hill, hosted, seated_game }
 import ./main { play }
 import ./seats
 import ./hosting
@@ -99,6 +99,25 @@ test "removing a village leaves the other players in theirs" {
     ann.send(Server.maps.remove_village(id, Seen.of(Seat { village: "Ashby", player: none })))
     expect names(bo, id) == ["Brook End:", "Cole Hill:bo"]
     expect bo.send(Server.seats.choose(id, ashby)) fails e and e.message.contains("removed Ashby")
+  })
+}
+
+test "removing a village that has a player asks first, and takes just that player out of the game"
+    with test_tabs {
+  play(() => {
+    game = seated_game()
+    tab = game.tab_of(game.flo)
+    tab.click("I3, Ashby")
+    tab.click("Remove")
+    expect question(tab) == ["Remove Ashby?", "ann plays it, and will have to choose another."]
+    answer(tab, "Cancel")
+    expect names(game.ann, game.id) == ["Ashby:ann", "Brook End:bo", "Cole Hill:cy"]
+
+    tab.click("Remove")
+    answer(tab, "Remove it")
+    expect names(game.bo, game.id) == ["Brook End:bo", "Cole Hill:cy"]
+    expect game.ann.send(Server.games.one(game.id)) fails e
+      and e.message == "That game has been deleted, or you aren't in it."
   })
 }
 

@@ -12,14 +12,15 @@ with scenarios, test_tabs
 // Each village's price alone, its payment and its saving.
 fn figures(tab: BrowserTab) -> Text { tab.texts(css(".standings td:nth-child(n+3)")).join(" ") }
 
+fn deal_names(tab: BrowserTab) -> List<Text> { tab.texts(css(".standings td:nth-child(2)")) }
+
 test "when the facilitator ends a game, a village with no deal builds alone" {
   play(() => {
     game = open_game()
     game.cy.send(Server.deals.accept(game.id, game.propose(game.ann, [85, 0, 55])))
     (flo, bo) = (game.tab_of(game.flo), game.tab_of(game.bo))
     bo.click("Standings")
-    expect bo.texts(css(".standings td:nth-child(2)"))
-      == ["Proposal 1", "No deal yet", "Proposal 1"]
+    expect deal_names(bo) == ["Proposal 1", "No deal yet", "Proposal 1"]
     expect not bo.is_visible("End the game")
     bo.click("Make a proposal")
 
@@ -49,6 +50,24 @@ test "a game ends by itself when every village is in a deal" {
     expect soon_shows(flo, "Between you, you paid the least that's possible.")
     expect figures(flo) == "90 20 70 100 100 0 60 50 10"
     expect flo.is_visible("No smaller group could build for less.")
+  })
+}
+
+test "Standings and then Results name each village's deal, or say that it builds alone" {
+  play(() => {
+    game = open_game()
+    _ = game.propose(game.cy, [0, 0, 60])
+    number = game.propose(game.ann, [50, 70])
+    tab = game.tab_of(game.flo)
+    tab.click("Standings")
+    expect deal_names(tab) == ["No deal yet", "No deal yet", "Builds alone"]
+    expect tab.texts(css(".stats div:nth-child(2) > *")) == ["As it stands", "250"]
+
+    game.bo.send(Server.deals.accept(game.id, number))
+    expect soon_shows(tab, "Results")
+    expect deal_names(tab) == ["Proposal 2", "Proposal 2", "Builds alone"]
+    expect figures(tab) == "90 50 40 100 70 30 60 60 0"
+    expect tab.texts(css(".stats div:nth-child(2) > *")) == ["Paid in all", "180"]
   })
 }
 

@@ -3,9 +3,10 @@ import test_tabs { css, open_tab }
 import server/scenarios { TestClient, becomes_true }
 import ./account { join_by_form, joined }
 import ./games
-import ./helpers/pages { answer }
-import ./helpers/sample_games { ashby, cole_hill, hosted }
+import ./helpers/pages { answer, soon_shows }
+import ./helpers/sample_games { ashby, cole_hill, hosted, seated_game }
 import ./main { play }
+import ./maps
 import ./talk
 
 with scenarios
@@ -105,6 +106,27 @@ test "an invitation says whose game it is, and shows no talk and no email addres
     received = tab.received_text()
     expect received.contains("Dry Valley")
     expect not received.contains("Leave Cole Hill out") and not received.contains("@example.com")
+  })
+}
+
+// C5 is square 50.
+test "an invitation says when no village is free, and offers one as soon as it's added"
+    with test_tabs {
+  play(() => {
+    game = seated_game()
+    di = joined("di")
+    (tab, anns_tab) = (di.open_tab("/join/{game.code}"), game.ann.open_tab("/join/{game.code}"))
+    expect tab.texts(css(".alert")) == ["No village is free. Ask the facilitator to add one."]
+    expect tab.count(css(".seats button")) == 0
+    expect anns_tab.texts(css(".alert")) == ["You're already in this game. Go to it."]
+
+    game.flo.send(Server.maps.add_village(game.id, 50))
+    expect soon_shows(tab, "Dunmere") and tab.count(css(".alert")) == 0
+    expect tab.texts(css(".seats li:last-child :is(strong, small)"))
+      == ["Dunmere", "No player yet · 10 alone"]
+    tab.click("Play Dunmere")
+    expect tab.address() == "/games/{game.id}"
+    expect players(di, game.id) == ["ann", "bo", "cy", "di"]
   })
 }
 

@@ -7,6 +7,9 @@ with scenarios, test_tabs
 // Presses this button of the question that's open.
 pub fn answer(tab: BrowserTab, label: Str) { tab.click(css("dialog button", text: label)) }
 
+// The open question, and the words beneath it.
+pub fn question(tab: BrowserTab) -> List<Text> { tab.texts(css("dialog :is(h2, p)")) }
+
 pub fn is_asking(tab: BrowserTab) -> Bool { tab.count(css("dialog")) > 0 }
 
 // The page takes a question back, and says so, if the button that asked it has gone meanwhile.
