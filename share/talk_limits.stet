@@ -3,6 +3,6 @@
 // What each person may send in a game, whether or not they leave and come back.
 pub const max_remarks_each = 100
 
-// What the whole table may send until the bargaining opens, since any number of people can come and
-// go before then.
+// What everyone together may send until the bargaining opens, since any number of people can come
+// and go before then.
 pub const max_remarks_before_opening = 200

@@ -227,7 +227,7 @@ pub fn invited_to_class(db: State, code: Str) -> (Text, Class) {
   fail calls.not_found("That invitation is wrong or has been replaced, or its class has ended.")
 }
 
-// One of a class's tables. `id` is its game's.
+// One of a class's tables, with the whole of its game. `id` is the game's.
 pub data Table { id: Text, number: Int, game: Game }
 
 pub spec fn Table.is_in(self, games: Games) -> Bool { identical(game_in(games, @id), some(@game)) }

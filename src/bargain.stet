@@ -97,7 +97,7 @@ fn Bargain.check_terms(self, village: VillageNumber, terms: Terms) {
   }
 }
 
-// Building alone binds at once, so only a partnership takes up room on the table.
+// Building alone binds at once, so only a partnership counts toward the limits.
 fn Bargain.check_room(self, village: VillageNumber, terms: Terms) {
   if @proposals.any(other => other.status is :open and other.terms == terms) {
     fail calls.invalid("Those exact terms are already on the table.")

@@ -1,6 +1,6 @@
 // A class: several tables that play on one map, behind one invitation. Each table is a Game.
 import ../share/valleys { Valley }
-import ./game { ClassTable, Game, Title }
+import ./game { PlaceInClass, Game, Title }
 
 // A form shows the message that follows the `where`.
 pub type TableCount = Int where 2 <= it <= 20, "A class has 2 to 20 tables."
@@ -26,6 +26,6 @@ pub fn Class.empty_table(self, class_id: Str, number: Int) -> Game {
     invitation: none,
     valley: @valley,
     players: List.filled(@valley.villages.size, none),
-    table: ClassTable { class_id, number },
+    table: PlaceInClass { class_id, number },
   }
 }

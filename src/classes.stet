@@ -32,7 +32,7 @@ pub data ClassView {
   id: Text,
   title: Text,
   valley: Valley,
-  invitation: Text?,  // none once the class has ended
+  invitation: Text?,  // none just if the class has ended, which is how the page can tell
   tables: List<TableSummary>,
 }
 

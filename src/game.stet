@@ -1,4 +1,4 @@
-// One game, from setting the table to the last deal.
+// One game, from setting up to the last deal.
 import calls
 import ../share/grid
 import ../share/groups { VillageNumber }
@@ -14,8 +14,8 @@ pub type Title = Text
 // A table is `not_played` if its class ended before it opened.
 pub type Stage = setting_up | bargaining | finished | not_played
 
-// Where a game stands in its class. Tables are numbered from 1.
-pub data ClassTable { class_id: Text, number: Int, class_has_ended: Bool = false }
+// A game in a class is one of its tables, and this says which. They're numbered from 1.
+pub data PlaceInClass { class_id: Text, number: Int, class_has_ended: Bool = false }
 
 // `facilitator` and `players` are user ids, and `players` is by village.
 pub data Game {
@@ -25,8 +25,8 @@ pub data Game {
   invitation: Text?,  // none for a table of a class
   valley: Valley,
   players: List<Text?>,
-  bargain: Bargain? = none,   // none until the bargaining opens
-  table: ClassTable? = none,  // none outside a class
+  bargain: Bargain? = none,     // none until the bargaining opens
+  table: PlaceInClass? = none,  // none outside a class
 }
   where players.size == valley.villages.size,
     play_once(players),
@@ -208,7 +208,7 @@ pub fn Game.after_class(self) -> Game {
 pub spec fn Game.has_ended_as(self, now: Game) -> Bool {
   identical(now, Game { ..self, bargain: now.bargain, table: now.table })
     and @table is some(table)
-    and identical(now.table, some(ClassTable { ..table, class_has_ended: true }))
+    and identical(now.table, some(PlaceInClass { ..table, class_has_ended: true }))
     and match (@bargain, now.bargain) {
       (some(was), some(ended)) => was.has_ended_as(ended)
       (none, none) => true

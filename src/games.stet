@@ -6,7 +6,7 @@ import ../share/proposals { Proposal }
 import ../share/valleys { Valley }
 import ./access
 import ./account
-import ./game { ClassTable, Game, Stage }
+import ./game { PlaceInClass, Game, Stage }
 import ./seats { Seat, seats_of }
 import ./state { Names, State }
 
@@ -34,7 +34,7 @@ pub data GameView {
   invitation: Text?,  // for the facilitator, while it works
   stage: Stage,
   proposals: List<Proposal>,
-  table: ClassTable?,
+  table: PlaceInClass?,
 }
 
 // Gives the newest first. A class's facilitator, who has no village there, gets the class from

@@ -6,7 +6,7 @@ import ../share/groups { VillageNumber, max_villages }
 import ../share/proposals { Proposal }
 import ../share/survey { Survey }
 import ./class { Class }
-import ./game { ClassTable, Game }
+import ./game { PlaceInClass, Game }
 
 // Whether only the facilitator has changed the map, or opened or ended the bargaining.
 pub fn facilitator_is_in_charge(was: Game, now: Game, user_id: Str) -> Bool {
@@ -47,7 +47,7 @@ pub fn others_keep_their_villages(was: Game, now: Game, user_id: Str) -> Bool {
 }
 
 // Whether the map, the prices and the players are as they were when the bargaining opened.
-pub fn table_is_fixed(was: Game, now: Game) -> Bool {
+pub fn map_prices_and_players_are_fixed(was: Game, now: Game) -> Bool {
   bargain = was.bargain else return true
   now.valley == was.valley and now.players == was.players and now.bargain?.prices == bargain.prices
 }
@@ -150,7 +150,7 @@ pub fn class_stands(was: Class, now: Class) -> Bool {
 // Whether this is a new class's table with that number, on the class's own map.
 pub fn is_set_for(game: Game?, class_id: Str, class: Class, number: Int) -> Bool {
   found = game else return false
-  found.table == ClassTable { class_id, number }
+  found.table == PlaceInClass { class_id, number }
     and found.facilitator == class.facilitator
     and found.valley == class.valley
 }

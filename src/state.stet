@@ -16,7 +16,7 @@ pub type UserName = Text
 pub type RemarkText = Text
   where not it.is_blank() and it.char_count() <= 300, "Enter a message of up to 300 characters."
 
-// What builds a reply is given just this table, so that it can't look at any other game.
+// What builds a reply is given just the names, so that it can't look at any other game.
 pub type Names = store.Table<Text, UserName>
 
 // `author` is a user id.
@@ -142,7 +142,8 @@ pub State is saved_state.Stored {
       tx.keeps_rule("only the facilitator can take away someone else's village", is_polite)
     proved require kept_is_polite
 
-    is_fixed = all_edits(before, after, (was, now) => rules.table_is_fixed(was, now))
+    is_fixed =
+      all_edits(before, after, (was, now) => rules.map_prices_and_players_are_fixed(was, now))
     kept_is_fixed =
       tx.keeps_rule("the map, prices and players are fixed once bargaining opens", is_fixed)
     proved require kept_is_fixed

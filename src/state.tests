@@ -6,7 +6,7 @@ import ../share/samples { Sample }
 import ../share/terms { Terms }
 import ../share/valleys { Village }
 import ./bargain { Bargain }
-import ./game { ClassTable }
+import ./game { PlaceInClass }
 
 // Ann facilitates. Bo plays the first village, Cy the second, and the third is free.
 fn sample_game() -> Game {
@@ -332,7 +332,7 @@ fn sample_class() -> Class {
 }
 
 fn empty_table(number: Int) -> Game {
-  table = ClassTable { class_id: "c", number }
+  table = PlaceInClass { class_id: "c", number }
   Game { ..sample_game(), invitation: none, players: [none, none, none], table }
 }
 
@@ -420,7 +420,7 @@ test "a table comes and goes only with its class" {
     broken_by("ann", State {}, it => it.save_game("1", empty_table(1))),
     broken_by("ann", class_state(), it => it.remove_game("2")),
     broken_at("2", "ann", game => game.table = none),
-    broken_at("2", "ann", game => game.table = ClassTable { class_id: "c", number: 1 }),
+    broken_at("2", "ann", game => game.table = PlaceInClass { class_id: "c", number: 1 }),
   ] {
     expect broken.contains("only with its class")
   }

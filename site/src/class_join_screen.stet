@@ -40,7 +40,7 @@ view ClassJoinScreen(code: Text) at "/classes/join/{code}" in Shell {
         <figcaption><Legend/></figcaption>
       </figure>
       <div class="panel">
-        <Standing invitation={@invitation}/>
+        <InvitationNotice invitation={@invitation}/>
         for table in @invitation.tables {
           <section class="card">
             <h2>"Table {table.number}"</h2>
@@ -66,7 +66,8 @@ view ClassJoinScreen(code: Text) at "/classes/join/{code}" in Shell {
   </main>
 }
 
-view Standing(invitation: ClassInvitation) {
+// Says why this person needn't pick a seat, or can't.
+view InvitationNotice(invitation: ClassInvitation) {
   if invitation.class_id is some(id) {
     <p class="alert"><a href="/classes/{id}">"You're this class's facilitator. Go to it."</a></p>
   } else if invitation.own_seat is some(own) {

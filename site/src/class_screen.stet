@@ -35,8 +35,11 @@ view ClassScreen(id: Text) at "/classes/{id}" in Shell {
   </main>
 }
 
+// A class has an invitation for just as long as it runs, so `classes.one` sends no other sign.
+fn has_ended(class: ClassView) -> Bool { class.invitation is none }
+
 fn situation(class: ClassView) -> Text {
-  if class.invitation is none { return "The class has ended." }
+  if has_ended(class) { return "The class has ended." }
   seats = class.tables.flat_map(table => copy table.seats)
   "{seats.count(seat => seat.player is not none)} of {seats.size} seats are taken."
 }
@@ -88,14 +91,10 @@ view ClassButtons(shown: ClassView) {
     if shown.tables.all(table => table.stage is not :bargaining) {
       <button class="ghost" on.click={await delete()}>"Delete"</button>
     }
-    <a
-      class="button"
-      class.primary={shown.invitation is none}
-      href="/classes/{shown.id}/comparison"
-    >
+    <a class="button" class.primary={has_ended(shown)} href="/classes/{shown.id}/comparison">
       "Compare the tables"
     </a>
-    if shown.invitation is not none {
+    if not has_ended(shown) {
       <button on.click={await end()}>"End the class"</button>
       <button class="primary" disabled={@full_tables.is_empty()} on.click={await open_full()}>
         "Open the full tables"

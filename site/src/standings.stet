@@ -9,7 +9,7 @@ import ../../src/games { GameView }
 import ./board { Emblem }
 import ./objection_list { ObjectionList }
 
-pub data Standing {
+pub data StandingsLine {
   number: Int,
   village: Text,
   player: Text,
@@ -19,14 +19,14 @@ pub data Standing {
   saves: Int,
 }
 
-pub Standing is fields.Fields
+pub StandingsLine is fields.Fields
 
-fn standings(game: GameView, survey: Survey) -> List<Standing> {
+fn standings(game: GameView, survey: Survey) -> List<StandingsLine> {
   game.valley.everyone().members().map(village => {
     terms = terms_for(survey, game.proposals, village)
     (alone, pays) = (survey.price(Group.only(village)), terms.shares[village])
     seat = game.seats[village]
-    Standing {
+    StandingsLine {
       number: village,
       village: seat.village,
       player: seat.player else "",
