@@ -49,7 +49,8 @@ fn own_seat(user: User, table: Table?) -> OwnSeat? {
   }
 }
 
-// Gives up any other seat that the user has in the class. Returns the table's game id.
+// `village` is a name. Gives up any other seat that the user has in the class, and returns the
+// table's game id.
 export mutation join(
   user: User,
   edit db: State,
@@ -83,8 +84,8 @@ export mutation join_anywhere(user: User, edit db: State, code: Text) -> Text {
   if access.own_table(db, user, class_id, class) is some(own) { return own.id }
   table = nearest_to_full(access.waiting_tables(db, class_id, class))
     else fail calls.invalid("No village is free at any table.")
-  village = table.game.players.find(none) else panic("it has a free village")
-  table_edits.sit(edit db.games, user, class, table, table.game.valley.villages[village].name, none)
+  free = table.game.players.find(none) else panic("it has a free village")
+  table_edits.sit(edit db.games, user, class, table, table.game.valley.villages[free].name, none)
   table.id
 }
 

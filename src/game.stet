@@ -1,6 +1,6 @@
 // One game, from setting up to the last deal.
-import calls
-import ../share/grid
+import calls { CallError }
+import ../share/grid { Square }
 import ../share/groups { VillageNumber }
 import ../share/proposals { is_in_a_deal }
 import ../share/survey { Survey }
@@ -47,8 +47,8 @@ pub fn Game.includes(self, user_id: Str) -> Bool {
 }
 
 pub fn Game.village_of(self, user_id: Str) -> VillageNumber? {
-  claim if result is some(village) {
-    @players[village] == user_id
+  claim if result is some(number) {
+    @players[number] == user_id
   } else {
     @players.all(player => player != user_id)
   }
@@ -66,7 +66,7 @@ pub fn Game.stage(self) -> Stage {
   claim if @bargain is some(opened) {
     (result is :finished)
       == (opened.was_ended
-        or every village in 0..@valley.villages.size { is_in_a_deal(opened.proposals, village) })
+        or every number in 0..@valley.villages.size { is_in_a_deal(opened.proposals, number) })
   }
 
   bargain = @bargain else return if @class_has_ended() { :not_played } else { :setting_up }
@@ -90,39 +90,45 @@ pub fn Game.check_setting_up(self) {
 // Until bargaining opens, calls name a village and don't number it, since removing one renumbers
 // the rest.
 pub fn Game.village_named(self, name: Str) -> VillageNumber {
+  @find_village(name) else fail no_longer_there(name)
+}
+
+fn Game.find_village(self, name: Str) -> VillageNumber? {
   @valley.villages.find_where(village => village.name == name)
-    else fail calls.invalid("The facilitator has just renamed or removed {name}.")
 }
 
-// `picked` is a village as someone's page showed it, which may be out of date.
-pub fn Game.check_not_moved(self, picked: Village) {
-  @check_setting_up()
-  found = @valley.villages.first_where(village => village.name == picked.name) else return
-  if found.square != picked.square {
-    fail calls.invalid(
-      "{picked.name} has moved to {grid.name_of(found.square)}. Look at the map, and choose again."
-    )
-  }
+fn no_longer_there(name: Str) -> CallError {
+  calls.invalid("The facilitator has just renamed or removed {name}.")
 }
 
-// Someone who already has a village gives that one up.
+// Gives someone the village that they picked, in place of any that they had. `shown_on` is the
+// square on which their page showed it. A class's invitation sends none, since a table's villages
+// never move.
 // allow(slow-guard): there are eight players at most.
-pub fn Game.seat(edit self, user_id: Str, name: Str) {
+pub fn Game.seat(edit self, user_id: Str, name: Str, shown_on: Square?) {
   claim never panics
   claim if succeeds { (old self).is_reseated_as(self, user_id) }
 
   @check_setting_up()
-  if @table is not none and user_id == @facilitator {
-    fail calls.forbidden("You see every table of your class, so you can't play at one.")
-  }
-
-  village = @village_named(name)
-  if @players[village] is some(player) and player != user_id {
-    fail calls.invalid("Someone has just taken {name}. Choose another village.")
-  }
-
+  number = @check_pick(user_id, name, shown_on)
   if @village_of(user_id) is some(earlier) { @players[earlier] = none }
-  @players[village] = Text(user_id)
+  @players[number] = Text(user_id)
+}
+
+// Returns the village's number, or fails with the first reason why this person can't have it.
+fn Game.check_pick(self, user_id: Str, name: Str, shown_on: Square?) -> VillageNumber {
+  match @find_village(name) {
+    some(number) if shown_on is some(square) and square != @valley.villages[number].square => {
+      now_on = grid.name_of(@valley.villages[number].square)
+      fail calls.invalid("{name} has moved to {now_on}. Look at the map, and choose again.")
+    }
+    _ if @table is not none and user_id == @facilitator =>
+      fail calls.forbidden("You see every table of your class, so you can't play at one.")
+    none => fail no_longer_there(name)
+    some(number) if @players[number] is some(player) and player != user_id =>
+      fail calls.invalid("Someone has just taken {name}. Choose another village.")
+    some(number) => number
+  }
 }
 
 // Whether nothing has changed but this person's seat, in a game that's setting up.
@@ -132,17 +138,17 @@ pub spec fn Game.is_reseated_as(self, now: Game, user_id: Str) -> Bool {
     and @table?.class_has_ended != true
     and identical((now.title, now.facilitator, now.hosted_at), (@title, @facilitator, @hosted_at))
     and identical((now.invitation, now.valley, now.table), (@invitation, @valley, @table))
-    and every village, player in now.players {
-      player == @players[village]
-        or (@players[village] is none and player == user_id)
-        or (@players[village] == user_id and player is none)
+    and every number, player in now.players {
+      player == @players[number]
+        or (@players[number] is none and player == user_id)
+        or (@players[number] == user_id and player is none)
     }
 }
 
 // allow(slow-guard): there are eight players at most.
-pub fn Game.unseat(edit self, village: VillageNumber) {
+pub fn Game.unseat(edit self, number: VillageNumber) {
   @check_setting_up()
-  @players[village] = none
+  @players[number] = none
 }
 
 // allow(slow-guard): there are eight villages at most.
@@ -151,16 +157,16 @@ pub fn Game.add_village(edit self, take village: Village) {
   @players.push(none)
 }
 
-pub fn Game.rename_village(edit self, village: VillageNumber, name: VillageName) {
-  claim every number, was in old @valley.villages { @valley.villages[number].square == was.square }
+pub fn Game.rename_village(edit self, number: VillageNumber, name: VillageName) {
+  claim every i, was in old @valley.villages { @valley.villages[i].square == was.square }
 
-  @valley.villages[village].name = name
+  @valley.villages[number].name = name
 }
 
 // allow(slow-guard): there are eight villages at most.
-pub fn Game.remove_village(edit self, village: VillageNumber) {
-  _ = @valley.villages.remove(village)
-  _ = @players.remove(village)
+pub fn Game.remove_village(edit self, number: VillageNumber) {
+  _ = @valley.villages.remove(number)
+  _ = @players.remove(number)
 }
 
 // ## Bargaining
@@ -170,8 +176,8 @@ pub fn Game.open_bargaining(edit self) {
   if @bargain is not none { fail calls.invalid("The bargaining has already opened.") }
   @check_setting_up()
   if @players.size < 2 { fail calls.invalid("A game needs at least two villages.") }
-  if @players.find(none) is some(village) {
-    fail calls.invalid("{@valley.villages[village].name} has no player yet.")
+  if @players.find(none) is some(number) {
+    fail calls.invalid("{@valley.villages[number].name} has no player yet.")
   }
 
   @bargain = Bargain { prices: Survey(@valley).prices() }

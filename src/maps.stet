@@ -1,4 +1,4 @@
-// The facilitator's changes to a game's map.
+// The facilitator's changes to a game's map. Where a call takes a `village`, that's its name.
 import calls { Seen }
 import unicode
 import server/backend { User }
@@ -88,9 +88,9 @@ export mutation remove_village(user: User, edit db: State, id: Text, seen: Seen<
 }
 
 // In a class, a village is only removed so that a short table can play.
-fn check_table_can_spare(game: Game, village: VillageNumber) {
-  if game.players[village] is not none {
-    fail calls.invalid("{game.valley.villages[village].name} has a player, so it can't be removed.")
+fn check_table_can_spare(game: Game, number: VillageNumber) {
+  if game.players[number] is not none {
+    fail calls.invalid("{game.valley.villages[number].name} has a player, so it can't be removed.")
   }
 
   if game.players.size <= 2 { fail calls.invalid("A table keeps at least two villages.") }

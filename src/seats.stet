@@ -9,8 +9,8 @@ import ./game { Game }
 import ./invitations
 import ./state { Names, State }
 
-// `player` is the name of whoever has the village. Two people may share a name, so the facilitator,
-// who decides about them, also gets their `player_id`.
+// `village` and `player` are both names. Two people may share one, so the facilitator, who decides
+// about them, also gets their `player_id`.
 pub data Seat { key village: Text, player: Text?, player_id: Text? = none }
 
 // What someone with an invitation may see. They get `game_id` once they're in the game.
@@ -23,14 +23,14 @@ pub data Invitation {
 }
 
 pub fn seats_of(names: Names, user: User, game: Game) -> List<Seat> {
-  List.filled_by(game.players.size, village => seat_at(names, user, game, village))
+  List.filled_by(game.players.size, number => seat_at(names, user, game, number))
 }
 
-pub fn seat_at(names: Names, user: User, game: Game, village: VillageNumber) -> Seat {
+pub fn seat_at(names: Names, user: User, game: Game, number: VillageNumber) -> Seat {
   Seat {
-    village: game.valley.villages[village].name,
-    player: game.players[village].map(id => account.name_of(names, id)),
-    player_id: if game.facilitator == user.id { game.players[village] } else { none },
+    village: game.valley.villages[number].name,
+    player: game.players[number].map(id => account.name_of(names, id)),
+    player_id: if game.facilitator == user.id { game.players[number] } else { none },
   }
 }
 
@@ -49,8 +49,7 @@ export query invitation(user: User, db: State, code: Text) -> Invitation {
 export mutation join(user: User, edit db: State, code: Text, village: Village) -> Text {
   (id, found) = access.invited_to(db, code)
   var game = copy found
-  game.check_not_moved(village)
-  game.seat(user.id, village.name)
+  game.seat(user.id, village.name, village.square)
   db.save_game(id, game)
   id
 }
@@ -58,23 +57,22 @@ export mutation join(user: User, edit db: State, code: Text, village: Village) -
 // For the facilitator, or a player who would rather have another village.
 export mutation choose(user: User, edit db: State, id: Text, village: Village) {
   var game = access.game(db, user, id)
-  game.check_not_moved(village)
-  game.seat(user.id, village.name)
+  game.seat(user.id, village.name, village.square)
   db.save_game(id, game)
 }
 
 export mutation leave(user: User, edit db: State, id: Text) {
   var game = access.game(db, user, id)
-  village = game.village_of(user.id) else return
-  game.unseat(village)
+  number = game.village_of(user.id) else return
+  game.unseat(number)
   db.save_game(id, game)
 }
 
 export mutation remove_player(user: User, edit db: State, id: Text, seen: Seen<Seat>) {
   var game = access.facilitated(db, user, id)
-  village = game.village_named(seen.value.village)
-  seen.check_unchanged(seat_at(db.names, user, game, village))
-  game.unseat(village)
+  number = game.village_named(seen.value.village)
+  seen.check_unchanged(seat_at(db.names, user, game, number))
+  game.unseat(number)
   db.save_game(id, game)
 }
 

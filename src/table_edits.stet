@@ -12,7 +12,7 @@ pub fn sit(
   user: User,
   class: Class,
   table: Table,
-  village: Str,
+  village_name: Str,
   earlier: Table?,
 ) {
   proved require table.is_in(games) and (earlier is none or earlier?.is_in(games) == true)
@@ -34,11 +34,11 @@ pub fn sit(
   claim if succeeds {
     game_in(games, table.id) is some(now)
       and table.game.is_reseated_as(now, user.id)
-      and any i, it in now.valley.villages { it.name == village and now.players[i] == user.id }
+      and any i, it in now.valley.villages { it.name == village_name and now.players[i] == user.id }
   }
 
   var game = copy table.game
-  game.seat(user.id, village)
+  game.seat(user.id, village_name, none)
   games.put(table.id, Private(table.id, game))
   if earlier is some(own) and own.id != table.id {
     var left = copy own.game
