@@ -11,10 +11,8 @@ import ./state { Games, Remark, State, game_in }
 
 // Returns none unless the user is this game's facilitator or one of its players.
 pub fn find_game(db: State, user: User, id: Str) -> Game? {
-  claim if result is some(found) { found.includes(user.id) }
-
-  // Each of its people gets the whole game.
-  claim if saved_game(db, id) is some(saved) and saved.includes(user.id) {
+  // Each of its people gets the whole game, and anyone else gets nothing.
+  claim if game_in(db.games, id) is some(saved) and saved.includes(user.id) {
     result == saved
   } else {
     result is none
@@ -23,10 +21,6 @@ pub fn find_game(db: State, user: User, id: Str) -> Game? {
   stored = try db.games.get(id)
   found = try stored.read(private_rows.read_as(id))
   if found.includes(user.id) { copy found } else { none }
-}
-
-pub spec fn saved_game(db: State, id: Str) -> Game? {
-  db.games.row(id)?.read(private_rows.read_as(id))
 }
 
 // A stranger gets the same answer as for a game that doesn't exist.
@@ -59,9 +53,9 @@ pub fn invited_to(db: State, code: Str) -> (Text, Game) {
       and result.1.table is none
   }
 
-  claim if succeeds { saved_game(db, result.0) == result.1 }
+  claim if succeeds { game_in(db.games, result.0) == result.1 }
   claim every id: Text {
-    if saved_game(db, id) is some(saved)
+    if game_in(db.games, id) is some(saved)
         and saved.invitation == invitations.tidy(code)
         and saved.bargain is none {
       succeeds and result.0 == id
@@ -270,7 +264,7 @@ pub fn waiting_tables(db: State, class_id: Str, class: Class) -> List<Table> {
 }
 
 pub spec fn saved_table(db: State, id: Str) -> Table? {
-  game = try saved_game(db, id)
+  game = try game_in(db.games, id)
   Table { id, number: (try game.table).number, game }
 }
 
@@ -287,7 +281,7 @@ pub fn own_table(db: State, user: User, class_id: Str, class: Class) -> Table? {
   }
 
   claim every id in class.tables {
-    saved_game(db, id) is some(saved)
+    game_in(db.games, id) is some(saved)
       and (result?.id == id or saved.players.all(player => player != user.id))
   }
 

@@ -36,7 +36,6 @@ pub fn Bargain.is_over(self) -> Bool { @was_ended or settled(@proposals).bits ==
 pub fn Bargain.propose(edit self, village: VillageNumber, terms: Terms) {
   claim never panics
   claim succeeds == old @may_propose(village, terms)
-  claim if old @was_ended or is_in_a_deal(old @proposals, village) { fails }
   claim @was_ended == old @was_ended and @prices == old @prices
   claim if succeeds {
     @proposals.size == old @proposals.size + 1

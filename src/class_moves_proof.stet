@@ -5,7 +5,7 @@ import server/backend { User }
 import ./access
 import ./class_seats
 import ./classes { TableSummary }
-import ./state { State }
+import ./state { State, game_in }
 
 // The page was drawn from the store as it was `earlier`, and anything may have happened since. `id`
 // is any game's.
@@ -22,13 +22,13 @@ pub fn just_the_tables_shown_open_with_the_people_shown(
   page = classes.one(user, earlier, class_id) catch _ { return proof_only(true) }
   shown = seen.value.first_where(it => it.id == id)
   if shown is some(table) and not page.tables.has(table) { return proof_only(true) }
-  spec was = access.saved_game(db, id)
+  spec was = game_in(db.games, id)
   classes.open_full(user, edit db, class_id, seen) catch _ { return proof_only(true) }
-  spec now = access.saved_game(db, id)
+  spec now = game_in(db.games, id)
   spec is_as_shown = if shown is none {
     identical(now, was)
   } else {
-    now?.bargain is not none and now?.players == access.saved_game(earlier, id)?.players
+    now?.bargain is not none and now?.players == game_in(earlier.games, id)?.players
   }
 
   proof_only(is_as_shown)
@@ -44,7 +44,7 @@ pub fn a_guest_gets_the_seat_they_pick(
   claim result
 
   id = class_seats.join(user, edit db, code, number, name) catch _ { return proof_only(true) }
-  spec is_seated = access.saved_game(db, id) is some(game)
+  spec is_seated = game_in(db.games, id) is some(game)
     and game.table?.number == number
     and any i, village in game.valley.villages {
       village.name == name and game.players[i] == user.id

@@ -11,7 +11,7 @@ import ./comparison
 import ./game { Game, Stage }
 import ./invitations
 import ./privacy_proof { Secret, is_outside, outcome }
-import ./state { State }
+import ./state { State, game_in }
 
 // ## Nobody without a seat or the invitation can tell that a class exists
 
@@ -62,7 +62,7 @@ pub fn its_comparison_takes_a_seat(db: State, user: User, id: Text, class: Class
   (one, other) = with_and_without(db, id, class)
   if class.facilitator == user.id { return proof_only(true) }
   spec has_no_seat = every game_id in class.tables {
-    access.saved_game(db, game_id) is some(game) and is_outside(user, game)
+    game_in(db.games, game_id) is some(game) and is_outside(user, game)
   }
 
   first = outcome(() => comparison.of_class(user, one, id))

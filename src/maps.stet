@@ -10,7 +10,7 @@ import ./access
 import ./game { Game }
 import ./rules
 import ./seats { Seat, seat_at }
-import ./state { State }
+import ./state { State, game_in }
 
 export mutation paint(user: User, edit db: State, id: Text, square: Square, terrain: Terrain) {
   var game = editable(db, user, id)
@@ -97,7 +97,7 @@ fn check_table_can_spare(game: Game, number: VillageNumber) {
 }
 
 fn editable(db: State, user: User, id: Str) -> Game {
-  claim if succeeds { identical(access.saved_game(db, id), some(result)) }
+  claim if succeeds { identical(game_in(db.games, id), some(result)) }
 
   game = access.facilitated(db, user, id)
   if game.table is not none { fail calls.invalid("A class's map can't be edited.") }

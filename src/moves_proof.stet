@@ -15,7 +15,7 @@ import ./game { Game }
 import ./games
 import ./maps
 import ./seats { Seat }
-import ./state { Remark, RemarkText, State }
+import ./state { Remark, RemarkText, State, game_in }
 import ./talk
 
 // ## Taking a village
@@ -99,7 +99,7 @@ pub fn a_map_edit_moves_no_player(
     return proof_only(true)
   }
 
-  spec is_kept = access.saved_game(db, id)?.players == was.players
+  spec is_kept = game_in(db.games, id)?.players == was.players
   proof_only(is_kept)
 }
 
@@ -113,7 +113,7 @@ pub fn a_new_village_moves_no_player(
 
   was = access.find_game(db, user, id) else return proof_only(true)
   maps.add_village(user, edit db, id, square) catch _ { return proof_only(true) }
-  spec is_kept = access.saved_game(db, id)?.players == was.players + [none]
+  spec is_kept = game_in(db.games, id)?.players == was.players + [none]
   proof_only(is_kept)
 }
 
@@ -129,7 +129,7 @@ pub fn removing_a_village_moves_no_player(
   maps.remove_village(user, edit db, id, seen) catch _ { return proof_only(true) }
   gone = was.valley.villages.find_where(it => it.name == seen.value.village)
     else return proof_only(false)
-  spec is_kept = access.saved_game(db, id) is some(now)
+  spec is_kept = game_in(db.games, id) is some(now)
     and now.players == was.players[..gone] + was.players[gone + 1..]
     and now.valley.villages == was.valley.villages[..gone] + was.valley.villages[gone + 1..]
   proof_only(is_kept)
@@ -168,7 +168,7 @@ pub fn only_the_person_shown_is_removed(
     return proof_only(true)
   }
 
-  spec are_others_kept = access.saved_game(db, id) is some(now) and every player in was.players {
+  spec are_others_kept = game_in(db.games, id) is some(now) and every player in was.players {
     player is none or player == people[place] or now.players.has(player)
   }
 
@@ -187,7 +187,7 @@ pub fn bargaining_opens_with_the_people_shown(
   (shown, people) = page_of(earlier, user, id) else return proof_only(true)
   if seen.value != shown { return proof_only(true) }
   deals.open(user, edit db, id, seen) catch _ { return proof_only(true) }
-  spec are_the_same = access.saved_game(db, id)?.players == people
+  spec are_the_same = game_in(db.games, id)?.players == people
   proof_only(are_the_same)
 }
 

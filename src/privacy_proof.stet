@@ -13,7 +13,7 @@ import ./games
 import ./invitations
 import ./maps
 import ./seats { Seat }
-import ./state { Names, Remark, RemarkText, State }
+import ./state { Names, Remark, RemarkText, State, game_in }
 import ./talk
 
 pub type Outcome<T, E> = replied(T) | refused(E)
@@ -185,8 +185,8 @@ pub fn an_invitation_shows_no_more(
   }
 
   (one, other) = (two_stores(db, secret).0, two_stores(db, twin).0)
-  prove access.saved_game(one, secret.id) == secret.game
-  prove access.saved_game(other, twin.id) == twin.game
+  prove game_in(one.games, secret.id) == secret.game
+  prove game_in(other.games, twin.id) == twin.game
   first = outcome(() => seats.invitation(user, one, code))
   second = outcome(() => seats.invitation(user, other, code))
   proof_only(first is :replied(_) and identical(first, second))

@@ -47,6 +47,7 @@ pub GameIndexes is store.Indexes<Text, Private<Game>> {
 
 pub type Games = store.Table<Text, Private<Game>, store.InMemory, GameIndexes>
 
+// A game as it's saved, whoever may see it. Only claims and proofs can call this.
 pub spec fn game_in(games: Games, id: Str) -> Game? {
   games.row(id)?.read(private_rows.read_as(id))
 }
