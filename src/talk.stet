@@ -39,11 +39,14 @@ fn show(names: Names, user: User, game: Game, remarks: [(Int, Remark)]) -> List<
 
 export mutation say(user: User, edit db: State, edit tx: Tx, id: Text, text: RemarkText) {
   game = access.game(db, user, id)
-  check_limits(game, access.remarks(db, user, id), user.id)
-  latest = db.talk.all().under(id).reversed().limit(1).keys()
-  number = (latest.first()?.1 else 0) + 1
-  db.talk.insert((id, number), Private(id, Remark { author: user.id, text, said_at: tx.now }))
+  earlier = access.remarks(db, user, id)
+  check_limits(game, earlier, user.id)
+  remark = Remark { author: user.id, text, said_at: tx.now }
+  db.talk.insert((id, next_number(earlier)), Private(id, remark))
 }
+
+// This isn't their count plus one, since a game from before the limits has lost its oldest remarks.
+fn next_number(earlier: [(Int, Remark)]) -> Int { (earlier.last()?.0 else 0) + 1 }
 
 fn check_limits(game: Game, earlier: [(Int, Remark)], user_id: Str) {
   if earlier.count(((_, remark)) => remark.author == user_id) >= max_remarks_each {

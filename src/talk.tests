@@ -193,7 +193,7 @@ test "when several messages race for the last place under a limit, just one is s
 }
 
 // Such a game kept its latest 200, so their numbers needn't start at 1.
-test "in a game from before the limits, the remarks that it kept count toward them" {
+test "in a game from before the limits, the remarks that it kept count, and keep their numbers" {
   var game = Game {
     title: "Dry Valley",
     facilitator: "flo",
@@ -208,6 +208,7 @@ test "in a game from before the limits, the remarks that it kept count toward th
     (301 + i, Remark { author, text: "Well?", said_at: Moment.epoch() })
   })
 
+  expect next_number(kept) == 501 and next_number([]) == 1
   expect check_limits(game, kept, "ann") fails e and e.message == table_limit
   game.open_bargaining()
   check_limits(game, kept, "ann")
