@@ -8,7 +8,7 @@ import ../share/samples { stock_names }
 import ../share/valleys { Terrain, Valley, Village, VillageName }
 import ./access
 import ./game { Game }
-import ./rules
+import ./rules/game_rules
 import ./seats { Seat, seat_at }
 import ./state { State, game_in }
 
@@ -72,7 +72,7 @@ export mutation rename_village(
   game.rename_village(number, trimmed)
 
   // The proof of `State.rules` doesn't find this by itself.
-  prove rules.players_chose_their_villages(was, game, user.id)
+  prove game_rules.players_chose_their_villages(was, game, user.id)
   db.save_game(id, game)
 }
 

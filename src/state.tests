@@ -7,6 +7,8 @@ import ../share/terms { Terms }
 import ../share/valleys { Village }
 import ./bargain { Bargain }
 import ./game { PlaceInClass }
+import ./rules/bargain_rules { proposals_in }
+import ./rules/changes { inside }
 
 // Ann facilitates. Bo plays the first village, Cy the second, and the third is free.
 fn sample_game() -> Game {
