@@ -2,9 +2,9 @@
 import router
 import ../../share/survey { Survey }
 import ../../src/class_seats { ClassInvitation }
-import ./board { Board, Legend, Places }
+import ./invitation_parts { InvitationHeading, InvitationMap }
 import ./layout { Shell }
-import ./lobby { SeatRow }
+import ./seat_row { SeatRow }
 
 view ClassJoinScreen(code: Text) at "/classes/join/{code}" in Shell {
   live invitation = await Server.class_seats.invitation(code)
@@ -25,44 +25,34 @@ view ClassJoinScreen(code: Text) at "/classes/join/{code}" in Shell {
 
   <title>"Join {@invitation.title}"</title>
   <main class="game">
-    <header>
-      <h1>{@invitation.title}</h1>
-      <span class="muted">"{@invitation.facilitator} invites you to play"</span>
+    <InvitationHeading title={@invitation.title} facilitator={@invitation.facilitator}>
       if @invitation.class_id is none {
         <button class="primary end" on.click={await join_anywhere()}>"Seat me anywhere"</button>
       }
-    </header>
-    <div class="table">
-      <figure>
-        <Board ground={@valley.ground} role="img" aria-label="The map">
-          <Places valley={@valley}/>
-        </Board>
-        <figcaption><Legend/></figcaption>
-      </figure>
-      <div class="panel">
-        <InvitationNotice invitation={@invitation}/>
-        for table in @invitation.tables {
-          <section class="card">
-            <h2>"Table {table.number}"</h2>
-            <ul class="list seats" tabindex="-1">
-              for seat in table.seats {
-                number = @valley.villages.find_where(it => it.name == seat.village) else continue
-                <SeatRow number={number} seat={seat} survey={@survey}>
-                  if seat.player is none and @may_pick {
-                    <button
-                      aria-label="Play {seat.village} at table {table.number}"
-                      on.click={await join(table.number, seat.village)}
-                    >
-                      "Play"
-                    </button>
-                  }
-                </SeatRow>
-              }
-            </ul>
-          </section>
-        }
-      </div>
-    </div>
+    </InvitationHeading>
+    <InvitationMap valley={@valley}>
+      <InvitationNotice invitation={@invitation}/>
+      for table in @invitation.tables {
+        <section class="card">
+          <h2>"Table {table.number}"</h2>
+          <ul class="list seats" tabindex="-1">
+            for seat in table.seats {
+              number = @valley.villages.find_where(it => it.name == seat.village) else continue
+              <SeatRow number={number} seat={seat} survey={@survey}>
+                if seat.player is none and @may_pick {
+                  <button
+                    aria-label="Play {seat.village} at table {table.number}"
+                    on.click={await join(table.number, seat.village)}
+                  >
+                    "Play"
+                  </button>
+                }
+              </SeatRow>
+            }
+          </ul>
+        </section>
+      }
+    </InvitationMap>
   </main>
 }
 

@@ -9,9 +9,10 @@ import ../../src/classes { ClassView, TableSummary }
 import ../../src/deals
 import ./board { Emblem }
 import ./game_buttons { confirm_ending, confirm_opening }
+import ./invitation_parts { InvitationCard }
 import ./layout { Shell }
-import ./lobby { InvitationCard, StageBadge }
 import ./presses { as_shown }
+import ./stage_badge { StageBadge }
 
 view ClassScreen(id: Text) at "/classes/{id}" in Shell {
   live class = await Server.classes.one(id)

@@ -9,7 +9,7 @@ import ../../src/games { ListedGame }
 import ../../src/seats
 import ./board { Thumbnail }
 import ./layout { Shell }
-import ./lobby { StageBadge }
+import ./stage_badge { StageBadge }
 
 type Card = game(ListedGame) | class(ListedClass)
 

@@ -3,9 +3,9 @@ import router
 import ../../share/survey { Survey }
 import ../../share/valleys { Village }
 import ../../src/seats
-import ./board { Board, Legend, Places }
+import ./invitation_parts { InvitationHeading, InvitationMap }
 import ./layout { Shell }
-import ./lobby { SeatRow }
+import ./seat_row { SeatRow }
 
 view JoinScreen(code: Text) at "/join/{code}" in Shell {
   live invitation = await Server.seats.invitation(code)
@@ -19,41 +19,33 @@ view JoinScreen(code: Text) at "/join/{code}" in Shell {
 
   <title>"Join {@invitation.title}"</title>
   <main class="game">
-    <header>
-      <h1>{@invitation.title}</h1>
-      <span class="muted">"{@invitation.facilitator} invites you to play"</span>
-    </header>
-    <div class="table">
-      <figure>
-        <Board ground={@valley.ground} role="img" aria-label="The map">
-          <Places valley={@valley}/>
-        </Board>
-        <figcaption><Legend/></figcaption>
-      </figure>
-      <div class="panel">
-        <section class="card">
-          <h2>"Choose your village"</h2>
-          if @invitation.game_id is some(id) {
-            <p class="alert"><a href="/games/{id}">"You're already in this game. Go to it."</a></p>
-          } else if @invitation.seats.all(seat => seat.player is not none) {
-            <p class="alert warning">"No village is free. Ask the facilitator to add one."</p>
+    <InvitationHeading
+      title={@invitation.title}
+      facilitator={@invitation.facilitator}
+    ></InvitationHeading>
+    <InvitationMap valley={@valley}>
+      <section class="card">
+        <h2>"Choose your village"</h2>
+        if @invitation.game_id is some(id) {
+          <p class="alert"><a href="/games/{id}">"You're already in this game. Go to it."</a></p>
+        } else if @invitation.seats.all(seat => seat.player is not none) {
+          <p class="alert warning">"No village is free. Ask the facilitator to add one."</p>
+        }
+        <ul class="list seats" tabindex="-1">
+          for number, seat in @invitation.seats {
+            <SeatRow number={number} seat={seat} survey={@survey}>
+              if seat.player is none {
+                <button
+                  aria-label="Play {seat.village}"
+                  on.click={await join(@valley.villages[number])}
+                >
+                  "Play"
+                </button>
+              }
+            </SeatRow>
           }
-          <ul class="list seats" tabindex="-1">
-            for number, seat in @invitation.seats {
-              <SeatRow number={number} seat={seat} survey={@survey}>
-                if seat.player is none {
-                  <button
-                    aria-label="Play {seat.village}"
-                    on.click={await join(@valley.villages[number])}
-                  >
-                    "Play"
-                  </button>
-                }
-              </SeatRow>
-            }
-          </ul>
-        </section>
-      </div>
-    </div>
+        </ul>
+      </section>
+    </InvitationMap>
   </main>
 }

@@ -1,18 +1,14 @@
 // Who plays which village, before the bargaining opens.
-import browser { window }
-import icons { Icon }
-import page { Clipboard }
 import router
 import widgets/dialog
-import widgets/toasts
-import ../../share/groups { Group, VillageNumber }
+import ../../share/groups { VillageNumber }
 import ../../share/survey { Survey }
-import ../../src/game { Stage }
 import ../../src/games { GameView }
 import ../../src/maps
 import ../../src/seats { Seat }
-import ./board { Emblem }
+import ./invitation_parts { InvitationCard }
 import ./presses { as_shown }
+import ./seat_row { SeatRow }
 
 pub view Lobby(game: GameView, survey: Survey) {
   if game.invitation is some(code) {
@@ -32,46 +28,6 @@ pub view Lobby(game: GameView, survey: Survey) {
       }
     </ul>
   </section>
-}
-
-pub view InvitationCard(code: Text, path: Text, on.replace) {
-  fn copy_link() {
-    if await Clipboard.write("{window.origin}{path}") {
-      toasts.show("The link is ready to paste.", kind: :success)
-    } else {
-      toasts.show("The link couldn't be copied. Give your players the code instead.", kind: :error)
-    }
-  }
-
-  fn replace_code() {
-    detail = "The old link and code will stop working. Players who have joined keep their seats."
-    if await dialog.confirm("Replace the invitation?", detail: detail, accept: "Replace it") {
-      await on.replace()
-    }
-  }
-
-  <section class="card">
-    <h2>"Invite your players"</h2>
-    <div class="row">
-      <span class="code">{code}</span>
-      <button class="end" on.click={await copy_link()}>
-        <Icon name={icons.link}/>"Copy the link"
-      </button>
-      <button class="ghost" on.click={await replace_code()}>"Replace"</button>
-    </div>
-  </section>
-}
-
-// `children` are the row's buttons.
-pub view SeatRow(number: VillageNumber, seat: Seat, survey: Survey, children: view()) {
-  <li>
-    <Emblem number={number} name={seat.village}/>
-    <div>
-      <strong>{seat.village}</strong>
-      <small>"{seat.player else "No player yet"} · {survey.price(Group.only(number))} alone"</small>
-    </div>
-    children()
-  </li>
 }
 
 view SeatButton(game: GameView, number: VillageNumber, seat: Seat) {
@@ -140,14 +96,5 @@ view SeatButton(game: GameView, number: VillageNumber, seat: Seat) {
     >
       "Play"
     </button>
-  }
-}
-
-pub view StageBadge(stage: Stage) {
-  match stage {
-    :setting_up => <span class="badge">"Setting up"</span>
-    :bargaining => <span class="badge primary">"Bargaining"</span>
-    :finished => <span class="badge success">"Finished"</span>
-    :not_played => <span class="badge">"Not played"</span>
   }
 }
