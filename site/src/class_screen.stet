@@ -8,10 +8,10 @@ import ../../src/class_seats
 import ../../src/classes { ClassView, TableSummary }
 import ../../src/deals
 import ./board { Emblem }
-import ./game_buttons { confirm_ending, confirm_opening }
 import ./invitation_parts { InvitationCard }
 import ./layout { Shell }
 import ./presses { as_shown }
+import ./questions { confirm_deleting, confirm_ending, confirm_opening }
 import ./stage_badge { StageBadge }
 
 view ClassScreen(id: Text) at "/classes/{id}" in Shell {
@@ -76,13 +76,7 @@ view ClassButtons(shown: ClassView) {
 
   fn delete() {
     seen = as_shown(shown.tables.map(table => table.stage))
-    detail = "Its tables, their deals and their talk will be gone for everyone."
-    if await dialog.confirm(
-      "Delete {shown.title}?",
-      detail: detail,
-      accept: "Delete it",
-      is_destructive: true,
-    ) {
+    if await confirm_deleting(shown.title, "Its tables, their deals and their talk") {
       await Server.classes.delete(shown.id, seen)
       router.replace("/")
     }

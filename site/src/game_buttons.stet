@@ -1,10 +1,10 @@
 // The buttons that move a game on from one stage to the next.
 import router
-import widgets/dialog
 import ../../src/deals
 import ../../src/games { GameView }
 import ../../src/hosting
 import ./presses { as_shown }
+import ./questions { confirm_deleting, confirm_ending, confirm_opening }
 
 pub view GameButtons(game: GameView) {
   fn open() {
@@ -18,13 +18,7 @@ pub view GameButtons(game: GameView) {
 
   fn delete() {
     seen = as_shown(game.stage)
-    detail = "Its map, its deals and its talk will be gone for everyone."
-    if await dialog.confirm(
-      "Delete {game.title}?",
-      detail: detail,
-      accept: "Delete it",
-      is_destructive: true,
-    ) {
+    if await confirm_deleting(game.title, "Its map, its deals and its talk") {
       await Server.games.delete(game.id, seen)
       router.replace("/")
     }
@@ -60,14 +54,4 @@ pub view GameButtons(game: GameView) {
       else => {}
     }
   </div>
-}
-
-pub fn confirm_opening(question: Text) -> Bool {
-  detail = "The map and the players can't change after this."
-  await dialog.confirm(question, detail: detail, accept: "Open it")
-}
-
-pub fn confirm_ending(question: Text) -> Bool {
-  detail = "Open proposals will lapse, and each village that has no deal will build alone."
-  await dialog.confirm(question, detail: detail, accept: "End it", is_destructive: true)
 }
