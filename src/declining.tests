@@ -104,7 +104,9 @@ test "a press closes nothing but the open proposal that its question named, once
   play(() => {
     game = five_proposals()
     ann = game.tab_of(game.ann)
-    ann.click("{closing.verb} proposal {number + 1}")
+    button: Text = "{closing.verb} proposal {number + 1}"
+    expect ann.texts(button) == [closing.answer]
+    ann.click(button)
     expect game.statuses().all(status => status is :open)
     for words in [
       Text("{closing.verb} proposal {number + 1} by {closing.proposer}"),

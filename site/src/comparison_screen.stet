@@ -5,6 +5,7 @@ import extra/data_table
 import ../../share/groups { Group }
 import ../../share/means { tenths_text }
 import ../../share/survey { Survey }
+import ../../share/terms { Share }
 import ../../share/valleys { Valley }
 import ../../src/comparison { Comparison, Spread, TableResult }
 import ./board { Emblem }
@@ -42,7 +43,7 @@ view ComparisonScreen(id: Text) at "/classes/{id}/comparison" in Shell {
 
 pub data ResultLine {
   number: Int,
-  pays: List<Text>,
+  pays: List<Share?>,  // none for a village that the table lost
   together: Text,
   total: Int,
   above_least: Int,
@@ -54,9 +55,7 @@ pub ResultLine is fields.Fields
 fn line_of(valley: Valley, it: TableResult) -> ResultLine {
   ResultLine {
     number: it.number,
-    pays: List.filled_by(it.pays.size, village => {
-      it.pays[village].map(amount => "{amount}") else "No {valley.villages[village].name}"
-    }),
+    pays: it.pays,
     together: together(valley, it.partnerships),
     total: it.total,
     above_least: it.above_least,
@@ -107,7 +106,11 @@ view Results(shown: Comparison) {
   >
     view cell(line, field) {
       if field.to_int() is some(village) {
-        <span class.lost={line.pays[village].to_int() is none}>{line.pays[village]}</span>
+        if line.pays[village] is some(amount) {
+          <span>"{amount}"</span>
+        } else {
+          <span class="lost">"No {shown.valley.villages[village].name}"</span>
+        }
       } else if field == "table" {
         "Table {line.number}"
         if shown.own_table == line.number { " " <span class="badge primary yours">"Yours"</span> }

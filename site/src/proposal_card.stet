@@ -118,7 +118,21 @@ view PartnerRow(game: GameView, survey: Survey, proposal: Proposal, village: Vil
   </li>
 }
 
+// What it's called when a village closes a proposal. `verb` goes before the proposal's number.
+table Refusal | label: Str | verb: Str {
+  decline     | "Decline"  | "Decline"
+  withdraw    | "Withdraw" | "Withdraw"
+  back_out    | "Back out" | "Back out of"
+}
+
+fn refusal_by(village: VillageNumber, proposal: Proposal) -> Refusal {
+  if proposal.proposer == village { return :withdraw }
+  if proposal.accepted.has(village) { :back_out } else { :decline }
+}
+
 view Answers(game: GameView, number: Int, proposal: Proposal, mine: VillageNumber) {
+  live refusal = refusal_by(mine, proposal)
+
   // Cards move as others close, so each question repeats what's being answered.
   fn accept() {
     question = "Accept proposal {number + 1}, and pay {proposal.terms.shares[mine]} crowns?"
@@ -128,21 +142,17 @@ view Answers(game: GameView, number: Int, proposal: Proposal, mine: VillageNumbe
     }
   }
 
-  live verb = if proposal.proposer == mine {
-    "Withdraw"
-  } else if proposal.accepted.has(mine) {
-    "Back out of"
-  } else {
-    "Decline"
-  }
-
-  live label = @verb.strip_suffix(" of") else @verb
-
   fn decline() {
     (proposer, share) = (game.seats[proposal.proposer].village, proposal.terms.shares[mine])
-    question = "{@verb} proposal {number + 1} by {proposer}, in which you'd pay {share} crowns?"
+    question =
+      "{@refusal.verb} proposal {number + 1} by {proposer}, in which you'd pay {share} crowns?"
     detail = "This closes it for everyone, and can't be undone."
-    if await dialog.confirm(question, detail: detail, accept: @label, is_destructive: true) {
+    if await dialog.confirm(
+      question,
+      detail: detail,
+      accept: @refusal.label,
+      is_destructive: true,
+    ) {
       await Server.deals.decline(game.id, number)
     }
   }
@@ -152,5 +162,7 @@ view Answers(game: GameView, number: Int, proposal: Proposal, mine: VillageNumbe
       "Accept"
     </button>
   }
-  <button aria-label="{@verb} proposal {number + 1}" on.click={await decline()}>{@label}</button>
+  <button aria-label="{@refusal.verb} proposal {number + 1}" on.click={await decline()}>
+    {@refusal.label}
+  </button>
 }
