@@ -47,6 +47,7 @@ The code's comments cite these by number.
 27. A game's four tabs, with their counts, are in sight without scrolling sideways from 320 px up, with or without touch. Their labels wrap where they have to.
 
 ## Other rules
+These are the ones that neither SPEC.md nor README.md gives.
 
 ### Maps and prices
 - The grid is 12 by 9. A pipe costs 10 crowns to lay into meadow, 20 into woods and 50 into rock, and that includes a village's own square.
@@ -55,7 +56,7 @@ The code's comments cite these by number.
 - No two villages in a game have the same name, even with another case, extra spaces or invisible characters, apart from the known limit in README.md. Letters that only look alike count as different.
 
 ### Setting up
-- Anyone may create an account, and host. Whoever hosts a game is the facilitator of that game alone, and outside a class may also play one village.
+- Anyone with an account may host. Whoever hosts a game is the facilitator of that game alone, and outside a class may also play one village.
 - Anyone in a game can host a new one on its map. One person can host 100 games at a time, and each table of a class counts as one.
 - Until bargaining opens, a player can change village or leave, and the facilitator can remove them or replace the invitation. Removing a village removes its player from the game.
 - Until then, outside a class, the facilitator may also rename any village, move one that has no player, move the spring and paint the ground.
@@ -66,31 +67,29 @@ The code's comments cite these by number.
 - A village may accept several proposals. The first to bind wins, and every open one that names any of its villages lapses.
 - One village's refusal closes a proposal. A village can back out after accepting, until the deal binds. The question before a refusal gives the proposal's number, its proposer and the player's share, and says that this closes it for everyone.
 - The same terms can't be open twice. A counter is a new proposal, and leaves the first one open.
-- A village may have 3 proposals open, and make 60 in a game. Building alone is always allowed while it has no deal.
-- A game ends when every village is in a deal, or when the facilitator ends it. A village with no deal then builds alone. So if both a player without a deal and the facilitator walk away, it never ends and shows no results.
+- If a player walks away, the others can deal without them, and the facilitator can end the game. If the facilitator has gone too, it never ends and shows no results.
 
 ### Table talk
-- Each person may send 100 messages in a game. Someone who has ten or fewer left is told how many.
-- Before bargaining opens, everyone together may send 200. That limit ends when it opens, so it stays on a table that's "Not played".
-- Both limits count every message that the game has, including those of people who have left or come back. So two passing guests can silence a game until it opens.
+- The two limits in README.md count every message that the game has, including those of people who have left or come back. So two passing guests can silence a game until it opens, and a table that's "Not played" keeps both limits.
+- Someone who has ten or fewer of their own messages left is told how many.
 - A message over either limit is refused, with the reason, and stays in its box. If it's over both, the reason is the person's own limit.
 
 ### The page
 - A half-written message or split is kept, for each game, until the page is reloaded.
 - A question is taken back, with a notice, if the button that asked it goes while it's open, as "Free the seat" does when its player leaves. A click on a button that someone else's change has only just moved under the pointer is dropped, also with a notice.
-- On every map, no name or figure covers another, the spring or another village's house. A figure has its village's color and touches its house. It's over the roof, or under the house if the square above is taken or it's in the top row.
-- A name goes under its house, or else beside it, and is left off the map if it has no room in a phone's lettering. So is the word "Spring". The ready-made maps keep all of their names.
+- On the map, a figure has its village's color and touches its house. It's over the roof, or under the house if the square above is taken or it's in the top row.
+- A name goes under its house, or else beside it, and is left off the map if it has no room in a phone's lettering. So is the word "Spring".
 - In Standings and Results, a village's name wraps. A player's name that doesn't fit wraps at up to 768 px, where "Alone" is left out, and otherwise ends in "…", as it does in the bar at the top.
 
 ### Running a class
 - A class is hosted on a copy of a ready-made map, or of that of any game or table which its facilitator is in. The map needs at least two villages. The facilitator's list of games shows the class once, and a player's shows their table.
 - Moving to another table takes the current invitation, and what the guest said at the first table stays there.
-- "Seat me anywhere" takes the table with the fewest free villages, of those that have any, and the lowest-numbered on a tie. It gives that table's first free village. It leaves someone who's seated where they are, and otherwise is refused if nothing is free.
+- "Seat me anywhere" gives the first free village of the table that it chooses. It leaves someone who's seated where they are, and otherwise is refused if nothing is free.
 - "Open the full tables" opens those that the page showed waiting with every village played when it was pressed. If any of those has changed since, none opens. One that has filled since stays waiting.
 - On the class page, a village has the same color and column at every table, and one that a table has lost leaves a gap. A table's own page, with its card, colors the villages in the order of its own map.
 
 ### Comparing tables
-- The comparison has a row for each finished table. It marks a player's own table, and the card marks their own village.
+- The comparison marks a player's own table, and the card marks their own village.
 - A village that has agreed to build alone counts as having a deal on the class page. The comparison doesn't list it as having dealt together, or tell it from one that made no deal.
-- A village's lowest, mean and highest payment count only finished tables that kept every village, and are blank if there are none. A mean has one decimal, with halves rounded up.
+- A village's lowest, mean and highest payment count only finished tables that kept every village, and are blank if there are none. A mean has one decimal.
 - Only a finished table has the card, beneath its results. It has a line for each of the table's villages: what it pays here, its mean at the other tables, and at how many of those it pays less than here, the same and more. If there are no others, it says "No other table to compare with."

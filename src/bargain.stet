@@ -64,7 +64,7 @@ pub fn Bargain.propose(edit self, village: VillageNumber, terms: Terms) {
   @record_acceptance(village, @proposals.size - 1)
 }
 
-// The numbers are those in NOTES.md, and not the code's own constants.
+// The limits are those in README.md, and not the code's own constants.
 pub spec fn Bargain.may_propose(self, village: VillageNumber, terms: Terms) -> Bool {
   is_fair = terms.group.has(village) and @prices.get(terms.group.bits) == terms.total()
   are_free = every other in 0..max_villages {

@@ -5,9 +5,9 @@ import ./account { joined }
 import ./deals
 import ./games
 import ./helpers/handovers {
-  Holder, Place, Press, Seating, empty_seating, full_seating, is_refused, seating_in, watch,
+  Holder, Place, Press, Seating, empty_seating, full_seating, is_refused, seating_in,
 }
-import ./helpers/pages { answer, answer_if_asked, is_asking }
+import ./helpers/pages { answer, answer_if_asked, is_asking, watch }
 import ./helpers/sample_classes { hosted_class }
 import ./helpers/sample_games { ashby, brook_end, cole_hill, hosted, open_as, seated_game }
 import ./main { play }

@@ -1,11 +1,12 @@
 // Helpers for seats that change hands, even between namesakes, and for the facilitator's presses
 // that are about them.
 import test_tabs { BrowserTab, css }
-import server/scenarios { TestClient, wait }
+import server/scenarios { TestClient }
 import ../../share/samples { Sample }
 import ../account { namesake }
 import ../class_seats
 import ../seats
+import ./pages { watch }
 import ./sample_classes { Room }
 import ./sample_games { hosted }
 
@@ -73,9 +74,6 @@ pub fn Seating.hand_over(edit self, place: Place, holder: Holder) {
   @holders[place] = holder
   watch()
 }
-
-// Lets the page show the news, and settle, since it drops a press on a button that has just moved.
-pub fn watch() { wait(5s) }
 
 // Those that remove something are about Ashby. `answer` confirms the press's question.
 pub table Press    | is_in_class: Bool | button: Str                    | answer: Str {

@@ -1,6 +1,6 @@
 // Helpers for using a page, and reading what it shows.
 import test_tabs { BrowserTab, css }
-import server/scenarios { becomes_true }
+import server/scenarios { becomes_true, wait }
 
 with scenarios, test_tabs
 
@@ -16,6 +16,9 @@ pub fn is_asking(tab: BrowserTab) -> Bool { tab.count(css("dialog")) > 0 }
 pub fn answer_if_asked(tab: BrowserTab, label: Str) {
   if is_asking(tab) { answer(tab, label) }
 }
+
+// Lets the page show the news, and settle, since it drops a press on a button that has just moved.
+pub fn watch() { wait(5s) }
 
 pub fn soon_shows(tab: BrowserTab, text: Str) -> Bool {
   becomes_true(15s, () => tab.has_text(css("body"), text))
